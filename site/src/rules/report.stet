@@ -1,0 +1,79 @@
+// The facts that a supervisor records. The severity, the notices and the copies are all worked out
+// from these, and are never stored.
+
+// A person's number is theirs for good, and isn't given out again if they're removed.
+pub type PersonNumber = Int where it >= 1
+
+pub type Dollars = Decimal(2)
+pub type Cost = Dollars where it >= 0, "Enter an amount of 0 or more."
+
+// These run from the least harm to the most.
+pub table Harm | label: Str {
+  unhurt       | "Not hurt"
+  first_aid    | "First aid only"
+  treated      | "Medical treatment"
+  time_off     | "Time off work"
+  admitted     | "Admitted to hospital"
+  permanent    | "Permanent injury"
+  died         | "Died"
+}
+
+pub fn Harm.is_at_least(self, other: Harm) -> Bool { Int(self) >= Int(other) }
+
+pub table Relation | label: Str {
+  employee         | "Employee"
+  contractor       | "Contractor"
+  visitor          | "Visitor"
+}
+
+pub table Involvement | label: Str {
+  involved            | "Directly involved"
+  witness             | "Witness"
+  responder           | "Helped at the scene"
+  other               | "Not at the scene"
+}
+
+pub table Hazard | label: Str {
+  collapse       | "Shelving or a structure collapsed"
+  vehicle        | "A vehicle hit something"
+  fall           | "Someone fell from a height"
+  electric       | "Contact with live electricity"
+  fire           | "Fire or explosion"
+  chemical       | "A chemical escaped"
+}
+
+pub data Person {
+  name: Text = "",
+  nicknames: List<Text> = [],
+  role: Text = "",
+  relation: Relation = :employee,
+  involvement: Involvement = :involved,
+  harm: Harm = :unhurt,
+  injury: Text = "",
+}
+
+pub data Event { key id: Int, text: Text = "" }
+pub data Damage { key id: Int, item: Text = "", cost: Cost? = none }
+
+pub data Report {
+  title: Text = "",
+  place: Text = "",
+  happened_at: Moment? = none,
+  // This has no default, since taking the time that the form was opened would move the deadlines.
+  known_at: Moment? = none,
+  hazards: List<Hazard> = [],
+  people: Map<PersonNumber, Person> = Map(),
+  people_added: Size = 0,
+  events: List<Event> = [],
+  damage: List<Damage> = [],
+}
+
+pub fn Report.hurt_people(self) -> List<PersonNumber> {
+  @people.keys().filter(number => @people.get(number) is some(person) and person.harm != :unhurt)
+}
+
+pub fn Damage.cents(self) -> i128 {
+  if @cost is some(cost) { i128(cost.units) } else { 0 }
+}
+
+pub fn Report.damage_cents(self) -> i128 { @damage.sum(damage => damage.cents()) }
