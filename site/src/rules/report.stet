@@ -1,5 +1,6 @@
 // The facts that a supervisor records. The severity, the notices and the copies are all worked out
-// from these, and are never stored.
+// from these.
+import ./notices { Recipient, Told }
 
 // A person's number is theirs for good, and isn't given out again if they're removed.
 pub type PersonNumber = Int where it >= 1
@@ -66,6 +67,7 @@ pub data Report {
   people_added: Size = 0,
   events: List<Event> = [],
   damage: List<Damage> = [],
+  told: Map<Recipient, Told> = Map(),
 }
 
 pub fn Report.hurt_people(self) -> List<PersonNumber> {

@@ -1,4 +1,5 @@
-// Adding a worse outcome never lowers the severity.
+// Adding a worse outcome never lowers the severity, drops a notice or allows more time for one.
+import ./notices { Duty, Recipient, notice_for }
 import ./report { Report }
 import ./severity { severity_of }
 
@@ -28,6 +29,23 @@ pub proof fn worse_never_lowers_the_severity(before: Report, after: Report) {
   claim severity_of(after).is_at_least(severity_of(before))
 
   no_fewer_are_hurt(before, after)
+  damage_costs_no_less(before, after)
+}
+
+pub proof fn worse_never_relaxes_a_notice(before: Report, after: Report, recipient: Recipient) {
+  require is_at_least_as_bad(after, before)
+  claim if notice_for(before, recipient) is some(was) {
+    notice_for(after, recipient) is some(now) and now.duty.hours <= was.duty.hours
+  }
+
+  if notice_for(before, recipient) is some(was) { duty_still_applies(before, after, was.duty) }
+}
+
+proof fn duty_still_applies(before: Report, after: Report, duty: Duty) {
+  require is_at_least_as_bad(after, before), duty.applies(before)
+  claim duty.applies(after)
+
+  worse_never_lowers_the_severity(before, after)
   damage_costs_no_less(before, after)
 }
 

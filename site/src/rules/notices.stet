@@ -1,0 +1,129 @@
+// The second half of the sample policy, which says who must be told and by when.
+import ./report { Report }
+import ./severity { Severity, anyone_suffered, severity_of }
+
+pub table Recipient | label: Str {
+  site_manager      | "Site manager"
+  family            | "Emergency contacts"
+  director          | "Managing director"
+  regulator         | "Safety regulator"
+  environment       | "Environmental agency"
+  human_resources   | "Human resources"
+  contractor        | "Contractor's employer"
+  insurer           | "Insurer"
+  committee         | "Safety committee"
+  staff             | "Staff notice board"
+}
+
+// The hours are hours that really pass, so nights, weekends and changes of the clocks all count.
+pub table Duty        | recipient: Recipient | hours: Int | reason: Str {
+  manager_at_once     | :site_manager        | 1          | "The incident is serious or critical"
+  manager_routine     | :site_manager        | 24         | "Every incident is reported"
+  family              | :family              | 2          | "A hospital admission or worse"
+  director            | :director            | 4          | "The incident is critical"
+  regulator_death     | :regulator           | 8          | "Someone died"
+  regulator_admission | :regulator           | 24         | "A hospital admission or worse"
+  environment         | :environment         | 24         | "A chemical escaped"
+  human_resources     | :human_resources     | 48         | "An employee needed more than first aid"
+  contractor          | :contractor          | 24         | "A contractor was hurt"
+  insurer_visitor     | :insurer             | 48         | "A visitor was hurt"
+  insurer_injury      | :insurer             | 72         | "Time off work or worse"
+  insurer_damage      | :insurer             | 120        | "Damage of $2,500 or more"
+  committee_early     | :committee           | 72         | "The incident is serious or critical"
+  committee_routine   | :committee           | 168        | "Every incident is reviewed"
+  staff               | :staff               | 168        | "The incident is moderate or worse"
+}
+
+pub fn Duty.applies(self, report: Report) -> Bool {
+  match self {
+    :manager_routine | :committee_routine => true
+    :staff => severity_of(report).is_at_least(:moderate)
+    :manager_at_once | :committee_early => severity_of(report).is_at_least(:serious)
+    :director => severity_of(report).is_at_least(:critical)
+    :family | :regulator_admission => anyone_suffered(report, :admitted)
+    :regulator_death => anyone_suffered(report, :died)
+    :environment => report.hazards.has(:chemical)
+    :human_resources => report.people.any(
+      (_, person) => person.relation == :employee and person.harm.is_at_least(:treated)
+    )
+    :contractor =>
+      report.people.any((_, person) => person.relation == :contractor and person.harm != :unhurt)
+    :insurer_visitor =>
+      report.people.any((_, person) => person.relation == :visitor and person.harm != :unhurt)
+    :insurer_injury => anyone_suffered(report, :time_off)
+    :insurer_damage => report.damage_cents() >= 2_500_00
+  }
+}
+
+// `due` is none until the report says when the incident became known.
+pub data Notice { key recipient: Recipient, duty: Duty, due: Moment? }
+
+// A recipient gets one notice, under the most urgent of their duties. This isn't given the present
+// time, so filling in the form late can't move a deadline.
+pub fn notice_for(report: Report, recipient: Recipient) -> Notice? {
+  claim every duty: Duty {
+    if duty.recipient == recipient and duty.applies(report) {
+      result is some(notice) and notice.duty.hours <= duty.hours
+    }
+  }
+
+  claim if result is some(notice) {
+    notice.recipient == recipient
+      and notice.duty.recipient == recipient
+      and notice.duty.applies(report)
+      and runs_from(notice, report.known_at)
+  }
+
+  duties = Duty.all.filter(duty => duty.recipient == recipient and duty.applies(report))
+  urgent = try duties.min_by(duty => duty.hours)
+  Notice { recipient, duty: urgent, due: report.known_at.map(known => known + 1h * urgent.hours) }
+}
+
+spec fn runs_from(notice: Notice, known_at: Moment?) -> Bool {
+  if known_at is some(known) {
+    notice.due == known + 1h * notice.duty.hours
+  } else {
+    notice.due is none
+  }
+}
+
+// Everyone who must be told, with the most urgent first.
+pub fn notices_of(report: Report) -> List<Notice> {
+  claim every notice in result {
+    runs_from(notice, report.known_at) and notice.duty.applies(report)
+  }
+
+  claim every recipient: Recipient {
+    if notice_for(report, recipient) is some(notice) { result.has(notice) }
+  }
+
+  claim every i in 1..result.size { result[i - 1].duty.hours <= result[i].duty.hours }
+
+  Recipient.all
+    .filter_map(recipient => notice_for(report, recipient))
+    .sorted_by(notice => notice.duty.hours)
+}
+
+// When someone was told, and how the incident was rated when that was recorded.
+pub data Told { at: Moment, severity: Severity }
+
+pub type Standing =
+  | undated
+  | open(left: Duration)
+  | overdue(by: Duration)
+  | told
+  | told_late(by: Duration)
+
+pub fn Notice.standing(self, report: Report, now: Moment) -> Standing {
+  if report.told.get(@recipient) is some(told) {
+    return if @due is some(due) and told.at > due { :told_late(told.at - due) } else { :told }
+  }
+
+  due = @due else return :undated
+  if now > due { :overdue(now - due) } else { :open(due - now) }
+}
+
+// The notices that nobody has marked as given, with the most urgent first.
+pub fn outstanding_notices(report: Report) -> List<Notice> {
+  notices_of(report).filter(notice => not report.told.has(notice.recipient))
+}

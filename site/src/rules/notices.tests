@@ -1,0 +1,57 @@
+import time
+import ./report { Damage, Person }
+
+fn at(text: Str) -> Moment { time.parse("{text}:00Z") else panic("not a time") }
+
+fn with_person(person: Person) -> Report {
+  var report = Report {}
+  report.people[1] = person
+  report
+}
+
+fn hours(report: Report) -> Text {
+  notices_of(report).map(notice => "{notice.recipient.name} {notice.duty.hours}").join(", ")
+}
+
+expect hours(Report {}) == "site_manager 24, committee 168"
+
+test "a death brings each recipient's shortest deadline" {
+  expect hours(with_person(Person { harm: :died }))
+    == "site_manager 1, family 2, director 4, regulator 8, human_resources 48, insurer 72, committee 72, staff 168"
+}
+
+test "who is told depends on who was hurt, and how badly" {
+  expect hours(with_person(Person { harm: :first_aid })) == "site_manager 24, committee 168"
+  expect hours(with_person(Person { harm: :treated }))
+    == "site_manager 24, human_resources 48, committee 168, staff 168"
+  expect hours(with_person(Person { harm: :time_off, relation: :contractor }))
+    == "site_manager 24, contractor 24, insurer 72, committee 168, staff 168"
+  expect hours(with_person(Person { harm: :admitted, relation: :visitor }))
+    == "site_manager 1, family 2, regulator 24, insurer 48, committee 72, staff 168"
+  expect hours(with_person(Person { relation: each(:visitor, :contractor) })) == hours(Report {})
+}
+
+test "a spill and costly damage have notices of their own" {
+  expect hours(Report { hazards: [:chemical] })
+    == "site_manager 1, environment 24, committee 72, staff 168"
+  expect hours(Report { damage: [Damage { id: 1, cost: 2500 }] })
+    == "site_manager 24, insurer 120, committee 168, staff 168"
+  expect hours(Report { damage: [Damage { id: 1, cost: 2499.99 }] }) == hours(Report {})
+}
+
+test "a deadline runs from when the incident became known, and not from when it happened" {
+  var report = Report { happened_at: at("2027-01-01T09:00") }
+  expect notices_of(report)[0].standing(report, at("2027-03-01T00:00")) == :undated
+
+  report.known_at = at("2027-01-04T08:00")
+  notice = notices_of(report)[0]
+  expect notice.due == at("2027-01-05T08:00")
+  expect notice.standing(report, at("2027-01-05T08:00")) == :open(0s)
+  expect notice.standing(report, at("2027-01-07T08:00")) == :overdue(48h)
+
+  report.told[:site_manager] = Told { at: at("2027-01-05T08:00"), severity: :near_miss }
+  expect notice.standing(report, at("2027-03-01T00:00")) == :told
+  report.told[:site_manager].at = at("2027-01-05T08:01")
+  expect notice.standing(report, at("2027-03-01T00:00")) == :told_late(1m)
+  expect outstanding_notices(report).map(other => other.recipient) == [:committee]
+}
