@@ -1,0 +1,118 @@
+// Cuts text into words, so that a name is recognized however it was typed.
+import text_search
+import unicode
+
+// A word, or the gap between two words. A word's key ignores case and accents, and a gap's is
+// empty.
+pub data Token { text: Text, key: Text }
+
+pub fn Token.is_word(self) -> Bool { not @key.is_empty() }
+
+pub fn Token.is_capitalized(self) -> Bool {
+  @text.chars.list().first() is some(first) and unicode.is_upper(first)
+}
+
+pub fn Token.is_lower_case(self) -> Bool {
+  @text.chars.list().first() is some(first) and unicode.is_lower(first)
+}
+
+// A `lone` character is a word by itself, and an `attached` one joins whatever comes before it.
+type Kind = letter | digit | lone | attached | gap
+
+const zero_width_space = '\u{200b}'
+
+fn is_apostrophe(char: Char) -> Bool { char is '\'' | '’' | 'ʼ' }
+
+// These scripts put no space after a name, so one can end at any character.
+fn is_unspaced(char: Char) -> Bool {
+  unicode.script(char) is :han | :hiragana | :katakana | :hangul | :thai | :lao | :khmer | :myanmar
+}
+
+fn kind_of(char: Char) -> Kind {
+  if char is 'a'..='z' | 'A'..='Z' { return :letter }
+  if unicode.is_digit(char) { return :digit }
+  if Int(char) < 128 or is_apostrophe(char) or char == zero_width_space { return :gap }
+  if unicode.mark_category(char) is not none or unicode.is_default_ignorable(char) {
+    return :attached
+  }
+
+  if is_unspaced(char) or unicode.category(char) == :other_symbol { return :lone }
+  if unicode.is_word_char(char) { :letter } else { :gap }
+}
+
+// Returns the single letter that ends a word after this apostrophe, such as the s of "Dana's".
+fn ending_after(chars: [Char], at: Int) -> Char? {
+  if not is_apostrophe(try chars.get(at)) or kind_of(try chars.get(at - 1)) == :gap { return none }
+  if chars.get(at + 2) is some(next) and kind_of(next) == :letter { return none }
+  (try chars.get(at + 1)).lower_ascii()
+}
+
+// "Don's" has the word "Don" and no other, but "don't" is one word that isn't about Don.
+fn kind_at(chars: [Char], at: Size) -> Kind {
+  if ending_after(chars, at) == 't' { return :attached }
+  if ending_after(chars, at - 1) is some('s' | 'd' | 'm') { return :gap }
+  kind_of(chars[at])
+}
+
+fn key_of(word: Str) -> Text {
+  if word.bytes.all(byte => byte < 128) { return word.lower_ascii() }
+
+  var visible = ""
+  for char in word.chars {
+    if is_apostrophe(char) {
+      visible.push('\'')
+    } else if not unicode.is_default_ignorable(char) {
+      visible.push_char(char)
+    }
+  }
+
+  text_search.fold(unicode.fold_full(unicode.nfkc(visible)))
+}
+
+fn token_of(text: Str, kind: Kind) -> Token {
+  Token { text, key: if kind == :gap { "" } else { key_of(text) } }
+}
+
+// The tokens' texts, in order, make up the whole text.
+pub fn tokens_of(text: Str) -> List<Token> {
+  chars = text.chars.list()
+  var tokens = List<Token>(), run = "", run_kind = Kind.gap
+  for at, char in chars {
+    kind = kind_at(chars, at)
+    if kind == :lone or (kind != :attached and kind != run_kind) {
+      if not run.is_empty() { tokens.push(token_of(run, run_kind)) }
+      (run, run_kind) = ("", kind)
+    }
+
+    run.push_char(char)
+  }
+
+  if not run.is_empty() { tokens.push(token_of(run, run_kind)) }
+  tokens
+}
+
+pub fn text_of(tokens: [Token]) -> Text { tokens.map(token => token.text).join("") }
+
+// The keys of some words, in order.
+pub type Phrase = List<Text>
+
+pub fn words_of(text: Str) -> Phrase {
+  tokens_of(text).filter(token => token.is_word()).map(token => token.key)
+}
+
+// Returns a place where the phrase begins among the words. An empty phrase is nowhere.
+pub fn find_phrase(words: [Text], phrase: [Text]) -> Size? {
+  claim (result is none) == not has_phrase(words, phrase)
+
+  if phrase.is_empty() { return none }
+  for at in 0..words.size - phrase.size + 1 {
+    if words[at..at + phrase.size] == phrase { return at }
+  }
+
+  none
+}
+
+pub spec fn has_phrase(words: [Text], phrase: [Text]) -> Bool {
+  phrase.size > 0
+    and any at in 0..words.size - phrase.size + 1 { words[at..at + phrase.size] == phrase }
+}
