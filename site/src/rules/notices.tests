@@ -1,13 +1,7 @@
-import time
+import ./helpers { at, listing }
 import ./report { Damage, Person }
 
-fn at(text: Str) -> Moment { time.parse("{text}:00Z") else panic("not a time") }
-
-fn with_person(person: Person) -> Report {
-  var report = Report {}
-  report.people[1] = person
-  report
-}
+fn with_person(person: Person) -> Report { listing([person]) }
 
 fn hours(report: Report) -> Text {
   notices_of(report).map(notice => "{notice.recipient.name} {notice.duty.hours}").join(", ")

@@ -74,6 +74,15 @@ pub fn Report.hurt_people(self) -> List<PersonNumber> {
   @people.keys().filter(number => @people.get(number) is some(person) and person.harm != :unhurt)
 }
 
+pub fn Report.listed_names(self) -> List<Text> {
+  claim every _, person in @people {
+    result.has(person.name) and every nickname in person.nicknames { result.has(nickname) }
+  }
+
+  @people.values().map(person => person.name)
+    + @people.values().flat_map(person => person.nicknames)
+}
+
 pub fn Damage.cents(self) -> i128 {
   if @cost is some(cost) { i128(cost.units) } else { 0 }
 }

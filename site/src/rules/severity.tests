@@ -1,10 +1,7 @@
+import ./helpers { listing }
 import ./report { Cost, Damage, Hazard, Person }
 
-fn with_harms(harms: [Harm]) -> Report {
-  var report = Report {}
-  for i, harm in harms { report.people[i + 1] = Person { harm } }
-  report
-}
+fn with_harms(harms: [Harm]) -> Report { listing(harms.map(harm => Person { harm })) }
 
 fn with_costs(costs: [Cost]) -> Report {
   var report = Report {}

@@ -97,6 +97,8 @@ pub fn text_of(tokens: [Token]) -> Text { tokens.map(token => token.text).join("
 pub type Phrase = List<Text>
 
 pub fn words_of(text: Str) -> Phrase {
+  claim if text.is_empty() { result.is_empty() }
+
   tokens_of(text).filter(token => token.is_word()).map(token => token.key)
 }
 
