@@ -1,0 +1,156 @@
+// Finds the listed people in a text, and says which matches are uncertain.
+import unicode
+import ./english
+import ./likeness { resembles }
+import ./report { PersonNumber }
+import ./roster { Form, Roster }
+import ./withheld { is_initial }
+import ./words { Token, text_of, tokens_of }
+
+pub table Doubt | explanation: Str {
+  shared        | "More than one listed person goes by this."
+  similar       | "This is close to a listed name."
+  initials      | "These are a listed person's initials."
+  ordinary      | "This is a listed name, but could be an ordinary word."
+  namesake      | "The next word could be someone else's surname."
+}
+
+// `before` and `after` are the rest of the sentence.
+pub data Mention {
+  before: Text,
+  text: Text,
+  after: Text,
+  candidates: List<PersonNumber>,
+  doubt: Doubt?,
+}
+
+pub type Segment = prose(Text) | mention(Mention)
+
+// A form that fits the tokens up to `end`.
+data Fit { person: PersonNumber, end: Int, doubt: Doubt? }
+
+// The segments' texts, in order, make up the whole text.
+pub fn segments_of(text: Str, roster: Roster) -> List<Segment> {
+  tokens = tokens_of(text)
+  var segments = List<Segment>(), done = 0
+  for start in 0..tokens.size {
+    if start < done { continue }
+    fits = best_fits(tokens, start, roster)
+    if fits.is_empty() { continue }
+    if done < start { segments.push(:prose(text_of(tokens[done..start]))) }
+    segments.push(:mention(mention_of(tokens, start, fits, roster)))
+    done = fits[0].end
+  }
+
+  if done < tokens.size { segments.push(:prose(text_of(tokens[done..]))) }
+  segments
+}
+
+// The longest forms win, and among those, the ones that are spelled exactly.
+fn best_fits(tokens: [Token], start: Int, roster: Roster) -> List<Fit> {
+  token = tokens[start]
+  if not token.is_word() { return [] }
+
+  var fits = List<Fit>()
+  for first in roster.names.filter(name => resembles(token, name)) + [token.key] {
+    forms = roster.forms.get(first) else continue
+    fits.append(forms.filter_map(form => fit_of(form, tokens, start)))
+  }
+
+  best = fits.map(fit => fit.rank()).max() else return []
+  fits.filter(fit => fit.rank() == best)
+}
+
+fn Fit.rank(self) -> (Int, Bool) { (@end, @doubt is none) }
+
+fn fit_of(form: Form, tokens: [Token], start: Int) -> Fit? {
+  var end = start
+  var doubt: Doubt? = if form.is_initials { :initials } else { none }
+  for i, word in form.words {
+    if i > 0 and is_gap_in_name(tokens, end) { end += 1 }
+    token = try tokens.get(end)
+    if form.is_initials and token.text != unicode.upper(token.text) { return none }
+    if token.text == "a" and form.words.size > 1 { return none }
+    if token.key != word {
+      // "Sam turned" is Sam and a verb, even if he's Sam Turner.
+      if token.is_lower_case() != tokens[start].is_lower_case() or not resembles(token, word) {
+        return none
+      }
+
+      doubt = :similar
+    }
+
+    end += 1
+  }
+
+  Fit { person: form.person, end, doubt }
+}
+
+fn is_gap_in_name(tokens: [Token], at: Int) -> Bool {
+  gap = tokens.get(at) else return false
+  if gap.is_word() or gap.text.has('\n') { return false }
+  unicode.trim(gap.text) is "" | "-" | "'" | "’" or is_abbreviation_dot(tokens, at)
+}
+
+fn is_abbreviation_dot(tokens: [Token], at: Int) -> Bool {
+  word = tokens.get(at - 1) else return false
+  tokens[at].text.trim() == "."
+    and word.is_capitalized()
+    and (is_initial(word.key) or word.key is "mr" | "mrs" | "ms" | "dr")
+}
+
+fn ends_sentence(tokens: [Token], at: Int) -> Bool {
+  text = tokens[at].text
+  text.has('\n')
+    or (text.bytes.any(byte => byte is '.' | '!' | '?')
+      and text.has(' ')
+      and not is_abbreviation_dot(tokens, at))
+}
+
+fn mention_of(tokens: [Token], start: Int, fits: [Fit], roster: Roster) -> Mention {
+  end = fits[0].end
+  var from = start, to = end
+  while from > 0 and not ends_sentence(tokens, from - 1) { from -= 1 }
+  while to < tokens.size and not ends_sentence(tokens, to - 1) { to += 1 }
+
+  (before, words, after) = (tokens[from..start], tokens[start..end], tokens[end..to])
+  candidates = Map.of(fits, fit => (fit.person, true)).keys().sorted()
+  doubt: Doubt? = if fits[0].doubt is some(found) {
+    found
+  } else if candidates.size > 1 {
+    :shared
+  } else if words.count(word => roster.names.has(word.key)) > 1 {
+    none
+  } else {
+    doubt_of_one_word(before, words, after)
+  }
+
+  Mention {
+    before: text_of(before),
+    text: text_of(words),
+    after: text_of(after).trim_end(),
+    candidates,
+    doubt,
+  }
+}
+
+// A match that rests on one telling word is only certain if its sentence suggests nothing else.
+fn doubt_of_one_word(before: [Token], words: [Token], after: [Token]) -> Doubt? {
+  if words[words.size - 1].is_lower_case() { return :ordinary }
+  [word] = words else return none
+  if english.calendar_words.has(word.key) { return :ordinary }
+
+  begins_sentence = not before.any(token => token.is_word())
+  is_everyday = english.everyday_names.has(word.key) or english.common_words.has(word.key)
+  if is_everyday and (begins_sentence or word.text == unicode.upper(word.text)) { return :ordinary }
+
+  [gap, next, ..] = after else return none
+  if gap.text == " " and could_be_name(next) { :namesake } else { none }
+}
+
+pub fn could_be_name(token: Token) -> Bool {
+  token.is_capitalized()
+    and token.text != unicode.upper(token.text)
+    and not english.common_words.has(token.key)
+    and not english.calendar_words.has(token.key)
+}

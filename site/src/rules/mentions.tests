@@ -1,0 +1,56 @@
+import ./helpers { listing }
+import ./report { Person }
+
+fn crew() -> Roster {
+  Roster(listing([
+    Person { name: "Sam Okafor", nicknames: ["Sammy", "Big Sam"] },
+    Person { name: "Turner, Sam" },
+    Person { name: "Mary-Jane O'Neil", nicknames: ["M.J.", "the Hammer"] },
+    Person { name: "Will May" },
+    Person { name: "Robert Adams" },
+  ]))
+}
+
+// Writes each mention as <text candidates doubt>.
+fn marked(text: Str) -> Text {
+  segments_of(text, crew())
+    .map(segment => match segment {
+      :prose(prose) => prose
+      :mention(found) => {
+        doubt = if found.doubt is some(why) { " {why.name}" } else { "" }
+        "<{found.text} {found.candidates.map(number => "{number}").join("/")}{doubt}>"
+      }
+    })
+    .join("")
+}
+
+test "a name is found whole, in the forms that people write" {
+  expect marked("Sam Okafor's cart hit SAM TURNER.") == "<Sam Okafor 1>'s cart hit <SAM TURNER 2>."
+  expect marked("Big Sam, Sam T. and S. Okafor") == "<Big Sam 1>, <Sam T 2>. and <S. Okafor 1>"
+  expect marked("Ms. O’Neil is Mary O'Neil, or M.J.")
+    == "<Ms. O’Neil 3> is <Mary O'Neil 3>, or <M.J 3>."
+  expect marked("sam okafor told Will") == "<sam okafor 1> told <Will 4>"
+}
+
+test "an uncertain match says why" {
+  expect marked("Sam fell") == "<Sam 1/2 shared> fell"
+  expect marked("Sam Okafur and Bob Adams") == "<Sam Okafur 1 similar> and <Bob Adams 5 similar>"
+  expect marked("so SO and R.A. signed") == "so <SO 1 initials> and <R.A 5 initials>. signed"
+  expect marked("It will hold. Will it, in May?")
+    == "It <will 4 ordinary> hold. <Will 4 ordinary> it, in <May 4 ordinary>?"
+  expect marked("He dropped the hammer") == "He dropped <the hammer 3 ordinary>"
+  expect marked("Robert Jones came") == "<Robert 5 namesake> Jones came"
+}
+
+test "a match doesn't swallow its neighbors" {
+  expect marked("Sam turned") == "<Sam 1/2 shared> <turned 2 similar>"
+  expect marked("I gave Robert a big box") == "I gave <Robert 5> a big box"
+  expect marked("I saw Sam. Okafor left.") == "I saw <Sam 1/2 shared>. <Okafor 1> left."
+  expect marked("Robert, Sammy\nOkafor") == "<Robert 5>, <Sammy 1>\n<Okafor 1>"
+}
+
+test "a mention comes with the rest of its sentence" {
+  :mention(found) = segments_of("In aisle 7. Dr. Li saw Sam lift 2.5 kg. It fell.", crew())[1]
+    else panic("no mention")
+  expect (found.before, found.after) == ("Dr. Li saw ", " lift 2.5 kg.")
+}

@@ -1,0 +1,83 @@
+// The ways in which the listed people might be written about.
+import ./report { Person, PersonNumber, Report }
+import ./withheld { telling_words }
+import ./words { Phrase, words_of }
+
+pub data Form { person: PersonNumber, words: Phrase, is_initials: Bool = false }
+
+// `forms` is keyed by each form's first word, and `names` has everyone's telling words.
+pub type Roster {
+  pub readonly forms: Map<Text, List<Form>> = Map(),
+  pub readonly names: List<Text> = [],
+}
+
+// This is enough for "van der Berg". A longer stretch of a name is found in several parts.
+const longest_part = 3
+const courtesy_titles: List<Phrase> = [["mr"], ["mrs"], ["ms"], ["dr"]]
+
+pub fn Roster.new(report: Report) -> Roster {
+  var roster = Roster {}
+  for number, person in report.people {
+    roster.names.extend(telling_words(person))
+    for words in spellings(person) { roster.add(Form { person: number, words }) }
+    for words in initials(person) {
+      roster.add(Form { person: number, words, is_initials: true })
+    }
+  }
+
+  roster
+}
+
+fn Roster.add(edit self, form: Form) {
+  if form.words.first() is some(first) { @forms.get_or_insert(first, []).push(form) }
+}
+
+// "Okafor, Sam" is spoken of as Sam Okafor.
+fn spoken_name(person: Person) -> Phrase {
+  (before, after) = person.name.cut(',')
+  words_of(after else "") + words_of(before)
+}
+
+fn spellings(person: Person) -> List<Phrase> {
+  nicknames = person.nicknames.map(nickname => words_of(nickname))
+  name = spoken_name(person)
+  telling = telling_words(person)
+  shorter =
+    parts_of(name) + nicknames.flat_map(nickname => parts_of(nickname)) + pairings(name, nicknames)
+  nicknames
+    + [words_of(person.name)]
+    + shorter.filter(words => words.any(word => telling.has(word)))
+}
+
+// No part ends in "the", which would be lost from "I gave Mike the keys".
+fn parts_of(name: Phrase) -> List<Phrase> {
+  var parts = List<Phrase>()
+  for start in 0..name.size {
+    for end in start + 1..=min(start + longest_part, name.size) {
+      if name[end - 1] is not "the" | "of" | "and" { parts.push(name[start..end]) }
+    }
+  }
+
+  parts
+}
+
+// These are forms such as "Sam O.", "S. Okafor", "Mr. Okafor" and "Sammy Okafor".
+fn pairings(name: Phrase, nicknames: List<Phrase>) -> List<Phrase> {
+  [first, .., last] = name else return []
+  var pairs = List<Phrase>()
+  if initial_of(last) != "i" { pairs.push([first, initial_of(last)]) }
+
+  given: List<Phrase> = [[first], [initial_of(first)]]
+  for lead in given + nicknames + courtesy_titles {
+    for start in max(1, name.size - longest_part)..name.size { pairs.push(lead + name[start..]) }
+  }
+
+  pairs
+}
+
+fn initials(person: Person) -> List<Phrase> {
+  [first, .., last] = spoken_name(person).map(word => initial_of(word)) else return []
+  [[first, last], [first + last]]
+}
+
+fn initial_of(word: Str) -> Text { "{word.chars.list()[0]}" }
