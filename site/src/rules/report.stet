@@ -1,5 +1,7 @@
 // The facts that a supervisor records. The severity, the notices and the copies are all worked out
 // from these.
+import time
+import ./answers { Answer }
 import ./notices { Recipient, Told }
 
 // A person's number is theirs for good, and isn't given out again if they're removed.
@@ -56,6 +58,14 @@ pub data Person {
 pub data Event { key id: Int, text: Text = "" }
 pub data Damage { key id: Int, item: Text = "", cost: Cost? = none }
 
+pub data FollowUp {
+  key id: Int,
+  text: Text = "",
+  owner: PersonNumber? = none,
+  due: time.Date? = none,
+  is_done: Bool = false,
+}
+
 pub data Report {
   title: Text = "",
   place: Text = "",
@@ -65,9 +75,43 @@ pub data Report {
   hazards: List<Hazard> = [],
   people: Map<PersonNumber, Person> = Map(),
   people_added: Size = 0,
+  author: PersonNumber? = none,
   events: List<Event> = [],
   damage: List<Damage> = [],
+  cause: Text = "",
+  follow_ups: List<FollowUp> = [],
+  rows_added: Size = 0,
+  answers: List<Answer> = [],
   told: Map<Recipient, Told> = Map(),
+}
+
+// Events, damage and follow-ups never reuse an id, so a new row can't inherit an old one's answers.
+pub fn Report.new_row_id(edit self) -> Int {
+  @rows_added += 1
+  @rows_added
+}
+
+pub fn Report.add_person(edit self, person: Person) -> ignorable PersonNumber {
+  claim result > old @people_added and @people_added == result
+  claim @people.get(result) == person
+  claim every number, other in old @people { @people.get(number) == other }
+
+  number = max(@people_added, @people.keys().max() else 0) + 1
+  @people_added = number
+  @people[number] = person
+  number
+}
+
+pub fn Report.remove_person(edit self, removed: PersonNumber) {
+  claim not @people.has(removed) and @people_added == old @people_added
+  claim every number, other in old @people { number == removed or @people.get(number) == other }
+
+  @people.retain((number, _) => number != removed)
+  @answers.retain(answer => answer.meaning != :person(removed))
+  if @author == removed { @author = none }
+  for edit follow_up in @follow_ups {
+    if follow_up.owner == removed { follow_up.owner = none }
+  }
 }
 
 pub fn Report.hurt_people(self) -> List<PersonNumber> {

@@ -1,0 +1,110 @@
+// Reads the report's free text, and joins each mention to what the supervisor has said about it.
+import ./mentions { Mention, could_be_name, segments_of }
+import ./report { PersonNumber, Report }
+import ./roster { Roster }
+import ./words { tokens_of }
+
+// The free text that goes into a shared copy. A row is known by its id.
+pub type Source = title | place | event(Int) | damage(Int) | cause | follow_up(Int)
+
+// An answer is tied to the exact sentence that it was given for, and to who could have been meant.
+// If either changes, the question is asked again. `repeat` tells identical sentences apart.
+pub data Spot { source: Source, mention: Mention, repeat: Int }
+
+// `wording` is for something that isn't a person, and holds what a shared copy says there.
+pub type Meaning = person(PersonNumber) | unlisted | wording(Text)
+
+pub data Answer { spot: Spot, meaning: Meaning }
+
+// `meaning` is none while the match is uncertain and unanswered.
+pub data Match { spot: Spot, meaning: Meaning? }
+
+pub type Part = prose(Text) | name(Match)
+pub data Passage { key source: Source, heading: Text, parts: List<Part> }
+
+fn free_texts(report: Report) -> List<(Source, Text, Text)> {
+  var texts: List<(Source, Text, Text)> = [
+    (:title, "Title", report.title),
+    (:place, "Place", report.place),
+  ]
+  for i, event in report.events { texts.push((:event(event.id), "Event {i + 1}", event.text)) }
+  for i, damage in report.damage {
+    texts.push((:damage(damage.id), "Damage {i + 1}", damage.item))
+  }
+
+  texts.push((:cause, "Cause", report.cause))
+  for i, row in report.follow_ups { texts.push((:follow_up(row.id), "Action {i + 1}", row.text)) }
+  texts
+}
+
+// There's a passage for each free text that isn't blank.
+pub fn passages_of(report: Report) -> List<Passage> {
+  roster = Roster(report)
+  var passages = List<Passage>()
+  for (source, heading, text) in free_texts(report) {
+    if not text.is_blank() {
+      passages.push(Passage { source, heading, parts: parts_of(text, source, report, roster) })
+    }
+  }
+
+  passages
+}
+
+fn parts_of(text: Str, source: Source, report: Report, roster: Roster) -> List<Part> {
+  var parts = List<Part>(), seen = List<Mention>()
+  for segment in segments_of(text.trim(), roster) {
+    match segment {
+      :prose(prose) => parts.push(:prose(prose))
+      :mention(mention) => {
+        spot = Spot { source, mention, repeat: seen.count(earlier => earlier == mention) }
+        seen.push(mention)
+        parts.push(:name(Match { spot, meaning: meaning_of(spot, report.answers) }))
+      }
+    }
+  }
+
+  parts
+}
+
+fn meaning_of(spot: Spot, answers: [Answer]) -> Meaning? {
+  // An uncertain match is never settled by a guess.
+  claim if spot.mention.doubt is not none and result is some(meaning) {
+    answers.has(Answer { spot, meaning })
+  }
+
+  if answers.first_where(answer => answer.spot == spot) is some(answer) { return answer.meaning }
+  if spot.mention.doubt is not none { return none }
+  :person(try spot.mention.candidates.first())
+}
+
+pub fn Passage.matches(self) -> List<Match> {
+  @parts.filter_map(part => if part is :name(found) { some(found) } else { none })
+}
+
+pub fn open_question_count(passages: [Passage]) -> Int {
+  passages.sum(passage => passage.matches().count(found => found.meaning is none))
+}
+
+// This also drops the answers about sentences that are no longer in the report.
+pub fn answer(edit report: Report, spot: Spot, meaning: Meaning) {
+  spots = passages_of(report).flat_map(passage => passage.matches()).map(found => found.spot)
+  report.answers.retain(given => given.spot != spot and spots.has(given.spot))
+  report.answers.push(Answer { spot, meaning })
+}
+
+// Capitalized words that match nobody, and so will be printed. One may be a person who was left off
+// the list. Titles and instructions seldom begin with a name, so their first words are skipped.
+pub fn unmatched_capitals(passages: [Passage]) -> List<Text> {
+  var words = List<Text>()
+  for passage in passages {
+    for place, part in passage.parts {
+      :prose(prose) = part else continue
+      for at, token in tokens_of(prose) {
+        if place == 0 and at == 0 and passage.source is not :event(_) | :cause { continue }
+        if could_be_name(token) and not words.has(token.text) { words.push(token.text) }
+      }
+    }
+  }
+
+  words
+}

@@ -1,0 +1,62 @@
+import ./example { example_report }
+import ./helpers { at, listing }
+import ./report { Event, Person }
+
+fn two_sams(text: Str) -> Report {
+  people = listing([Person { name: "Sam Okafor" }, Person { name: "Sam Reyes" }])
+  Report { ..people, events: [Event { id: 1, text }] }
+}
+
+fn matches(report: Report) -> List<Match> {
+  passages_of(report).flat_map(passage => passage.matches())
+}
+
+fn meanings(report: Report) -> List<Meaning?> { matches(report).map(found => found.meaning) }
+
+fn settle(edit report: Report, position: Int, meaning: Meaning) {
+  spot = matches(report)[position].spot
+  answer(edit report, spot, meaning)
+}
+
+test "the example asks about a shared nickname, a slip and an ordinary word" {
+  report = example_report(at("2027-01-08T09:00"))
+  expect matches(report)
+      .filter(found => found.meaning is none)
+      .map(found => found.spot.mention.text)
+    == ["Sam", "Martha", "Mark"]
+  expect open_question_count(passages_of(report)) == 3
+  expect unmatched_capitals(passages_of(report)) == ["Falling"]
+}
+
+test "an answer settles one mention, even among identical sentences, and can be changed" {
+  var report = two_sams("Sam fell. Sam fell.")
+  settle(edit report, 1, :person(2))
+  expect meanings(report) == [none, :person(2)]
+  settle(edit report, 1, :unlisted)
+  expect meanings(report) == [none, :unlisted]
+}
+
+test "an answer follows its sentence, and lapses when that's reworded" {
+  var report = two_sams("Sam fell.")
+  settle(edit report, 0, :person(2))
+  report.events[0].text = "Sam pushed. Sam fell. It hurt."
+  expect meanings(report) == [none, :person(2)]
+  report.events[0].text = "Sam jumped."
+  expect meanings(report) == [none]
+}
+
+test "listing another Sam asks the question again" {
+  var report = two_sams("Sam fell.")
+  settle(edit report, 0, :person(2))
+  report.add_person(Person { name: "Sam Li" })
+  expect meanings(report) == [none]
+}
+
+test "an answer goes with the person that it names" {
+  var report = two_sams("Sam fell.")
+  number = report.add_person(Person { name: "Ann Li" })
+  settle(edit report, 0, :person(number))
+  report.remove_person(number)
+  expect meanings(report) == [none]
+  expect report.add_person(Person {}) == 4
+}
