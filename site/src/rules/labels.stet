@@ -1,11 +1,24 @@
 // What each person is called in a shared copy.
 import unicode
-import ./report { PersonNumber }
+import ./report { PersonNumber, Report }
 import ./withheld { Withheld }
+
+pub fn labels_of(report: Report) -> Map<PersonNumber, Text> {
+  claim every number, _ in report.people { result.has(number) }
+  claim every number, label in result { number_in(label) == some(Int(number)) }
+  claim every one, label in result {
+    every other, other_label in result { one == other or label != other_label }
+  }
+
+  withheld = Withheld(report)
+  var labels = Map<PersonNumber, Text>()
+  for number, person in report.people { labels[number] = label_of(withheld, number, person.role) }
+  labels
+}
 
 // A label is a role and the person's own number, as in "Picker 2". A role can give a name away, as
 // when the cook is Ann Cook, so there are plainer labels to fall back on.
-pub fn label_of(withheld: Withheld, number: PersonNumber, role: Str) -> Text {
+fn label_of(withheld: Withheld, number: PersonNumber, role: Str) -> Text {
   claim number_in(result) == some(Int(number))
 
   for noun in [unicode.trim(role), "Person", "#"] {
@@ -20,14 +33,4 @@ pub fn label_of(withheld: Withheld, number: PersonNumber, role: Str) -> Text {
 // Reads a person's number back from their label.
 spec fn number_in(label: [u8]) -> Int? {
   if label.cut_last(' ').1 is some(digits) { parsed_int(digits) } else { label.size }
-}
-
-pub proof fn labels_are_distinct(
-  withheld: Withheld,
-  one: PersonNumber,
-  other: PersonNumber,
-  roles: (Text, Text),
-) {
-  require one != other
-  claim label_of(withheld, one, roles.0) != label_of(withheld, other, roles.1)
 }

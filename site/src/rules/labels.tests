@@ -1,10 +1,7 @@
 import ./helpers { listing }
 import ./report { Person }
 
-fn labels(people: [Person]) -> List<Text> {
-  report = listing(people)
-  report.people.map((number, person) => label_of(Withheld(report), number, person.role))
-}
+fn labels(people: [Person]) -> List<Text> { labels_of(listing(people)).values() }
 
 test "people who share a role, or have none, are told apart" {
   expect labels([Person { role: "Picker" }, Person { role: " Picker " }, Person {}])

@@ -118,6 +118,14 @@ pub fn Report.hurt_people(self) -> List<PersonNumber> {
   @people.keys().filter(number => @people.get(number) is some(person) and person.harm != :unhurt)
 }
 
+pub fn Report.name_of(self, number: PersonNumber) -> Text {
+  if @people.get(number) is some(person) and not person.name.is_blank() {
+    return person.name.trim()
+  }
+
+  "Person {number}"
+}
+
 pub fn Report.listed_names(self) -> List<Text> {
   claim every _, person in @people {
     result.has(person.name) and every nickname in person.nicknames { result.has(nickname) }

@@ -1,0 +1,207 @@
+// Chooses what each reader gets, and words it. A draft for a shared copy has labels in place of the
+// names that were found, but hasn't been censored, so only copies.stet should ask for one.
+import ./answers { Match, Passage, Source, open_question_count, passages_of }
+import ./copies { Reader }
+import ./formats { dollars, timestamp }
+import ./labels { labels_of }
+import ./lines { Layout, Line, Piece, Row }
+import ./notices { notices_of }
+import ./report { Person, PersonNumber, Report }
+import ./severity { deciding_grounds, severity_of }
+
+type Draft {
+  reader: Reader,
+  report: read Report,
+  passages: List<Passage>,
+  labels: Map<PersonNumber, Text>,
+}
+
+pub fn draft(reader: Reader, report: Report, offset_at: fn(Moment) -> Duration) -> List<Row> {
+  sheet = Draft { reader, report, passages: passages_of(report), labels: labels_of(report) }
+  var rows = sheet.opening() + sheet.facts(offset_at)
+  if reader != :board { rows += section("People", sheet.people()) }
+  rows += section("What happened", sheet.events())
+  if reader != :board { rows += section("Damage", sheet.damage()) }
+  rows += section("Why it happened", sheet.cause())
+  rows += section("Follow-up", sheet.follow_ups())
+  if reader == :record { rows += section("Notices", sheet.notices(offset_at)) }
+  rows + [sheet.footnote()]
+}
+
+fn plain_row(layout: Layout, text: Str) -> Row { Row { layout, line: Line.plain(text) } }
+
+fn fact(caption: Str, value: Line) -> Row { Row { layout: :fact, line: value.after("{caption}:") } }
+
+fn step(index: Int, line: Line) -> Row { Row { layout: :step, line: line.after("{index + 1}.") } }
+
+fn section(heading: Str, rows: List<Row>) -> List<Row> {
+  if rows.is_empty() { [] } else { [plain_row(:heading, heading)] + rows }
+}
+
+fn Draft.opening(self) -> List<Row> {
+  title = @free_text(:title) else Line.plain("Untitled incident")
+  var rows: List<Row> = [
+    plain_row(:masthead, @reader.masthead),
+    Row { layout: :title, line: title },
+  ]
+  open = open_question_count(@passages)
+  if open > 0 {
+    rows.push(plain_row(:warning, "Draft: {open.with_noun("name", "names")} still to be checked."))
+  }
+
+  rows
+}
+
+fn Draft.facts(self, offset_at: fn(Moment) -> Duration) -> List<Row> {
+  var rows: List<Row> = [fact("Severity", Line.plain(severity_of(@report).label))]
+  grounds = deciding_grounds(@report).map(ground => ground.label).join("; ")
+  if @reader != :board and not grounds.is_empty() {
+    rows.push(fact("Because", Line.plain(grounds)))
+  }
+
+  if @free_text(:place) is some(place) { rows.push(fact("Where", place)) }
+  if @report.happened_at is some(at) {
+    rows.push(fact("Happened", Line.plain(timestamp(at, offset_at(at)))))
+  }
+
+  if @reader != :board and @report.known_at is some(at) {
+    rows.push(fact("Became known", Line.plain(timestamp(at, offset_at(at)))))
+  }
+
+  hazards = @report.hazards.map(hazard => hazard.label).join("; ")
+  if not hazards.is_empty() { rows.push(fact("Hazards", Line.plain(hazards))) }
+  rows.push(fact("People hurt", Line.plain("{@report.hurt_people().size}")))
+  if @reader != :board and @report.author is some(author) {
+    rows.push(fact("Reported by", Line { pieces: [@person(author)] }))
+  }
+
+  rows
+}
+
+fn Draft.people(self) -> List<Row> {
+  @report.people.map((number, person) => {
+    var about = " {person.relation.label}. {person.involvement.label}. {person.harm.label}."
+    if @reader == :record { about += private_details(person, @labels[number]) }
+    Row { layout: :paragraph, line: Line { pieces: [@person(number), Piece { text: about }] } }
+  })
+}
+
+fn private_details(person: Person, label: Str) -> Text {
+  var details = ""
+  if person.harm != :unhurt and not person.injury.is_blank() {
+    details += "\nInjury: {person.injury.trim()}"
+  }
+
+  details += "\n"
+  if not person.role.is_blank() { details += "Role: {person.role.trim()}. " }
+  if not person.nicknames.is_empty() { details += "Known as {person.nicknames.join(", ")}. " }
+  details + "Shared copies say [{label}]."
+}
+
+fn Draft.events(self) -> List<Row> {
+  var rows = List<Row>()
+  for event in @report.events {
+    if @free_text(:event(event.id)) is some(line) { rows.push(step(rows.size, line)) }
+  }
+
+  rows
+}
+
+fn Draft.damage(self) -> List<Row> {
+  var rows = List<Row>()
+  for i, damage in @report.damage {
+    var line = @free_text(:damage(damage.id)) else Line.plain("Unnamed item")
+    cost = if damage.cost is none { "no estimate yet" } else { dollars(damage.cents()) }
+    line.pieces.push(Piece { text: " ({cost})" })
+    rows.push(step(i, line))
+  }
+
+  if @report.damage_cents() > 0 {
+    rows.push(fact("Estimated total", Line.plain(dollars(@report.damage_cents()))))
+  }
+
+  rows
+}
+
+fn Draft.cause(self) -> List<Row> {
+  line = @free_text(:cause) else return []
+  [Row { layout: :paragraph, line }]
+}
+
+fn Draft.follow_ups(self) -> List<Row> {
+  var rows = List<Row>()
+  for follow_up in @report.follow_ups {
+    var line = @free_text(:follow_up(follow_up.id)) else continue
+    line.pieces.push(Piece { text: if follow_up.is_done { "\nDone" } else { "\nTo do" } })
+    if follow_up.due is some(due) { line.pieces.push(Piece { text: " · due {due}" }) }
+    if follow_up.owner is some(owner) { line.pieces += [Piece { text: " · " }, @person(owner)] }
+    rows.push(step(rows.size, line))
+  }
+
+  rows
+}
+
+fn Draft.notices(self, offset_at: fn(Moment) -> Duration) -> List<Row> {
+  notices_of(@report).map(notice => {
+    due = if notice.due is some(at) {
+      "Due {timestamp(at, offset_at(at))}"
+    } else {
+      "No deadline yet"
+    }
+
+    told = if @report.told.get(notice.recipient) is some(given) {
+      lateness = if notice.standing(@report, given.at) is :told_late(_) { ", late" } else { "" }
+      "Told {timestamp(given.at, offset_at(given.at))}{lateness}"
+    } else {
+      "Not yet told"
+    }
+
+    fact(notice.recipient.label, Line.plain("{due}. {told}."))
+  })
+}
+
+fn Draft.footnote(self) -> Row {
+  if @reader == :record {
+    return plain_row(:footnote, "This record names people and describes injuries. Keep it private.")
+  }
+
+  plain_row(:footnote, "Names are withheld. Each numbered label stands for one person throughout.")
+}
+
+fn Draft.free_text(self, source: Source) -> Line? {
+  passage = try @passages.first_where(found => found.source == source)
+  pieces = passage.parts.map(part => match part {
+    :prose(text) => Piece { text }
+    :name(found) => if @reader == :record { @as_written(found) } else { @as_shared(found) }
+  })
+
+  Line { pieces }
+}
+
+// The record keeps the supervisor's words, and adds who was meant wherever that isn't plain.
+fn Draft.as_written(self, found: Match) -> Piece {
+  mention = found.spot.mention
+  if found.meaning is some(:person(number))
+      and (mention.doubt is not none or mention.candidates != [number]) {
+    return Piece { text: "{mention.text} [{@report.name_of(number)}]" }
+  }
+
+  Piece { text: mention.text }
+}
+
+fn Draft.as_shared(self, found: Match) -> Piece {
+  match found.meaning {
+    some(:person(number)) => @person(number)
+    some(:unlisted) => Piece { text: "[another person]", style: :blank }
+    some(:wording(text)) => Piece { text }
+    none => Piece { text: "[name?]", style: :unsure }
+  }
+}
+
+fn Draft.person(self, number: PersonNumber) -> Piece {
+  if @reader == :record {
+    return Piece { text: @report.name_of(number), style: :person(number) }
+  }
+
+  Piece { text: "[{@labels[number]}]", style: :person(number) }
+}
