@@ -6,7 +6,7 @@ import ./formats { dollars, timestamp }
 import ./labels { labels_of }
 import ./lines { Layout, Line, Piece, Row }
 import ./notices { notices_of }
-import ./report { Person, PersonNumber, Report }
+import ./report { Person, PersonNumber, Report, untitled }
 import ./severity { deciding_grounds, severity_of }
 
 type Draft {
@@ -39,7 +39,7 @@ fn section(heading: Str, rows: List<Row>) -> List<Row> {
 }
 
 fn Draft.opening(self) -> List<Row> {
-  title = @free_text(:title) else Line.plain("Untitled incident")
+  title = @free_text(:title) else Line.plain(untitled)
   var rows: List<Row> = [
     plain_row(:masthead, @reader.masthead),
     Row { layout: :title, line: title },

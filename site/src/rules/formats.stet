@@ -1,4 +1,4 @@
-// How a copy writes amounts and times.
+// How amounts and times are written.
 import time
 
 pub fn dollars(cents: i128) -> Text {
@@ -19,5 +19,30 @@ fn zone(offset: Duration) -> Text {
   "UTC{sign}{(minutes / 60).zero_pad(2)}:{(minutes % 60).zero_pad(2)}"
 }
 
+// The time that the policy allows for a notice.
+pub fn allowance(hours: Int) -> Text {
+  if hours > 72 and hours % 24 == 0 {
+    "{hours / 24} days"
+  } else {
+    hours.with_noun("hour", "hours")
+  }
+}
+
+// This rounds down, so a countdown never promises more time than there is.
+pub fn span(length: Duration) -> Text {
+  (days, hours, minutes) = (length / 24h, length / 1h % 24, length / 1m % 60)
+  if days > 0 {
+    return if hours > 0 { "{days}d {hours}h" } else { "{days}d" }
+  }
+
+  if hours > 0 {
+    return if minutes > 0 { "{hours}h {minutes}m" } else { "{hours}h" }
+  }
+
+  "{minutes}m"
+}
+
+expect [allowance(1), allowance(72), allowance(120)] == ["1 hour", "72 hours", "5 days"]
+expect [span(0s), span(61m), span(24h + 59m), span(49h)] == ["0m", "1h 1m", "1d", "2d 1h"]
 expect dollars(1_137_000) == "$11,370" and dollars(5) == "$0.05"
 expect timestamp(Moment.epoch(), -210m) == "1969-12-31 20:30 UTC-03:30"

@@ -1,5 +1,6 @@
 // The facts that a supervisor records. The severity, the notices and the copies are all worked out
 // from these.
+import json { Json }
 import time
 import ./answers { Answer }
 import ./notices { Recipient, Told }
@@ -83,6 +84,19 @@ pub data Report {
   rows_added: Size = 0,
   answers: List<Answer> = [],
   told: Map<Recipient, Told> = Map(),
+}
+
+pub Report is Json
+
+pub const untitled = "Untitled incident"
+
+pub fn Report.heading(self) -> Text {
+  if @title.is_blank() { untitled } else { @title.trim() }
+}
+
+pub fn Report.set_hazard(edit self, hazard: Hazard, has_happened: Bool) {
+  @hazards =
+    Hazard.all.filter(other => if other == hazard { has_happened } else { @hazards.has(other) })
 }
 
 // Events, damage and follow-ups never reuse an id, so a new row can't inherit an old one's answers.

@@ -1,0 +1,17 @@
+// Times that can't be right. The form points these out, and never corrects one by itself.
+import ./report { Report }
+
+pub table TimeProblem | message: Str {
+  happened_in_future  | "The time that it happened is in the future."
+  known_in_future     | "The time that it became known is in the future, which makes every deadline too late."
+  known_too_early     | "It can't have become known before it happened."
+}
+
+pub fn time_problem(report: Report, now: Moment) -> TimeProblem? {
+  if report.known_at is some(known) {
+    if known > now { return :known_in_future }
+    if report.happened_at is some(happened) and known < happened <= now { return :known_too_early }
+  }
+
+  if (try report.happened_at) > now { :happened_in_future } else { none }
+}

@@ -1,0 +1,66 @@
+// One report, as a row of steps beside a running summary. Every change is saved as it's made.
+import icons { Icon }
+import widgets/tabs
+import ../cabinet
+import ../rules/report { Report }
+import ../rules/steps { Step }
+import ./incident_step { IncidentStep }
+import ./summary { Summary }
+
+pub view Editor(id: Text, saved: Report) {
+  var report = saved
+  var step = Step.incident
+
+  task save_changes {
+    restart on @report
+
+    cabinet.save(id, @report)
+  }
+
+  task follow_other_tabs {
+    restart on cabinet.outside_changes
+
+    @report = cabinet.reports.get(id) else return
+  }
+
+  fn go_to(next: Step) {
+    @step = next
+    Window.scroll("html", 0, 0)
+    Window.focus("step-heading")
+  }
+
+  <header>
+    <a class="back" href="/"><Icon name={icons.arrow_left}/>"All reports"</a>
+    <h1>{@report.heading()}</h1>
+  </header>
+  <div class="steps">
+    <tabs.Tabs
+      id="steps"
+      aria-label="Steps"
+      items={Step.all}
+      selected={@step}
+      on.select={@step = value}
+    >
+      view label(item) { {item.label} }
+    </tabs.Tabs>
+  </div>
+  <div class="workspace">
+    <tabs.Panel id="steps" class="panel step">
+      <hgroup>
+        <h2 id="step-heading" tabindex="-1">{@step.question}</h2>
+        <p>{@step.advice()}</p>
+      </hgroup>
+      match @step {
+        :incident => <IncidentStep report={edit @report}/>
+      }
+      if Step.all.get(Int(@step) + 1) is some(next) {
+        <footer>
+          <button class="primary" on.click={go_to(next)}>
+            "Next: {next.label}"<Icon name={icons.arrow_right}/>
+          </button>
+        </footer>
+      }
+    </tabs.Panel>
+    <Summary report={@report}/>
+  </div>
+}

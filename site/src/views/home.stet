@@ -1,0 +1,57 @@
+// The first screen, which says what the page is for and lists the saved reports.
+import icons { Icon }
+import ../cabinet
+import ../clock
+import ../rules/example { example_report }
+import ../rules/report { Report }
+import ./report_list { ReportList }
+
+pub view Home() {
+  <section class="welcome">
+    <div class="stack">
+      <p class="eyebrow">"Workplace incident report"</p>
+      <h1>"Write it once. Tell the right people in time."</h1>
+      <p class="pitch">
+        "Record what happened in your own words. The form rates the incident, lists who must be told and by when, and prepares copies to share with the names taken out."
+      </p>
+      <div class="row">
+        <button class="primary" on.click={cabinet.start(Report {})}>
+          <Icon name={icons.plus}/>"Start a report"
+        </button>
+        <button on.click={cabinet.start(example_report(clock.catch_up()))}>"Try an example"</button>
+      </div>
+      <small class="row muted"><Icon name={icons.lock}/>"Everything stays in this browser."</small>
+    </div>
+    <Illustration/>
+  </section>
+  if cabinet.unreadable_count > 0 {
+    <p class="alert warning">
+      "{cabinet.unreadable_count.with_noun("saved report", "saved reports")} couldn't be read."
+    </p>
+  }
+  if not cabinet.reports.is_empty() { <ReportList/> }
+}
+
+view Illustration() {
+  <div class="illustration">
+    <figure>
+      <figcaption class="eyebrow">"You write"</figcaption>
+      <p>
+        <u>"Sammy"</u>
+        " clipped the rack, and falling cartons knocked "
+        <u>"Marta"</u>
+        " to the floor."
+      </p>
+    </figure>
+    <figure class="pinned">
+      <figcaption class="eyebrow">"The notice board reads"</figcaption>
+      <p>
+        <b>"Forklift driver 2"</b>
+        " clipped the rack, and falling cartons knocked "
+        <b>"Order picker 1"</b>
+        " to the floor."
+      </p>
+    </figure>
+    <p class="reminder"><Icon name={icons.alarm_clock}/>"Tell the site manager within 24 hours"</p>
+  </div>
+}

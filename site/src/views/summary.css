@@ -1,0 +1,16 @@
+aside { display: grid; gap: 0.75rem }
+.panel { display: grid; gap: 0.6rem; padding: 1.1rem 1.25rem }
+ul { display: grid; gap: 0.25rem; margin: 0; padding: 0; list-style: none; font-size: 0.875rem }
+
+.rating { color: var(--severity); font-size: 1.9rem; font-weight: 700; line-height: 1 }
+.gauge { display: flex; align-items: end; gap: 4px }
+.gauge span { flex: 1; height: 10px; background: var(--border); transform: skewX(-25deg); transition: background 0.3s }
+.gauge .lit { background: var(--severity) }
+
+.recipients { gap: 0.5rem }
+.recipients li { display: flex; align-items: center; justify-content: space-between; gap: 0.5rem }
+
+/* In a short window, the end of a summary that stayed put would be out of reach. */
+@media (min-height: 46rem) {
+  aside { position: sticky; top: 1rem }
+}
