@@ -34,6 +34,47 @@ body { background: var(--desk) }
 
 .fields :is(input, select) { width: 100% }
 
+.entry {
+  display: grid;
+  grid-template-columns: minmax(0, 1fr);
+  gap: 0.9rem;
+  padding: 1rem;
+  border: 1px solid var(--border);
+  border-radius: var(--radius);
+}
+
+.add { min-height: 2.6rem; border: 1px dashed var(--input); background: none; justify-self: stretch }
+.add:hover { background: var(--desk) }
+
+.nothing-yet {
+  padding: 1.75rem 1rem;
+  border-radius: var(--radius);
+  background: var(--desk);
+  color: var(--muted-foreground);
+  text-align: center;
+}
+
+.tag {
+  padding: 0.15em 0.45em;
+  border-radius: 4px;
+  background: var(--tint);
+  color: var(--tinted-text);
+  font-weight: 600;
+  overflow-wrap: anywhere;
+}
+
+[data-hue] {
+  --tint: light-dark(hsl(var(--hue) 70% 91%), hsl(var(--hue) 35% 26%));
+  --tinted-text: light-dark(hsl(var(--hue) 70% 22%), hsl(var(--hue) 80% 88%));
+}
+
+[data-hue="1"] { --hue: 212 }
+[data-hue="2"] { --hue: 150 }
+[data-hue="3"] { --hue: 275 }
+[data-hue="4"] { --hue: 340 }
+[data-hue="5"] { --hue: 185 }
+[data-hue="6"] { --hue: 18 }
+
 .eyebrow {
   color: var(--muted-foreground);
   font-size: 0.75rem;

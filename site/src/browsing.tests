@@ -1,5 +1,5 @@
 // Steps that the page tests share.
-import test_tabs { BrowserTab, css, open_tab, role }
+import test_tabs { BrowserTab, css, open_tab }
 
 pub fn open_new_report() -> BrowserTab {
   tab = open_tab("/")
@@ -19,3 +19,12 @@ pub fn recipients(tab: BrowserTab) -> List<Text> { tab.texts(css(".recipients li
 
 // What to type in a field for a time this long ago. A test's browser is in UTC.
 pub fn ago(length: Duration) -> Text { "{Clock.now() - length}".first_bytes(16) }
+
+pub fn go_to(tab: BrowserTab, step: Str) { tab.click(css("[role=tab] span", text: step)) }
+
+pub fn add_person(tab: BrowserTab, number: Int, name: Str, job: Str) {
+  go_to(tab, "People")
+  tab.click("Add a person")
+  tab.type(css("#name-{number}:focus"), name)
+  tab.type(css("#role-{number}"), job)
+}

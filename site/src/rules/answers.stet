@@ -85,9 +85,17 @@ pub fn open_question_count(passages: [Passage]) -> Int {
   passages.sum(passage => passage.matches().count(found => found.meaning is none))
 }
 
+pub fn is_mentioned(report: Report, number: PersonNumber) -> Bool {
+  spots_of(report).any(spot => spot.mention.candidates.has(number))
+}
+
+fn spots_of(report: Report) -> List<Spot> {
+  passages_of(report).flat_map(passage => passage.matches()).map(found => found.spot)
+}
+
 // This also drops the answers about sentences that are no longer in the report.
 pub fn answer(edit report: Report, spot: Spot, meaning: Meaning) {
-  spots = passages_of(report).flat_map(passage => passage.matches()).map(found => found.spot)
+  spots = spots_of(report)
   report.answers.retain(given => given.spot != spot and spots.has(given.spot))
   report.answers.push(Answer { spot, meaning })
 }

@@ -2,11 +2,13 @@
 
 pub table Step | label: Str | question: Str {
   incident     | "Incident" | "What, where and when?"
+  people       | "People"   | "Who was there?"
 }
 
 pub fn Step.advice(self) -> Str {
   match self {
     :incident =>
       "Make the area safe and get help first. Whatever you enter here is saved as you go."
+    :people => "List everyone you'll mention, including yourself, with every name that they go by."
   }
 }

@@ -5,6 +5,7 @@ import ../cabinet
 import ../rules/report { Report }
 import ../rules/steps { Step }
 import ./incident_step { IncidentStep }
+import ./people_step { PeopleStep }
 import ./summary { Summary }
 
 pub view Editor(id: Text, saved: Report) {
@@ -41,7 +42,7 @@ pub view Editor(id: Text, saved: Report) {
       selected={@step}
       on.select={@step = value}
     >
-      view label(item) { {item.label} }
+      view label(item) { <span>{item.label}</span> }
     </tabs.Tabs>
   </div>
   <div class="workspace">
@@ -52,6 +53,7 @@ pub view Editor(id: Text, saved: Report) {
       </hgroup>
       match @step {
         :incident => <IncidentStep report={edit @report}/>
+        :people => <PeopleStep report={edit @report}/>
       }
       if Step.all.get(Int(@step) + 1) is some(next) {
         <footer>

@@ -1,0 +1,22 @@
+// Small parts that several steps use.
+import icons { Icon }
+import ../rules/report { PersonNumber, Report }
+
+// Each person keeps one of the style sheet's six colors.
+pub fn hue_of(number: PersonNumber) -> Int { (number - 1) % 6 + 1 }
+
+pub view RemoveButton(what: Str, on.remove) {
+  <button class="ghost icon" aria-label="Remove {what}" on.click={on.remove()}>
+    <Icon name={icons.trash_2}/>
+  </button>
+}
+
+pub view PersonSelect(label: Str, report: Report, chosen: PersonNumber?, on.choose: PersonNumber?) {
+  <label>
+    {label}
+    <select value={chosen} on.change={on.choose(value)}>
+      <option value="">"Not chosen"</option>
+      for number, _ in report.people { <option value="{number}">{report.name_of(number)}</option> }
+    </select>
+  </label>
+}

@@ -1,0 +1,55 @@
+import test_tabs { css }
+import ../browsing { add_person, go_to, open_example, open_new_report, rating, recipients }
+
+with test_tabs
+
+test "a worse outcome raises the severity and brings more notices" {
+  tab = open_new_report()
+  add_person(tab, 1, "Ann Li", "Welder")
+  tab.type("Outcome", "First aid only")
+  expect rating(tab) == "Minor"
+  tab.type("Outcome", "Admitted to hospital")
+  tab.type("On site as", "Visitor")
+  expect rating(tab) == "Serious"
+  expect recipients(tab) == [
+    "Site manager Within 1 hour",
+    "Emergency contacts Within 2 hours",
+    "Safety regulator Within 24 hours",
+    "Insurer Within 48 hours",
+    "Safety committee Within 72 hours",
+    "Staff notice board Within 7 days",
+  ]
+}
+
+test "labels stay as they are when people come and go" {
+  tab = open_new_report()
+  add_person(tab, 1, "Ann Li", "Welder")
+  add_person(tab, 2, "Bo Diaz", "Welder")
+  expect tab.texts(css(".tag")) == ["Welder 1", "Welder 2"]
+  tab.click("Remove Ann Li")
+  tab.click("Remove")
+  add_person(tab, 3, "Cy Cook", "Cook")
+  expect tab.texts(css(".tag")) == ["Welder 2", "Person 3"]
+  expect tab.count(css(".alert")) == 1 and tab.has_text(css("#person-3"), "has a listed name in it")
+}
+
+test "a nickname that's typed and left without Enter still counts" {
+  tab = open_new_report()
+  add_person(tab, 1, "Ann Li", "Welder")
+  tab.type("Nicknames", "Sparks, Annie")
+  go_to(tab, "Incident")
+  go_to(tab, "People")
+  expect tab.count(css(".chip")) == 2 and tab.has_text(css(".multi-select"), "Annie")
+}
+
+test "removing someone who's still mentioned comes with a warning" {
+  tab = open_example()
+  go_to(tab, "People")
+  tab.click("Remove Mark Lindqvist")
+  expect tab.has_text(css("dialog"), "will no longer withhold it")
+  tab.click("Cancel")
+  expect tab.value("Who is writing this report?") == "4"
+  tab.click("Remove Mark Lindqvist")
+  tab.click("Remove")
+  expect tab.count(css(".entry")) == 3 and tab.value("Who is writing this report?") == ""
+}
