@@ -28,3 +28,9 @@ pub fn add_person(tab: BrowserTab, number: Int, name: Str, job: Str) {
   tab.type(css("#name-{number}:focus"), name)
   tab.type(css("#role-{number}"), job)
 }
+
+pub fn add_event(tab: BrowserTab, text: Str) {
+  go_to(tab, "Events")
+  tab.click("Add an event")
+  tab.type(css("textarea:focus"), text)
+}

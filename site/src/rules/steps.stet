@@ -3,6 +3,7 @@
 pub table Step | label: Str | question: Str {
   incident     | "Incident" | "What, where and when?"
   people       | "People"   | "Who was there?"
+  events       | "Events"   | "What happened, in order?"
 }
 
 pub fn Step.advice(self) -> Str {
@@ -10,5 +11,6 @@ pub fn Step.advice(self) -> Str {
     :incident =>
       "Make the area safe and get help first. Whatever you enter here is saved as you go."
     :people => "List everyone you'll mention, including yourself, with every name that they go by."
+    :events => "Use people's real names. They're replaced for you in the copies that you share."
   }
 }

@@ -4,6 +4,7 @@ import widgets/tabs
 import ../cabinet
 import ../rules/report { Report }
 import ../rules/steps { Step }
+import ./events_step { EventsStep }
 import ./incident_step { IncidentStep }
 import ./people_step { PeopleStep }
 import ./summary { Summary }
@@ -54,6 +55,7 @@ pub view Editor(id: Text, saved: Report) {
       match @step {
         :incident => <IncidentStep report={edit @report}/>
         :people => <PeopleStep report={edit @report}/>
+        :events => <EventsStep report={edit @report}/>
       }
       if Step.all.get(Int(@step) + 1) is some(next) {
         <footer>
