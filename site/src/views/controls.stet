@@ -1,12 +1,9 @@
 // Small parts that several steps use.
 import icons { Icon }
-import widgets/toasts
 import ../rules/report { PersonNumber, Report }
 
 // Each person keeps one of the style sheet's six colors.
 pub fn hue_of(number: PersonNumber) -> Int { (number - 1) % 6 + 1 }
-
-pub fn is_undone(news: Str) -> Bool { await toasts.show_with_button(news, "Undo") }
 
 pub view RemoveButton(what: Str, on.remove) {
   <button class="ghost icon" aria-label="Remove {what}" on.click={on.remove()}>

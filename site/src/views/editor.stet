@@ -4,7 +4,9 @@ import widgets/tabs
 import ../cabinet
 import ../rules/report { Report }
 import ../rules/steps { Step }
+import ./damage_step { DamageStep }
 import ./events_step { EventsStep }
+import ./follow_up_step { FollowUpStep }
 import ./incident_step { IncidentStep }
 import ./people_step { PeopleStep }
 import ./summary { Summary }
@@ -56,6 +58,8 @@ pub view Editor(id: Text, saved: Report) {
         :incident => <IncidentStep report={edit @report}/>
         :people => <PeopleStep report={edit @report}/>
         :events => <EventsStep report={edit @report}/>
+        :damage => <DamageStep report={edit @report}/>
+        :follow_up => <FollowUpStep report={edit @report}/>
       }
       if Step.all.get(Int(@step) + 1) is some(next) {
         <footer>

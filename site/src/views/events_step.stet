@@ -1,22 +1,16 @@
 import icons { Icon }
 import extra/sortable { Sortable }
 import ../rules/report { Event, Report }
-import ./controls { RemoveButton, is_undone }
+import ./controls { RemoveButton }
+import ./undo_offers { UndoOffers }
 
 pub view EventsStep(edit report: Report) {
+  var removed: List<(Int, Event)> = []
+
   fn add() {
     id = @report.new_row_id()
     @report.events.push(Event { id })
     Window.focus("row-{id}")
-  }
-
-  action remove(position: Int) {
-    overlap if running
-
-    removed = @report.events.remove(position)
-    if await is_undone("Event removed") {
-      @report.events.insert(min(position, @report.events.size), removed)
-    }
   }
 
   if @report.events.is_empty() {
@@ -40,11 +34,15 @@ pub view EventsStep(edit report: Report) {
               aria-label="Event {i + 1}"
               value={edit @report.events[i].text}
             ></textarea>
-            <RemoveButton what="event {i + 1}" on.remove={remove(i)}/>
+            <RemoveButton
+              what="event {i + 1}"
+              on.remove={@removed.push((i, @report.events.remove(i)))}
+            />
           </div>
         }
       }
     </Sortable>
   }
   <button class="add" on.click={add()}><Icon name={icons.plus}/>"Add an event"</button>
+  <UndoOffers news="Event removed" removed={@removed} rows={edit @report.events}/>
 }

@@ -1,0 +1,32 @@
+import test_tabs { css }
+import ../browsing { go_to, open_example, open_new_report, rating }
+
+with test_tabs
+
+test "the total and the severity follow the estimates" {
+  tab = open_new_report()
+  go_to(tab, "Damage")
+  tab.click("Add a damaged item")
+  tab.type(css("#cost-1"), "2,000.50")
+  tab.click("Add a damaged item")
+  expect tab.texts(css(".total")) == ["Estimated total $2,000.50 and 1 item with no estimate"]
+  expect rating(tab) == "Minor"
+  tab.type(css("#cost-2"), "499.5")
+  expect tab.texts(css(".total")) == ["Estimated total $2,500"] and rating(tab) == "Moderate"
+}
+
+test "a negative or unreadable estimate takes nothing off the total" {
+  tab = open_example()
+  go_to(tab, "Damage")
+  tab.type(css("#cost-3"), each("-9000", "lots"))
+  expect tab.texts(css(".total")) == ["Estimated total $10,950 and 1 item with no estimate"]
+}
+
+test "a removed item can be put back" {
+  tab = open_example()
+  go_to(tab, "Damage")
+  tab.click("Remove item 2")
+  expect tab.texts(css(".total strong")) == ["$7,220"]
+  tab.click("Undo")
+  expect tab.texts(css(".total strong")) == ["$11,370"]
+}
