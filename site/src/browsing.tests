@@ -34,3 +34,9 @@ pub fn add_event(tab: BrowserTab, text: Str) {
   tab.click("Add an event")
   tab.type(css("textarea:focus"), text)
 }
+
+// Answers a question about a name. The questions are counted from 1.
+pub fn choose(tab: BrowserTab, question: Int, answer: Str) {
+  go_to(tab, "Names")
+  tab.click(css(".question:nth-of-type({question}) button", showing: answer))
+}

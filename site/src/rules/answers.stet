@@ -77,6 +77,30 @@ fn meaning_of(spot: Spot, answers: [Answer]) -> Meaning? {
   :person(try spot.mention.candidates.first())
 }
 
+// A routine match was certain, and hasn't been overruled.
+pub fn Match.is_routine(self) -> Bool {
+  @spot.mention.doubt is none
+    and @meaning is some(:person(number))
+    and @spot.mention.candidates == [number]
+}
+
+// The answers to offer, which are these people, the two that name nobody, and the present one.
+pub fn Match.choices(self, people: [PersonNumber]) -> List<Meaning> {
+  var choices = people.map(number => Meaning.person(number))
+  if @meaning is some(:person(number)) and not people.has(number) { choices.push(:person(number)) }
+  choices.push(:unlisted)
+  choices.push(:wording(if @meaning is some(:wording(text)) { text } else { @spot.mention.text }))
+  choices
+}
+
+pub fn Meaning.describe(self, report: Report) -> Text {
+  match self {
+    :person(number) => report.name_and_role(number)
+    :unlisted => "Someone else"
+    :wording(_) => "Not a person"
+  }
+}
+
 pub fn Passage.matches(self) -> List<Match> {
   @parts.filter_map(part => if part is :name(found) { some(found) } else { none })
 }

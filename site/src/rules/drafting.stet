@@ -181,8 +181,7 @@ fn Draft.free_text(self, source: Source) -> Line? {
 // The record keeps the supervisor's words, and adds who was meant wherever that isn't plain.
 fn Draft.as_written(self, found: Match) -> Piece {
   mention = found.spot.mention
-  if found.meaning is some(:person(number))
-      and (mention.doubt is not none or mention.candidates != [number]) {
+  if found.meaning is some(:person(number)) and not found.is_routine() {
     return Piece { text: "{mention.text} [{@report.name_of(number)}]" }
   }
 

@@ -140,6 +140,15 @@ pub fn Report.name_of(self, number: PersonNumber) -> Text {
   "Person {number}"
 }
 
+// The role tells apart two people who have the same name.
+pub fn Report.name_and_role(self, number: PersonNumber) -> Text {
+  if @people.get(number) is some(person) and not person.role.is_blank() {
+    return "{@name_of(number)}, {person.role.trim()}"
+  }
+
+  @name_of(number)
+}
+
 pub fn Report.listed_names(self) -> List<Text> {
   claim every _, person in @people {
     result.has(person.name) and every nickname in person.nicknames { result.has(nickname) }

@@ -6,6 +6,7 @@ pub table Step | label: Str  | question: Str {
   events       | "Events"    | "What happened, in order?"
   damage       | "Damage"    | "What was damaged?"
   follow_up    | "Follow-up" | "What will change?"
+  names        | "Names"     | "Who did you mean?"
 }
 
 pub fn Step.advice(self) -> Str {
@@ -16,5 +17,6 @@ pub fn Step.advice(self) -> Str {
     :events => "Use people's real names. They're replaced for you in the copies that you share."
     :damage => "Include equipment, stock and the building. A rough estimate is enough."
     :follow_up => "Look for the conditions that allowed it, rather than for someone to blame."
+    :names => "Your text has been searched for everyone's names and nicknames, and for anything close to one."
   }
 }

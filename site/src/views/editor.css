@@ -11,6 +11,16 @@ h2 { margin-bottom: 0.25rem; font-size: 1.3rem; outline: none }
 
 .steps :global([role="tab"]) { min-height: 2.75rem; font-weight: 600 }
 
+.count {
+  min-width: 1.3rem;
+  padding-inline: 0.3rem;
+  border-radius: 1rem;
+  background: var(--hi-vis);
+  color: var(--ink);
+  font-size: 0.8rem;
+  line-height: 1.3rem;
+}
+
 .workspace {
   display: grid;
   grid-template-columns: minmax(0, 1fr) 20rem;

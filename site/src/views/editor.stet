@@ -2,18 +2,22 @@
 import icons { Icon }
 import widgets/tabs
 import ../cabinet
+import ../rules/answers { open_question_count, passages_of }
 import ../rules/report { Report }
 import ../rules/steps { Step }
 import ./damage_step { DamageStep }
 import ./events_step { EventsStep }
 import ./follow_up_step { FollowUpStep }
 import ./incident_step { IncidentStep }
+import ./names_step { NamesStep }
 import ./people_step { PeopleStep }
 import ./summary { Summary }
 
 pub view Editor(id: Text, saved: Report) {
   var report = saved
   var step = Step.incident
+  live passages = passages_of(@report)
+  live open_questions = open_question_count(@passages)
 
   task save_changes {
     restart on @report
@@ -45,7 +49,12 @@ pub view Editor(id: Text, saved: Report) {
       selected={@step}
       on.select={@step = value}
     >
-      view label(item) { <span>{item.label}</span> }
+      view label(item) {
+        <span>{item.label}</span>
+        if item == :names and @open_questions > 0 {
+          <b class="count">"{@open_questions}"</b><small class="sr-only">" to check"</small>
+        }
+      }
     </tabs.Tabs>
   </div>
   <div class="workspace">
@@ -60,6 +69,7 @@ pub view Editor(id: Text, saved: Report) {
         :events => <EventsStep report={edit @report}/>
         :damage => <DamageStep report={edit @report}/>
         :follow_up => <FollowUpStep report={edit @report}/>
+        :names => <NamesStep report={edit @report} passages={@passages}/>
       }
       if Step.all.get(Int(@step) + 1) is some(next) {
         <footer>

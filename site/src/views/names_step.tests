@@ -1,0 +1,57 @@
+import test_tabs { css }
+import ../browsing { add_event, add_person, choose, go_to, open_example, open_new_report }
+
+with test_tabs
+
+test "the example's three questions can be answered, and stay answered" {
+  tab = open_example()
+  expect tab.texts(css("[role=tab] .count")) == ["3"]
+  go_to(tab, "Names")
+  expect tab.texts(css(".question mark")) == ["Sam", "Martha", "Mark"]
+  expect tab.texts(css(".question:first-of-type button")) == [
+    "Samuel Okafor, Forklift driver",
+    "Samantha Reyes, Electrician",
+    "Someone else",
+    "Not a person",
+  ]
+
+  choose(tab, 1, "Samantha Reyes")
+  choose(tab, 1, "Samantha Reyes")
+  expect tab.texts(css("[role=tab] .count")) == ["2"]
+  choose(tab, 2, "Someone else")
+  choose(tab, 3, "Not a person")
+  tab.reload()
+  go_to(tab, "Names")
+  expect tab.is_visible("Every match is settled.") and tab.count(css("[role=tab] .count")) == 0
+  expect tab.texts(css("[aria-pressed=true]"))
+    == ["Samantha Reyes, Electrician", "Someone else", "Not a person"]
+}
+
+test "an ordinary word that's also a name has to be reworded" {
+  tab = open_example()
+  choose(tab, 3, "Not a person")
+  expect tab.has_text(css(".alert"), "would be blanked out")
+  tab.type("In shared copies, write", "Paint")
+  choose(tab, 3, "Not a person")
+  expect tab.value("In shared copies, write") == "Paint" and not tab.is_visible(css(".alert"))
+}
+
+test "a match that seemed certain can be overruled" {
+  tab = open_example()
+  go_to(tab, "Names")
+  expect tab.attribute("Kowa", "data-hue") == "1"
+  tab.click("Kowa")
+  tab.click(css("[role=menuitemradio]", showing: "Samantha Reyes"))
+  expect tab.attribute(css(".highlight", text: "Kowa"), "data-hue") == "3"
+  expect tab.texts(css("[aria-pressed=true]")) == ["Samantha Reyes, Electrician"]
+}
+
+test "someone who was left off the list is pointed out, until they're added" {
+  tab = open_new_report()
+  add_event(tab, "Priya called for help on Monday.")
+  go_to(tab, "Names")
+  expect tab.has_text(css(".capitals"), "will be printed: Priya.")
+  add_person(tab, 1, "Priya Nair", "Clerk")
+  go_to(tab, "Names")
+  expect tab.texts(css(".highlight")) == ["Priya"] and not tab.is_visible(css(".capitals"))
+}
