@@ -32,7 +32,7 @@ body { background: var(--desk) }
   gap: 1rem;
 }
 
-.fields :is(input, select) { width: 100% }
+.fields :is(input:not([type="checkbox"]), select) { width: 100% }
 
 .entry {
   display: grid;

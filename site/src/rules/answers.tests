@@ -25,7 +25,7 @@ test "the example asks about a shared nickname, a slip and an ordinary word" {
       .map(found => found.spot.mention.text)
     == ["Sam", "Martha", "Mark"]
   expect open_question_count(passages_of(report)) == 3
-  expect unmatched_capitals(passages_of(report)) == ["Falling"]
+  expect unmatched_capitals(passages_of(report)).is_empty()
 }
 
 test "an answer settles one mention, even among identical sentences, and can be changed" {

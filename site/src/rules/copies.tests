@@ -35,7 +35,7 @@ test "the notice board gets the story and the lessons, with no injuries or costs
     What happened
     1. [Forklift driver 2] was reversing the forklift out of aisle 7 when its rear corner clipped an upright. [Order picker 1] was picking two bays away.
     2. The top shelf sagged. [Electrician 3] shouted a warning from the lift platform, and [Order picker 1] ran for the end of the aisle.
-    3. The shelf gave way. Falling cartons knocked [Order picker 1] to the floor and struck [Forklift driver 2] on the shoulder.
+    3. The shelf gave way. Its load knocked [Order picker 1] to the floor and struck [Forklift driver 2] on the shoulder.
     4. [Shift supervisor 4] closed the aisle and gave first aid, and [Electrician 3] drove [Order picker 1] to the clinic.
 
     Why it happened

@@ -31,7 +31,7 @@ const people: List<Person> = [
 const events: List<Text> = [
   "Sammy was reversing the forklift out of aisle 7 when its rear corner clipped an upright. Marta was picking two bays away.",
   "The top shelf sagged. Sam shouted a warning from the lift platform, and Kowa ran for the end of the aisle.",
-  "The shelf gave way. Falling cartons knocked Martha to the floor and struck Okafor on the shoulder.",
+  "The shelf gave way. Its load knocked Martha to the floor and struck Okafor on the shoulder.",
   "Mark Lindqvist closed the aisle and gave first aid, and Reyes drove Marta to the clinic.",
 ]
 

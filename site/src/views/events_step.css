@@ -1,3 +1,4 @@
+.events :global(li) { padding-inline: 0; border-color: transparent }
 .event { display: flex; flex: 1; align-items: center; gap: 0.6rem; min-width: 0 }
 textarea { flex: 1; width: 0; min-height: 3.6rem; font: 1.07rem/1.45 var(--font-document) }
 
