@@ -150,8 +150,13 @@ fn Draft.notices(self, offset_at: fn(Moment) -> Duration) -> List<Row> {
     }
 
     told = if @report.told.get(notice.recipient) is some(given) {
-      lateness = if notice.standing(@report, given.at) is :told_late(_) { ", late" } else { "" }
-      "Told {timestamp(given.at, offset_at(given.at))}{lateness}"
+      remark = match notice.standing(@report, given.at) {
+        :told_late(_) => ", late"
+        :outdated => ", before the severity rose"
+        else => ""
+      }
+
+      "Told {timestamp(given.at, offset_at(given.at))}{remark}"
     } else {
       "Not yet told"
     }

@@ -113,9 +113,11 @@ pub type Standing =
   | overdue(by: Duration)
   | told
   | told_late(by: Duration)
+  | outdated  // They were told, but the severity has risen since.
 
 pub fn Notice.standing(self, report: Report, now: Moment) -> Standing {
   if report.told.get(@recipient) is some(told) {
+    if not is_up_to_date(report, @recipient) { return :outdated }
     return if @due is some(due) and told.at > due { :told_late(told.at - due) } else { :told }
   }
 
@@ -123,7 +125,11 @@ pub fn Notice.standing(self, report: Report, now: Moment) -> Standing {
   if now > due { :overdue(now - due) } else { :open(due - now) }
 }
 
-// The notices that nobody has marked as given, with the most urgent first.
+fn is_up_to_date(report: Report, recipient: Recipient) -> Bool {
+  report.told.get(recipient) is some(told) and told.severity.is_at_least(severity_of(report))
+}
+
+// The notices that are still to be given, or given again, with the most urgent first.
 pub fn outstanding_notices(report: Report) -> List<Notice> {
-  notices_of(report).filter(notice => not report.told.has(notice.recipient))
+  notices_of(report).filter(notice => not is_up_to_date(report, notice.recipient))
 }

@@ -7,6 +7,7 @@ pub table Step | label: Str  | question: Str {
   damage       | "Damage"    | "What was damaged?"
   follow_up    | "Follow-up" | "What will change?"
   names        | "Names"     | "Who did you mean?"
+  notices      | "Notices"   | "Who must be told, and by when?"
 }
 
 pub fn Step.advice(self) -> Str {
@@ -18,5 +19,7 @@ pub fn Step.advice(self) -> Str {
     :damage => "Include equipment, stock and the building. A rough estimate is enough."
     :follow_up => "Look for the conditions that allowed it, rather than for someone to blame."
     :names => "Your text has been searched for everyone's names and nicknames, and for anything close to one."
+    :notices =>
+      "This page doesn't contact anyone. Tell each of them yourself, and tick them off here."
   }
 }

@@ -11,6 +11,7 @@ pub view Countdown(notice: Notice, report: Report) {
     :undated => <span class="badge">"Within {allowance(notice.duty.hours)}"</span>
     :open(left) => <span class="badge" class.warning={left <= soon}>"{span(left)} left"</span>
     :overdue(by) => <span class="badge danger">"{span(by)} overdue"</span>
+    :outdated => <span class="badge danger">"Tell again"</span>
     :told => <span class="badge success">"Told"</span>
     :told_late(by) => <span class="badge warning">"Told {span(by)} late"</span>
   }

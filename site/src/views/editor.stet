@@ -10,6 +10,7 @@ import ./events_step { EventsStep }
 import ./follow_up_step { FollowUpStep }
 import ./incident_step { IncidentStep }
 import ./names_step { NamesStep }
+import ./notices_step { NoticesStep }
 import ./people_step { PeopleStep }
 import ./summary { Summary }
 
@@ -70,6 +71,7 @@ pub view Editor(id: Text, saved: Report) {
         :damage => <DamageStep report={edit @report}/>
         :follow_up => <FollowUpStep report={edit @report}/>
         :names => <NamesStep report={edit @report} passages={@passages}/>
+        :notices => <NoticesStep report={edit @report} on.set_time={go_to(:incident)}/>
       }
       if Step.all.get(Int(@step) + 1) is some(next) {
         <footer>

@@ -1,0 +1,49 @@
+import test_tabs { css, open_blank_tab, wait }
+import ../browsing { ago, go_to, open_example, open_new_report, recipients }
+
+with test_tabs
+
+test "deadlines count real hours, and are shown on the reader's clock when it changes" {
+  tab = open_blank_tab()
+  tab.set_time_zone("America/New_York")
+  tab.visit("/")
+  tab.click("Start a report")
+  go_to(tab, "Notices")
+  tab.click("Enter the time")
+  tab.type("When it became known", "2026-03-07T15:00")
+  go_to(tab, "Notices")
+  expect tab.texts(css(".when"))
+    == ["3:00 PM Sat, Mar 7, 2026", "4:00 PM Sun, Mar 8, 2026", "4:00 PM Sat, Mar 14, 2026"]
+  expect tab.is_visible("Within 24 hours. Every incident is reported.")
+}
+
+test "a notice that's ticked after its deadline is late, unless it was really given earlier" {
+  tab = open_new_report()
+  tab.type("When it became known", ago(26h))
+  go_to(tab, "Notices")
+  tab.click("Site manager told")
+  wait(5m)
+  expect recipients(tab)[0] == "Site manager Told 2h late"
+  tab.type("Site manager told at", ago(20h))
+  expect recipients(tab)[0] == "Site manager Told" and not tab.is_visible(css(".alert"))
+  tab.click("Site manager told")
+  expect recipients(tab)[0] == "Site manager 2h 5m overdue"
+}
+
+test "nobody can be told in the future, or before the incident was known" {
+  tab = open_example()
+  go_to(tab, "Notices")
+  tab.type("Human resources told at", ago(-1h))
+  expect tab.is_visible("This time is in the future.")
+  tab.type("Human resources told at", ago(30h))
+  expect tab.is_visible("This is before the incident became known.")
+}
+
+test "someone who was told has to be told again if the severity rises" {
+  tab = open_example()
+  tab.click("Fire or explosion")
+  expect recipients(tab).has("Human resources Tell again")
+  go_to(tab, "Notices")
+  tab.click("They know the latest")
+  expect recipients(tab).has("Human resources Told")
+}
