@@ -92,3 +92,19 @@ body { background: var(--desk) }
 @media (max-width: 40rem) {
   .panel { padding: 1rem }
 }
+
+/* The rest of the page has names on it, so while a copy is showing, nothing else is printed. */
+@media print {
+  body:has(.paper) :not(.paper, .paper *, :has(.paper)) { display: none !important }
+
+  :has(.paper), .paper {
+    display: block !important;
+    margin: 0 !important;
+    padding: 0 !important;
+    border: 0 !important;
+    background: none !important;
+    box-shadow: none !important;
+  }
+}
+
+@page { margin: 18mm }

@@ -1,8 +1,10 @@
 // Steps that the page tests share.
-import test_tabs { BrowserTab, css, open_tab }
+import test_tabs { BrowserTab, css, open_blank_tab, open_tab }
 
-pub fn open_new_report() -> BrowserTab {
-  tab = open_tab("/")
+pub fn open_new_report(zone: Str = "UTC") -> BrowserTab {
+  tab = open_blank_tab()
+  tab.set_time_zone(zone)
+  tab.visit("/")
   tab.click("Start a report")
   tab
 }

@@ -54,7 +54,7 @@ test "the notice board gets the story and the lessons, with no injuries or costs
 test "the committee gets outcomes and costs, and only the record describes injuries" {
   committee = text_for(:committee, finished_example())
   expect committee.contains(
-    "[Order picker 1] Employee. Directly involved. Time off work.\n[Forklift"
+    "[Order picker 1] · Employee. Directly involved. Time off work.\n[Forklift"
   )
   expect committee.contains("3. [Order picker 1]'s hand scanner ($420)\nEstimated total: $11,370")
   expect not committee.contains("wrist")

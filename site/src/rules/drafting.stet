@@ -80,7 +80,7 @@ fn Draft.facts(self, offset_at: fn(Moment) -> Duration) -> List<Row> {
 
 fn Draft.people(self) -> List<Row> {
   @report.people.map((number, person) => {
-    var about = " {person.relation.label}. {person.involvement.label}. {person.harm.label}."
+    var about = " · {person.relation.label}. {person.involvement.label}. {person.harm.label}."
     if @reader == :record { about += private_details(person, @labels[number]) }
     Row { layout: :paragraph, line: Line { pieces: [@person(number), Piece { text: about }] } }
   })

@@ -8,6 +8,7 @@ pub table Step | label: Str  | question: Str {
   follow_up    | "Follow-up" | "What will change?"
   names        | "Names"     | "Who did you mean?"
   notices      | "Notices"   | "Who must be told, and by when?"
+  copies       | "Copies"    | "A copy for each reader"
 }
 
 pub fn Step.advice(self) -> Str {
@@ -21,5 +22,6 @@ pub fn Step.advice(self) -> Str {
     :names => "Your text has been searched for everyone's names and nicknames, and for anything close to one."
     :notices =>
       "This page doesn't contact anyone. Tell each of them yourself, and tick them off here."
+    :copies => "The committee and the notice board get roles in place of names."
   }
 }

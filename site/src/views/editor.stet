@@ -5,6 +5,7 @@ import ../cabinet
 import ../rules/answers { open_question_count, passages_of }
 import ../rules/report { Report }
 import ../rules/steps { Step }
+import ./copies_step { CopiesStep }
 import ./damage_step { DamageStep }
 import ./events_step { EventsStep }
 import ./follow_up_step { FollowUpStep }
@@ -72,6 +73,7 @@ pub view Editor(id: Text, saved: Report) {
         :follow_up => <FollowUpStep report={edit @report}/>
         :names => <NamesStep report={edit @report} passages={@passages}/>
         :notices => <NoticesStep report={edit @report} on.set_time={go_to(:incident)}/>
+        :copies => <CopiesStep report={@report}/>
       }
       if Step.all.get(Int(@step) + 1) is some(next) {
         <footer>

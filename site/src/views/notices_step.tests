@@ -1,13 +1,10 @@
-import test_tabs { css, open_blank_tab, wait }
+import test_tabs { css, wait }
 import ../browsing { ago, go_to, open_example, open_new_report, recipients }
 
 with test_tabs
 
 test "deadlines count real hours, and are shown on the reader's clock when it changes" {
-  tab = open_blank_tab()
-  tab.set_time_zone("America/New_York")
-  tab.visit("/")
-  tab.click("Start a report")
+  tab = open_new_report(zone: "America/New_York")
   go_to(tab, "Notices")
   tab.click("Enter the time")
   tab.type("When it became known", "2026-03-07T15:00")

@@ -1,0 +1,68 @@
+import test_tabs { BrowserTab, css }
+import ../browsing { add_event, add_person, choose, go_to, open_example, open_new_report }
+
+with test_tabs
+
+fn lines_of(tab: BrowserTab, reader: Str) -> List<Text> {
+  go_to(tab, "Copies")
+  go_to(tab, reader)
+  tab.texts(css(".paper > *"))
+}
+
+test "only the full record has names, on the screen, the clipboard or the disk" {
+  tab = open_example()
+  tab.type("Short title", "Marta's accident")
+  reader = each("Full record", "Safety committee", "Notice board")
+  shown = lines_of(tab, reader).join("\n")
+  tab.click("Copy text")
+  tab.click("Download")
+  copied = tab.copied() else panic("nothing was copied")
+  [file] = tab.downloads() else panic("expected one download")
+  expect not file.name.contains("Marta")
+  for name in "Marta Kowa Sam Okafor Reyes Mark Lindqvist".words() {
+    for text in [shown, copied, file.text()] {
+      expect text.contains(name) == (reader == "Full record")
+    }
+  }
+}
+
+test "answers reach the copy" {
+  tab = open_example()
+  expect lines_of(tab, "Notice board").has("Draft: 3 names still to be checked.")
+  expect tab.count(css(".paper .unsure")) == 3
+  choose(tab, 1, "Samantha Reyes")
+  choose(tab, 2, "Someone else")
+  choose(tab, 3, "Not a person")
+  tab.type("In shared copies, write", "Paint")
+  text = lines_of(tab, "Notice board").join("\n")
+  expect text.contains("[Electrician 3] shouted") and text.contains("knocked [another person] to")
+  expect text.contains("Paint a turning zone") and not text.contains("Draft")
+}
+
+test "a nickname that's listed after the story was written is withheld from then on" {
+  tab = open_new_report()
+  add_event(tab, "Sparks tripped over Ann's cable.")
+  add_person(tab, 1, "Ann Li", "Welder")
+  add_person(tab, 2, "Bo Diaz", "Welder")
+  expect lines_of(tab, "Safety committee").has("1. Sparks tripped over [Welder 1]'s cable.")
+  go_to(tab, "People")
+  tab.type(css("#nicknames-2"), "Sparks")
+  expect lines_of(tab, "Safety committee").has("1. [Welder 2] tripped over [Welder 1]'s cable.")
+  expect lines_of(tab, "Full record").has("1. Sparks tripped over Ann's cable.")
+}
+
+test "a copy gives the time as it was entered, with its zone" {
+  tab = open_new_report(zone: "Asia/Kolkata")
+  tab.type("When it happened", "2026-05-04T09:15")
+  expect lines_of(tab, "Notice board").has("Happened: 2026-05-04 09:15 UTC+05:30")
+}
+
+test "a printout has the copy, and none of the page round it" {
+  tab = open_example()
+  tab.type("Short title", "Marta's accident")
+  go_to(tab, "Copies")
+  expect tab.screen().contains("Marta")
+  tab.set_printing(true)
+  expect tab.screen().contains("'s accident") and not tab.screen().contains("Marta")
+  expect not tab.is_visible("Print")
+}
