@@ -9,6 +9,10 @@
     var(--ink);
 }
 
+.top-bar button { color: #fff }
+.top-bar button:hover { background: #fff2 }
+.top-bar :focus-visible { outline-color: var(--hi-vis) }
+
 .home-link {
   display: flex;
   align-items: center;

@@ -1,17 +1,24 @@
 // A form for workplace incidents. The address's query says which report is open, so that any static
 // host can serve the page.
+import icons { Icon }
 import router
 import widgets/dialog
 import widgets/toasts
 import ./cabinet
 import ./views/editor { Editor }
 import ./views/home { Home }
+import ./views/policy { Policy }
 
 view Page() {
+  var is_policy_open = false
+
   <header class="top-bar">
     <a class="home-link" href="/">
       <img src="/icon.svg" alt="" width="26" height="26"/>"Incident Report"
     </a>
+    <button class="ghost" on.click={@is_policy_open = true}>
+      <Icon name={icons.book_open}/>"Sample policy"
+    </button>
   </header>
   <main>
     if cabinet.cannot_save {
@@ -21,6 +28,7 @@ view Page() {
     }
     if not cabinet.is_loading { <Screen/> }
   </main>
+  if @is_policy_open { <Policy on.close={@is_policy_open = false}/> }
   <dialog.ConfirmDialog/>
   <toasts.ToastList/>
 }
