@@ -1,5 +1,5 @@
 import test_tabs { css, open_tab, role, wait }
-import ./browsing { ago, open_example, open_new_report, rating, recipients }
+import ./browsing { ago, go_to, open_example, open_new_report, rating, recipients }
 
 with test_tabs
 
@@ -94,4 +94,23 @@ test "the page says when it can't save, and keeps what was typed" {
   tab.type("Short title", "Ladder slip")
   expect tab.has_text(css("main"), "This browser isn't saving your work.")
   expect tab.texts(css("h1")) == ["Ladder slip"]
+}
+
+test "every step fits a phone" {
+  tab = open_example()
+  tab.resize(360, 740)
+  for step in tab.texts(css("[role=tab] span")) {
+    go_to(tab, step)
+    expect not tab.overflows_horizontally(css("html"))
+  }
+
+  tab.click("All reports")
+  expect not tab.overflows_horizontally(css("html"))
+}
+
+test "random use never breaks the page" {
+  set_time_limit(120s)
+  tab = open_example()
+  go_to(tab, each("People", "Events", "Damage", "Follow-up", "Names", "Notices", "Copies"))
+  tab.run_random_steps(40)
 }

@@ -3,6 +3,7 @@ import icons { Icon }
 import widgets/tabs
 import ../cabinet
 import ../rules/answers { open_question_count, passages_of }
+import ../rules/omissions { omissions_of }
 import ../rules/report { Report }
 import ../rules/steps { Step }
 import ./copies_step { CopiesStep }
@@ -83,6 +84,6 @@ pub view Editor(id: Text, saved: Report) {
         </footer>
       }
     </tabs.Panel>
-    <Summary report={@report}/>
+    <Summary report={@report} omissions={omissions_of(@report, @passages)} on.go={go_to(value)}/>
   </div>
 }

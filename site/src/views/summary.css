@@ -10,6 +10,9 @@ ul { display: grid; gap: 0.25rem; margin: 0; padding: 0; list-style: none; font-
 .recipients { gap: 0.5rem }
 .recipients li { display: flex; align-items: center; justify-content: space-between; gap: 0.5rem }
 
+.omissions li { display: flex; align-items: center; gap: 0.5rem; color: var(--muted-foreground) }
+.omissions button { font-size: inherit; text-align: start }
+
 /* In a short window, the end of a summary that stayed put would be out of reach. */
 @media (min-height: 46rem) {
   aside { position: sticky; top: 1rem }

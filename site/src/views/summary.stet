@@ -1,10 +1,13 @@
-// What the policy makes of the report so far.
+// What the policy makes of the report so far, and what it still lacks.
+import icons { Icon }
 import ../rules/notices { notices_of }
+import ../rules/omissions { Omission }
 import ../rules/report { Report }
 import ../rules/severity { Severity, deciding_grounds, severity_of }
+import ../rules/steps { Step }
 import ./countdown { Countdown }
 
-pub view Summary(report: Report) {
+pub view Summary(report: Report, omissions: List<Omission>, on.go: Step) {
   <aside aria-label="Summary">
     <Rating report={report}/>
     <section class="panel">
@@ -15,6 +18,19 @@ pub view Summary(report: Report) {
         }
       </ul>
     </section>
+    if not omissions.is_empty() {
+      <section class="panel">
+        <h2 class="eyebrow">"Still to do"</h2>
+        <ul class="omissions">
+          for omission in omissions {
+            <li>
+              <Icon name={icons.circle_dashed}/>
+              <button class="link" on.click={on.go(omission.step)}>{omission.label}</button>
+            </li>
+          }
+        </ul>
+      </section>
+    }
   </aside>
 }
 
