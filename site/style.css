@@ -13,7 +13,7 @@
   --alarm: light-dark(#b3261e, #ff9a8f);
 }
 
-body { background: var(--desk) }
+html, body { background: var(--desk) }
 :where(main) :where(h1, h2, h3, p) { margin: 0 }
 
 .panel {

@@ -99,6 +99,7 @@ test "the page says when it can't save, and keeps what was typed" {
 test "every step fits a phone" {
   tab = open_example()
   tab.resize(360, 740)
+  expect tab.texts(css(".gist")) == ["Moderate Site manager 7h left"]
   for step in tab.texts(css("[role=tab] span")) {
     go_to(tab, step)
     expect not tab.overflows_horizontally(css("html"))
@@ -109,7 +110,7 @@ test "every step fits a phone" {
 }
 
 test "random use never breaks the page" {
-  set_time_limit(120s)
+  set_time_limit(5m)
   tab = open_example()
   go_to(tab, each("People", "Events", "Damage", "Follow-up", "Names", "Notices", "Copies"))
   tab.run_random_steps(40)

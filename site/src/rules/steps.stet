@@ -19,7 +19,8 @@ pub fn Step.advice(self) -> Str {
     :events => "Use people's real names. They're replaced for you in the copies that you share."
     :damage => "Include equipment, stock and the building. A rough estimate is enough."
     :follow_up => "Look for the conditions that allowed it, rather than for someone to blame."
-    :names => "Your text has been searched for everyone's names and nicknames, and for anything close to one."
+    :names =>
+      "Your text has been searched for everyone's names and nicknames, and for likely misspellings."
     :notices =>
       "This page doesn't contact anyone. Tell each of them yourself, and tick them off here."
     :copies => "The committee and the notice board get roles in place of names."

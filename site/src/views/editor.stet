@@ -14,7 +14,7 @@ import ./incident_step { IncidentStep }
 import ./names_step { NamesStep }
 import ./notices_step { NoticesStep }
 import ./people_step { PeopleStep }
-import ./summary { Summary }
+import ./summary { Gist, Summary }
 
 pub view Editor(id: Text, saved: Report) {
   var report = saved
@@ -43,6 +43,7 @@ pub view Editor(id: Text, saved: Report) {
   <header>
     <a class="back" href="/"><Icon name={icons.arrow_left}/>"All reports"</a>
     <h1>{@report.heading()}</h1>
+    <Gist report={@report}/>
   </header>
   <div class="steps">
     <tabs.Tabs

@@ -13,6 +13,13 @@ ul { display: grid; gap: 0.25rem; margin: 0; padding: 0; list-style: none; font-
 .omissions li { display: flex; align-items: center; gap: 0.5rem; color: var(--muted-foreground) }
 .omissions button { font-size: inherit; text-align: start }
 
+.gist { display: none; flex-wrap: wrap; align-items: center; gap: 0.5rem; margin-top: 0.6rem }
+.gist strong { margin-inline-end: auto; color: var(--severity); font-size: 1.1rem }
+
+@media (max-width: 60rem) {
+  .gist { display: flex }
+}
+
 /* In a short window, the end of a summary that stayed put would be out of reach. */
 @media (min-height: 46rem) {
   aside { position: sticky; top: 1rem }

@@ -1,6 +1,6 @@
 // What the policy makes of the report so far, and what it still lacks.
 import icons { Icon }
-import ../rules/notices { notices_of }
+import ../rules/notices { notices_of, outstanding_notices }
 import ../rules/omissions { Omission }
 import ../rules/report { Report }
 import ../rules/severity { Severity, deciding_grounds, severity_of }
@@ -32,6 +32,20 @@ pub view Summary(report: Report, omissions: List<Omission>, on.go: Step) {
       </section>
     }
   </aside>
+}
+
+// On a narrow screen the summary is below the form, so this keeps its gist at the top.
+pub view Gist(report: Report) {
+  severity = severity_of(report)
+
+  <p class="gist" data-severity={severity}>
+    <strong>"{severity.label} "</strong>
+    if outstanding_notices(report).first() is some(notice) {
+      "{notice.recipient.label} " <Countdown notice={notice} report={report}/>
+    } else {
+      "Everyone has been told"
+    }
+  </p>
 }
 
 view Rating(report: Report) {
