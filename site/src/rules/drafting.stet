@@ -152,7 +152,7 @@ fn Draft.notices(self, offset_at: fn(Moment) -> Duration) -> List<Row> {
     told = if @report.told.get(notice.recipient) is some(given) {
       remark = match notice.standing(@report, given.at) {
         :told_late(_) => ", late"
-        :outdated => ", before the severity rose"
+        :outdated => ", before it became worse"
         else => ""
       }
 

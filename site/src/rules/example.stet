@@ -74,6 +74,6 @@ pub fn example_report(now: Moment) -> Report {
     report.events.push(Event { id, text })
   }
 
-  report.told[:human_resources] = Told { at: known_at + 90m, severity: :moderate }
+  report.told[:human_resources] = Told(report, known_at + 90m)
   report
 }

@@ -1,5 +1,5 @@
 // The second half of the sample policy, which says who must be told and by when.
-import ./report { Report }
+import ./report { Harm, Report }
 import ./severity { Severity, anyone_suffered, severity_of }
 
 pub table Recipient | label: Str {
@@ -104,8 +104,13 @@ pub fn notices_of(report: Report) -> List<Notice> {
     .sorted_by(notice => notice.duty.hours)
 }
 
-// When someone was told, and how the incident was rated when that was recorded.
-pub data Told { at: Moment, severity: Severity }
+// When someone was told, and how bad the incident was when that was recorded. The harm is kept too,
+// since a death is news even if the incident was already critical.
+pub data Told { at: Moment, severity: Severity, worst_harm: Harm }
+
+pub fn Told.new(report: Report, at: Moment) -> Told {
+  Told { at, severity: severity_of(report), worst_harm: report.worst_harm() }
+}
 
 pub type Standing =
   | undated
@@ -113,7 +118,7 @@ pub type Standing =
   | overdue(by: Duration)
   | told
   | told_late(by: Duration)
-  | outdated  // They were told, but the severity has risen since.
+  | outdated  // They were told, but things have become worse since.
 
 pub fn Notice.standing(self, report: Report, now: Moment) -> Standing {
   if report.told.get(@recipient) is some(told) {
@@ -126,7 +131,9 @@ pub fn Notice.standing(self, report: Report, now: Moment) -> Standing {
 }
 
 fn is_up_to_date(report: Report, recipient: Recipient) -> Bool {
-  report.told.get(recipient) is some(told) and told.severity.is_at_least(severity_of(report))
+  told = report.told.get(recipient) else return false
+  told.severity.is_at_least(severity_of(report))
+    and told.worst_harm.is_at_least(report.worst_harm())
 }
 
 // The notices that are still to be given, or given again, with the most urgent first.

@@ -43,9 +43,17 @@ test "a deadline runs from when the incident became known, and not from when it 
   expect notice.standing(report, at("2027-01-05T08:00")) == :open(0s)
   expect notice.standing(report, at("2027-01-07T08:00")) == :overdue(48h)
 
-  report.told[:site_manager] = Told { at: at("2027-01-05T08:00"), severity: :near_miss }
+  report.told[:site_manager] = Told(report, at("2027-01-05T08:00"))
   expect notice.standing(report, at("2027-03-01T00:00")) == :told
   report.told[:site_manager].at = at("2027-01-05T08:01")
   expect notice.standing(report, at("2027-03-01T00:00")) == :told_late(1m)
   expect outstanding_notices(report).map(other => other.recipient) == [:committee]
+}
+
+test "a death has to be passed on, even though the incident was already critical" {
+  var report = with_person(Person { harm: :permanent })
+  report.told[:regulator] = Told(report, at("2027-01-05T08:00"))
+  expect not outstanding_notices(report).any(notice => notice.recipient == :regulator)
+  report.people[1].harm = :died
+  expect outstanding_notices(report).any(notice => notice.recipient == :regulator)
 }

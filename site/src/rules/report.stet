@@ -132,6 +132,10 @@ pub fn Report.hurt_people(self) -> List<PersonNumber> {
   @people.keys().filter(number => @people.get(number) is some(person) and person.harm != :unhurt)
 }
 
+pub fn Report.worst_harm(self) -> Harm {
+  @people.map((_, person) => person.harm).max_by(harm => Int(harm)) else :unhurt
+}
+
 pub fn Report.name_of(self, number: PersonNumber) -> Text {
   if @people.get(number) is some(person) and not person.name.is_blank() {
     return person.name.trim()

@@ -3,7 +3,6 @@ import ../clock
 import ../rules/formats { allowance }
 import ../rules/notices { Notice, Told, notices_of }
 import ../rules/report { Report }
-import ../rules/severity { severity_of }
 import ../rules/times { telling_problem, time_problem }
 import ./countdown { Countdown }
 
@@ -45,7 +44,7 @@ view NoticeRow(notice: Notice, edit report: Report) {
 
   fn set_told(is_told: Bool) {
     if is_told {
-      @report.told[notice.recipient] = Told { at: clock.catch_up(), severity: severity_of(@report) }
+      @report.told[notice.recipient] = Told(@report, clock.catch_up())
     } else {
       _ = @report.told.swap_remove(notice.recipient)
     }
@@ -84,10 +83,10 @@ view NoticeRow(notice: Notice, edit report: Report) {
         }
         if @standing == :outdated {
           <p class="alert warning">
-            "This was ticked at “{told.severity.label}”, and the severity has risen since."
+            "The incident has become worse since this was ticked."
             <button
               class="small"
-              on.click={@report.told[notice.recipient].severity = severity_of(@report)}
+              on.click={@report.told[notice.recipient] = Told(@report, told.at)}
             >
               "They know the latest"
             </button>
