@@ -10,7 +10,10 @@ pub fn resembles(token: Token, name: Str) -> Bool {
   if not token.is_capitalized() { return false }
   if english.are_forms_of_one_name(word, name) { return true }
   if word.size < 3 or name.size < 3 { return false }
-  name.starts_with(word) or word.starts_with(name) or is_one_slip_apart(word, name)
+  name.starts_with(word)
+    or name.ends_with(word)
+    or word.starts_with(name)
+    or is_one_slip_apart(word, name)
 }
 
 // A slip adds, drops or changes one letter, or swaps two neighbors.

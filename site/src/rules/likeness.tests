@@ -5,7 +5,7 @@ fn is_like(word: Str, name: Str) -> Bool { resembles(tokens_of(word)[0], name) }
 test "slips, short forms and run-together names are close" {
   expect is_like(each("Martha", "Mrata", "Mara", "Marte", "Mar", "MartaK"), "marta")
   expect is_like(each("kowalsky", "mkowalski"), "kowalski")
-  expect is_like("Bob", "robert")
+  expect is_like("Bob", "robert") and is_like("Shawn", "deshawn")
 }
 
 test "ordinary words aren't" {

@@ -65,11 +65,11 @@ fn Fit.rank(self) -> (Int, Bool) { (@end, @doubt is none) }
 
 fn fit_of(form: Form, tokens: [Token], start: Int) -> Fit? {
   var end = start
-  var doubt: Doubt? = if form.is_initials { :initials } else { none }
+  var doubt = form.doubt
   for i, word in form.words {
     if i > 0 and is_gap_in_name(tokens, end) { end += 1 }
     token = try tokens.get(end)
-    if form.is_initials and token.text != unicode.upper(token.text) { return none }
+    if form.doubt == :initials and token.text != unicode.upper(token.text) { return none }
     if token.text == "a" and form.words.size > 1 { return none }
     if token.key != word {
       // "Sam turned" is Sam and a verb, even if he's Sam Turner.
@@ -140,12 +140,18 @@ fn doubt_of_one_word(before: [Token], words: [Token], after: [Token]) -> Doubt? 
   [word] = words else return none
   if english.calendar_words.has(word.key) { return :ordinary }
 
-  begins_sentence = not before.any(token => token.is_word())
   is_everyday = english.everyday_names.has(word.key) or english.common_words.has(word.key)
-  if is_everyday and (begins_sentence or word.text == unicode.upper(word.text)) { return :ordinary }
+  if is_everyday and (expects_capital(before) or word.text == unicode.upper(word.text)) {
+    return :ordinary
+  }
 
   [gap, next, ..] = after else return none
   if gap.text == " " and could_be_name(next) { :namesake } else { none }
+}
+
+// Any word has a capital at the start of a sentence, a quotation or an item in a list.
+fn expects_capital(before: [Token]) -> Bool {
+  not before.any(token => token.is_word()) or before[before.size - 1].text.trim() is not "" | ","
 }
 
 pub fn could_be_name(token: Token) -> Bool {

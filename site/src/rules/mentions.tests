@@ -7,7 +7,7 @@ fn crew() -> Roster {
     Person { name: "Turner, Sam" },
     Person { name: "Mary-Jane O'Neil", nicknames: ["M.J.", "the Hammer"] },
     Person { name: "Will May" },
-    Person { name: "Robert Adams" },
+    Person { name: "Robert Adams", nicknames: ["RJ"] },
   ]))
 }
 
@@ -53,4 +53,13 @@ test "a mention comes with the rest of its sentence" {
   :mention(found) = segments_of("In aisle 7. Dr. Li saw Sam lift 2.5 kg. It fell.", crew())[1]
     else panic("no mention")
   expect (found.before, found.after) == ("Dr. Li saw ", " lift 2.5 kg.")
+}
+
+test "a name is asked about when its spaces or dots are left out, or put in" {
+  expect marked("oneil, MJ and R.J. wrote to wmay@example.com")
+    == "<oneil 3 similar>, <MJ 3 similar> and <R.J 5 initials>. wrote to <wmay 4 similar>@example.com"
+}
+
+test "a capital that opens a quotation doesn't make a word a name" {
+  expect marked("He asked, “Will it hold?”") == "He asked, “<Will 4 ordinary> it hold?”"
 }

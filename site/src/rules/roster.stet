@@ -1,9 +1,12 @@
 // The ways in which the listed people might be written about.
+import unicode
+import ./english
+import ./mentions { Doubt }
 import ./report { Person, PersonNumber, Report }
-import ./withheld { telling_words }
+import ./withheld { is_initial, telling_words }
 import ./words { Phrase, words_of }
 
-pub data Form { person: PersonNumber, words: Phrase, is_initials: Bool = false }
+pub data Form { person: PersonNumber, words: Phrase, doubt: Doubt? = none }
 
 // `forms` is keyed by each form's first word, and `names` has everyone's telling words.
 pub type Roster {
@@ -20,8 +23,9 @@ pub fn Roster.new(report: Report) -> Roster {
   for number, person in report.people {
     roster.names.extend(telling_words(person))
     for words in spellings(person) { roster.add(Form { person: number, words }) }
-    for words in initials(person) {
-      roster.add(Form { person: number, words, is_initials: true })
+    for words in initials(person) { roster.add(Form { person: number, words, doubt: :initials }) }
+    for word in run_together(person) {
+      roster.add(Form { person: number, words: [word], doubt: :similar })
     }
   }
 
@@ -75,9 +79,30 @@ fn pairings(name: Phrase, nicknames: List<Phrase>) -> List<Phrase> {
   pairs
 }
 
+// These are forms such as "ONeil", "MJ" for M.J., and the "sokafor" of an email address. Sam E. is
+// left out, since that would be "same".
+fn run_together(person: Person) -> List<Text> {
+  spellings(person)
+    .filter(
+      words => words.size > 1 and (is_initial(words[0]) or not is_initial(words[words.size - 1]))
+    )
+    .map(words => words.join(""))
+    .filter(word => not english.common_words.has(word))
+}
+
+// A nickname in capitals, such as "DJ", may be initials too.
 fn initials(person: Person) -> List<Phrase> {
-  [first, .., last] = spoken_name(person).map(word => initial_of(word)) else return []
-  [[first, last], [first + last]]
+  var forms = List<Phrase>()
+  for nickname in person.nicknames {
+    if nickname == unicode.upper(nickname) {
+      forms.push(words_of(nickname.chars.list().map(char => "{char}.").join("")))
+    }
+  }
+
+  [first, .., last] = spoken_name(person).map(word => initial_of(word)) else return forms
+  forms.push([first, last])
+  forms.push([first + last])
+  forms
 }
 
 fn initial_of(word: Str) -> Text { "{word.chars.list()[0]}" }
