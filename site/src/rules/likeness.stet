@@ -18,6 +18,11 @@ pub fn resembles(token: Token, name: Str) -> Bool {
 
 // A slip adds, drops or changes one letter, or swaps two neighbors.
 fn is_one_slip_apart(one: Str, other: Str) -> Bool {
+  // One slip can't change both ends of a name, and this rules out most words cheaply.
+  if one.bytes.first() != other.bytes.first() and one.bytes.last() != other.bytes.last() {
+    return false
+  }
+
   (a, b) = (one.chars.list(), other.chars.list())
   var start = 0, a_end = a.size, b_end = b.size
   while start < min(a_end, b_end) and a[start] == b[start] { start += 1 }

@@ -9,11 +9,16 @@ pub data Token { text: Text, key: Text }
 pub fn Token.is_word(self) -> Bool { not @key.is_empty() }
 
 pub fn Token.is_capitalized(self) -> Bool {
-  @text.chars.list().first() is some(first) and unicode.is_upper(first)
+  first_char(@text) is some(first) and unicode.is_upper(first)
 }
 
 pub fn Token.is_lower_case(self) -> Bool {
-  @text.chars.list().first() is some(first) and unicode.is_lower(first)
+  first_char(@text) is some(first) and unicode.is_lower(first)
+}
+
+fn first_char(text: Str) -> Char? {
+  for char in text.chars { return char }
+  none
 }
 
 // A `lone` character is a word by itself, and an `attached` one joins whatever comes before it.
