@@ -93,9 +93,10 @@ html, body { background: var(--desk) }
   .panel { padding: 1rem }
 }
 
-/* The rest of the page has names on it, so while a copy is showing, nothing else is printed. */
+/* The rest of the page has names on it, so only a copy is ever printed. */
 @media print {
-  body:has(.paper) :not(.paper, .paper *, :has(.paper)) { display: none !important }
+  body :not(.paper, .paper *, :has(.paper)) { display: none !important }
+  body:not(:has(.paper))::after { content: "To print a report, open it and go to Copies." }
 
   :has(.paper), .paper {
     display: block !important;

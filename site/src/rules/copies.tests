@@ -57,10 +57,13 @@ test "the committee gets outcomes and costs, and only the record describes injur
     "[Order picker 1] · Employee. Directly involved. Time off work.\n[Forklift"
   )
   expect committee.contains("3. [Order picker 1]'s hand scanner ($420)\nEstimated total: $11,370")
+  expect committee.contains("Became known: 2027-01-07 17:00 UTC+01:00")
+  expect committee.contains("Reported by: [Shift supervisor 4]")
   expect not committee.contains("wrist")
 
   record = text_for(:record, finished_example())
   expect record.contains("Injury: Sprained left wrist")
+  expect record.contains("Known as Sam, Sammy. Shared copies say [Forklift driver 2].")
   expect record.contains(
     "Sam [Samantha Reyes] shouted a warning from the lift platform, and Kowa ran"
   )
@@ -127,4 +130,17 @@ test "no name survives in any field, however it's joined or answered" (
       expect not shared.contains(names[name].0) and not shared.contains(names[name].1)
     }
   }
+}
+
+test "an action whose owner is no longer listed doesn't stop a copy" {
+  report = Report { follow_ups: [FollowUp { id: 1, text: "Fit guards", owner: 9 }] }
+  expect text_for(:board, report).contains("To do · [another person]")
+}
+
+test "the record says when a notice was late, or has been overtaken" {
+  var report = finished_example()
+  report.told[:human_resources].at = at("2027-01-10T09:00")
+  expect text_for(:record, report).contains("Told 2027-01-10 10:00 UTC+01:00, late.")
+  report.set_hazard(:fire, true)
+  expect text_for(:record, report).contains("UTC+01:00, before it became worse.")
 }

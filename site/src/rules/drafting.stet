@@ -1,5 +1,6 @@
 // Chooses what each reader gets, and words it. A draft for a shared copy has labels in place of the
-// names that were found, but hasn't been censored, so only copies.stet should ask for one.
+// names that were found, but hasn't been censored, so package.stet lets only copies.stet ask for
+// one.
 import ./answers { Match, Passage, Source, open_question_count, passages_of }
 import ./copies { Reader }
 import ./formats { dollars, timestamp }
@@ -8,6 +9,8 @@ import ./lines { Layout, Line, Piece, Row }
 import ./notices { notices_of }
 import ./report { Person, PersonNumber, Report, untitled }
 import ./severity { deciding_grounds, severity_of }
+
+const another_person = Piece { text: "[another person]", style: :blank }
 
 type Draft {
   reader: Reader,
@@ -196,7 +199,7 @@ fn Draft.as_written(self, found: Match) -> Piece {
 fn Draft.as_shared(self, found: Match) -> Piece {
   match found.meaning {
     some(:person(number)) => @person(number)
-    some(:unlisted) => Piece { text: "[another person]", style: :blank }
+    some(:unlisted) => another_person
     some(:wording(text)) => Piece { text }
     none => Piece { text: "[name?]", style: :unsure }
   }
@@ -207,5 +210,7 @@ fn Draft.person(self, number: PersonNumber) -> Piece {
     return Piece { text: @report.name_of(number), style: :person(number) }
   }
 
-  Piece { text: "[{@labels[number]}]", style: :person(number) }
+  // An Undo can bring back an action whose owner has since been removed in another tab.
+  label = @labels.get(number) else return another_person
+  Piece { text: "[{label}]", style: :person(number) }
 }

@@ -63,3 +63,17 @@ test "a name is asked about when its spaces or dots are left out, or put in" {
 test "a capital that opens a quotation doesn't make a word a name" {
   expect marked("He asked, “Will it hold?”") == "He asked, “<Will 4 ordinary> it hold?”"
 }
+
+test "finding names loses none of the text, whoever is listed" (
+  people: List<Person>,
+  filler: Text,
+) {
+  report = listing(people)
+  text = filler + report.listed_names().join(filler + " ")
+  found = segments_of(text, Roster(report)).map(segment => match segment {
+    :prose(prose) => prose
+    :mention(mention) => mention.text
+  })
+
+  expect found.join("") == text
+}

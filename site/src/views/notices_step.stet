@@ -51,7 +51,6 @@ view NoticeRow(notice: Notice, edit report: Report) {
   }
 
   <li
-    id="notice-{notice.recipient.name}"
     class.done={@standing is :told | :told_late(_)}
     class.overdue={@standing is :overdue(_) | :outdated}
   >

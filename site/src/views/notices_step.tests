@@ -21,10 +21,12 @@ test "a notice that's ticked after its deadline is late, unless it was really gi
   tab.click("Site manager told")
   wait(5m)
   expect recipients(tab)[0] == "Site manager Told 2h late"
+  expect tab.texts(css(".done h3")) == ["Site manager Told 2h late"]
   tab.type("Site manager told at", ago(20h))
   expect recipients(tab)[0] == "Site manager Told" and not tab.is_visible(css(".alert"))
   tab.click("Site manager told")
   expect recipients(tab)[0] == "Site manager 2h 5m overdue"
+  expect tab.texts(css(".overdue h3")) == ["Site manager 2h 5m overdue"]
 }
 
 test "nobody can be told in the future, or before the incident was known" {

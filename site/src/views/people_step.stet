@@ -71,13 +71,13 @@ view PersonCard(number: PersonNumber, label: Str, name: Str, edit person: Person
       <Nicknames number={number} nicknames={edit @person.nicknames}/>
       <label>
         "On site as"
-        <select id="relation-{number}" value={edit @person.relation}>
+        <select value={edit @person.relation}>
           for relation in Relation.all { <option value={relation.name}>{relation.label}</option> }
         </select>
       </label>
       <label>
         "Part in it"
-        <select id="involvement-{number}" value={edit @person.involvement}>
+        <select value={edit @person.involvement}>
           for involvement in Involvement.all {
             <option value={involvement.name}>{involvement.label}</option>
           }
@@ -85,7 +85,7 @@ view PersonCard(number: PersonNumber, label: Str, name: Str, edit person: Person
       </label>
       <label>
         "Outcome"
-        <select id="harm-{number}" value={edit @person.harm}>
+        <select value={edit @person.harm}>
           for harm in Harm.all { <option value={harm.name}>{harm.label}</option> }
         </select>
       </label>
@@ -97,7 +97,7 @@ view PersonCard(number: PersonNumber, label: Str, name: Str, edit person: Person
     }
     if @person.harm != :unhurt {
       <label>
-        "Injury, for the full record only" <input id="injury-{number}" value={edit @person.injury}/>
+        "Injury, for the full record only" <input value={edit @person.injury}/>
       </label>
     }
   </section>
