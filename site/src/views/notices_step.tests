@@ -46,3 +46,7 @@ test "someone who was told has to be told again if the severity rises" {
   tab.click("They know the latest")
   expect recipients(tab).has("Human resources Told")
 }
+
+test "only a deadline that's close is marked as a warning" {
+  expect open_example().texts(css(".recipients .warning")) == ["7h left"]
+}

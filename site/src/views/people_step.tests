@@ -53,3 +53,10 @@ test "removing someone who's still mentioned comes with a warning" {
   tab.click("Remove")
   expect tab.count(css(".entry")) == 3 and tab.value("Who is writing this report?") == ""
 }
+
+test "removing someone who isn't mentioned doesn't warn about their name" {
+  tab = open_example()
+  add_person(tab, 5, "Ann Li", "Welder")
+  tab.click("Remove Ann Li")
+  expect tab.is_visible("Their details and any injury will be taken off the report.")
+}
