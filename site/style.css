@@ -43,7 +43,13 @@ html, body { background: var(--desk) }
   border-radius: var(--radius);
 }
 
-.add { min-height: 2.6rem; border: 1px dashed var(--input); background: none; justify-self: stretch }
+.add {
+  min-height: 2.6rem;
+  border: 1px dashed var(--input);
+  background: none;
+  justify-self: stretch;
+}
+
 .add:hover { background: var(--desk) }
 
 .nothing-yet {

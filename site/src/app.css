@@ -5,7 +5,8 @@
   min-height: 3.75rem;
   padding: 0 max(1rem, (100% - 72rem) / 2) 6px;
   background:
-    repeating-linear-gradient(-45deg, var(--hi-vis) 0 12px, var(--ink) 12px 24px) bottom / 100% 6px no-repeat,
+    repeating-linear-gradient(-45deg, var(--hi-vis) 0 12px, var(--ink) 12px 24px)
+      bottom / 100% 6px no-repeat,
     var(--ink);
 }
 

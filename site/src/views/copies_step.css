@@ -26,4 +26,10 @@
 
 .readers span { display: flex; align-items: center; gap: 0.4rem; font-weight: 700 }
 .caution { flex: 1 1 18rem }
-.tray { margin: 0; padding: clamp(0.4rem, 2vw, 1.5rem); border-radius: var(--radius); background: var(--desk) }
+
+.tray {
+  margin: 0;
+  padding: clamp(0.4rem, 2vw, 1.5rem);
+  border-radius: var(--radius);
+  background: var(--desk);
+}

@@ -4,6 +4,12 @@
 .cost input { width: 100%; text-align: end }
 input:invalid { border-color: var(--alarm); outline-color: var(--alarm); color: var(--alarm) }
 
-.total { padding: 0.8rem 3.3rem 0.8rem 1rem; border-radius: var(--radius); background: var(--desk); text-align: end }
+.total {
+  padding: 0.8rem 3.3rem 0.8rem 1rem;
+  border-radius: var(--radius);
+  background: var(--desk);
+  text-align: end;
+}
+
 .total strong { margin-inline-start: 0.5rem; font-size: 1.3rem }
 .total small { display: block }

@@ -43,7 +43,14 @@ li:last-child .stop { padding-bottom: 0 }
 .who { flex: 1 1 14rem }
 h3 { display: flex; flex-wrap: wrap; align-items: center; gap: 0.2rem 0.6rem; font-size: 1.05rem }
 input[type="datetime-local"] { width: auto }
-.alert { display: flex; flex-wrap: wrap; align-items: center; justify-content: space-between; width: 100% }
+
+.alert {
+  display: flex;
+  flex-wrap: wrap;
+  align-items: center;
+  justify-content: space-between;
+  width: 100%;
+}
 
 @media (max-width: 40rem) {
   li { grid-template-columns: 5.5rem minmax(0, 1fr) }

@@ -5,5 +5,11 @@ h3 { font-size: 1rem }
 .sentence { font: 1.12rem/1.5 var(--font-document); overflow-wrap: anywhere }
 mark { padding: 0 0.2em; border-radius: 3px; background: var(--hi-vis); color: var(--ink) }
 
-button { height: auto; border: 1px solid var(--input); background: var(--surface); white-space: normal }
+button {
+  height: auto;
+  border: 1px solid var(--input);
+  background: var(--surface);
+  white-space: normal;
+}
+
 button[aria-pressed="true"] { background: var(--foreground); color: var(--surface) }

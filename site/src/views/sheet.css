@@ -44,20 +44,37 @@ b {
   padding: 1rem 1.2rem 1.6rem;
   border: 0;
   background:
-    repeating-linear-gradient(-45deg, var(--hi-vis) 0 12px, var(--ink) 12px 24px) bottom / 100% 10px no-repeat,
+    repeating-linear-gradient(-45deg, var(--hi-vis) 0 12px, var(--ink) 12px 24px)
+      bottom / 100% 10px no-repeat,
     var(--hi-vis);
   font-size: clamp(1.3rem, 4vw, 2.1rem);
 }
 
-[data-layout="warning"] { padding: 0.5rem 0.75rem; background: #fff4d1; font: 600 0.9rem var(--font-sans) }
+[data-layout="warning"] {
+  padding: 0.5rem 0.75rem;
+  background: #fff4d1;
+  font: 600 0.9rem var(--font-sans);
+}
+
 [data-layout="footnote"] { margin: 2rem 0 0; color: #595959; font: 0.8rem var(--font-sans) }
 
 /* A caption hangs in the margin of its row. */
 [data-layout="fact"] { --hang: 10.5rem; margin-bottom: 0.2rem }
 [data-layout="step"] { --hang: 1.75rem }
-p:has(> .caption:first-child) { padding-inline-start: var(--hang); text-indent: calc(-1 * var(--hang)) }
+
+p:has(> .caption:first-child) {
+  padding-inline-start: var(--hang);
+  text-indent: calc(-1 * var(--hang));
+}
+
 .caption { color: #595959; font: 600 0.85rem var(--font-sans) }
-.caption:first-child { display: inline-block; min-width: var(--hang); text-indent: 0; white-space: pre }
+
+.caption:first-child {
+  display: inline-block;
+  min-width: var(--hang);
+  text-indent: 0;
+  white-space: pre;
+}
 
 @media screen and (max-width: 40rem) {
   [data-layout="fact"] { --hang: 0rem }

@@ -4,7 +4,15 @@ ul { display: grid; gap: 0.25rem; margin: 0; padding: 0; list-style: none; font-
 
 .rating { color: var(--severity); font-size: 1.9rem; font-weight: 700; line-height: 1 }
 .gauge { display: flex; align-items: end; gap: 4px }
-.gauge span { flex: 1; height: 10px; background: var(--border); transform: skewX(-25deg); transition: background 0.3s }
+
+.gauge span {
+  flex: 1;
+  height: 10px;
+  background: var(--border);
+  transform: skewX(-25deg);
+  transition: background 0.3s;
+}
+
 .gauge .lit { background: var(--severity) }
 
 .recipients { gap: 0.5rem }
