@@ -7,7 +7,7 @@
 }
 
 /* Someone who has reports has come for those, so the welcome makes way. */
-.welcome:not(:last-child) { padding-block: 1rem }
+.compact { padding-block: 1rem }
 
 .stack { --gap: 1.25rem }
 .row { --gap: 0.6rem }
@@ -65,6 +65,16 @@ b {
   rotate: -1deg;
 }
 
+.promises {
+  display: grid;
+  grid-template-columns: repeat(auto-fit, minmax(min(16rem, 100%), 1fr));
+  gap: 1.5rem 2.5rem;
+}
+
+.promises section { padding-top: 1rem; border-top: 2px solid }
+.promises h2 { display: flex; align-items: center; gap: 0.5rem; margin-bottom: 0.4rem }
+.promises p { color: var(--muted-foreground) }
+
 @media (max-width: 55rem) {
-  .welcome:not(:last-child) .illustration { display: none }
+  .compact .illustration { display: none }
 }

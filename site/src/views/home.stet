@@ -7,7 +7,7 @@ import ../rules/report { Report }
 import ./report_list { ReportList }
 
 pub view Home() {
-  <section class="welcome">
+  <section class="welcome" class.compact={not cabinet.reports.is_empty()}>
     <div class="stack">
       <p class="eyebrow">"Workplace incident report"</p>
       <h1>"Write it once. Tell the right people in time."</h1>
@@ -29,7 +29,7 @@ pub view Home() {
       "{cabinet.unreadable_count.with_noun("saved report", "saved reports")} couldn't be read."
     </p>
   }
-  if not cabinet.reports.is_empty() { <ReportList/> }
+  if cabinet.reports.is_empty() { <Promises/> } else { <ReportList/> }
 }
 
 view Illustration() {
@@ -53,5 +53,28 @@ view Illustration() {
       </p>
     </figure>
     <p class="reminder"><Icon name={icons.alarm_clock}/>"Tell the site manager within 24 hours"</p>
+  </div>
+}
+
+view Promises() {
+  <div class="promises">
+    <section>
+      <h2><Icon name={icons.gauge}/>"A severity, with its reasons"</h2>
+      <p>
+        "From near miss to critical, by a sample company policy. Adding a worse outcome never lowers it."
+      </p>
+    </section>
+    <section>
+      <h2><Icon name={icons.alarm_clock}/>"Deadlines that don't slip"</h2>
+      <p>
+        "Each one runs from when the incident became known, however late the form is filled in."
+      </p>
+    </section>
+    <section>
+      <h2><Icon name={icons.eye_off}/>"Roles in place of names"</h2>
+      <p>
+        "Everyone you list gets one label, which covers their nicknames too. If a match is unclear, you're asked."
+      </p>
+    </section>
   </div>
 }
