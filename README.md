@@ -22,7 +22,8 @@ It's written in Stet, whose pages are experimental, and it has only been tried i
   "Mark the floor" is blanked in a shared copy even after you say that it isn't a person, and you're
   asked for another word. So a wrong click can't let a listed name out.
 - **Does a worse outcome that's learned of later start a new clock?** Here it doesn't, so its notices
-  may be overdue as soon as they appear. Anyone who was already told is marked "Tell again".
+  may be overdue as soon as they appear. If it raises the severity or the worst injury, anyone who
+  was already told is marked "Tell again".
 
 ## The rules, and what's proved
 
@@ -34,13 +35,12 @@ miss. That the thresholds and recipients match the policy's wording is only test
 **No listed name or nickname appears in a shared copy.** This is checked on every call: each line,
 headings included, is searched for the names, any that are left are blanked, and a line that still
 has one is emptied. It's proved that no line of either shared copy then has the words of a listed
-name or nickname in a row, whatever you answered, and that a line with nothing to withhold is left
-alone. These are only tested:
+name or nickname in a row, whatever you answered. These are only tested:
 
 - how text is cut into words, ignoring case, accents and invisible marks, which that proof rests on
 - that a first name or a surname is withheld by itself too
 - that the screen, the printout, the clipboard and the download add no name to those lines
-- that a copy says all that it should
+- that a copy says all that it should, and nothing else is blanked
 
 **Each person keeps one distinct label,** such as "Order picker 1". It's proved that everyone has a
 label, that no two are the same, and that adding or removing someone changes nobody else's number.
