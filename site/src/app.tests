@@ -65,6 +65,22 @@ test "the list puts the most pressing report first" {
   expect (cells[7], cells[9]) == ("Moderate", "4")
 }
 
+test "the list counts only those still to tell, and gives the first of their deadlines" {
+  tab = open_new_report()
+  tab.type("When it became known", "2020-03-02T09:30")
+  for (recipient, left, next) in [
+    ("Site manager", "1", "Mar 9, 2020, 9:30 AM Overdue"),
+    ("Safety committee", "0", ""),
+  ] {
+    go_to(tab, "Notices")
+    tab.click("{recipient} told")
+    tab.click("All reports")
+    cells = tab.texts(css("tbody td"))
+    expect cells[3] == left and cells[4] == next
+    tab.click("Untitled incident")
+  }
+}
+
 test "deleting asks first, and the old address then says that the report is gone" {
   tab = open_example()
   tab.click("All reports")

@@ -90,14 +90,18 @@ spec fn runs_from(notice: Notice, known_at: Moment?) -> Bool {
 // Everyone who must be told, with the most urgent first.
 pub fn notices_of(report: Report) -> List<Notice> {
   claim every notice in result {
-    runs_from(notice, report.known_at) and notice.duty.applies(report)
+    runs_from(notice, report.known_at)
+      and notice.duty.applies(report)
+      and notice.duty.recipient == notice.recipient
   }
 
   claim every recipient: Recipient {
     if notice_for(report, recipient) is some(notice) { result.has(notice) }
   }
 
-  claim every i in 1..result.size { result[i - 1].duty.hours <= result[i].duty.hours }
+  claim every later in 0..result.size {
+    every earlier in 0..later { result[earlier].duty.hours <= result[later].duty.hours }
+  }
 
   Recipient.all
     .filter_map(recipient => notice_for(report, recipient))
@@ -120,9 +124,30 @@ pub type Standing =
   | told_late(by: Duration)
   | outdated  // They were told, but things have become worse since.
 
+// They're ticked off, at a time that has come, and nothing has become worse since the tick.
+pub spec fn has_been_told(report: Report, recipient: Recipient, now: Moment) -> Bool {
+  report.told.get(recipient) is some(told)
+    and told.at <= now
+    and told.severity.is_at_least(severity_of(report))
+    and every _, person in report.people { told.worst_harm.is_at_least(person.harm) }
+}
+
 pub fn Notice.standing(self, report: Report, now: Moment) -> Standing {
-  if report.told.get(@recipient) is some(told) {
-    if not is_up_to_date(report, @recipient) { return :outdated }
+  spec is_ticked = report.told.get(@recipient) is some(tick) and tick.at <= now
+  claim (result is :told | :told_late(_)) == has_been_told(report, @recipient, now)
+  claim match result {
+    :undated => not is_ticked and @due is none
+    :open(left) => not is_ticked and @due is some(due) and now <= due and left == due - now
+    :overdue(by) => not is_ticked and @due is some(due) and now > due and by == now - due
+    :told => if @due is some(due) { report.told[@recipient].at <= due }
+    :told_late(by) => @due is some(due)
+      and report.told[@recipient].at > due
+      and by == report.told[@recipient].at - due
+    :outdated => is_ticked
+  }
+
+  if report.told.get(@recipient) is some(told) and told.at <= now {
+    if not told.is_up_to_date(report) { return :outdated }
     return if @due is some(due) and told.at > due { :told_late(told.at - due) } else { :told }
   }
 
@@ -130,13 +155,34 @@ pub fn Notice.standing(self, report: Report, now: Moment) -> Standing {
   if now > due { :overdue(now - due) } else { :open(due - now) }
 }
 
-fn is_up_to_date(report: Report, recipient: Recipient) -> Bool {
-  told = report.told.get(recipient) else return false
-  told.severity.is_at_least(severity_of(report))
-    and told.worst_harm.is_at_least(report.worst_harm())
+fn Told.is_up_to_date(self, report: Report) -> Bool {
+  @severity.is_at_least(severity_of(report)) and @worst_harm.is_at_least(report.worst_harm())
 }
 
 // The notices that are still to be given, or given again, with the most urgent first.
-pub fn outstanding_notices(report: Report) -> List<Notice> {
-  notices_of(report).filter(notice => not is_up_to_date(report, notice.recipient))
+pub fn outstanding_notices(report: Report, now: Moment) -> List<Notice> {
+  claim every notice in notices_of(report) {
+    result.has(notice) == not has_been_told(report, notice.recipient, now)
+  }
+
+  claim every notice in result {
+    is_owed(report, notice.duty, now) and runs_from(notice, report.known_at)
+  }
+
+  // The page shows the first of these, and says "Everyone has been told" if there's none. Neither
+  // can hide a duty that's more urgent.
+  claim every duty: Duty {
+    if is_owed(report, duty, now) {
+      result.first() is some(next) and next.duty.hours <= duty.hours
+    }
+  }
+
+  notices = notices_of(report)
+  left = notices.filter(notice => notice.standing(report, now) is not :told | :told_late(_))
+  prove every notice in left { left[0].duty.hours <= notice.duty.hours }
+  left
+}
+
+spec fn is_owed(report: Report, duty: Duty, now: Moment) -> Bool {
+  duty.applies(report) and not has_been_told(report, duty.recipient, now)
 }

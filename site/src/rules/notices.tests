@@ -7,6 +7,10 @@ fn hours(report: Report) -> Text {
   notices_of(report).map(notice => "{notice.recipient.name} {notice.duty.hours}").join(", ")
 }
 
+fn still_to_tell(report: Report) -> List<Recipient> {
+  outstanding_notices(report, at("2027-03-01T00:00")).map(notice => notice.recipient)
+}
+
 expect hours(Report {}) == "site_manager 24, committee 168"
 
 test "a death brings each recipient's shortest deadline" {
@@ -47,13 +51,21 @@ test "a deadline runs from when the incident became known, and not from when it 
   expect notice.standing(report, at("2027-03-01T00:00")) == :told
   report.told[:site_manager].at = at("2027-01-05T08:01")
   expect notice.standing(report, at("2027-03-01T00:00")) == :told_late(1m)
-  expect outstanding_notices(report).map(other => other.recipient) == [:committee]
+  expect still_to_tell(report) == [:committee]
 }
 
 test "a death has to be passed on, even though the incident was already critical" {
   var report = with_person(Person { harm: :permanent })
   report.told[:regulator] = Told(report, at("2027-01-05T08:00"))
-  expect not outstanding_notices(report).any(notice => notice.recipient == :regulator)
+  expect not still_to_tell(report).has(:regulator)
   report.people[1].harm = :died
-  expect outstanding_notices(report).any(notice => notice.recipient == :regulator)
+  expect still_to_tell(report).has(:regulator)
+}
+
+test "a tick that's dated in the future doesn't hide an overdue notice" {
+  var report = Report { known_at: at("2027-02-27T00:00") }
+  report.told[:site_manager] = Told(report, at(each("2027-03-01T00:01", "9999-01-01T00:00")))
+  report.told[:committee] = Told(report, at("2027-03-01T00:00"))
+  expect still_to_tell(report) == [:site_manager]
+  expect notices_of(report)[0].standing(report, at("2027-03-01T00:00")) == :overdue(24h)
 }

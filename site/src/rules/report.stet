@@ -133,6 +133,9 @@ pub fn Report.hurt_people(self) -> List<PersonNumber> {
 }
 
 pub fn Report.worst_harm(self) -> Harm {
+  claim every _, person in @people { result.is_at_least(person.harm) }
+  claim result == :unhurt or any _, person in @people { person.harm == result }
+
   @people.map((_, person) => person.harm).max_by(harm => Int(harm)) else :unhurt
 }
 

@@ -20,8 +20,8 @@ data Entry {
 
 pub Entry is fields.Fields
 
-fn entry_for(id: Str, report: Report) -> Entry {
-  outstanding = outstanding_notices(report)
+fn entry_for(id: Str, report: Report, now: Moment) -> Entry {
+  outstanding = outstanding_notices(report, now)
   Entry {
     id,
     title: report.heading(),
@@ -33,7 +33,7 @@ fn entry_for(id: Str, report: Report) -> Entry {
 }
 
 pub view ReportList() {
-  live entries = cabinet.reports.map((id, report) => entry_for(id, report))
+  live entries = cabinet.reports.map((id, report) => entry_for(id, report, clock.now))
   live columns = [
     data_table.column("title", "Incident", cell_class: "wrap"),
     data_table.column("severity", "Severity"),

@@ -1,5 +1,6 @@
 // What the policy makes of the report so far, and what it still lacks.
 import icons { Icon }
+import ../clock
 import ../rules/notices { notices_of, outstanding_notices }
 import ../rules/omissions { Omission }
 import ../rules/report { Report }
@@ -40,7 +41,7 @@ pub view Gist(report: Report) {
 
   <p class="gist" data-severity={severity}>
     <strong>"{severity.label} "</strong>
-    if outstanding_notices(report).first() is some(notice) {
+    if outstanding_notices(report, clock.now).first() is some(notice) {
       "{notice.recipient.label} " <Countdown notice={notice} report={report}/>
     } else {
       "Everyone has been told"

@@ -1,5 +1,5 @@
 import test_tabs { css }
-import ../browsing { choose, go_to, open_example, open_new_report }
+import ../browsing { ago, choose, go_to, open_example, open_new_report }
 
 with test_tabs
 
@@ -26,4 +26,25 @@ test "a finished report lacks nothing, until a row is left half filled" {
   tab.type(css("input:focus"), "Retrain the drivers")
   expect tab.texts(css(".omissions li"))
     == ["Estimate each item's cost", "Give each action an owner and a date"]
+}
+
+test "everyone has been told only while every notice is ticked and up to date" {
+  tab = open_new_report()
+  tab.resize(360, 740)
+  tab.type("When it became known", ago(26h))
+  go_to(tab, "Notices")
+  expect tab.texts(css(".gist")) == ["Near miss Site manager 2h overdue"]
+  tab.click("Site manager told")
+  expect tab.texts(css(".gist")) == ["Near miss Safety committee 5d 22h left"]
+  tab.click("Safety committee told")
+  expect tab.texts(css(".gist")) == ["Near miss Everyone has been told"]
+
+  tab.type("Site manager told at", ago(-24h))
+  expect tab.texts(css(".gist")) == ["Near miss Site manager 2h overdue"]
+  tab.type("Site manager told at", ago(3h))
+  expect tab.texts(css(".gist")) == ["Near miss Everyone has been told"]
+
+  go_to(tab, "Incident")
+  tab.click("A vehicle hit something")
+  expect tab.texts(css(".gist")) == ["Minor Site manager Tell again"]
 }
