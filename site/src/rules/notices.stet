@@ -1,6 +1,6 @@
 // The second half of the sample policy, which says who must be told and by when.
-import ./report { Harm, Report }
-import ./severity { Severity, anyone_suffered, severity_of }
+import ./report { Harm, Person, PersonNumber, Relation, Report }
+import ./severity { Severity, severity_of }
 
 pub table Recipient | label: Str {
   site_manager      | "Site manager"
@@ -34,24 +34,29 @@ pub table Duty        | recipient: Recipient | hours: Int | reason: Str {
   staff               | :staff               | 168        | "The incident is moderate or worse"
 }
 
+// What happened to this person is enough to bring the duty.
+pub fn Duty.is_about(self, person: Person) -> Bool {
+  match self {
+    :family | :regulator_admission => person.harm.is_at_least(:admitted)
+    :regulator_death => person.harm == :died
+    :human_resources => person.relation == :employee and person.harm.is_at_least(:treated)
+    :contractor => person.relation == :contractor and person.harm != :unhurt
+    :insurer_visitor => person.relation == :visitor and person.harm != :unhurt
+    :insurer_injury => person.harm.is_at_least(:time_off)
+    else => false
+  }
+}
+
 pub fn Duty.applies(self, report: Report) -> Bool {
   match self {
     :manager_routine | :committee_routine => true
     :staff => severity_of(report).is_at_least(:moderate)
     :manager_at_once | :committee_early => severity_of(report).is_at_least(:serious)
     :director => severity_of(report).is_at_least(:critical)
-    :family | :regulator_admission => anyone_suffered(report, :admitted)
-    :regulator_death => anyone_suffered(report, :died)
     :environment => report.hazards.has(:chemical)
-    :human_resources => report.people.any(
-      (_, person) => person.relation == :employee and person.harm.is_at_least(:treated)
-    )
-    :contractor =>
-      report.people.any((_, person) => person.relation == :contractor and person.harm != :unhurt)
-    :insurer_visitor =>
-      report.people.any((_, person) => person.relation == :visitor and person.harm != :unhurt)
-    :insurer_injury => anyone_suffered(report, :time_off)
     :insurer_damage => report.damage_cents() >= 2_500_00
+    :family | :regulator_admission | :regulator_death | :human_resources | :contractor
+      | :insurer_visitor | :insurer_injury => report.people.any((_, person) => @is_about(person))
   }
 }
 
@@ -108,12 +113,27 @@ pub fn notices_of(report: Report) -> List<Notice> {
     .sorted_by(notice => notice.duty.hours)
 }
 
+// What had happened to one person when a notice was ticked.
+pub data Outcome { number: PersonNumber, relation: Relation, harm: Harm }
+
 // When someone was told, and how bad the incident was when that was recorded. The harm is kept too,
-// since a death is news even if the incident was already critical.
-pub data Told { at: Moment, severity: Severity, worst_harm: Harm }
+// since a death is news even if the incident was already critical, and so is a second death.
+pub data Told {
+  at: Moment,
+  severity: Severity,
+  worst_harm: Harm,
+  // This is none in a tick that was saved before outcomes were kept.
+  outcomes: List<Outcome>? = none,
+}
 
 pub fn Told.new(report: Report, at: Moment) -> Told {
-  Told { at, severity: severity_of(report), worst_harm: report.worst_harm() }
+  outcomes = report.people.map((number, person) => Outcome {
+    number,
+    relation: person.relation,
+    harm: person.harm,
+  })
+
+  Told { at, severity: severity_of(report), worst_harm: report.worst_harm(), outcomes }
 }
 
 pub type Standing =
@@ -129,7 +149,11 @@ pub spec fn has_been_told(report: Report, recipient: Recipient, now: Moment) -> 
   report.told.get(recipient) is some(told)
     and told.at <= now
     and told.severity.is_at_least(severity_of(report))
-    and every _, person in report.people { told.worst_harm.is_at_least(person.harm) }
+    and every number, person in report.people {
+      told.worst_harm.is_at_least(person.harm) and every duty: Duty {
+        if duty.recipient == recipient and duty.is_about(person) { told.covers(number, person) }
+      }
+    }
 }
 
 pub fn Notice.standing(self, report: Report, now: Moment) -> Standing {
@@ -147,7 +171,7 @@ pub fn Notice.standing(self, report: Report, now: Moment) -> Standing {
   }
 
   if report.told.get(@recipient) is some(told) and told.at <= now {
-    if not told.is_up_to_date(report) { return :outdated }
+    if not told.is_up_to_date(report, @recipient) { return :outdated }
     return if @due is some(due) and told.at > due { :told_late(told.at - due) } else { :told }
   }
 
@@ -155,8 +179,22 @@ pub fn Notice.standing(self, report: Report, now: Moment) -> Standing {
   if now > due { :overdue(now - due) } else { :open(due - now) }
 }
 
-fn Told.is_up_to_date(self, report: Report) -> Bool {
-  @severity.is_at_least(severity_of(report)) and @worst_harm.is_at_least(report.worst_harm())
+fn Told.is_up_to_date(self, report: Report, recipient: Recipient) -> Bool {
+  duties = Duty.all.filter(duty => duty.recipient == recipient)
+  @severity.is_at_least(severity_of(report))
+    and @worst_harm.is_at_least(report.worst_harm())
+    and report.people.all(
+      (number, person) => @covers(number, person) or not duties.any(duty => duty.is_about(person))
+    )
+}
+
+fn Told.covers(self, number: PersonNumber, person: Person) -> Bool {
+  outcomes = @outcomes else return true
+  outcomes.any(
+    known => known.number == number
+      and known.relation == person.relation
+      and known.harm.is_at_least(person.harm)
+  )
 }
 
 // The notices that are still to be given, or given again, with the most urgent first.

@@ -1,3 +1,4 @@
+import json
 import ./helpers { at, listing }
 import ./report { Damage, Person }
 
@@ -68,4 +69,31 @@ test "a tick that's dated in the future doesn't hide an overdue notice" {
   report.told[:committee] = Told(report, at("2027-03-01T00:00"))
   expect still_to_tell(report) == [:site_manager]
   expect notices_of(report)[0].standing(report, at("2027-03-01T00:00")) == :overdue(24h)
+}
+
+fn all_told(take report: Report) -> Report {
+  for notice in notices_of(report) {
+    report.told[notice.recipient] = Told(report, at("2027-01-05T08:00"))
+  }
+
+  report
+}
+
+test "another casualty reopens just the notices that are about them" {
+  var report = all_told(listing([Person { harm: :died, relation: :contractor }, Person {}]))
+  report.people[2].harm = :first_aid
+  expect still_to_tell(report).is_empty()
+  report.people[2].relation = :contractor
+  expect still_to_tell(report) == [:contractor]
+  report.people[2].harm = :died
+  expect still_to_tell(report) == [:family, :regulator, :contractor, :insurer]
+  expect still_to_tell(all_told(report)).is_empty()
+}
+
+test "a tick that was saved without outcomes still counts" {
+  report = json.decode<Report>(
+    `{"people": [[1, {"harm": "admitted"}]], "told": [["family", `
+      + `{"at": "2027-01-05T08:00:00.000Z", "severity": "serious", "worst_harm": "admitted"}]]}`
+  )
+  expect report.told[:family].outcomes is none and not still_to_tell(report).has(:family)
 }

@@ -50,3 +50,16 @@ test "someone who was told has to be told again if the severity rises" {
 test "only a deadline that's close is marked as a warning" {
   expect open_example().texts(css(".recipients .warning")) == ["7h left"]
 }
+
+test "a second admission means another family to call" {
+  tab = open_example()
+  go_to(tab, "People")
+  tab.type(css("#person-1 .fields > label:last-child select"), "Admitted to hospital")
+  go_to(tab, "Notices")
+  tab.click("Emergency contacts told")
+  tab.reload()
+  expect recipients(tab).has("Emergency contacts Told 15h late")
+  go_to(tab, "People")
+  tab.type(css("#person-2 .fields > label:last-child select"), "Admitted to hospital")
+  expect recipients(tab).has("Emergency contacts Tell again")
+}

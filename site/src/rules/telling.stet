@@ -1,0 +1,37 @@
+// What ticking a notice means, once the report has gone on changing.
+import ./notices { Duty, Recipient, Told, has_been_told }
+import ./report { Report }
+import ./severity { severity_of }
+
+pub proof fn a_tick_settles_its_notice(
+  before: Report,
+  after: Report,
+  recipient: Recipient,
+  now: Moment,
+) {
+  require identical(after, Report { ..before, told: after.told })
+  require after.told.get(recipient) == Told(before, now)
+  claim has_been_told(after, recipient, now)
+}
+
+// A tick never stands for more than the report said when it was made. So calling one family doesn't
+// count as calling the family of someone who's admitted later.
+pub proof fn a_tick_covers_only_what_was_known(
+  then: Report,
+  ticked_at: Moment,
+  report: Report,
+  duty: Duty,
+  now: Moment,
+) {
+  require report.told.get(duty.recipient) == Told(then, ticked_at)
+  require has_been_told(report, duty.recipient, now)
+  claim ticked_at <= now and severity_of(then).is_at_least(severity_of(report))
+  claim every _, person in report.people { then.worst_harm().is_at_least(person.harm) }
+  claim every number, person in report.people {
+    if duty.is_about(person) {
+      then.people.get(number) is some(was)
+        and duty.is_about(was)
+        and was.harm.is_at_least(person.harm)
+    }
+  }
+}
