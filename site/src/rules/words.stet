@@ -2,6 +2,8 @@
 import text_search
 import unicode
 
+part proofs/words
+
 // A word, or the gap between two words. A word's key ignores case and accents, and a gap's is
 // empty.
 pub data Token { text: Text, key: Text }
@@ -75,34 +77,87 @@ fn key_of(word: Str) -> Text {
 }
 
 fn token_of(text: Str, kind: Kind) -> Token {
+  claim result.text == text
+  claim if kind == :letter and every byte in text.bytes { byte < 128 } {
+    result.key == text.lower_ascii()
+  }
+
   Token { text, key: if kind == :gap { "" } else { key_of(text) } }
 }
 
-// The tokens' texts, in order, make up the whole text.
 pub fn tokens_of(text: Str) -> List<Token> {
+  claim text_of(result) == text
+  claim has_words_before(result, text.chars.list(), text.chars.list().size + 1)
+
   chars = text.chars.list()
+  prove spelling(chars) == text
   var tokens = List<Token>(), run = "", run_kind = Kind.gap
+  spec var start = 0
   for at, char in chars {
+    invariant tokens.flat_map(token => token.text.bytes) + run.bytes == spelling(chars[..at])
+    invariant 0 <= start <= at and run == spelling(chars[start..at])
+    invariant run_follows_words(chars, start, at, run_kind)
+    invariant has_words_before(tokens, chars, at)
+
     kind = kind_at(chars, at)
+    proof kinds_at_a_word(chars, at)
     if kind == :lone or (kind != :attached and kind != run_kind) {
+      proof run_is_kept(tokens, chars, start, at, run, run_kind)
       if not run.is_empty() { tokens.push(token_of(run, run_kind)) }
       (run, run_kind) = ("", kind)
+      spec start = at
     }
 
     run.push_char(char)
   }
 
+  proof run_is_kept(tokens, chars, start, chars.size, run, run_kind)
   if not run.is_empty() { tokens.push(token_of(run, run_kind)) }
   tokens
 }
 
-pub fn text_of(tokens: [Token]) -> Text { tokens.map(token => token.text).join("") }
+pub fn text_of(tokens: [Token]) -> Text {
+  claim result == tokens.flat_map(token => token.text.bytes)
+
+  tokens.map(token => token.text).join("")
+}
+
+spec fn spelling(chars: [Char]) -> [u8] { chars.flat_map(char => "{char}".bytes) }
+
+// What follows says what a word is in plain English text, without any of the code above.
+
+spec fn is_a_to_z(char: Char) -> Bool { char is 'a'..='z' | 'A'..='Z' }
+
+spec fn is_break(char: Char) -> Bool { (Int(char) < 128 and not is_a_to_z(char)) or char == '’' }
+
+// These are two or more letters, with a break or the text's edge on each side and no "'t" after.
+spec fn stands_alone(chars: [Char], from: Int, to: Int) -> Bool {
+  0 <= from
+    and from + 2 <= to <= chars.size
+    and (every at in from..to { is_a_to_z(chars[at]) })
+    and (from == 0 or is_break(chars[from - 1]))
+    and (to == chars.size or is_break(chars[to]))
+    and not (to + 1 < chars.size and chars[to] is '\'' | '’' and chars[to + 1] is 't' | 'T')
+}
+
+// The word is given in lower case, and the text may have it in any.
+pub spec fn has_plain_word(text: Str, word: Text) -> Bool {
+  chars = text.chars.list()
+  any from in 0..chars.size {
+    any to in 0..=chars.size {
+      stands_alone(chars, from, to) and spelling(chars[from..to]).lower_ascii() == word
+    }
+  }
+}
 
 // The keys of some words, in order.
 pub type Phrase = List<Text>
 
 pub fn words_of(text: Str) -> Phrase {
   claim if text.is_empty() { result.is_empty() }
+  claim every word: Text {
+    if has_plain_word(text, word) { result.has(word) }
+  }
 
   tokens_of(text).filter(token => token.is_word()).map(token => token.key)
 }
