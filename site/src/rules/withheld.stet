@@ -53,8 +53,12 @@ pub fn Withheld.new(report: Report) -> Withheld {
   Withheld { phrases: whole + parts }
 }
 
+pub spec fn Withheld.is_clear(self, text: Str) -> Bool {
+  every phrase in @phrases { not has_phrase(words_of(text), phrase) }
+}
+
 pub fn Withheld.allows(self, text: Str) -> Bool {
-  claim result == every phrase in @phrases { not has_phrase(words_of(text), phrase) }
+  claim result == @is_clear(text)
 
   words = words_of(text)
   @phrases.all(phrase => find_phrase(words, phrase) is none)
@@ -62,8 +66,8 @@ pub fn Withheld.allows(self, text: Str) -> Bool {
 
 // Blanks whatever is withheld, and leaves a line that has none of it alone.
 pub fn Withheld.censor(self, line: Line) -> Line {
-  claim @allows(result.text())
-  claim if @allows(line.text()) { result == line }
+  claim @is_clear(result.text())
+  claim if @is_clear(line.text()) { result == line }
 
   if @allows(line.text()) { return line }
   censored = Line { pieces: line.pieces.flat_map(piece => @blank_words(piece)) }

@@ -26,8 +26,6 @@ fn first_char(text: Str) -> Char? {
 // A `lone` character is a word by itself, and an `attached` one joins whatever comes before it.
 type Kind = letter | digit | lone | attached | gap
 
-const zero_width_space = '\u{200b}'
-
 fn is_apostrophe(char: Char) -> Bool { char is '\'' | '’' | 'ʼ' }
 
 // These scripts put no space after a name, so one can end at any character.
@@ -35,10 +33,17 @@ fn is_unspaced(char: Char) -> Bool {
   unicode.script(char) is :han | :hiragana | :katakana | :hangul | :thai | :lao | :khmer | :myanmar
 }
 
+// A Korean syllable can be stored whole, or as a consonant that's followed by its other letters.
+fn continues_syllable(chars: [Char], at: Size) -> Bool {
+  chars.get(at) is some('\u{1161}'..='\u{11ff}')
+    and chars.get(at - 1) is some(before)
+    and unicode.script(before) == :hangul
+}
+
 fn kind_of(char: Char) -> Kind {
   if char is 'a'..='z' | 'A'..='Z' { return :letter }
   if unicode.is_digit(char) { return :digit }
-  if Int(char) < 128 or is_apostrophe(char) or char == zero_width_space { return :gap }
+  if Int(char) < 128 or is_apostrophe(char) { return :gap }
   if unicode.mark_category(char) is not none or unicode.is_default_ignorable(char) {
     return :attached
   }
@@ -56,7 +61,7 @@ fn ending_after(chars: [Char], at: Int) -> Char? {
 
 // "Don's" has the word "Don" and no other, but "don't" is one word that isn't about Don.
 fn kind_at(chars: [Char], at: Size) -> Kind {
-  if ending_after(chars, at) == 't' { return :attached }
+  if ending_after(chars, at) == 't' or continues_syllable(chars, at) { return :attached }
   if ending_after(chars, at - 1) is some('s' | 'd' | 'm') { return :gap }
   kind_of(chars[at])
 }

@@ -16,3 +16,41 @@ test "a name has one key, however it was typed" {
 test "cutting a text into tokens loses nothing" (text: Text) {
   expect text_of(tokens_of(text)) == text
 }
+
+// The proof only covers the letters A to Z, so these try the rest of Unicode's first two planes.
+fn chars_where(is_wanted: fn(Char) -> Bool) -> List<Char> {
+  var chars = List<Char>()
+  for code in 0..0x2_0000 {
+    if Char.of(u32(code)) is some(char) and is_wanted(char) { chars.push(char) }
+  }
+
+  chars
+}
+
+test "any space, punctuation or symbol ends a name" {
+  breaks = chars_where(char => char.is_space() or unicode.is_punctuation_or_symbol(char))
+  expect breaks.filter(char => words_of("Ann{char}Lee") is not ["ann", .., "lee"]) == []
+}
+
+test "no invisible character hides a name" {
+  invisible = chars_where(char => unicode.is_default_ignorable(char))
+  expect invisible.filter(char => words_of("{char}Mar{char}ta{char}") != ["marta"]) == []
+}
+
+test "a name in any script has words, which don't depend on case or on how accents are stored" {
+  set_time_limit(2m)
+  letters = chars_where(char => unicode.is_letter(char) and not unicode.is_default_ignorable(char))
+  odd = letters.filter(char => {
+    name = "{char}{char}"
+    words = words_of(name)
+    words.is_empty()
+      or [unicode.upper(name), unicode.lower(name), unicode.nfd(name)].any(
+        typed => typed != name and words_of(typed) != words
+      )
+  })
+
+  // Unicode calls these letters, but they're an apostrophe, an "n" whose capital begins with one,
+  // and the strokes that stretch Arabic words.
+  expect odd
+    == "ŉʼ\u{640}\u{fcf2}\u{fcf3}\u{fcf4}\u{fe71}\u{fe77}\u{fe79}\u{fe7b}\u{fe7d}\u{fe7f}".chars.list()
+}
