@@ -2,7 +2,7 @@
 // or of the supervisor's answers, so no mistake in those can let a listed name out.
 import ./lines { Line, Piece }
 import ./report { Person, Report }
-import ./words { Phrase, find_phrase, has_phrase, tokens_of, words_of }
+import ./words { Phrase, find_phrase, has_phrase, has_plain_word, tokens_of, words_of }
 
 // These don't point to anyone by themselves, as in "Dr. Patel" or "Big Mike".
 const titles: List<Text> = ["mr", "mrs", "ms", "miss", "dr", "jr", "sr", "the", "of", "and"]
@@ -13,14 +13,50 @@ const blank = Piece { text: "[…]", style: :blank }
 pub fn is_initial(word: Str) -> Bool { word.size == 1 }
 
 fn is_telling(word: Str) -> Bool {
+  claim result == not is_anonymous(word)
+
   not is_initial(word) and not titles.has(word) and word.parse_digits(10) is none
 }
 
 // The words that give a person away even alone, such as a first name or a surname.
 pub fn telling_words(person: Person) -> List<Text> {
-  in_nicknames =
-    person.nicknames.flat_map(nickname => words_of(nickname)).filter(word => not epithets.has(word))
-  (words_of(person.name) + in_nicknames).filter(word => is_telling(word))
+  claim every word: Text {
+    if gives_away(word, person) { result.has(word) }
+  }
+
+  claim every word in result { gives_away(word, person) }
+
+  (words_of(person.name) + nickname_words(person)).filter(word => is_telling(word))
+}
+
+fn nickname_words(person: Person) -> List<Text> {
+  claim every word: Text {
+    if is_in_nickname(word, person) { result.has(word) }
+  }
+
+  claim every word in result { is_in_nickname(word, person) }
+
+  person.nicknames.flat_map(nickname => words_of(nickname)).filter(word => not epithets.has(word))
+}
+
+// Any word of a name or a nickname gives its owner away, with these exceptions. They're written out
+// again here, so that adding to the lists above can't let a name out unnoticed.
+pub spec fn gives_away(word: Text, person: Person) -> Bool {
+  not is_anonymous(word) and (words_of(person.name).has(word) or is_in_nickname(word, person))
+}
+
+pub spec fn is_anonymous(word: Str) -> Bool {
+  opaque
+  word.size == 1
+    or word.parse_digits(10) is not none
+    or word is "mr" | "mrs" | "ms" | "miss" | "dr" | "jr" | "sr" | "the" | "of" | "and"
+}
+
+spec fn is_epithet(word: Str) -> Bool { word is "big" | "little" | "old" | "young" }
+
+spec fn is_in_nickname(word: Text, person: Person) -> Bool {
+  opaque
+  not is_epithet(word) and any nickname in person.nicknames { words_of(nickname).has(word) }
 }
 
 // The text has this name's words in a row, whatever their case, accents and punctuation.
@@ -29,44 +65,72 @@ pub spec fn shows_name(text: Str, name: Str) -> Bool { has_phrase(words_of(text)
 pub spec fn names_nobody(text: Str, report: Report) -> Bool {
   every _, person in report.people {
     not shows_name(text, person.name)
-      and every nickname in person.nicknames { not shows_name(text, nickname) }
+      and (every nickname in person.nicknames { not shows_name(text, nickname) })
+      and every word in words_of(text) { not gives_away(word, person) }
   }
 }
 
-// The phrases that a shared copy mustn't have.
-pub type Withheld { pub readonly phrases: List<Phrase> }
+// The same for a first name, a surname or a nickname in the letters A to Z, as a reader would judge
+// it. This doesn't go by `words_of`, so no mistake there could make it true.
+pub spec fn spells_no_name(text: Str, report: Report) -> Bool {
+  every _, person in report.people {
+    every word: Text {
+      if has_plain_word(text, word) and not is_anonymous(word) {
+        not has_plain_word(person.name, word)
+          and (is_epithet(word)
+            or every nickname in person.nicknames { not has_plain_word(nickname, word) })
+      }
+    }
+  }
+}
+
+// What a shared copy mustn't have: the whole names, and their telling words.
+pub type Withheld { pub readonly phrases: List<Phrase>, pub readonly words: List<Text> }
 
 pub spec fn Withheld.covers(self, report: Report) -> Bool {
   every _, person in report.people {
-    @phrases.has(words_of(person.name))
-      and every nickname in person.nicknames { @phrases.has(words_of(nickname)) }
+    @has_name(person.name)
+      and (every nickname in person.nicknames { @has_name(nickname) })
+      and every word: Text {
+        if gives_away(word, person) { @words.has(word) }
+      }
   }
+}
+
+spec fn Withheld.has_name(self, name: Str) -> Bool {
+  words_of(name) returns _ and @phrases.has(words_of(name))
 }
 
 pub fn Withheld.new(report: Report) -> Withheld {
   claim result.covers(report)
 
-  whole = report.listed_names().map(name => words_of(name))
-  parts = report.people.values()
-    .flat_map(person => telling_words(person))
-    .map(word => List.filled(1, word))
-  Withheld { phrases: whole + parts }
+  Withheld {
+    phrases: report.listed_names().map(name => words_of(name)),
+    words: report.people.values().flat_map(person => telling_words(person)),
+  }
 }
 
 pub spec fn Withheld.is_clear(self, text: Str) -> Bool {
-  every phrase in @phrases { not has_phrase(words_of(text), phrase) }
+  (every phrase in @phrases { not has_phrase(words_of(text), phrase) })
+    and every word in words_of(text) { not @words.has(word) }
+}
+
+pub spec fn Withheld.spells_none(self, text: Str) -> Bool {
+  every word in @words { not has_plain_word(text, word) }
 }
 
 pub fn Withheld.allows(self, text: Str) -> Bool {
   claim result == @is_clear(text)
+  claim if result { @spells_none(text) }
 
   words = words_of(text)
   @phrases.all(phrase => find_phrase(words, phrase) is none)
+    and words.all(word => not @words.has(word))
 }
 
 // Blanks whatever is withheld, and leaves a line that has none of it alone.
 pub fn Withheld.censor(self, line: Line) -> Line {
-  claim @is_clear(result.text())
+  claim @is_clear(result.text()) and @spells_none(result.text())
   claim if @is_clear(line.text()) { result == line }
 
   if @allows(line.text()) { return line }
@@ -96,7 +160,7 @@ fn Withheld.blank_words(self, piece: Piece) -> List<Piece> {
 
 // Says of each word whether it's part of a withheld phrase.
 fn Withheld.mark(self, words: [Text]) -> List<Bool> {
-  var marks = List.filled(words.size, false)
+  var marks = words.map(word => @words.has(word))
   for phrase in @phrases {
     for at in 0..words.size - phrase.size + 1 {
       if words[at..at + phrase.size] == phrase { marks[at..at + phrase.size].fill(true) }
@@ -107,6 +171,11 @@ fn Withheld.mark(self, words: [Text]) -> List<Bool> {
 }
 
 pub proof fn allowed_text_names_nobody(withheld: Withheld, report: Report, text: Str) {
-  require withheld.covers(report), withheld.allows(text)
+  require withheld.covers(report), withheld.is_clear(text)
   claim names_nobody(text, report)
+}
+
+pub proof fn allowed_text_spells_no_name(withheld: Withheld, report: Report, text: Str) {
+  require withheld.covers(report), withheld.spells_none(text)
+  claim spells_no_name(text, report)
 }

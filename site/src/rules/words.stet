@@ -147,6 +147,7 @@ spec fn stands_alone(chars: [Char], from: Int, to: Int) -> Bool {
 
 // The word is given in lower case, and the text may have it in any.
 pub spec fn has_plain_word(text: Str, word: Text) -> Bool {
+  opaque
   chars = text.chars.list()
   any from in 0..chars.size {
     any to in 0..=chars.size {
