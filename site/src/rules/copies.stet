@@ -2,7 +2,7 @@
 // `copy_for`.
 import ./drafting { draft }
 import ./lines { Row }
-import ./report { Report }
+import ./report { Person, Report }
 import ./withheld {
   Withheld, allowed_text_names_nobody, allowed_text_spells_no_name, names_nobody, spells_no_name,
 }
@@ -21,9 +21,37 @@ pub fn copy_for(reader: Reader, report: Report, offset_at: fn(Moment) -> Duratio
     }
   }
 
-  rows = draft(reader, report, offset_at)
-  if reader == :record { return rows }
+  if reader == :record { return draft(reader, report, offset_at) }
+  shared_copy(reader, report.without_injuries(), offset_at)
+}
 
+// An injury's description is "for the full record only". Whatever is written there, for any number
+// of people, a shared copy comes out exactly the same.
+pub proof fn shared_copies_ignore_injuries(
+  reader: Reader,
+  one: Report,
+  other: Report,
+  offset_at: fn(Moment) -> Duration,
+) {
+  require reader != :record
+  require identical(other, Report { ..one, people: other.people })
+  require other.people.keys() == one.people.keys()
+  require every number, person in one.people {
+    other.people.get(number) is some(twin) and twin == Person { ..person, injury: twin.injury }
+  }
+
+  claim copy_for(reader, one, offset_at) == copy_for(reader, other, offset_at)
+
+  maps_go_by_entries()
+  prove identical(one.without_injuries(), other.without_injuries())
+}
+
+fn shared_copy(reader: Reader, report: Report, offset_at: fn(Moment) -> Duration) -> List<Row> {
+  claim every row in result {
+    names_nobody(row.line.text(), report) and spells_no_name(row.line.text(), report)
+  }
+
+  rows = draft(reader, report, offset_at)
   withheld = Withheld(report)
   shared = rows.map(row => Row { layout: row.layout, line: withheld.censor(row.line) })
   prove every row in shared {

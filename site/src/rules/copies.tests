@@ -2,7 +2,7 @@ import ./answers { Meaning, answer, passages_of }
 import ./example { example_report }
 import ./helpers { at, listing }
 import ./lines { plain_text }
-import ./report { Damage, Event, FollowUp, Person }
+import ./report { Damage, Event, FollowUp, Harm }
 
 fn text_for(reader: Reader, report: Report) -> Text {
   plain_text(copy_for(reader, report, _ => 1h))
@@ -143,4 +143,13 @@ test "the record says when a notice was late, or has been overtaken" {
   expect text_for(:record, report).contains("Told 2027-01-10 10:00 UTC+01:00, late.")
   report.set_hazard(:fire, true)
   expect text_for(:record, report).contains("UTC+01:00, before it became worse.")
+}
+
+test "no shared copy depends on how an injury is described" (injury: Text, harm: Harm) {
+  var report = finished_example()
+  for _, edit person in report.people { person.harm = harm }
+  reader = each(Reader.committee, :board)
+  before = text_for(reader, report)
+  for _, edit person in report.people { person.injury = "Sam's {injury}" }
+  expect text_for(reader, report) == before
 }

@@ -128,6 +128,19 @@ pub fn Report.remove_person(edit self, removed: PersonNumber) {
   }
 }
 
+// Each person's outcome stays, but not the words that describe their injury.
+pub fn Report.without_injuries(self) -> Report {
+  claim identical(result, Report { ..self, people: result.people })
+  claim result.people.keys() == @people.keys()
+  claim every number, person in @people {
+    result.people.get(number) == Person { ..person, injury: "" }
+  }
+
+  var report = self
+  for _, edit person in report.people { person.injury = "" }
+  report
+}
+
 pub fn Report.hurt_people(self) -> List<PersonNumber> {
   @people.keys().filter(number => @people.get(number) is some(person) and person.harm != :unhurt)
 }
