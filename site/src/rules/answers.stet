@@ -20,9 +20,55 @@ pub data Answer { spot: Spot, meaning: Meaning }
 pub data Match { spot: Spot, meaning: Meaning? }
 
 pub type Part = prose(Text) | name(Match)
-pub data Passage { key source: Source, heading: Text, parts: List<Part> }
+pub data Passage { key source: Source, heading: Text, text: Text, parts: List<Part> }
+
+pub spec fn Part.written(self) -> [u8] {
+  match self {
+    :prose(text) => text.bytes
+    :name(found) => found.spot.mention.text.bytes
+  }
+}
+
+// The parts make up the whole text, and each name among them means what it should.
+pub spec fn is_reading_of(parts: [Part], text: Str, answers: [Answer]) -> Bool {
+  parts.flat_map(part => part.written()) == text.trim() and every part in parts {
+    if part is :name(found) { is_meant(found.spot, found.meaning, answers) }
+  }
+}
+
+// The supervisor's answer decides. Without one, a match stands for someone only if it was certain,
+// and nobody else could have been meant.
+spec fn is_meant(spot: Spot, meaning: Meaning?, answers: [Answer]) -> Bool {
+  if any given in answers { given.spot == spot } {
+    any given in answers { given.spot == spot and meaning == given.meaning }
+  } else if spot.mention.doubt is none and spot.mention.candidates is [number] {
+    meaning == some(:person(number))
+  } else {
+    meaning is none
+  }
+}
+
+// The report has this text in that field.
+pub spec fn is_written(report: Report, source: Source, text: Text) -> Bool {
+  not text.is_blank() and match source {
+    :title => text == report.title
+    :place => text == report.place
+    :event(id) => any event in report.events { event.id == id and event.text == text }
+    :damage(id) => any damage in report.damage { damage.id == id and damage.item == text }
+    :cause => text == report.cause
+    :follow_up(id) => any row in report.follow_ups { row.id == id and row.text == text }
+  }
+}
 
 fn free_texts(report: Report) -> List<(Source, Text, Text)> {
+  claim every source: Source {
+    every text: Text {
+      if is_written(report, source, text) {
+        any field in result { field.0 == source and field.2 == text }
+      }
+    }
+  }
+
   var texts: List<(Source, Text, Text)> = [
     (:title, "Title", report.title),
     (:place, "Place", report.place),
@@ -39,11 +85,32 @@ fn free_texts(report: Report) -> List<(Source, Text, Text)> {
 
 // There's a passage for each free text that isn't blank.
 pub fn passages_of(report: Report) -> List<Passage> {
+  claim every source: Source {
+    every text: Text {
+      if is_written(report, source, text) {
+        any passage in result { passage.source == source and passage.text == text }
+      }
+    }
+  }
+
+  claim every passage in result { is_reading_of(passage.parts, passage.text, report.answers) }
+
   roster = Roster(report)
   var passages = List<Passage>()
-  for (source, heading, text) in free_texts(report) {
+  fields = free_texts(report)
+  for at, (source, heading, text) in fields {
+    invariant every field in fields[..at] {
+      field.2.is_blank()
+        or any passage in passages { passage.source == field.0 and passage.text == field.2 }
+    }
+
     if not text.is_blank() {
-      passages.push(Passage { source, heading, parts: parts_of(text, source, report, roster) })
+      passages.push(Passage {
+        source,
+        heading,
+        text,
+        parts: parts_of(text, source, report, roster),
+      })
     }
   }
 
@@ -51,8 +118,14 @@ pub fn passages_of(report: Report) -> List<Passage> {
 }
 
 fn parts_of(text: Str, source: Source, report: Report, roster: Roster) -> List<Part> {
+  claim is_reading_of(result, text, report.answers)
+
+  segments = segments_of(text.trim(), roster)
   var parts = List<Part>(), seen = List<Mention>()
-  for segment in segments_of(text.trim(), roster) {
+  for at, segment in segments {
+    invariant parts.flat_map(part => part.written())
+      == segments[..at].flat_map(done => done.written())
+
     match segment {
       :prose(prose) => parts.push(:prose(prose))
       :mention(mention) => {
@@ -67,6 +140,10 @@ fn parts_of(text: Str, source: Source, report: Report, roster: Roster) -> List<P
 }
 
 fn meaning_of(spot: Spot, answers: [Answer]) -> Meaning? {
+  claim if spot.mention.doubt is not none or spot.mention.candidates.size <= 1 {
+    is_meant(spot, result, answers)
+  }
+
   // An uncertain match is never settled by a guess.
   claim if spot.mention.doubt is not none and result is some(meaning) {
     answers.has(Answer { spot, meaning })

@@ -29,11 +29,26 @@ pub type Segment = prose(Text) | mention(Mention)
 // A form that fits the tokens up to `end`.
 data Fit { person: PersonNumber, end: Int, doubt: Doubt? }
 
-// The segments' texts, in order, make up the whole text.
+pub spec fn Segment.written(self) -> [u8] {
+  match self {
+    :prose(text) => text.bytes
+    :mention(mention) => mention.text.bytes
+  }
+}
+
 pub fn segments_of(text: Str, roster: Roster) -> List<Segment> {
+  claim result.flat_map(segment => segment.written()) == text
+  claim every segment in result {
+    if segment is :mention(mention) and mention.doubt is none { mention.candidates.size <= 1 }
+  }
+
   tokens = tokens_of(text)
   var segments = List<Segment>(), done = 0
   for start in 0..tokens.size {
+    invariant 0 <= done <= tokens.size
+    invariant segments.flat_map(segment => segment.written())
+      == tokens[..done].flat_map(token => token.text.bytes)
+
     if start < done { continue }
     fits = best_fits(tokens, start, roster)
     if fits.is_empty() { continue }
@@ -48,6 +63,8 @@ pub fn segments_of(text: Str, roster: Roster) -> List<Segment> {
 
 // The longest forms win, and among those, the ones that are spelled exactly.
 fn best_fits(tokens: [Token], start: Int, roster: Roster) -> List<Fit> {
+  claim every fit in result { start <= fit.end <= tokens.size }
+
   token = tokens[start]
   if not token.is_word() { return [] }
 
@@ -64,6 +81,8 @@ fn best_fits(tokens: [Token], start: Int, roster: Roster) -> List<Fit> {
 fn Fit.rank(self) -> (Int, Bool) { (@end, @doubt is none) }
 
 fn fit_of(form: Form, tokens: [Token], start: Int) -> Fit? {
+  claim if result is some(fit) and start <= tokens.size { start <= fit.end <= tokens.size }
+
   var end = start
   var doubt = form.doubt
   for i, word in form.words {
@@ -108,6 +127,10 @@ fn ends_sentence(tokens: [Token], at: Int) -> Bool {
 }
 
 fn mention_of(tokens: [Token], start: Int, fits: [Fit], roster: Roster) -> Mention {
+  require not fits.is_empty(), 0 <= start <= fits[0].end <= tokens.size
+  claim result.text == tokens[start..fits[0].end].flat_map(token => token.text.bytes)
+  claim if result.doubt is none { result.candidates.size <= 1 }
+
   end = fits[0].end
   var from = start, to = end
   while from > 0 and not ends_sentence(tokens, from - 1) { from -= 1 }

@@ -91,7 +91,7 @@ fn token_of(text: Str, kind: Kind) -> Token {
 }
 
 pub fn tokens_of(text: Str) -> List<Token> {
-  claim text_of(result) == text
+  claim result.flat_map(token => token.text.bytes) == text
   claim has_words_before(result, text.chars.list(), text.chars.list().size + 1)
 
   chars = text.chars.list()
