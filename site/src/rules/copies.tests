@@ -153,3 +153,11 @@ test "no shared copy depends on how an injury is described" (injury: Text, harm:
   for _, edit person in report.people { person.injury = "Sam's {injury}" }
   expect text_for(reader, report) == before
 }
+
+test "two rows that have the same id are both printed" {
+  report = Report {
+    events: [Event { id: 1, text: "It swayed." }, Event { id: 1, text: "It fell." }],
+  }
+
+  expect text_for(each(Reader.all), report).contains("1. It swayed.\n2. It fell.")
+}

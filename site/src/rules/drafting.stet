@@ -1,13 +1,14 @@
 // Chooses what each reader gets, and words it. A draft for a shared copy has labels in place of the
 // names that were found, but hasn't been censored, so package.stet lets only copies.stet ask for
 // one.
-import ./answers { Match, Passage, Source, open_question_count, passages_of }
+import ./answers { Match, Passage, Source, is_written, open_question_count, passages_of }
 import ./copies { Reader }
 import ./formats { dollars, timestamp }
 import ./labels { labels_of }
 import ./lines { Layout, Line, Piece, Row }
 import ./notices { notices_of }
 import ./report { Person, PersonNumber, Report, untitled }
+import ./retelling { is_for, is_label, retells, retells_from, stands_for }
 import ./severity { deciding_grounds, severity_of }
 
 const another_person = Piece { text: "[another person]", style: :blank }
@@ -18,8 +19,17 @@ type Draft {
   passages: List<Passage>,
   labels: Map<PersonNumber, Text>,
 }
+  claim identical(@passages, passages_of(@report)) and identical(@labels, labels_of(@report))
 
 pub fn draft(reader: Reader, report: Report, offset_at: fn(Moment) -> Duration) -> List<Row> {
+  claim every source: Source {
+    every text: Text {
+      if is_written(report, source, text) and is_for(source, reader) {
+        any row in result { retells(row.line, source, text, reader, report) }
+      }
+    }
+  }
+
   sheet = Draft { reader, report, passages: passages_of(report), labels: labels_of(report) }
   var rows = sheet.opening() + sheet.facts(offset_at)
   if reader != :board { rows += section("People", sheet.people()) }
@@ -29,6 +39,16 @@ pub fn draft(reader: Reader, report: Report, offset_at: fn(Moment) -> Duration) 
   rows += section("Follow-up", sheet.follow_ups())
   if reader == :record { rows += section("Notices", sheet.notices(offset_at)) }
   rows + [sheet.footnote()]
+}
+
+// If there's a passage for this text, one of the rows gives it.
+spec fn Draft.tells(self, rows: [Row], source: Source, text: Text) -> Bool {
+  not @has_passage(source, text)
+    or any row in rows { retells(row.line, source, text, @reader, @report) }
+}
+
+spec fn Draft.has_passage(self, source: Source, text: Text) -> Bool {
+  any passage in @passages { passage.source == source and passage.text == text }
 }
 
 fn plain_row(layout: Layout, text: Str) -> Row { Row { layout, line: Line.plain(text) } }
@@ -42,7 +62,9 @@ fn section(heading: Str, rows: List<Row>) -> List<Row> {
 }
 
 fn Draft.opening(self) -> List<Row> {
-  title = @free_text(:title) else Line.plain(untitled)
+  claim @tells(result, :title, @report.title)
+
+  title = @free_text(:title, @report.title) else Line.plain(untitled)
   var rows: List<Row> = [
     plain_row(:masthead, @reader.masthead),
     Row { layout: :title, line: title },
@@ -56,13 +78,15 @@ fn Draft.opening(self) -> List<Row> {
 }
 
 fn Draft.facts(self, offset_at: fn(Moment) -> Duration) -> List<Row> {
+  claim @tells(result, :place, @report.place)
+
   var rows: List<Row> = [fact("Severity", Line.plain(severity_of(@report).label))]
   grounds = deciding_grounds(@report).map(ground => ground.label).join("; ")
   if @reader != :board and not grounds.is_empty() {
     rows.push(fact("Because", Line.plain(grounds)))
   }
 
-  if @free_text(:place) is some(place) { rows.push(fact("Where", place)) }
+  if @free_text(:place, @report.place) is some(place) { rows.push(fact("Where", place)) }
   if @report.happened_at is some(at) {
     rows.push(fact("Happened", Line.plain(timestamp(at, offset_at(at)))))
   }
@@ -102,18 +126,22 @@ fn private_details(person: Person, label: Str) -> Text {
 }
 
 fn Draft.events(self) -> List<Row> {
+  claim every event in @report.events { @tells(result, :event(event.id), event.text) }
+
   var rows = List<Row>()
   for event in @report.events {
-    if @free_text(:event(event.id)) is some(line) { rows.push(step(rows.size, line)) }
+    if @free_text(:event(event.id), event.text) is some(line) { rows.push(step(rows.size, line)) }
   }
 
   rows
 }
 
 fn Draft.damage(self) -> List<Row> {
+  claim every damage in @report.damage { @tells(result, :damage(damage.id), damage.item) }
+
   var rows = List<Row>()
   for i, damage in @report.damage {
-    var line = @free_text(:damage(damage.id)) else Line.plain("Unnamed item")
+    var line = @free_text(:damage(damage.id), damage.item) else Line.plain("Unnamed item")
     cost = if damage.cost is none { "no estimate yet" } else { dollars(damage.cents()) }
     line.pieces.push(Piece { text: " ({cost})" })
     rows.push(step(i, line))
@@ -127,14 +155,18 @@ fn Draft.damage(self) -> List<Row> {
 }
 
 fn Draft.cause(self) -> List<Row> {
-  line = @free_text(:cause) else return []
+  claim @tells(result, :cause, @report.cause)
+
+  line = @free_text(:cause, @report.cause) else return []
   [Row { layout: :paragraph, line }]
 }
 
 fn Draft.follow_ups(self) -> List<Row> {
+  claim every row in @report.follow_ups { @tells(result, :follow_up(row.id), row.text) }
+
   var rows = List<Row>()
   for follow_up in @report.follow_ups {
-    var line = @free_text(:follow_up(follow_up.id)) else continue
+    var line = @free_text(:follow_up(follow_up.id), follow_up.text) else continue
     line.pieces.push(Piece { text: if follow_up.is_done { "\nDone" } else { "\nTo do" } })
     if follow_up.due is some(due) { line.pieces.push(Piece { text: " · due {due}" }) }
     if follow_up.owner is some(owner) { line.pieces += [Piece { text: " · " }, @person(owner)] }
@@ -176,8 +208,12 @@ fn Draft.footnote(self) -> Row {
   plain_row(:footnote, "Names are withheld. Each numbered label stands for one person throughout.")
 }
 
-fn Draft.free_text(self, source: Source) -> Line? {
-  passage = try @passages.first_where(found => found.source == source)
+// This goes by the text too, since an Undo can bring back a row whose id another tab has reused.
+fn Draft.free_text(self, source: Source, written: Text) -> Line? {
+  claim (result is not none) == @has_passage(source, written)
+  claim if result is some(line) { retells_from(0, line, source, written, @reader, @report) }
+
+  passage = try @passages.first_where(found => found.source == source and found.text == written)
   pieces = passage.parts.map(part => match part {
     :prose(text) => Piece { text }
     :name(found) => if @reader == :record { @as_written(found) } else { @as_shared(found) }
@@ -188,6 +224,8 @@ fn Draft.free_text(self, source: Source) -> Line? {
 
 // The record keeps the supervisor's words, and adds who was meant wherever that isn't plain.
 fn Draft.as_written(self, found: Match) -> Piece {
+  claim stands_for(result, :name(found), :record, @report)
+
   mention = found.spot.mention
   if found.meaning is some(:person(number)) and not found.is_routine() {
     return Piece { text: "{mention.text} [{@report.name_of(number)}]" }
@@ -197,6 +235,8 @@ fn Draft.as_written(self, found: Match) -> Piece {
 }
 
 fn Draft.as_shared(self, found: Match) -> Piece {
+  claim if @reader != :record { stands_for(result, :name(found), @reader, @report) }
+
   match found.meaning {
     some(:person(number)) => @person(number)
     some(:unlisted) => another_person
@@ -206,6 +246,8 @@ fn Draft.as_shared(self, found: Match) -> Piece {
 }
 
 fn Draft.person(self, number: PersonNumber) -> Piece {
+  claim if @reader != :record { is_label(result, number, @report) }
+
   if @reader == :record {
     return Piece { text: @report.name_of(number), style: :person(number) }
   }
