@@ -161,3 +161,14 @@ test "two rows that have the same id are both printed" {
 
   expect text_for(each(Reader.all), report).contains("1. It swayed.\n2. It fell.")
 }
+
+test "a name that happens to be spelled across two pieces doesn't cost the line, or a label" {
+  report = Report {
+    ..listing([Person { name: "Ann Li", nicknames: ["A1", "1B"], role: "Picker" }]),
+    events: [Event { id: 1, text: "I sent Ann, B shift's lead." }],
+    damage: [Damage { id: 2, item: "Rack in bay A", cost: 1200 }],
+  }
+
+  expect text_for(:committee, report).contains(". I sent [Picker 1], […] shift's lead.")
+  expect text_for(:committee, report).contains(". Rack in bay […] ($[…],200)")
+}

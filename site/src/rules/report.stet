@@ -174,6 +174,10 @@ pub fn Report.listed_names(self) -> List<Text> {
     result.has(person.name) and every nickname in person.nicknames { result.has(nickname) }
   }
 
+  claim every name in result {
+    any _, person in @people { name == person.name or person.nicknames.has(name) }
+  }
+
   @people.values().map(person => person.name)
     + @people.values().flat_map(person => person.nicknames)
 }

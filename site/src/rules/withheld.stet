@@ -1,5 +1,6 @@
 // The last thing that every line of a shared copy goes through. It knows nothing of who was meant,
 // or of the supervisor's answers, so no mistake in those can let a listed name out.
+import ./blanking { has_only_blanked, is_blanked_from, keeps_other_tokens, text_in }
 import ./lines { Line, Piece }
 import ./report { Person, Report }
 import ./words { Phrase, find_phrase, has_phrase, has_plain_word, tokens_of, words_of }
@@ -84,8 +85,13 @@ pub spec fn spells_no_name(text: Str, report: Report) -> Bool {
   }
 }
 
-// What a shared copy mustn't have: the whole names, and their telling words.
-pub type Withheld { pub readonly phrases: List<Phrase>, pub readonly words: List<Text> }
+// A shared copy mustn't have any of `phrases`, which are the whole names, or of their telling
+// `words`. `all_words` has their initials and titles too.
+pub type Withheld {
+  pub readonly phrases: List<Phrase>,
+  pub readonly words: List<Text>,
+  pub readonly all_words: List<Text>,
+}
 
 pub spec fn Withheld.covers(self, report: Report) -> Bool {
   every _, person in report.people {
@@ -101,11 +107,31 @@ spec fn Withheld.has_name(self, name: Str) -> Bool {
   words_of(name) returns _ and @phrases.has(words_of(name))
 }
 
+pub spec fn Withheld.has_only(self, report: Report) -> Bool {
+  (every phrase in @phrases { is_listed(phrase, report) })
+    and (every word in @words {
+      any _, person in report.people { gives_away(word, person) }
+    })
+    and every word in @all_words {
+      any phrase in @phrases { phrase.has(word) }
+    }
+}
+
+spec fn is_listed(phrase: Phrase, report: Report) -> Bool {
+  any _, person in report.people {
+    phrase == words_of(person.name)
+      or any nickname in person.nicknames { phrase == words_of(nickname) }
+  }
+}
+
 pub fn Withheld.new(report: Report) -> Withheld {
   claim result.covers(report)
+  claim result.has_only(report)
 
+  phrases = report.listed_names().map(name => words_of(name))
   Withheld {
-    phrases: report.listed_names().map(name => words_of(name)),
+    phrases,
+    all_words: phrases.flat_map(phrase => phrase),
     words: report.people.values().flat_map(person => telling_words(person)),
   }
 }
@@ -131,28 +157,66 @@ pub fn Withheld.allows(self, text: Str) -> Bool {
 // Blanks whatever is withheld, and leaves a line that has none of it alone.
 pub fn Withheld.censor(self, line: Line) -> Line {
   claim @is_clear(result.text()) and @spells_none(result.text())
-  claim if @is_clear(line.text()) { result == line }
+  claim if @is_clear(line.text()) {
+    result == line
+  } else {
+    has_only_blanked(result, line, @all_words) or result.pieces.is_empty()
+  }
 
   if @allows(line.text()) { return line }
-  censored = Line { pieces: line.pieces.flat_map(piece => @blank_words(piece)) }
+  censored = @blank_line(line, :names)
+  if @allows(censored.text()) { return censored }
 
-  // A name such as "A.J." can still be spelled across two pieces, and then the whole line goes.
-  if @allows(censored.text()) { censored } else { Line { pieces: [] } }
+  // A name such as "A.J." can still be spelled across two pieces. Then each "a" and "j" goes, and
+  // if even that isn't enough, the whole line does.
+  stricter = @blank_line(line, :all_words)
+  if @allows(stricter.text()) { stricter } else { Line { pieces: [] } }
 }
 
-fn Withheld.blank_words(self, piece: Piece) -> List<Piece> {
-  is_withheld = @mark(words_of(piece.text))
-  var pieces = List<Piece>(), words_seen = 0
-  for token in tokens_of(piece.text) {
-    if token.is_word() and is_withheld[words_seen] {
-      pieces.push(blank)
-    } else if edit pieces.last() is some(last) and last.style != :blank {
-      last.text.add(token.text)
-    } else {
-      pieces.push(Piece { ..piece, text: token.text })
-    }
+type Reach = names | all_words
 
+fn Withheld.blank_line(self, line: Line, reach: Reach) -> Line {
+  claim has_only_blanked(result, line, @all_words)
+
+  groups = line.pieces.map(piece => @blank_piece(piece, reach))
+  Line { pieces: groups.flat_map(group => group) }
+}
+
+fn Withheld.blank_piece(self, piece: Piece, reach: Reach) -> List<Piece> {
+  claim is_blanked_from(result, piece, @all_words)
+
+  // A label that lost its number could be taken for someone else's.
+  if piece.style is :person(_) { return [piece] }
+
+  tokens = tokens_of(piece.text)
+  is_withheld = @mark(words_of(piece.text))
+  var cut = List<Piece>(), words_seen = 0
+  for at, token in tokens {
+    invariant keeps_other_tokens(cut, tokens[..at], @all_words)
+
+    is_blanked = token.is_word()
+      and (reach == :all_words or is_withheld[words_seen])
+      and @all_words.has(token.key)
+    cut.push(if is_blanked { blank } else { Piece { ..piece, text: token.text } })
     if token.is_word() { words_seen += 1 }
+  }
+
+  joined(cut)
+}
+
+// Joins the pieces that lie between two blanks.
+fn joined(cut: [Piece]) -> List<Piece> {
+  claim text_in(result) == text_in(cut)
+
+  var pieces = List<Piece>()
+  for at, piece in cut {
+    invariant text_in(pieces) == text_in(cut[..at])
+
+    if piece.style != :blank and edit pieces.last() is some(last) and last.style != :blank {
+      last.text.add(piece.text)
+    } else {
+      pieces.push(piece)
+    }
   }
 
   pieces
@@ -178,4 +242,9 @@ pub proof fn allowed_text_names_nobody(withheld: Withheld, report: Report, text:
 pub proof fn allowed_text_spells_no_name(withheld: Withheld, report: Report, text: Str) {
   require withheld.covers(report), withheld.spells_none(text)
   claim spells_no_name(text, report)
+}
+
+pub proof fn text_that_names_nobody_is_allowed(withheld: Withheld, report: Report, text: Str) {
+  require withheld.has_only(report)
+  claim if names_nobody(text, report) { withheld.is_clear(text) }
 }
