@@ -1,10 +1,14 @@
 // The three copies of a report. Everything that the page shows, prints or saves as one comes from
 // `copy_for`.
+import ./answers { Source, is_written }
+import ./blanking { has_only_blanked }
 import ./drafting { draft }
-import ./lines { Row }
+import ./lines { Line, Row }
 import ./report { Person, Report }
+import ./retelling { is_for, retells }
 import ./withheld {
   Withheld, allowed_text_names_nobody, allowed_text_spells_no_name, names_nobody, spells_no_name,
+  text_that_names_nobody_is_allowed,
 }
 
 pub table Reader | label: Str         | masthead: Str                              | file_name: Str {
@@ -21,8 +25,46 @@ pub fn copy_for(reader: Reader, report: Report, offset_at: fn(Moment) -> Duratio
     }
   }
 
+  claim if reader == :record {
+    keeps_all(result, report)
+  } else {
+    keeps_all_but_names(result, reader, report.without_injuries())
+  }
+
   if reader == :record { return draft(reader, report, offset_at) }
   shared_copy(reader, report.without_injuries(), offset_at)
+}
+
+spec fn keeps_all(rows: [Row], report: Report) -> Bool {
+  every source: Source {
+    every text: Text {
+      if is_written(report, source, text) {
+        any row in rows { retells(row.line, source, text, :record, report) }
+      }
+    }
+  }
+}
+
+spec fn keeps_all_but_names(rows: [Row], reader: Reader, report: Report) -> Bool {
+  opaque
+  every source: Source {
+    every text: Text {
+      if is_written(report, source, text) and is_for(source, reader) {
+        any drafted: Line {
+          retells(drafted, source, text, reader, report)
+            and any row in rows { is_censored_from(row.line, drafted, report) }
+        }
+      }
+    }
+  }
+}
+
+// A line is only touched if it still has a name in it, after the labels have been put in.
+spec fn is_censored_from(line: Line, drafted: Line, report: Report) -> Bool {
+  opaque
+  line == drafted
+    or (not names_nobody(drafted.text(), report)
+      and (has_only_blanked(line, drafted, Withheld(report).all_words) or line.pieces.is_empty()))
 }
 
 // An injury's description is "for the full record only". Whatever is written there, for any number
@@ -51,6 +93,8 @@ fn shared_copy(reader: Reader, report: Report, offset_at: fn(Moment) -> Duration
     names_nobody(row.line.text(), report) and spells_no_name(row.line.text(), report)
   }
 
+  claim keeps_all_but_names(result, reader, report)
+
   rows = draft(reader, report, offset_at)
   withheld = Withheld(report)
   shared = rows.map(row => Row { layout: row.layout, line: withheld.censor(row.line) })
@@ -59,6 +103,10 @@ fn shared_copy(reader: Reader, report: Report, offset_at: fn(Moment) -> Duration
   } by {
     allowed_text_names_nobody(withheld, report, row.line.text())
     allowed_text_spells_no_name(withheld, report, row.line.text())
+  }
+
+  prove every i, row in rows { is_censored_from(shared[i].line, row.line, report) } by {
+    text_that_names_nobody_is_allowed(withheld, report, row.line.text())
   }
 
   shared

@@ -10,6 +10,10 @@ pub fn labels_of(report: Report) -> Map<PersonNumber, Text> {
     every other, other_label in result { one == other or label != other_label }
   }
 
+  claim every number, person in report.people {
+    is_label_for(result[number], number, person.role, Withheld(report))
+  }
+
   withheld = Withheld(report)
   var labels = Map<PersonNumber, Text>()
   for number, person in report.people { labels[number] = label_of(withheld, number, person.role) }
@@ -20,6 +24,7 @@ pub fn labels_of(report: Report) -> Map<PersonNumber, Text> {
 // when the cook is Ann Cook, so there are plainer labels to fall back on.
 fn label_of(withheld: Withheld, number: PersonNumber, role: Str) -> Text {
   claim number_in(result) == some(Int(number))
+  claim is_label_for(result, number, role, withheld)
 
   for noun in [unicode.trim(role), "Person", "#"] {
     label = "{noun} {number}"
@@ -28,6 +33,16 @@ fn label_of(withheld: Withheld, number: PersonNumber, role: Str) -> Text {
 
   // The number itself is someone's nickname.
   "*".repeat(number)
+}
+
+// The label has the role whenever that gives no name away.
+spec fn is_label_for(label: Text, number: PersonNumber, role: Str, withheld: Withheld) -> Bool {
+  noun = unicode.trim(role)
+  every wanted: Text {
+    if wanted == "{noun} {number}" and not noun.is_empty() and withheld.is_clear(wanted) {
+      label == wanted
+    }
+  }
 }
 
 // Reads a person's number back from their label.
