@@ -54,7 +54,7 @@ fn spellings(person: Person) -> List<Phrase> {
 }
 
 // No part ends in "the", which would be lost from "I gave Mike the keys".
-fn parts_of(name: Phrase) -> List<Phrase> {
+fn parts_of(name: [Text]) -> List<Phrase> {
   var parts = List<Phrase>()
   for start in 0..name.size {
     for end in start + 1..=min(start + longest_part, name.size) {
@@ -65,18 +65,34 @@ fn parts_of(name: Phrase) -> List<Phrase> {
   parts
 }
 
-// These are forms such as "Sam O.", "S. Okafor", "Mr. Okafor" and "Sammy Okafor".
-fn pairings(name: Phrase, nicknames: List<Phrase>) -> List<Phrase> {
-  [first, .., last] = name else return []
+// These are forms such as "Sam O.", "S. Okafor", "Mr. Okafor" and "Sammy Okafor". Any word after
+// the first may be the surname. If Jose Garcia Lopez had no "Mr. Garcia", that would be taken for
+// another Garcia without a question.
+fn pairings(spoken: Phrase, nicknames: List<Phrase>) -> List<Phrase> {
+  name = without_leading_titles(spoken)
   var pairs = List<Phrase>()
-  if initial_of(last) != "i" { pairs.push([first, initial_of(last)]) }
+  for part in parts_of(name) {
+    for title in courtesy_titles { pairs.push(title + part) }
+  }
+
+  first = name.first() else return []
+  for word in name[1..] {
+    if initial_of(word) != "i" { pairs.push([first, initial_of(word)]) }
+  }
 
   given: List<Phrase> = [[first], [initial_of(first)]]
-  for lead in given + nicknames + courtesy_titles {
-    for start in max(1, name.size - longest_part)..name.size { pairs.push(lead + name[start..]) }
+  leads = given + nicknames
+  for part in parts_of(name[1..]) {
+    for lead in leads { pairs.push(lead + part) }
   }
 
   pairs
+}
+
+// "Jr." leads too, once "Sam Okafor, Jr." has been turned round at its comma.
+fn without_leading_titles(name: Phrase) -> Phrase {
+  start = name.find_where(word => word is not "mr" | "mrs" | "ms" | "miss" | "dr" | "jr" | "sr")
+  name[(start else name.size)..]
 }
 
 // These are forms such as "ONeil", "MJ" for M.J., and the "sokafor" of an email address. Sam E. is
