@@ -24,3 +24,26 @@ test "a title, an initial, an epithet or a longer word isn't a name" {
 test "a name that's spelled across two pieces takes its line with it" {
   expect crew().censor(Line { pieces: [Piece { text: "Mi" }, Piece { text: "ke" }] }).text() == ""
 }
+
+// Each word is paired with what a shared copy should have in its place.
+const vocabulary: List<(Text, Text)> = [
+  ("Mary", "[…]"), ("NEIL", "[…]"), ("young", "[…]"), ("Míke", "[…]"), ("🐻", "[…]"),
+  ("M.J", "[…].[…]"), ("summary", "summary"), ("Dr", "Dr"), ("didn't", "didn't"), ("café", "café"),
+  ("12", "12"), ("倒", "倒"),
+]
+
+const gaps: List<Text> = [" ", ", ", "'s ", "-", "\n", " “"]
+
+type Word = Int where 0 <= it < 12
+type Gap = Int where 0 <= it < 6
+
+test "just the names are blanked, however the line is divided into pieces" (
+  groups: List<List<(Word, Gap)>>,
+) {
+  pieces = groups.map(group => Piece {
+    text: group.map(((word, gap)) => vocabulary[word].0 + gaps[gap]).join(""),
+  })
+
+  wanted = groups.flat_map(group => group.map(((word, gap)) => vocabulary[word].1 + gaps[gap]))
+  expect crew().censor(Line { pieces }).text() == wanted.join("")
+}

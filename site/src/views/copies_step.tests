@@ -66,3 +66,15 @@ test "a printout has the copy, and none of the page round it" {
   expect tab.screen().contains("'s accident") and not tab.screen().contains("Marta")
   expect not tab.is_visible("Print")
 }
+
+test "the screen, the clipboard and the download all have the whole copy" {
+  tab = open_example()
+  choose(tab, 2, "Someone else")
+  choose(tab, 3, "Not a person")
+  shown = lines_of(tab, each("Full record", "Safety committee", "Notice board")).join("\n")
+  tab.click("Copy text")
+  tab.click("Download")
+  copied = tab.copied() else panic("nothing was copied")
+  expect copied.contains("a turning zone on the floor") and tab.downloads()[0].text() == copied
+  expect shown.words().list() == copied.words().list()
+}
