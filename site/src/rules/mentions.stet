@@ -45,7 +45,6 @@ pub fn segments_of(text: Str, roster: Roster) -> List<Segment> {
   tokens = tokens_of(text)
   var segments = List<Segment>(), done = 0
   for start in 0..tokens.size {
-    invariant 0 <= done <= tokens.size
     invariant segments.flat_map(segment => segment.written())
       == tokens[..done].flat_map(token => token.text.bytes)
 

@@ -165,7 +165,14 @@ pub fn words_of(text: Str) -> Phrase {
     if has_plain_word(text, word) { result.has(word) }
   }
 
-  tokens_of(text).filter(token => token.is_word()).map(token => token.key)
+  tokens = tokens_of(text)
+  prove every word: Text {
+    if has_plain_word(text, word) { has_key(tokens, word.bytes) }
+  } by {
+    plain_word_has_a_token(text, word, tokens)
+  }
+
+  tokens.filter(token => token.is_word()).map(token => token.key)
 }
 
 // Returns a place where the phrase begins among the words. An empty phrase is nowhere.

@@ -45,17 +45,16 @@ proof fn run_is_kept(tokens: [Token], chars: [Char], start: Int, at: Int, run: S
   claim if token_of(run, kind) returns token { has_words_before(tokens + [token], chars, at + 1) }
 
   if stands_alone(chars, start, at) { letters_are_bytes(chars[start..at]) }
-  if token_of(run, kind) returns token {
-    prove (tokens + [token])[tokens.size] == token
-    prove every i, earlier in tokens { (tokens + [token])[i] == earlier }
-    prove has_words_before(tokens + [token], chars, at)
-    prove if stands_alone(chars, start, at) {
-      token.is_word() and token.key == spelling(chars[start..at]).lower_ascii()
-    }
-  }
 }
 
 proof fn letters_are_bytes(chars: [Char]) {
   require every char in chars { is_a_to_z(char) }
   claim spelling(chars).size == chars.size and every byte in spelling(chars) { byte < 128 }
+}
+
+proof fn plain_word_has_a_token(text: Str, word: Text, tokens: [Token]) {
+  require has_words_before(tokens, text.chars.list(), text.chars.list().size + 1)
+  claim if has_plain_word(text, word) { has_key(tokens, word.bytes) }
+
+  unfold has_plain_word(text, word)
 }
