@@ -23,7 +23,12 @@ It's written in Stet, whose pages are experimental, and it has only been tried i
   asked for another word. So a wrong click can't let a listed name out.
 - **Does a worse outcome that's learned of later start a new clock?** Here it doesn't, so its notices
   may be overdue as soon as they appear. If it raises the severity or the worst injury, anyone who
-  was already told is marked "Tell again".
+  was already told is marked "Tell again". If not, only the notices that this person's outcome calls
+  for are, as when a second admission means another family to call.
+- **Is part of a name withheld by itself if it's spelled like a title or an initial?** Here it isn't.
+  The exceptions are a single letter from A to Z, a number, Mr, Mrs, Ms, Miss, Dr, Jr, Sr, "the",
+  "of" and "and", and in a nickname, "big", "little", "old" and "young". So the surname O or the first
+  name Thế is printed if it stands alone. List it as a nickname to withhold it, and every "the" too.
 
 ## The rules, and what's proved
 
@@ -33,24 +38,49 @@ more hours for one. It's also proved that a death is always critical, and an inj
 miss. That the thresholds and recipients match the policy's wording is only tested.
 
 **No listed name or nickname appears in a shared copy.** This is checked on every call: each line,
-headings included, is searched for the names, any that are left are blanked, and a line that still
-has one is emptied. It's proved that no line of either shared copy then has the words of a listed
-name or nickname in a row, whatever you answered. These are only tested:
+headings included, is searched for the names, any that are left are blanked, and as a last resort the
+line is emptied. It's proved that no line of either shared copy then has a listed name or nickname,
+or one word of it such as a first name or a surname (but for the exceptions above), whatever you
+answered. For a word in the letters A to Z, in any case, between plain spaces, digits or punctuation,
+that's proved of the characters themselves. These are only tested:
 
-- how text is cut into words, ignoring case, accents and invisible marks, which that proof rests on
-- that a first name or a surname is withheld by itself too
+- how other text is cut into words: accents, other scripts, curly quotes, invisible marks and
+  initials such as "A.J.". For those, the proof rests on that cutting being right.
 - that the screen, the printout, the clipboard and the download add no name to those lines
-- that a copy says all that it should, and nothing else is blanked
+
+**A copy keeps what was written.** It's proved that the full record has the title, the place, the
+cause and each event, damaged item and action, word for word, with at most a name in brackets added
+after a mention. It's proved that a shared copy has them too (the notice board gets no damaged
+items), with just the matches replaced. Such a line is changed further only if it still has a name.
+Then only words of listed names are blanked, and never a label, unless the line is emptied. These are
+only tested:
+
+- that ordinary words aren't taken for matches, and that an ordinary line isn't emptied
+- the order of the lines, and the rest of a copy: the people's details, times, costs and notices
+
+**An injury's description is for the full record only.** It's proved that both shared copies come out
+exactly the same whatever is written there. That's about that one field, and not about an injury that
+you describe in an event.
 
 **Each person keeps one distinct label,** such as "Order picker 1". It's proved that everyone has a
-label, that no two are the same, and that adding or removing someone changes nobody else's number.
-That a copy puts the right label at each mention is only tested. A label follows its role if you edit
-that, and if the role has a listed name in it (the cook is Ann Cook), it's "Person 1" instead.
+label, that no two are the same, that it has their role unless that gives a name away, and that adding
+or removing someone changes nobody else's number. If the cook is Ann Cook, hers is "Person 1". It's
+proved that a match gets the label of the person you chose, or if you haven't answered, of the one
+person found for it if it's certain, and otherwise "[name?]". That the right people are found for
+a match is only tested, on generated stories about people whose names overlap.
 
 **Deadlines run from when the incident became known.** It's proved that everyone whom a duty applies
 to gets a notice, due at that time plus the shortest period among their duties. The present time
 plays no part, and there's no deadline until you enter that time. Hours count through nights and
-weekends. Countdowns, lateness and time zones are only tested.
+weekends. It's also proved when a notice is open, overdue or told late, and by how long. How those
+times are written, and time zones, are only tested.
+
+**"Everyone has been told" shows only when that's so.** A recipient counts as told if they're ticked,
+at a time that isn't in the future, and aren't to be told again. It's proved that the outstanding
+notices are exactly the rest, that the first is the most urgent, and that a tick covers no graver a
+severity, and no worse an outcome for anyone that the notice is about, than the report had then. A
+tick that an earlier version of the page saved only knows the severity and the worst injury. That the
+page shows those words when none is outstanding is only tested.
 
 Finding names, deciding which matches to ask about, saving, and everything that's drawn are only
 tested. The proofs cover calls that return, and don't rule out a panic.
@@ -64,13 +94,15 @@ tested. The proofs cover calls that return, and don't rule out a panic.
 - A match that you haven't answered shows as "[name?]", and the copy is marked as a draft.
 - An answer belongs to its sentence. If you reword that, or list another person who could be meant,
   the answer is set aside and the match is judged afresh.
+- An action with no text is in no copy, and nor is the injury of someone who's set to "Not hurt".
 - Two tabs follow each other's changes. If both save one report at the same moment, the later wins.
 
 ## The code
 
 site/src/rules has the policy, the name finder and the copies, with their claims, and has no vars or
-views. Begin with severity.stet, notices.stet and copies.stet. site/src/views has a file for each
-step, and site/src/cabinet.stet saves the reports.
+views. Begin with severity.stet, notices.stet and copies.stet. worsening.stet, telling.stet,
+retelling.stet and blanking.stet have only claims and the terms that they use. site/src/views has a
+file for each step, and site/src/cabinet.stet saves the reports.
 
 The page uses Stet's look, icons, tabs, dialogs, toasts, menus, MultiSelect, sortable list and data
 table. It leaves out tooltips, so that hints show on a phone too, and avatars, since a person's color

@@ -47,3 +47,10 @@ test "just the names are blanked, however the line is divided into pieces" (
   wanted = groups.flat_map(group => group.map(((word, gap)) => vocabulary[word].1 + gaps[gap]))
   expect crew().censor(Line { pieces }).text() == wanted.join("")
 }
+
+test "a name that's spelled like a title is withheld alone once it's listed as a nickname" {
+  var person = Person { name: "Nguyễn Văn Thế" }
+  expect Withheld(listing([person])).allows("Thế fell")
+  person.nicknames = ["Thế"]
+  expect not Withheld(listing([person])).allows("Thế fell")
+}
