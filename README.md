@@ -42,7 +42,7 @@ headings included, is searched for the names, any that are left are blanked, and
 line is emptied. It's proved that no line of either shared copy then has a listed name or nickname,
 or one word of it such as a first name or a surname (but for the exceptions above), whatever you
 answered. For a word in the letters A to Z, in any case, between plain spaces, digits or punctuation,
-that's proved of the characters themselves. These are only tested:
+that's proved of the characters themselves ("don't" isn't Don). These are only tested:
 
 - how other text is cut into words: accents, other scripts, curly quotes, invisible marks and
   initials such as "A.J.". For those, the proof rests on that cutting being right.
