@@ -172,3 +172,13 @@ test "a name that happens to be spelled across two pieces doesn't cost the line,
   expect text_for(:committee, report).contains(". I sent [Picker 1], […] shift's lead.")
   expect text_for(:committee, report).contains(". Rack in bay […] ($[…],200)")
 }
+
+test "a first name or a surname that looks like a title or initials isn't printed" {
+  report = Report {
+    ..listing(["Sandra O", "Nguyễn Văn Thế", "A.J. Fox"].map(name => Person { name })),
+    cause: "The crate that Ms. O held fell on Thế, and A.J. ran.",
+  }
+
+  expect text_for(:board, report)
+    .contains("The crate that Ms. [name?] held fell on [name?], and [name?]. ran.")
+}
