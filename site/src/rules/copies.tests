@@ -1,3 +1,4 @@
+import unicode
 import ./answers { Meaning, answer, passages_of }
 import ./example { example_report }
 import ./helpers { at, listing }
@@ -181,4 +182,38 @@ test "a first name or a surname that looks like a title or initials isn't printe
 
   expect text_for(:board, report)
     .contains("The crate that Ms. [name?] held fell on [name?], and [name?]. ran.")
+}
+
+// What the notice board says in place of `called`, when this name is listed.
+fn shared_as(name: Str, called: Str) -> Text {
+  report = Report { ..listing([Person { name }]), title: "<{called}>" }
+  text_for(:board, report).lines()[1]
+}
+
+test "no end of a name is printed, however short it is and wherever it's listed" {
+  letters = "BCDEFGHJKLMNOPQRSTUVWXYZÁÍÔÝ".chars.list().map(char => "{char}")
+  for part in letters + ["Thế", "Thể", "Ånd", "Míss", "JR", "MS"] {
+    for name in ["{part} Quinn", "Quinn {part}", "{part}, Quinn", "Dr. Quinn Van {part}"] {
+      for called in [part, unicode.upper(part), unicode.nfd(part)] {
+        expect shared_as(name, called) == "<[name?]>"
+      }
+    }
+  }
+}
+
+test "initials that serve as a first name aren't printed, with or without their dots" {
+  (one, two) = each(("A", "J"), ("J", "R"), ("T", "J"))
+  ways = ["{one}{two}", "{one}.{two}.", "{one}. {two}."]
+  for listed in ways {
+    for name in ["{listed} Quinn", "Quinn, {listed}", "Mr. {listed} Quinn"] {
+      for called in ways {
+        expect shared_as(name, called).replace(".", "") is "<[name?]>" | "<[Person 1]>"
+      }
+    }
+  }
+}
+
+test "a real title, a middle initial or a small word is still printed" {
+  name = each("Dr Ann B. Quinn Jr", "Ann A Quinn", "The Quinn of Ayr 2", "Thế Á O")
+  expect shared_as(name, "The Dr, A Jr, B 2 of o") == "<The Dr, A Jr, B 2 of o>"
 }
