@@ -25,10 +25,12 @@ It's written in Stet, whose pages are experimental, and it has only been tried i
   may be overdue as soon as they appear. If it raises the severity or the worst injury, anyone who
   was already told is marked "Tell again". If not, only the notices that this person's outcome calls
   for are, as when a second admission means another family to call.
-- **Is part of a name withheld by itself if it's spelled like a title or an initial?** Here it isn't.
-  The exceptions are a single letter from A to Z, a number, Mr, Mrs, Ms, Miss, Dr, Jr, Sr, "the",
-  "of" and "and", and in a nickname, "big", "little", "old" and "young". So the surname O or the first
-  name Thế is printed if it stands alone. List it as a nickname to withhold it, and every "the" too.
+- **Is part of a name withheld by itself if it's spelled like a title or an initial?** These words
+  are exceptions, which aren't blanked alone: a single letter from A to Z, a number, Mr, Mrs, Ms,
+  Miss, Dr, Jr, Sr, "the", "of" and "and", and in a nickname, "big", "little", "old" and "young". If
+  its capitals or accents show that one is a name, as in Sandra O, Thế or A.J. Fox, it's hidden and
+  you're asked about it. It's still printed in a role, or if it's typed as plain "The", "A" or "I".
+  List it as a nickname to withhold it everywhere, and every "the" too.
 
 ## The rules, and what's proved
 

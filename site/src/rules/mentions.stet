@@ -3,7 +3,7 @@ import unicode
 import ./english
 import ./likeness { resembles }
 import ./report { PersonNumber }
-import ./roster { Form, Roster }
+import ./roster { Form, Roster, spelling_as_name }
 import ./withheld { is_initial }
 import ./words { Token, text_of, tokens_of }
 
@@ -88,6 +88,7 @@ fn fit_of(form: Form, tokens: [Token], start: Int) -> Fit? {
     if i > 0 and is_gap_in_name(tokens, end) { end += 1 }
     token = try tokens.get(end)
     if form.doubt == :initials and token.text != unicode.upper(token.text) { return none }
+    if form.spelling is not none and spelling_as_name(token) != form.spelling { return none }
     if token.text == "a" and form.words.size > 1 { return none }
     if token.key != word {
       // "Sam turned" is Sam and a verb, even if he's Sam Turner.

@@ -3,10 +3,11 @@ import unicode
 import ./english
 import ./mentions { Doubt }
 import ./report { Person, PersonNumber, Report }
-import ./withheld { is_initial, telling_words }
-import ./words { Phrase, words_of }
+import ./withheld { is_initial, is_title, telling_words }
+import ./words { Phrase, Token, tokens_of, words_of }
 
-pub data Form { person: PersonNumber, words: Phrase, doubt: Doubt? = none }
+// A form that has a `spelling` only fits a word with just those accents.
+pub data Form { person: PersonNumber, words: Phrase, doubt: Doubt? = none, spelling: Text? = none }
 
 // `forms` is keyed by each form's first word, and `names` has everyone's telling words.
 pub type Roster {
@@ -26,6 +27,11 @@ pub fn Roster.new(report: Report) -> Roster {
     for words in initials(person) { roster.add(Form { person: number, words, doubt: :initials }) }
     for word in run_together(person) {
       roster.add(Form { person: number, words: [word], doubt: :similar })
+    }
+
+    for token in lookalikes(person.name) {
+      spelling = spelling_as_name(token) else continue
+      roster.add(Form { person: number, words: [token.key], doubt: :ordinary, spelling })
     }
   }
 
@@ -106,14 +112,43 @@ fn run_together(person: Person) -> List<Text> {
     .filter(word => not english.common_words.has(word))
 }
 
-// A nickname in capitals, such as "DJ", may be initials too.
+// The censor takes the O of Sandra O for an initial and Thế for "the", so they have to be found
+// here.
+fn lookalikes(name: Str) -> List<Token> {
+  tokens = tokens_of(name)
+  var found = List<Token>()
+  for at, token in tokens {
+    is_abbreviated = tokens.get(at + 1) is some(gap) and gap.text.starts_with(".")
+    if (is_initial(token.key) or is_title(token.key)) and not is_abbreviated { found.push(token) }
+  }
+
+  found
+}
+
+// The word with its accents, unless it's written as a title or a small word would be, like "Dr" or
+// "A".
+pub fn spelling_as_name(token: Token) -> Text? {
+  capitals = unicode.upper(unicode.nfc(token.text))
+  has_accents = token.text.lower_ascii() != token.key
+  is_in_capitals = token.is_capitalized() and token.text == capitals
+  if has_accents or (is_in_capitals and not english.common_words.has(token.key)) {
+    capitals
+  } else {
+    none
+  }
+}
+
+// "DJ" may be written "D.J.", and the other way round.
 fn initials(person: Person) -> List<Phrase> {
   var forms = List<Phrase>()
-  for nickname in person.nicknames {
-    if nickname == unicode.upper(nickname) {
-      forms.push(words_of(nickname.chars.list().map(char => "{char}.").join("")))
-    }
+  capitalized = tokens_of(person.name).filter(token => token.is_capitalized())
+  for word in person.nicknames + capitalized.map(token => token.text) {
+    letters = words_of(word.chars.list().map(char => "{char}.").join(""))
+    if letters.size > 1 and word == unicode.upper(word) { forms.push(letters) }
   }
+
+  listed = words_of(person.name).filter(word => is_initial(word))
+  if listed.size > 1 { forms += [listed, [listed.join("")]] }
 
   [first, .., last] = spoken_name(person).map(word => initial_of(word)) else return forms
   forms.push([first, last])

@@ -13,10 +13,12 @@ const blank = Piece { text: "[…]", style: :blank }
 
 pub fn is_initial(word: Str) -> Bool { word.size == 1 }
 
+pub fn is_title(word: Str) -> Bool { titles.has(word) }
+
 fn is_telling(word: Str) -> Bool {
   claim result == not is_anonymous(word)
 
-  not is_initial(word) and not titles.has(word) and word.parse_digits(10) is none
+  not is_initial(word) and not is_title(word) and word.parse_digits(10) is none
 }
 
 // The words that give a person away even alone, such as a first name or a surname.
