@@ -217,3 +217,9 @@ test "a real title, a middle initial or a small word is still printed" {
   name = each("Dr Ann B. Quinn Jr", "Ann A Quinn", "The Quinn of Ayr 2", "Thế Á O")
   expect shared_as(name, "The Dr, A Jr, B 2 of o") == "<The Dr, A Jr, B 2 of o>"
 }
+
+test "a name isn't printed beside another script, or with another kind of apostrophe" {
+  expect shared_as("Sam Li", "マネージャーSamが倒れた") == "<マネージャー[Person 1]が倒れた>"
+  expect shared_as(each("Kaʻimi Akana", "Ka'imi Akana"), each("Kaʻimi", "Ka'imi", "Ka‘imi"))
+    == "<[Person 1]>"
+}
