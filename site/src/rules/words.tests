@@ -32,6 +32,15 @@ test "any space, punctuation or symbol ends a name" {
   expect breaks.filter(char => words_of("Ann{char}Lee") is not ["ann", .., "lee"]) == []
 }
 
+test "no letter from a script without capitals becomes part of a name beside it" {
+  letters = chars_where(char => unicode.category(char) is :other_letter | :modifier_letter)
+  expect letters.count(char => not words_of("{char}Ann{char}").has("ann")) == 0
+}
+
+test "every mark that's typed for an apostrophe gives the same words" {
+  for mark in "’‘ʼʻʽʹʾʿ`´′".chars { expect words_of("{mark}Ka{mark}imi") == ["ka", "imi"] }
+}
+
 test "no invisible character hides a name" {
   invisible = chars_where(char => unicode.is_default_ignorable(char))
   expect invisible.filter(char => words_of("{char}Mar{char}ta{char}") != ["marta"]) == []
