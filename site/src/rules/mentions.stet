@@ -5,7 +5,7 @@ import ./likeness { resembles }
 import ./report { PersonNumber }
 import ./roster { Form, Roster, spelling_as_name }
 import ./withheld { is_initial }
-import ./words { Token, text_of, tokens_of }
+import ./words { Token, is_apostrophe, text_of, tokens_of }
 
 pub table Doubt | explanation: Str {
   shared        | "More than one listed person goes by this."
@@ -108,7 +108,11 @@ fn fit_of(form: Form, tokens: [Token], start: Int) -> Fit? {
 fn is_gap_in_name(tokens: [Token], at: Int) -> Bool {
   gap = tokens.get(at) else return false
   if gap.is_word() or gap.text.has('\n') { return false }
-  unicode.trim(gap.text) is "" | "-" | "'" | "’" or is_abbreviation_dot(tokens, at)
+  match unicode.trim(gap.text).chars.list() {
+    [] => true
+    [mark] => mark == '-' or is_apostrophe(mark) or is_abbreviation_dot(tokens, at)
+    else => false
+  }
 }
 
 fn is_abbreviation_dot(tokens: [Token], at: Int) -> Bool {

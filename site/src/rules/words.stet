@@ -23,10 +23,12 @@ fn first_char(text: Str) -> Char? {
   none
 }
 
-// A `lone` character is a word by itself, and an `attached` one joins whatever comes before it.
-type Kind = letter | digit | lone | attached | gap
+// A `lone` character is a word by itself, and an `attached` one joins whatever comes before it. A
+// `caseless` letter, such as a Hebrew prefix, is no part of a Latin name that it touches.
+type Kind = letter | caseless | digit | lone | attached | gap
 
-fn is_apostrophe(char: Char) -> Bool { char is '\'' | '’' | 'ʼ' }
+// The range has the marks in names such as Kaʻimi and ʿAli, which Unicode counts as letters.
+pub fn is_apostrophe(char: Char) -> Bool { char is '\'' | '’' | '‘' | '\u{2b9}'..='\u{2bf}' }
 
 // These scripts put no space after a name, so one can end at any character.
 fn is_unspaced(char: Char) -> Bool {
@@ -49,6 +51,7 @@ fn kind_of(char: Char) -> Kind {
   }
 
   if is_unspaced(char) or unicode.category(char) == :other_symbol { return :lone }
+  if unicode.category(char) is :other_letter | :modifier_letter { return :caseless }
   if unicode.is_word_char(char) { :letter } else { :gap }
 }
 

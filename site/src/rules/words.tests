@@ -58,8 +58,8 @@ test "a name in any script has words, which don't depend on case or on how accen
       )
   })
 
-  // Unicode calls these letters, but they're an apostrophe, an "n" whose capital begins with one,
-  // and the strokes that stretch Arabic words.
+  // Unicode calls these letters, but they're apostrophes, an "n" and an "a" whose capitals have
+  // one, and the strokes that stretch Arabic words.
   expect odd
-    == "ŉʼ\u{640}\u{fcf2}\u{fcf3}\u{fcf4}\u{fe71}\u{fe77}\u{fe79}\u{fe7b}\u{fe7d}\u{fe7f}".chars.list()
+    == "ŉʹ\u{02ba}ʻʼʽʾʿ\u{374}\u{640}ẚ\u{fcf2}\u{fcf3}\u{fcf4}\u{fe71}\u{fe77}\u{fe79}\u{fe7b}\u{fe7d}\u{fe7f}".chars.list()
 }
