@@ -155,6 +155,15 @@ test "nobody is taken for a namesake, however the two are listed" {
   for way in Way.all { expect guesses(cast, way) is [none] | [some(:person(1))] }
 }
 
+test "a brother who isn't listed doesn't get his sister's label" {
+  report = Report {
+    ..listing([Person { name: "Maria Garcia", role: "Picker" }]),
+    cause: "Pedro Garcia drove into Maria.",
+  }
+
+  expect text_for(:board, report).contains("Pedro [name?] drove into [Picker 1].")
+}
+
 test "someone who has no namesake is found without a question" {
   cast = [
     Actor { first: 0, surname: 0, nickname: 0, listed: each(Listed.all) },
