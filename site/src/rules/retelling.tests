@@ -164,6 +164,36 @@ test "a brother who isn't listed doesn't get his sister's label" {
   expect text_for(:board, report).contains("Pedro [name?] drove into [Picker 1].")
 }
 
+test "a stranger who shares part of a name never gets a label without a question" {
+  listed = Actor { first: 0, surname: 0, nickname: 0, listed: each(Listed.all) }.person()
+  strangers = ["Pedro", "P.", "A.", "Pedro J.", "Luis-Pedro"].flat_map(
+    first => ["Garcia", "GARCIA", "Garcia Lopez", "Ruiz-Garcia"].map(last => "{first} {last}")
+  )
+    + ["Ruiz", "R.", "K. Ruiz", "O'Neil"].map(last => "Jose {last}")
+    + ["Jose-Luis Ruiz"]
+  for stranger in strangers {
+    for lead in ["", "It hit ", "Dr. ", "It hit Mr "] {
+      for space in [" ", "  ", "\u{a0}"] {
+        cause = "{lead}{stranger.replace(" ", space)} and fell."
+        matches = passages_of(Report { ..listing([listed]), cause })[0].matches()
+        expect (cause, matches.filter_map(found => found.meaning)) == (cause, [])
+      }
+    }
+  }
+}
+
+test "a whole name is found without a question, whatever is beside it" {
+  listed = Actor {
+    first: 0,
+    surname: 0,
+    nickname: 0,
+    listed: each(:plain, :surname_first, :junior, :doctor),
+  }
+
+  report = Report { ..listing([listed.person()]), title: "Driver Jose Garcia Hurt" }
+  expect text_for(:board, report).contains("Driver [Picker 1] Hurt")
+}
+
 test "someone who has no namesake is found without a question" {
   cast = [
     Actor { first: 0, surname: 0, nickname: 0, listed: each(Listed.all) },
