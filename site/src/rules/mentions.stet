@@ -12,7 +12,7 @@ pub table Doubt | explanation: Str {
   similar       | "This is close to a listed name."
   initials      | "These are a listed person's initials."
   ordinary      | "This is a listed name, but could be an ordinary word."
-  namesake      | "The next word could be someone else's surname."
+  namesake      | "With the word beside it, this could be someone else's name."
 }
 
 // `before` and `after` are the rest of the sentence.
@@ -27,7 +27,7 @@ pub data Mention {
 pub type Segment = prose(Text) | mention(Mention)
 
 // A form that fits the tokens up to `end`.
-data Fit { person: PersonNumber, end: Int, doubt: Doubt? }
+data Fit { person: PersonNumber, end: Int, doubt: Doubt?, is_whole: Bool }
 
 pub spec fn Segment.written(self) -> [u8] {
   match self {
@@ -102,7 +102,7 @@ fn fit_of(form: Form, tokens: [Token], start: Int) -> Fit? {
     end += 1
   }
 
-  Fit { person: form.person, end, doubt }
+  Fit { person: form.person, end, doubt, is_whole: form.is_whole }
 }
 
 fn is_gap_in_name(tokens: [Token], at: Int) -> Bool {
@@ -117,7 +117,7 @@ fn is_gap_in_name(tokens: [Token], at: Int) -> Bool {
 
 fn is_abbreviation_dot(tokens: [Token], at: Int) -> Bool {
   word = tokens.get(at - 1) else return false
-  tokens[at].text.trim() == "."
+  unicode.trim(tokens[at].text) == "."
     and word.is_capitalized()
     and (is_initial(word.key) or word.key is "mr" | "mrs" | "ms" | "dr")
 }
@@ -146,10 +146,13 @@ fn mention_of(tokens: [Token], start: Int, fits: [Fit], roster: Roster) -> Menti
     found
   } else if candidates.size > 1 {
     :shared
-  } else if words.count(word => roster.names.has(word.key)) > 1 {
-    none
+  } else if words.count(word => roster.names.has(word.key)) <= 1
+      and could_be_ordinary(before, words) {
+    :ordinary
+  } else if not fits[0].is_whole and could_be_in_longer_name(tokens, start, end) {
+    :namesake
   } else {
-    doubt_of_one_word(before, words, after)
+    none
   }
 
   Mention {
@@ -162,18 +165,28 @@ fn mention_of(tokens: [Token], start: Int, fits: [Fit], roster: Roster) -> Menti
 }
 
 // A match that rests on one telling word is only certain if its sentence suggests nothing else.
-fn doubt_of_one_word(before: [Token], words: [Token], after: [Token]) -> Doubt? {
-  if words[words.size - 1].is_lower_case() { return :ordinary }
-  [word] = words else return none
-  if english.calendar_words.has(word.key) { return :ordinary }
+fn could_be_ordinary(before: [Token], words: [Token]) -> Bool {
+  if words[words.size - 1].is_lower_case() { return true }
+  [word] = words else return false
+  if english.calendar_words.has(word.key) { return true }
 
   is_everyday = english.everyday_names.has(word.key) or english.common_words.has(word.key)
-  if is_everyday and (expects_capital(before) or word.text == unicode.upper(word.text)) {
-    return :ordinary
+  is_everyday and (expects_capital(before) or word.text == unicode.upper(word.text))
+}
+
+// "Pedro Garcia", "P. Garcia" and "Dr. Maria Ruiz" needn't be Maria Garcia.
+fn could_be_in_longer_name(tokens: [Token], start: Int, end: Int) -> Bool {
+  (is_gap_in_name(tokens, start - 1) and is_name_or_initial(tokens, start - 2))
+    or (is_gap_in_name(tokens, end) and is_name_or_initial(tokens, end + 1))
+}
+
+fn is_name_or_initial(tokens: [Token], at: Int) -> Bool {
+  token = tokens.get(at) else return false
+  if token.text is "A" | "I" {
+    return at + 1 < tokens.size and is_abbreviation_dot(tokens, at + 1)
   }
 
-  [gap, next, ..] = after else return none
-  if gap.text == " " and could_be_name(next) { :namesake } else { none }
+  could_be_name(token) or (token.is_capitalized() and is_initial(token.key))
 }
 
 // Any word has a capital at the start of a sentence, a quotation or an item in a list.

@@ -6,8 +6,15 @@ import ./report { Person, PersonNumber, Report }
 import ./withheld { is_initial, is_title, telling_words }
 import ./words { Phrase, Token, tokens_of, words_of }
 
-// A form that has a `spelling` only fits a word with just those accents.
-pub data Form { person: PersonNumber, words: Phrase, doubt: Doubt? = none, spelling: Text? = none }
+pub data Form {
+  person: PersonNumber,
+  words: Phrase,
+  doubt: Doubt? = none,
+  // If this is given, the form only fits a word with just these accents.
+  spelling: Text? = none,
+  // It has both the first name and the last.
+  is_whole: Bool = false,
+}
 
 // `forms` is keyed by each form's first word, and `names` has everyone's telling words.
 pub type Roster {
@@ -23,7 +30,10 @@ pub fn Roster.new(report: Report) -> Roster {
   var roster = Roster {}
   for number, person in report.people {
     roster.names.extend(telling_words(person))
-    for words in spellings(person) { roster.add(Form { person: number, words }) }
+    for words in spellings(person) {
+      roster.add(Form { person: number, words, is_whole: is_whole_name(words, person) })
+    }
+
     for words in initials(person) { roster.add(Form { person: number, words, doubt: :initials }) }
     for word in run_together(person) {
       roster.add(Form { person: number, words: [word], doubt: :similar })
@@ -46,6 +56,13 @@ fn Roster.add(edit self, form: Form) {
 fn spoken_name(person: Person) -> Phrase {
   (before, after) = person.name.cut(',')
   words_of(after else "") + words_of(before)
+}
+
+fn is_whole_name(words: Phrase, person: Person) -> Bool {
+  spoken_name(person).filter(word => not is_title(word)) is [first, .., last]
+    and words.size > 1
+    and words.has(first)
+    and words.has(last)
 }
 
 fn spellings(person: Person) -> List<Phrase> {
