@@ -97,3 +97,10 @@ test "a tick that was saved without outcomes still counts" {
   )
   expect report.told[:family].outcomes is none and not still_to_tell(report).has(:family)
 }
+
+test "an insurer who was told of an injury still has to be told of the damage" {
+  var report = all_told(with_person(Person { harm: :admitted }))
+  report.damage = [Damage { id: 1, cost: 200_000 }]
+  expect still_to_tell(report) == [:insurer]
+  expect still_to_tell(all_told(report)).is_empty()
+}
