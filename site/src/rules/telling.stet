@@ -26,6 +26,7 @@ pub proof fn a_tick_covers_only_what_was_known(
   require report.told.get(duty.recipient) == Told(then, ticked_at)
   require has_been_told(report, duty.recipient, now)
   claim ticked_at <= now and severity_of(then).is_at_least(severity_of(report))
+  claim if duty.applies(report) { duty.applies(then) }
   claim every _, person in report.people { then.worst_harm().is_at_least(person.harm) }
   claim every number, person in report.people {
     if duty.is_about(person) {
