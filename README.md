@@ -23,8 +23,8 @@ It's written in Stet, whose pages are experimental, and it has only been tried i
   asked for another word. So a wrong click can't let a listed name out.
 - **Does a worse outcome that's learned of later start a new clock?** Here it doesn't, so its notices
   may be overdue as soon as they appear. If it raises the severity or the worst injury, anyone who
-  was already told is marked "Tell again". If not, only the notices that this person's outcome calls
-  for are, as when a second admission means another family to call.
+  was already told is marked "Tell again". If not, only the notices that the news calls for are, as
+  when a second admission means another family to call, or damage reaches the insurer's threshold.
 - **Is part of a name withheld by itself if it's spelled like a title or an initial?** These words
   are exceptions, which aren't blanked alone: a single letter from A to Z, a number, Mr, Mrs, Ms,
   Miss, Dr, Jr, Sr, "the", "of" and "and", and in a nickname, "big", "little", "old" and "young". If

@@ -122,8 +122,9 @@ pub data Told {
   at: Moment,
   severity: Severity,
   worst_harm: Harm,
-  // This is none in a tick that was saved before outcomes were kept.
+  // These are none in a tick that was saved before they were kept.
   outcomes: List<Outcome>? = none,
+  duties: List<Duty>? = none,
 }
 
 pub fn Told.new(report: Report, at: Moment) -> Told {
@@ -133,7 +134,8 @@ pub fn Told.new(report: Report, at: Moment) -> Told {
     harm: person.harm,
   })
 
-  Told { at, severity: severity_of(report), worst_harm: report.worst_harm(), outcomes }
+  duties = Duty.all.filter(duty => duty.applies(report))
+  Told { at, severity: severity_of(report), worst_harm: report.worst_harm(), outcomes, duties }
 }
 
 pub type Standing =
@@ -149,6 +151,9 @@ pub spec fn has_been_told(report: Report, recipient: Recipient, now: Moment) -> 
   report.told.get(recipient) is some(told)
     and told.at <= now
     and told.severity.is_at_least(severity_of(report))
+    and (every duty: Duty {
+      if duty.recipient == recipient and duty.applies(report) { told.knew_of(duty) }
+    })
     and every number, person in report.people {
       told.worst_harm.is_at_least(person.harm) and every duty: Duty {
         if duty.recipient == recipient and duty.is_about(person) { told.covers(number, person) }
@@ -183,9 +188,15 @@ fn Told.is_up_to_date(self, report: Report, recipient: Recipient) -> Bool {
   duties = Duty.all.filter(duty => duty.recipient == recipient)
   @severity.is_at_least(severity_of(report))
     and @worst_harm.is_at_least(report.worst_harm())
+    and duties.all(duty => @knew_of(duty) or not duty.applies(report))
     and report.people.all(
       (number, person) => @covers(number, person) or not duties.any(duty => duty.is_about(person))
     )
+}
+
+fn Told.knew_of(self, duty: Duty) -> Bool {
+  duties = @duties else return true
+  duties.has(duty)
 }
 
 fn Told.covers(self, number: PersonNumber, person: Person) -> Bool {
