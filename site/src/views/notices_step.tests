@@ -1,4 +1,4 @@
-import test_tabs { css, wait }
+import test_tabs { BrowserTab, css, wait }
 import ../browsing { ago, go_to, open_example, open_new_report, recipients }
 
 with test_tabs
@@ -62,4 +62,17 @@ test "a second admission means another family to call" {
   go_to(tab, "People")
   tab.type(css("#person-2 .fields > label:last-child select"), "Admitted to hospital")
   expect recipients(tab).has("Emergency contacts Tell again")
+}
+
+fn recorded(tab: BrowserTab, recipient: Str) -> Text {
+  go_to(tab, "Copies")
+  go_to(tab, "Full record")
+  tab.texts(css(".paper p")).filter(line => line.starts_with("{recipient}:")).join("")
+}
+
+test "the full record doesn't say that someone was told at a time that's still to come" {
+  tab = open_example()
+  go_to(tab, "Notices")
+  tab.type("Human resources told at", ago(-5h))
+  expect recorded(tab, "Human resources").ends_with("Not yet told.")
 }
