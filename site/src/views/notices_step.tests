@@ -76,3 +76,18 @@ test "the full record doesn't say that someone was told at a time that's still t
   tab.type("Human resources told at", ago(-5h))
   expect recorded(tab, "Human resources").ends_with("Not yet told.")
 }
+
+test "the full record and the page agree on who has been told, as time passes" {
+  tab = open_example()
+  if each(false, true) { tab.click("Fire or explosion") }
+  go_to(tab, "Notices")
+  tab.type("Human resources told at", ago(each(1h, 0s, -1m, -40h)))
+  for pause in [0s, 1m, 40h] {
+    wait(pause)
+    line = recorded(tab, "Human resources")
+    badge = recipients(tab).filter(row => row.starts_with("Human resources")).join("")
+    expect line.contains("Not yet told") == (badge.ends_with("left") or badge.ends_with("overdue"))
+    expect line.contains("before it became worse") == badge.ends_with("Tell again")
+    expect line.contains(", late") == badge.ends_with("late")
+  }
+}
