@@ -17,8 +17,14 @@ pub table Reader | label: Str         | masthead: Str                           
   board          | "Notice board"     | "Safety notice"                            | "incident-notice-board.txt"
 }
 
-// `offset_at` says how far the reader's clocks are ahead of UTC.
-pub fn copy_for(reader: Reader, report: Report, offset_at: fn(Moment) -> Duration) -> List<Row> {
+// `now` decides which ticks count yet, and `offset_at` says how far the reader's clocks are ahead
+// of UTC.
+pub fn copy_for(
+  reader: Reader,
+  report: Report,
+  now: Moment,
+  offset_at: fn(Moment) -> Duration,
+) -> List<Row> {
   claim if reader != :record {
     every row in result {
       names_nobody(row.line.text(), report) and spells_no_name(row.line.text(), report)
@@ -31,8 +37,8 @@ pub fn copy_for(reader: Reader, report: Report, offset_at: fn(Moment) -> Duratio
     keeps_all_but_names(result, reader, report.without_injuries())
   }
 
-  if reader == :record { return draft(reader, report, offset_at) }
-  shared_copy(reader, report.without_injuries(), offset_at)
+  if reader == :record { return draft(reader, report, now, offset_at) }
+  shared_copy(reader, report.without_injuries(), now, offset_at)
 }
 
 spec fn keeps_all(rows: [Row], report: Report) -> Bool {
@@ -73,6 +79,7 @@ pub proof fn shared_copies_ignore_injuries(
   reader: Reader,
   one: Report,
   other: Report,
+  now: Moment,
   offset_at: fn(Moment) -> Duration,
 ) {
   require reader != :record
@@ -82,20 +89,25 @@ pub proof fn shared_copies_ignore_injuries(
     other.people.get(number) is some(twin) and twin == Person { ..person, injury: twin.injury }
   }
 
-  claim copy_for(reader, one, offset_at) == copy_for(reader, other, offset_at)
+  claim copy_for(reader, one, now, offset_at) == copy_for(reader, other, now, offset_at)
 
   maps_go_by_entries()
   prove identical(one.without_injuries(), other.without_injuries())
 }
 
-fn shared_copy(reader: Reader, report: Report, offset_at: fn(Moment) -> Duration) -> List<Row> {
+fn shared_copy(
+  reader: Reader,
+  report: Report,
+  now: Moment,
+  offset_at: fn(Moment) -> Duration,
+) -> List<Row> {
   claim every row in result {
     names_nobody(row.line.text(), report) and spells_no_name(row.line.text(), report)
   }
 
   claim keeps_all_but_names(result, reader, report)
 
-  rows = draft(reader, report, offset_at)
+  rows = draft(reader, report, now, offset_at)
   withheld = Withheld(report)
   shared = rows.map(row => Row { layout: row.layout, line: withheld.censor(row.line) })
   prove every row in shared {

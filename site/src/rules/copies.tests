@@ -6,7 +6,7 @@ import ./lines { plain_text }
 import ./report { Damage, Event, FollowUp, Harm }
 
 fn text_for(reader: Reader, report: Report) -> Text {
-  plain_text(copy_for(reader, report, _ => 1h))
+  plain_text(copy_for(reader, report, at("2027-03-01T00:00"), _ => 1h))
 }
 
 // Answers the open questions in order, for as long as there are meanings left.

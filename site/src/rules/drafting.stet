@@ -21,7 +21,12 @@ type Draft {
 }
   claim identical(@passages, passages_of(@report)) and identical(@labels, labels_of(@report))
 
-pub fn draft(reader: Reader, report: Report, offset_at: fn(Moment) -> Duration) -> List<Row> {
+pub fn draft(
+  reader: Reader,
+  report: Report,
+  now: Moment,
+  offset_at: fn(Moment) -> Duration,
+) -> List<Row> {
   claim every source: Source {
     every text: Text {
       if is_written(report, source, text) and is_for(source, reader) {
@@ -37,7 +42,7 @@ pub fn draft(reader: Reader, report: Report, offset_at: fn(Moment) -> Duration) 
   if reader != :board { rows += section("Damage", sheet.damage()) }
   rows += section("Why it happened", sheet.cause())
   rows += section("Follow-up", sheet.follow_ups())
-  if reader == :record { rows += section("Notices", sheet.notices(offset_at)) }
+  if reader == :record { rows += section("Notices", sheet.notices(now, offset_at)) }
   rows + [sheet.footnote()]
 }
 
@@ -176,7 +181,7 @@ fn Draft.follow_ups(self) -> List<Row> {
   rows
 }
 
-fn Draft.notices(self, offset_at: fn(Moment) -> Duration) -> List<Row> {
+fn Draft.notices(self, now: Moment, offset_at: fn(Moment) -> Duration) -> List<Row> {
   notices_of(@report).map(notice => {
     due = if notice.due is some(at) {
       "Due {timestamp(at, offset_at(at))}"
@@ -184,16 +189,18 @@ fn Draft.notices(self, offset_at: fn(Moment) -> Duration) -> List<Row> {
       "No deadline yet"
     }
 
-    told = if @report.told.get(notice.recipient) is some(given) {
-      remark = match notice.standing(@report, given.at) {
+    standing = notice.standing(@report, now)
+    told = if standing is :undated | :open(_) | :overdue(_) {
+      "Not yet told"
+    } else {
+      remark = match standing {
         :told_late(_) => ", late"
         :outdated => ", before it became worse"
         else => ""
       }
 
-      "Told {timestamp(given.at, offset_at(given.at))}{remark}"
-    } else {
-      "Not yet told"
+      told_at = @report.told[notice.recipient].at
+      "Told {timestamp(told_at, offset_at(told_at))}{remark}"
     }
 
     fact(notice.recipient.label, Line.plain("{due}. {told}."))

@@ -95,7 +95,7 @@ fn answered(take report: Report, story: [Beat]) -> Report {
 }
 
 fn text_for(reader: Reader, report: Report) -> Text {
-  plain_text(copy_for(reader, report, _ => 0s)).trim()
+  plain_text(copy_for(reader, report, Moment.epoch(), _ => 0s)).trim()
 }
 
 test "a shared copy has the right label at each mention, and every other word" (

@@ -3,6 +3,7 @@ import icons { Icon }
 import locale
 import widgets/tabs
 import widgets/toasts
+import ../clock
 import ../rules/copies { Reader, copy_for }
 import ../rules/lines { plain_text }
 import ../rules/report { Report }
@@ -19,7 +20,7 @@ fn local_offset(moment: Moment) -> Duration { locale.utc_offset(moment) else 0s 
 
 pub view CopiesStep(report: Report) {
   var reader = Reader.committee
-  live rows = copy_for(@reader, report, moment => local_offset(moment))
+  live rows = copy_for(@reader, report, clock.now, moment => local_offset(moment))
 
   action copy_text() {
     skip if running

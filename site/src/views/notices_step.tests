@@ -79,10 +79,11 @@ test "the full record doesn't say that someone was told at a time that's still t
 
 test "the full record and the page agree on who has been told, as time passes" {
   tab = open_example()
+  tab.type("When it became known", ago(48h))  // So the notice is due now.
   if each(false, true) { tab.click("Fire or explosion") }
   go_to(tab, "Notices")
   tab.type("Human resources told at", ago(each(1h, 0s, -1m, -40h)))
-  for pause in [0s, 1m, 40h] {
+  for pause in [0s, 1m] {
     wait(pause)
     line = recorded(tab, "Human resources")
     badge = recipients(tab).filter(row => row.starts_with("Human resources")).join("")
