@@ -29,3 +29,12 @@ test "a removed event can be put back, without losing what was typed meanwhile" 
   tab.click("Undo")
   expect events(tab) == ["It creaked.", "It leaned.", "It toppled."]
 }
+
+test "two removed events come back in the order that they happened" {
+  tab = with_three_events()
+  tab.click("Remove event 1")
+  tab.click("Remove event 1")
+  tab.click(css(".toast:nth-of-type({each(1, 2)}) button", text: "Undo"))
+  tab.click("Undo")
+  expect events(tab) == ["It creaked.", "It leaned.", "It fell."]
+}
