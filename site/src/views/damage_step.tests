@@ -30,3 +30,17 @@ test "a removed item can be put back" {
   tab.click("Undo")
   expect tab.texts(css(".total strong")) == ["$11,370"]
 }
+
+// Events and actions are put back by the same code.
+test "rows keep their order, whichever are removed and in whatever order they're put back" {
+  tab = open_example()
+  go_to(tab, "Damage")
+  for left in reverse 1..=3 { tab.click("Remove item {each(1..=left)}") }
+  tab.click("Add a damaged item")
+  for left in reverse 1..=3 {
+    tab.click(css(".toast:nth-of-type({each(1..=left)}) button", text: "Undo"))
+  }
+
+  costs = List.filled_by(4, i => tab.value(css("[aria-label='Item {i + 1}'] .cost input")))
+  expect costs == ["6800.00", "4150.00", "420.00", ""]
+}
