@@ -1,11 +1,12 @@
 import icons { Icon }
 import ../rules/formats { dollars }
 import ../rules/report { Damage, Report }
+import ../rules/trash { Trash }
 import ./controls { RemoveButton }
 import ./undo_offers { UndoOffers }
 
 pub view DamageStep(edit report: Report) {
-  var removed: List<(Int, Damage)> = []
+  var trash = Trash<Damage>()
   live unpriced = @report.damage.count(damage => damage.cost is none)
 
   fn add() {
@@ -23,7 +24,7 @@ pub view DamageStep(edit report: Report) {
         "Estimate in dollars"
         <input id="cost-{damage.id}" inputmode="decimal" value={edit @report.damage[i].cost}/>
       </label>
-      <RemoveButton what="item {i + 1}" on.remove={@removed.push((i, @report.damage.remove(i)))}/>
+      <RemoveButton what="item {i + 1}" on.remove={@trash.add(@report.damage.remove(i), i)}/>
     </div>
   }
   if @report.damage.is_empty() {
@@ -37,5 +38,5 @@ pub view DamageStep(edit report: Report) {
     </p>
   }
   <button class="add" on.click={add()}><Icon name={icons.plus}/>"Add a damaged item"</button>
-  <UndoOffers news="Item removed" removed={@removed} rows={edit @report.damage}/>
+  <UndoOffers news="Item removed" trash={edit @trash} rows={edit @report.damage}/>
 }

@@ -1,11 +1,12 @@
 import icons { Icon }
 import extra/sortable { Sortable }
 import ../rules/report { Event, Report }
+import ../rules/trash { Trash }
 import ./controls { RemoveButton }
 import ./undo_offers { UndoOffers }
 
 pub view EventsStep(edit report: Report) {
-  var removed: List<(Int, Event)> = []
+  var trash = Trash<Event>()
 
   fn add() {
     id = @report.new_row_id()
@@ -34,15 +35,12 @@ pub view EventsStep(edit report: Report) {
               aria-label="Event {i + 1}"
               value={edit @report.events[i].text}
             ></textarea>
-            <RemoveButton
-              what="event {i + 1}"
-              on.remove={@removed.push((i, @report.events.remove(i)))}
-            />
+            <RemoveButton what="event {i + 1}" on.remove={@trash.add(@report.events.remove(i), i)}/>
           </div>
         }
       }
     </Sortable>
   }
   <button class="add" on.click={add()}><Icon name={icons.plus}/>"Add an event"</button>
-  <UndoOffers news="Event removed" removed={@removed} rows={edit @report.events}/>
+  <UndoOffers news="Event removed" trash={edit @trash} rows={edit @report.events}/>
 }

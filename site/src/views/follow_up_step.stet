@@ -2,11 +2,12 @@ import icons { Icon }
 import locale
 import ../clock
 import ../rules/report { FollowUp, Report }
+import ../rules/trash { Trash }
 import ./controls { PersonSelect, RemoveButton }
 import ./undo_offers { UndoOffers }
 
 pub view FollowUpStep(edit report: Report) {
-  var removed: List<(Int, FollowUp)> = []
+  var trash = Trash<FollowUp>()
 
   fn add() {
     id = @report.new_row_id()
@@ -23,7 +24,7 @@ pub view FollowUpStep(edit report: Report) {
         </label>
         <RemoveButton
           what="action {i + 1}"
-          on.remove={@removed.push((i, @report.follow_ups.remove(i)))}
+          on.remove={@trash.add(@report.follow_ups.remove(i), i)}
         />
       </div>
       <div class="fields">
@@ -45,7 +46,7 @@ pub view FollowUpStep(edit report: Report) {
     <p class="nothing-yet">"What would stop this from happening again?"</p>
   }
   <button class="add" on.click={add()}><Icon name={icons.plus}/>"Add an action"</button>
-  <UndoOffers news="Action removed" removed={@removed} rows={edit @report.follow_ups}/>
+  <UndoOffers news="Action removed" trash={edit @trash} rows={edit @report.follow_ups}/>
 }
 
 fn is_overdue(follow_up: FollowUp, now: Moment) -> Bool {

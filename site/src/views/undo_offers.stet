@@ -1,10 +1,15 @@
 // Offers to put back each row that's been removed from a list.
 import widgets/toasts
+import ../rules/trash { Trash }
 
-// `removed` has each row with the position that it had, and only ever grows.
-pub view UndoOffers<T: Owned + Copy>(news: Text, removed: List<(Int, T)>, edit rows: List<T>) {
-  for i, (position, row) in removed key i {
-    <Offer news={news} on.undo={@rows.insert(min(position, @rows.size), row)}/>
+pub view UndoOffers<T: Owned + Copy>(news: Text, edit trash: Trash<T>, edit rows: List<T>) {
+  fn undo(number: Int) {
+    (row, index) = @trash.take_back(number)
+    @rows.insert(min(index, @rows.size), row)  // Another tab may have shortened the list.
+  }
+
+  for number in 0..@trash.removal_count() {
+    <Offer news={news} on.undo={undo(number)}/>
   }
 }
 
