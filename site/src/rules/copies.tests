@@ -81,6 +81,13 @@ test "an unanswered match is hidden, and a wrong answer can't let a listed name 
   expect text_for(:board, answered(report, [:wording("Sam")])).contains("[…] shouted")
 }
 
+test "the record says which of two people with one name was meant" {
+  twin = Person { name: "Jose Garcia", role: "Picker" }
+  report = Report { ..listing([twin, twin]), cause: "Jose hit Jose." }
+  expect text_for(:record, answered(report, [:person(1), :person(2)]))
+    != text_for(:record, answered(report, [:person(2), :person(1)]))
+}
+
 test "the form's own words give way to a name" {
   report = listing([Person { name: "Al Minor", harm: :first_aid }])
   expect text_for(:board, report).contains("Severity: […]")
