@@ -2,6 +2,7 @@
 // from these.
 import json { Json }
 import time
+import unicode
 import ./answers { Answer }
 import ./notices { Recipient, Told }
 
@@ -152,7 +153,21 @@ pub fn Report.worst_harm(self) -> Harm {
   @people.map((_, person) => person.harm).max_by(harm => Int(harm)) else :unhurt
 }
 
+// A name that could be taken for someone else's is followed by the person's number.
 pub fn Report.name_of(self, number: PersonNumber) -> Text {
+  name = @plain_name_of(number)
+  key = name_key(name)
+  has_namesake = @people.any((other, _) => {
+    other_key = name_key(@plain_name_of(other))
+    other != number and (key == other_key or key == "{other_key} ({other})")
+  })
+
+  if has_namesake { "{name} ({number})" } else { name }
+}
+
+fn name_key(name: Str) -> Text { unicode.name_key(name).words().list().join(" ") }
+
+fn Report.plain_name_of(self, number: PersonNumber) -> Text {
   if @people.get(number) is some(person) and not person.name.is_blank() {
     return person.name.trim()
   }
@@ -160,7 +175,6 @@ pub fn Report.name_of(self, number: PersonNumber) -> Text {
   "Person {number}"
 }
 
-// The role tells apart two people who have the same name.
 pub fn Report.name_and_role(self, number: PersonNumber) -> Text {
   if @people.get(number) is some(person) and not person.role.is_blank() {
     return "{@name_of(number)}, {person.role.trim()}"
