@@ -60,3 +60,18 @@ test "removing someone who isn't mentioned doesn't warn about their name" {
   tab.click("Remove Ann Li")
   expect tab.is_visible("Their details and any injury will be taken off the report.")
 }
+
+test "a nickname that's still being typed survives a reload, or the browser's Back button" {
+  tab = open_new_report()
+  add_person(tab, 1, "Ann Li", "Welder")
+  tab.type("Nicknames", "Sparks")
+  if each(true, false) {
+    tab.reload()
+  } else {
+    tab.back()
+    tab.forward()
+  }
+
+  go_to(tab, "People")
+  expect tab.texts(css(".chip")) == ["Sparks ×"]
+}
