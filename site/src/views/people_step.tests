@@ -75,3 +75,35 @@ test "a nickname that's still being typed survives a reload, or the browser's Ba
   go_to(tab, "People")
   expect tab.texts(css(".chip")) == ["Sparks ×"]
 }
+
+test "the nicknames that are saved are just the ones that show, as a new one is typed" {
+  tab = open_new_report()
+  add_person(tab, 1, "Al", "")
+  tab.type("Nicknames", "x,xy")
+  tab.press(each("y", "backspace"))
+  tab.press(each("y", "backspace", ",", "enter", "escape"))
+  if each(false, true) { tab.click("Remove: x") }
+
+  typed = tab.value("Nicknames")
+  var shown = tab.texts(css(".chip"))
+  if not typed.is_empty() and not shown.has("{typed} ×") { shown.push("{typed} ×") }
+  tab.reload()
+  go_to(tab, "People")
+  expect tab.texts(css(".chip")) == shown
+}
+
+test "a nickname that's being corrected keeps both spellings, until one is chosen" {
+  tab = open_new_report()
+  add_person(tab, 1, "Ann Li", "Welder")
+  tab.type("Nicknames", "Big A, Sparks,")
+  (last_key, kept) = each(
+    ("enter", "Sparky ×"),
+    ("tab", "Sparky ×"),
+    ("escape", "Sparks ×"),
+    ("end", "Sparks × Sparky ×"),
+  )
+  for key in ["backspace", "end", "backspace", "y", last_key] { tab.press(key) }
+  tab.reload()
+  go_to(tab, "People")
+  expect tab.texts(css(".chip")).join(" ") == "Big A × {kept}"
+}
