@@ -104,6 +104,17 @@ view PersonCard(number: PersonNumber, label: Str, name: Str, edit person: Person
 }
 
 view Nicknames(number: PersonNumber, edit nicknames: List<Text>) {
+  // What's being typed is saved as the last nickname, but has no chip until it's entered.
+  var typed = ""
+  var pending: Text? = none
+  live entered = @nicknames.filter(nickname => nickname != @pending)
+
+  fn save(chips: List<Text>) {
+    is_new = not @typed.is_empty() and not chips.has(@typed)
+    @nicknames = if is_new { chips + [@typed] } else { chips }
+    @pending = if is_new { @typed } else { none }
+  }
+
   <div class="nicknames">
     <label for="nicknames-{number}">"Nicknames"</label>
     <combobox.MultiSelect
@@ -112,8 +123,12 @@ view Nicknames(number: PersonNumber, edit nicknames: List<Text>) {
       allows_custom={true}
       options={[]}
       no_options=""
-      chosen={@nicknames.map(nickname => combobox.Option { value: nickname, label: nickname })}
-      on.change={@nicknames = value.map(option => option.value)}
+      chosen={@entered.map(nickname => combobox.Option { value: nickname, label: nickname })}
+      on.search={
+        @typed = value.trim()
+        save(copy @entered)
+      }
+      on.change={save(value.map(option => option.value))}
     />
   </div>
 }
