@@ -221,7 +221,7 @@ test "initials that serve as a first name aren't printed, with or without their 
 }
 
 test "a real title, a middle initial or a small word is still printed" {
-  name = each("Dr Ann B. Quinn Jr", "Ann A Quinn", "The Quinn of Ayr 2", "Thế Á O")
+  name = each("Dr Ann B. Quinn Jr", "Ann A Quinn", "Ann B’Quinn", "The Quinn of Ayr 2", "Thế Á O")
   expect shared_as(name, "The Dr, A Jr, B 2 of o") == "<The Dr, A Jr, B 2 of o>"
 }
 

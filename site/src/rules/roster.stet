@@ -4,7 +4,7 @@ import ./english
 import ./mentions { Doubt }
 import ./report { Person, PersonNumber, Report }
 import ./withheld { is_initial, is_title, telling_words }
-import ./words { Phrase, Token, tokens_of, words_of }
+import ./words { Phrase, Token, is_apostrophe, tokens_of, words_of }
 
 pub data Form {
   person: PersonNumber,
@@ -130,12 +130,14 @@ fn run_together(person: Person) -> List<Text> {
 }
 
 // The censor takes the O of Sandra O for an initial and Thế for "the", so they have to be found
-// here.
+// here. The O of "Sam O." or O'Neil isn't a name by itself.
 fn lookalikes(name: Str) -> List<Token> {
   tokens = tokens_of(name)
   var found = List<Token>()
   for at, token in tokens {
-    is_abbreviated = tokens.get(at + 1) is some(gap) and gap.text.starts_with(".")
+    is_abbreviated = tokens.get(at + 1) is some(gap)
+      and gap.text.chars.list() is [mark, ..]
+      and (mark == '.' or is_apostrophe(mark))
     if (is_initial(token.key) or is_title(token.key)) and not is_abbreviated { found.push(token) }
   }
 
