@@ -20,17 +20,24 @@ It's written in Stet, whose pages are experimental, and it has only been tried i
 
 - **May an ordinary word that's also a listed name be printed?** Here it may not. If Mark is listed,
   "Mark the floor" is blanked in a shared copy even after you say that it isn't a person, and you're
-  asked for another word. So a wrong click can't let a listed name out.
+  asked for another word. So a wrong click can't let a listed name out. The form's own words are
+  blanked too, which can hint at a name: if Al Minor is listed, a copy may say "Severity: […]".
 - **Does a worse outcome that's learned of later start a new clock?** Here it doesn't, so its notices
   may be overdue as soon as they appear. If it raises the severity or the worst injury, anyone who
   was already told is marked "Tell again". If not, only the notices that the news calls for are, as
   when a second admission means another family to call, or damage reaches the insurer's threshold.
+- **Should the record keep each time that someone was told?** Here it keeps one. "They know the
+  latest" leaves that time as it was, so change it if you called again, or news of a death can look
+  as if it was given on time. If a notice stops applying, the record no longer lists it.
+- **Should a correction outlast a change to its sentence?** Here it doesn't. If you reword the
+  sentence, or list another person who could be meant, the match is judged afresh. So if you had
+  overruled a match that seemed certain, mending a typo brings its label back without a question.
 - **Is part of a name withheld by itself if it's spelled like a title or an initial?** These words
   are exceptions, which aren't blanked alone: a single letter from A to Z, a number, Mr, Mrs, Ms,
   Miss, Dr, Jr, Sr, "the", "of" and "and", and in a nickname, "big", "little", "old" and "young". If
   its capitals or accents show that one is a name, as in Sandra O, Thế or A.J. Fox, it's hidden and
-  you're asked about it. It's still printed in a role, or if it's typed as plain "The", "A" or "I".
-  List it as a nickname to withhold it everywhere, and every "the" too.
+  you're asked about it. It's still printed in a role, if you say that it isn't a person, or if it's
+  typed as plain "The", "A" or "I". List it as a nickname to withhold it everywhere.
 
 ## The rules, and what's proved
 
@@ -69,7 +76,8 @@ label, that no two are the same, that it has their role unless that gives a name
 or removing someone changes nobody else's number. If the cook is Ann Cook, hers is "Person 1". It's
 proved that a match gets the label of the person you chose, or if you haven't answered, of the one
 person found for it if it's certain, and otherwise "[name?]". That the right people are found for
-a match is only tested, on generated stories about people whose names overlap.
+a match is only tested, on generated stories about people whose names overlap, and on
+strangers who share part of a name.
 
 **Deadlines run from when the incident became known.** It's proved that everyone whom a duty applies
 to gets a notice, due at that time plus the shortest period among their duties. The present time
@@ -79,10 +87,11 @@ times are written, and time zones, are only tested.
 
 **"Everyone has been told" shows only when that's so.** A recipient counts as told if they're ticked,
 at a time that isn't in the future, and aren't to be told again. It's proved that the outstanding
-notices are exactly the rest, that the first is the most urgent, and that a tick covers no graver a
-severity, and no worse an outcome for anyone that the notice is about, than the report had then. A
-tick that an earlier version of the page saved only knows the severity and the worst injury. That the
-page shows those words when none is outstanding is only tested.
+notices are exactly the rest, that the first is the most urgent, and that a tick stops counting if
+the severity rises, a new duty to that recipient arises, or anyone that the notice is about has a
+worse outcome. A higher cost alone doesn't reopen a notice, and a tick that an earlier version of the
+page saved may only know the severity and the worst injury. It's only tested that the page shows
+those words when none is outstanding, and that the full record agrees with it.
 
 Finding names, deciding which matches to ask about, saving, and everything that's drawn are only
 tested. The proofs cover calls that return, and don't rule out a panic.
@@ -90,12 +99,15 @@ tested. The proofs cover calls that return, and don't rule out a panic.
 ## Good to know
 
 - Misspellings, initials, short forms and run-together names are found by rules of thumb for English,
-  which can miss some. Someone who isn't listed isn't withheld, though **Names** points out most
-  capitalized words that match nobody. A role or a detail can still identify someone, so read a copy
-  before you share it.
+  which miss some, such as "martas cart". Someone who isn't listed isn't withheld, though **Names**
+  points out most capitalized words that match nobody. A role or a detail can still identify someone,
+  so read a copy before you share it.
+- Part of a name is asked about if an initial or a capitalized word is beside it, as in "Pedro Garcia"
+  or "Ask Garcia". Some wrong matches still seem certain: "Sparks flew" if that's a nickname, "Robert
+  de Niro" if another Robert is listed, or "in bay B. Garcia ran" if there's a Bob Garcia. Click the
+  name under **Names** to change it.
+- Two people with one name are told apart by their numbers, as in "Jose Garcia (2)".
 - A match that you haven't answered shows as "[name?]", and the copy is marked as a draft.
-- An answer belongs to its sentence. If you reword that, or list another person who could be meant,
-  the answer is set aside and the match is judged afresh.
 - An action with no text is in no copy, and nor is the injury of someone who's set to "Not hurt".
 - Two tabs follow each other's changes. If both save one report at the same moment, the later wins.
 
