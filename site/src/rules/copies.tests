@@ -147,7 +147,7 @@ test "an action whose owner is no longer listed doesn't stop a copy" {
 
 test "the record says when a notice was late, or has been overtaken" {
   var report = finished_example()
-  report.told[:human_resources].at = at("2027-01-10T09:00")
+  report.tellings[0].at = at("2027-01-10T09:00")
   expect text_for(:record, report).contains("Told 2027-01-10 10:00 UTC+01:00, late.")
   report.set_hazard(:fire, true)
   expect text_for(:record, report).contains("UTC+01:00, before it became worse.")

@@ -6,7 +6,7 @@ import ./copies { Reader }
 import ./formats { dollars, timestamp }
 import ./labels { labels_of }
 import ./lines { Layout, Line, Piece, Row }
-import ./notices { notices_of }
+import ./notices { notices_of, tick_for }
 import ./report { Person, PersonNumber, Report, untitled }
 import ./retelling { is_for, is_label, retells, retells_from, stands_for }
 import ./severity { deciding_grounds, severity_of }
@@ -199,7 +199,7 @@ fn Draft.notices(self, now: Moment, offset_at: fn(Moment) -> Duration) -> List<R
         else => ""
       }
 
-      told_at = @report.told[notice.recipient].at
+      told_at = tick_for(@report, notice.recipient)?.at else panic("it is ticked")
       "Told {timestamp(told_at, offset_at(told_at))}{remark}"
     }
 

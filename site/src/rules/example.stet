@@ -1,6 +1,6 @@
 // A made-up report to explore. It has questions to answer and deadlines that are still running.
 import time
-import ./notices { Told }
+import ./notices { tell }
 import ./report { Damage, Event, FollowUp, Person, Report }
 
 const people: List<Person> = [
@@ -74,6 +74,6 @@ pub fn example_report(now: Moment) -> Report {
     report.events.push(Event { id, text })
   }
 
-  report.told[:human_resources] = Told(report, known_at + 90m)
+  tell(edit report, :human_resources, known_at + 90m)
   report
 }

@@ -118,7 +118,8 @@ pub data Outcome { number: PersonNumber, relation: Relation, harm: Harm }
 
 // When someone was told, and how bad the incident was when that was recorded. The harm is kept too,
 // since a death is news even if the incident was already critical, and so is a second death.
-pub data Told {
+pub data Telling {
+  recipient: Recipient,
   at: Moment,
   severity: Severity,
   worst_harm: Harm,
@@ -127,7 +128,7 @@ pub data Told {
   duties: List<Duty>? = none,
 }
 
-pub fn Told.new(report: Report, at: Moment) -> Told {
+pub fn Telling.new(report: Report, recipient: Recipient, at: Moment) -> Telling {
   outcomes = report.people.map((number, person) => Outcome {
     number,
     relation: person.relation,
@@ -135,7 +136,30 @@ pub fn Told.new(report: Report, at: Moment) -> Told {
   })
 
   duties = Duty.all.filter(duty => duty.applies(report))
-  Told { at, severity: severity_of(report), worst_harm: report.worst_harm(), outcomes, duties }
+  Telling {
+    recipient,
+    at,
+    severity: severity_of(report),
+    worst_harm: report.worst_harm(),
+    outcomes,
+    duties,
+  }
+}
+
+pub fn tick_for(report: Report, recipient: Recipient) -> Telling? {
+  report.tellings.first_where(telling => telling.recipient == recipient)
+}
+
+pub fn tell(edit report: Report, recipient: Recipient, at: Moment) {
+  telling = Telling(report, recipient, at)
+  report.tellings.retain(other => other.recipient != recipient)
+  report.tellings.push(telling)
+}
+
+// They already knew the present facts.
+pub fn amend_last_telling(edit report: Report, recipient: Recipient, now: Moment) {
+  tick = tick_for(report, recipient) else return
+  if tick.at <= now { tell(edit report, recipient, tick.at) }
 }
 
 pub type Standing =
@@ -148,7 +172,7 @@ pub type Standing =
 
 // They're ticked off, at a time that has come, and nothing has become worse since the tick.
 pub spec fn has_been_told(report: Report, recipient: Recipient, now: Moment) -> Bool {
-  report.told.get(recipient) is some(told)
+  tick_for(report, recipient) is some(told)
     and told.at <= now
     and told.severity.is_at_least(severity_of(report))
     and (every duty: Duty {
@@ -162,21 +186,22 @@ pub spec fn has_been_told(report: Report, recipient: Recipient, now: Moment) -> 
 }
 
 pub fn Notice.standing(self, report: Report, now: Moment) -> Standing {
-  spec is_ticked = report.told.get(@recipient) is some(tick) and tick.at <= now
+  spec is_ticked = tick_for(report, @recipient) is some(tick) and tick.at <= now
   claim (result is :told | :told_late(_)) == has_been_told(report, @recipient, now)
   claim match result {
     :undated => not is_ticked and @due is none
     :open(left) => not is_ticked and @due is some(due) and now <= due and left == due - now
     :overdue(by) => not is_ticked and @due is some(due) and now > due and by == now - due
-    :told => if @due is some(due) { report.told[@recipient].at <= due }
+    :told => if @due is some(due) and tick_for(report, @recipient) is some(tick) { tick.at <= due }
     :told_late(by) => @due is some(due)
-      and report.told[@recipient].at > due
-      and by == report.told[@recipient].at - due
+      and tick_for(report, @recipient) is some(tick)
+      and tick.at > due
+      and by == tick.at - due
     :outdated => is_ticked
   }
 
-  if report.told.get(@recipient) is some(told) and told.at <= now {
-    if not told.is_up_to_date(report, @recipient) { return :outdated }
+  if tick_for(report, @recipient) is some(told) and told.at <= now {
+    if not told.is_up_to_date(report) { return :outdated }
     return if @due is some(due) and told.at > due { :told_late(told.at - due) } else { :told }
   }
 
@@ -184,8 +209,8 @@ pub fn Notice.standing(self, report: Report, now: Moment) -> Standing {
   if now > due { :overdue(now - due) } else { :open(due - now) }
 }
 
-fn Told.is_up_to_date(self, report: Report, recipient: Recipient) -> Bool {
-  duties = Duty.all.filter(duty => duty.recipient == recipient)
+fn Telling.is_up_to_date(self, report: Report) -> Bool {
+  duties = Duty.all.filter(duty => duty.recipient == @recipient)
   @severity.is_at_least(severity_of(report))
     and @worst_harm.is_at_least(report.worst_harm())
     and duties.all(duty => @knew_of(duty) or not duty.applies(report))
@@ -194,12 +219,12 @@ fn Told.is_up_to_date(self, report: Report, recipient: Recipient) -> Bool {
     )
 }
 
-fn Told.knew_of(self, duty: Duty) -> Bool {
+fn Telling.knew_of(self, duty: Duty) -> Bool {
   duties = @duties else return true
   duties.has(duty)
 }
 
-fn Told.covers(self, number: PersonNumber, person: Person) -> Bool {
+fn Telling.covers(self, number: PersonNumber, person: Person) -> Bool {
   outcomes = @outcomes else return true
   outcomes.any(
     known => known.number == number

@@ -48,16 +48,16 @@ test "a deadline runs from when the incident became known, and not from when it 
   expect notice.standing(report, at("2027-01-05T08:00")) == :open(0s)
   expect notice.standing(report, at("2027-01-07T08:00")) == :overdue(48h)
 
-  report.told[:site_manager] = Told(report, at("2027-01-05T08:00"))
+  tell(edit report, :site_manager, at("2027-01-05T08:00"))
   expect notice.standing(report, at("2027-03-01T00:00")) == :told
-  report.told[:site_manager].at = at("2027-01-05T08:01")
+  report.tellings[0].at = at("2027-01-05T08:01")
   expect notice.standing(report, at("2027-03-01T00:00")) == :told_late(1m)
   expect still_to_tell(report) == [:committee]
 }
 
 test "a death has to be passed on, even though the incident was already critical" {
   var report = with_person(Person { harm: :permanent })
-  report.told[:regulator] = Told(report, at("2027-01-05T08:00"))
+  tell(edit report, :regulator, at("2027-01-05T08:00"))
   expect not still_to_tell(report).has(:regulator)
   report.people[1].harm = :died
   expect still_to_tell(report).has(:regulator)
@@ -65,16 +65,14 @@ test "a death has to be passed on, even though the incident was already critical
 
 test "a tick that's dated in the future doesn't hide an overdue notice" {
   var report = Report { known_at: at("2027-02-27T00:00") }
-  report.told[:site_manager] = Told(report, at(each("2027-03-01T00:01", "9999-01-01T00:00")))
-  report.told[:committee] = Told(report, at("2027-03-01T00:00"))
+  tell(edit report, :site_manager, at(each("2027-03-01T00:01", "9999-01-01T00:00")))
+  tell(edit report, :committee, at("2027-03-01T00:00"))
   expect still_to_tell(report) == [:site_manager]
   expect notices_of(report)[0].standing(report, at("2027-03-01T00:00")) == :overdue(24h)
 }
 
 fn all_told(take report: Report) -> Report {
-  for notice in notices_of(report) {
-    report.told[notice.recipient] = Told(report, at("2027-01-05T08:00"))
-  }
+  for notice in notices_of(report) { tell(edit report, notice.recipient, at("2027-01-05T08:00")) }
 
   report
 }
@@ -91,11 +89,11 @@ test "another casualty reopens just the notices that are about them" {
 }
 
 test "a tick that was saved without outcomes still counts" {
-  report = json.decode<Report>(
+  report = json.decode_saved<Report>(
     `{"people": [[1, {"harm": "admitted"}]], "told": [["family", `
       + `{"at": "2027-01-05T08:00:00.000Z", "severity": "serious", "worst_harm": "admitted"}]]}`
   )
-  expect report.told[:family].outcomes is none and not still_to_tell(report).has(:family)
+  expect report.tellings[0].outcomes is none and not still_to_tell(report).has(:family)
 }
 
 test "an insurer who was told of an injury still has to be told of the damage" {

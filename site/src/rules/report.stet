@@ -4,7 +4,8 @@ import json { Json }
 import time
 import unicode
 import ./answers { Answer }
-import ./notices { Recipient, Told }
+import ./notices { Telling }
+import ./old_reports { ReportV1, upgraded }
 
 // A person's number is theirs for good, and isn't given out again if they're removed.
 pub type PersonNumber = Int where it >= 1
@@ -84,10 +85,15 @@ pub data Report {
   follow_ups: List<FollowUp> = [],
   rows_added: Size = 0,
   answers: List<Answer> = [],
-  told: Map<Recipient, Told> = Map(),
+  // These are in the order in which they were entered, whatever their times.
+  tellings: List<Telling> = [],
 }
 
-pub Report is Json
+pub Report is Json {
+  is_saved = true
+  version = 2
+  fn upgrade(take old: ReportV1) -> Report { upgraded(old) }
+}
 
 pub const untitled = "Untitled incident"
 

@@ -1,5 +1,5 @@
 // What ticking a notice means, once the report has gone on changing.
-import ./notices { Duty, Recipient, Told, has_been_told }
+import ./notices { Duty, Recipient, Telling, has_been_told, tick_for }
 import ./report { Report }
 import ./severity { severity_of }
 
@@ -9,8 +9,8 @@ pub proof fn a_tick_settles_its_notice(
   recipient: Recipient,
   now: Moment,
 ) {
-  require identical(after, Report { ..before, told: after.told })
-  require after.told.get(recipient) == Told(before, now)
+  require identical(after, Report { ..before, tellings: after.tellings })
+  require tick_for(after, recipient) == Telling(before, recipient, now)
   claim has_been_told(after, recipient, now)
 }
 
@@ -23,7 +23,7 @@ pub proof fn a_tick_covers_only_what_was_known(
   duty: Duty,
   now: Moment,
 ) {
-  require report.told.get(duty.recipient) == Told(then, ticked_at)
+  require tick_for(report, duty.recipient) == Telling(then, duty.recipient, ticked_at)
   require has_been_told(report, duty.recipient, now)
   claim ticked_at <= now and severity_of(then).is_at_least(severity_of(report))
   claim if duty.applies(report) { duty.applies(then) }

@@ -1,7 +1,7 @@
 import locale
 import ../clock
 import ../rules/formats { allowance }
-import ../rules/notices { Notice, Told, notices_of }
+import ../rules/notices { Notice, amend_last_telling, notices_of, tell }
 import ../rules/report { Report }
 import ../rules/times { telling_problem, time_problem }
 import ./countdown { Countdown }
@@ -41,12 +41,13 @@ view When(at: Moment?) {
 
 view NoticeRow(notice: Notice, edit report: Report) {
   live standing = notice.standing(@report, clock.now)
+  live place = @report.tellings.find_where(telling => telling.recipient == notice.recipient)
 
   fn set_told(is_told: Bool) {
     if is_told {
-      @report.told[notice.recipient] = Told(@report, clock.catch_up())
+      tell(edit @report, notice.recipient, clock.catch_up())
     } else {
-      _ = @report.told.swap_remove(notice.recipient)
+      @report.tellings.retain(telling => telling.recipient != notice.recipient)
     }
   }
 
@@ -60,24 +61,24 @@ view NoticeRow(notice: Notice, edit report: Report) {
         <h3>"{notice.recipient.label} " <Countdown notice={notice} report={@report}/></h3>
         <small class="muted">"Within {allowance(notice.duty.hours)}. {notice.duty.reason}."</small>
       </div>
-      if @report.told.has(notice.recipient) {
+      if @place is some(i) {
         <input
           type="datetime-local"
           aria-label="{notice.recipient.label} told at"
-          value={edit @report.told[notice.recipient].at}
+          value={edit @report.tellings[i].at}
         />
       }
       <label>
         <input
           type="checkbox"
           aria-label="{notice.recipient.label} told"
-          checked={@report.told.has(notice.recipient)}
+          checked={@place is not none}
           on.change={set_told(checked)}
         />
         "Told"
       </label>
-      if @report.told.get(notice.recipient) is some(told) {
-        if telling_problem(@report, told.at, clock.now) is some(problem) {
+      if @place is some(i) {
+        if telling_problem(@report, @report.tellings[i].at, clock.now) is some(problem) {
           <p class="alert danger" role="alert">{problem.message}</p>
         }
         if @standing == :outdated {
@@ -85,7 +86,7 @@ view NoticeRow(notice: Notice, edit report: Report) {
             "The incident has become worse since this was ticked."
             <button
               class="small"
-              on.click={@report.told[notice.recipient] = Told(@report, told.at)}
+              on.click={amend_last_telling(edit @report, notice.recipient, clock.now)}
             >
               "They know the latest"
             </button>

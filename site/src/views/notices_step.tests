@@ -1,4 +1,4 @@
-import test_tabs { BrowserTab, css, wait }
+import test_tabs { BrowserTab, css, open_tab, wait }
 import ../browsing { ago, go_to, open_example, open_new_report, recipients }
 
 with test_tabs
@@ -91,4 +91,17 @@ test "the full record and the page agree on who has been told, as time passes" {
     expect line.contains("before it became worse") == badge.ends_with("Tell again")
     expect line.contains(", late") == badge.ends_with("late")
   }
+}
+
+test "a tick that an earlier release saved still opens, and can be saved again" {
+  tab = open_tab("/?report=old")
+  saved = `{"known_at": "2027-01-04T08:00:00.000Z", "told": [["site_manager", `
+    + `{"at": "2027-01-05T10:00:00.000Z", "severity": "near_miss", "worst_harm": "unhurt"}]]}`
+  tab.store_file("reports/old", saved.bytes)
+  tab.reload()
+  go_to(tab, "Notices")
+  expect recipients(tab)[0] == "Site manager Told 2h late"
+  tab.type("Site manager told at", "2027-01-05T11:00")
+  tab.reload()
+  expect recipients(tab)[0] == "Site manager Told 3h late"
 }
