@@ -1,5 +1,5 @@
 import test_tabs { BrowserTab, css, open_tab, wait }
-import ../browsing { ago, go_to, open_example, open_new_report, recipients }
+import ../browsing { add_person, ago, go_to, open_example, open_new_report, recipients }
 
 with test_tabs
 
@@ -104,4 +104,94 @@ test "a tick that an earlier release saved still opens, and can be saved again" 
   tab.type("Site manager told at", "2027-01-05T11:00")
   tab.reload()
   expect recipients(tab)[0] == "Site manager Told 3h late"
+}
+
+fn set_outcome(tab: BrowserTab, number: Int, outcome: Str) {
+  go_to(tab, "People")
+  tab.type(css("#person-{number} .fields > label:last-child select"), outcome)
+  go_to(tab, "Notices")
+}
+
+// The incident became known 30 hours ago, and the regulator heard of an admission this much later.
+fn open_admission(told_after: Duration) -> BrowserTab {
+  tab = open_new_report()
+  tab.type("When it became known", ago(30h))
+  add_person(tab, 1, "Tom Lee", "Picker")
+  set_outcome(tab, 1, "Admitted to hospital")
+  tab.click("Safety regulator told")
+  tab.type("Safety regulator told at", ago(30h - told_after))
+  tab
+}
+
+// How the full record writes a time this long ago.
+fn stamp(length: Duration) -> Text { "{ago(length).replace("T", " ")} UTC" }
+
+test "a second telling is kept beside the first, and can be removed alone" {
+  tab = open_admission(5h)
+  set_outcome(tab, 1, "Died")
+  expect recipients(tab).has("Safety regulator Tell again")
+  tab.click("Told again")
+  tab.reload()
+  expect recipients(tab).has("Safety regulator Told 22h late")
+  expect recorded(tab, "Safety regulator")
+    == "Safety regulator: Due {stamp(22h)}. "
+      + "Told {stamp(25h)} (Serious, Admitted to hospital). Told {stamp(0s)} (Critical, Died), late."
+  go_to(tab, "Notices")
+  expect tab.texts(css(".covered")) == ["Serious, Admitted to hospital", "Critical, Died 22h late"]
+  tab.click("Remove Safety regulator telling 2")
+  expect recipients(tab).has("Safety regulator Tell again")
+  expect tab.value("Safety regulator told at") == ago(25h)
+  tab.click("Undo")
+  expect recipients(tab).has("Safety regulator Told 22h late")
+}
+
+test "a telling that was in time for an admission isn't late for a death, unless it covered that" {
+  tab = open_admission(12h)
+  set_outcome(tab, 1, "Died")
+  (choice, badge, tellings) = each(
+    (
+      "Told again",
+      "Told 22h late",
+      "(Serious, Admitted to hospital). Told {stamp(0s)} (Critical, Died), late.",
+    ),
+    ("They already knew", "Told 4h late", "(Critical, Died), late."),
+  )
+  tab.click(choice)
+  expect recipients(tab).has("Safety regulator {badge}")
+  expect recorded(tab, "Safety regulator")
+    == "Safety regulator: Due {stamp(22h)}. Told {stamp(18h)} {tellings}"
+}
+
+test "each telling is held to the deadline of the duty that it was first to cover" {
+  tab = open_new_report()
+  tab.type("When it became known", ago(100h))
+  add_person(tab, 1, "Tom Lee", "Buyer")
+  tab.type("On site as", "Visitor")
+  set_outcome(tab, 1, "First aid only")
+  tab.click("Insurer told")
+  tab.type("Insurer told at", ago(90h))
+  go_to(tab, "Damage")
+  tab.click("Add a damaged item")
+  tab.type("Estimate in dollars", "3,000")
+  expect recipients(tab).has("Insurer Tell again")
+  go_to(tab, "Notices")
+  tab.click("Told again")
+  expect recipients(tab).has("Insurer Told")
+  expect tab.texts(css(".covered")) == ["Minor, First aid only", "Moderate, First aid only"]
+  expect not recorded(tab, "Insurer").contains("late")
+}
+
+test "a telling stays when its notice stops applying" {
+  tab = open_admission(30h)
+  expect recipients(tab).has("Safety regulator Told 6h late")
+  set_outcome(tab, 1, "Medical treatment")
+  expect recorded(tab, "Safety regulator")
+    == "Safety regulator: Told {stamp(0s)} (Serious, Admitted to hospital), no longer required."
+  go_to(tab, "Notices")
+  expect tab.texts(css(".timeline h3")).has("Safety regulator No longer required")
+  expect tab.texts(css(".covered")) == ["Serious, Admitted to hospital"]
+  expect tab.value("Safety regulator told at") == ago(0s)
+  expect not recipients(tab).any(row => row.starts_with("Safety regulator"))
+  set_outcome(tab, 1, "Admitted to hospital")
+  expect recipients(tab).has("Safety regulator Told 6h late")
 }
