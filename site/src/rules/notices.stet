@@ -151,6 +151,8 @@ pub fn tick_for(report: Report, recipient: Recipient) -> Telling? {
 }
 
 pub fn tell(edit report: Report, recipient: Recipient, at: Moment) {
+  claim report.tellings == old report.tellings + [Telling(old report, recipient, at)]
+
   telling = Telling(report, recipient, at)
   report.tellings.retain(other => other.recipient != recipient)
   report.tellings.push(telling)
@@ -198,6 +200,13 @@ pub fn Notice.standing(self, report: Report, now: Moment) -> Standing {
       and tick.at > due
       and by == tick.at - due
     :outdated => is_ticked
+  }
+
+  // Nobody is blamed for a deadline unless a telling covered its duty, and missed it.
+  claim if result is :told_late(by) {
+    report.known_at is some(known) and any telling in report.tellings {
+      any duty: Duty { telling.knew_of(duty) and by == telling.at - (known + 1h * duty.hours) }
+    }
   }
 
   if tick_for(report, @recipient) is some(told) and told.at <= now {

@@ -102,6 +102,8 @@ pub fn Report.heading(self) -> Text {
 }
 
 pub fn Report.set_hazard(edit self, hazard: Hazard, has_happened: Bool) {
+  claim @tellings == old @tellings
+
   @hazards =
     Hazard.all.filter(other => if other == hazard { has_happened } else { @hazards.has(other) })
 }
@@ -116,6 +118,7 @@ pub fn Report.add_person(edit self, person: Person) -> ignorable PersonNumber {
   claim result > old @people_added and @people_added == result
   claim @people.get(result) == person
   claim every number, other in old @people { @people.get(number) == other }
+  claim @tellings == old @tellings
 
   number = max(@people_added, @people.keys().max() else 0) + 1
   @people_added = number
@@ -126,6 +129,7 @@ pub fn Report.add_person(edit self, person: Person) -> ignorable PersonNumber {
 pub fn Report.remove_person(edit self, removed: PersonNumber) {
   claim not @people.has(removed) and @people_added == old @people_added
   claim every number, other in old @people { number == removed or @people.get(number) == other }
+  claim @tellings == old @tellings
 
   @people.retain((number, _) => number != removed)
   @answers.retain(answer => answer.meaning != :person(removed))

@@ -1,0 +1,102 @@
+// This changes a report at random between calls, and compares the full record with a plain diary
+// that keeps a copy of the whole report beside each call.
+import ./copies { copy_for }
+import ./formats { timestamp }
+import ./helpers { at, listing }
+import ./notices { Standing, amend_last_telling, notice_for, outstanding_notices, tell }
+import ./report { Damage, Harm, Person }
+
+type Hour = Int where 0 <= it <= 6
+const hours: List<Int> = [0, 8, 12, 30, 60, 130, 200]
+const hours_passed = 150
+
+data Facts { employee: Harm, visitor: Harm, has_damage: Bool }
+type Act = call(Hour) | already_knew | nothing
+type Steps = List<(Facts, Act)> where it.size <= 6
+
+data Call { hour: Int, said: Report }
+
+fn has_news(report: Report, call: Call, recipient: Recipient) -> Bool {
+  duties = Duty.all.filter(duty => duty.recipient == recipient)
+  Int(severity_of(report)) > Int(severity_of(call.said))
+    or Int(report.worst_harm()) > Int(call.said.worst_harm())
+    or duties.any(duty => duty.applies(report) and not duty.applies(call.said))
+    or report.people.any((number, person) => {
+      is_worse = Int(person.harm) > Int(call.said.people[number].harm)
+      is_worse and duties.any(duty => duty.is_about(person))
+    })
+}
+
+// The calls are given earliest first.
+fn hours_late(report: Report, calls: [Call], recipient: Recipient) -> List<Int> {
+  var delays = List.filled(calls.size, 0)
+  for duty in Duty.all.filter(duty => duty.recipient == recipient and duty.applies(report)) {
+    first = calls.find_where(call => duty.applies(call.said)) else continue
+    delays[first] = max(delays[first], calls[first].hour - duty.hours)
+  }
+
+  delays
+}
+
+fn after(hour: Int) -> Moment { at("2027-01-04T08:00") + 1h * hour }
+
+fn compare(report: Report, diary: [Call], recipient: Recipient, record: [Text]) {
+  now = after(hours_passed)
+  calls = diary.filter(call => call.hour <= hours_passed)
+  delays = hours_late(report, calls, recipient)
+  notice = notice_for(report, recipient)
+  row = record.filter(line => line.starts_with("{recipient.label}:")).join("")
+  entries = row.split_text("Told ").list()[1..]
+  expect entries.size == calls.size
+  for i, call in calls {
+    covered = "({severity_of(call.said).label}, {call.said.worst_harm().label})"
+    expect entries[i].starts_with("{timestamp(after(call.hour), 0s)} {covered}")
+    expect entries[i].contains("late") == (delays[i] > 0)
+    expect entries[i].contains("no longer required") == (notice is none)
+  }
+
+  knows_all = calls.any(call => not has_news(report, call, recipient))
+  is_outstanding = outstanding_notices(report, now).any(left => left.recipient == recipient)
+  expect is_outstanding == (notice is not none and not knows_all)
+  if notice is some(given) and delays.max() is some(longest) {
+    wanted: Standing = if not knows_all {
+      :outdated
+    } else if longest > 0 {
+      :told_late(1h * longest)
+    } else {
+      :told
+    }
+
+    expect given.standing(report, now) == wanted
+  }
+}
+
+test "the record and each notice agree with a diary of the calls" (steps: Steps) {
+  var report = Report { ..listing([Person {}, Person { relation: :visitor }]), known_at: after(0) }
+  var diary = List<Call>()
+  for (facts, act) in steps {
+    report.people[1].harm = facts.employee
+    report.people[2].harm = facts.visitor
+    report.damage = if facts.has_damage { [Damage { id: 1, cost: 3000 }] } else { [] }
+    match act {
+      :call(pick) => {
+        diary.push(Call { hour: hours[pick], said: report })
+        diary.sort_by(call => call.hour)
+        for recipient in Recipient.all { tell(edit report, recipient, after(hours[pick])) }
+      }
+      :already_knew => {
+        if diary.find_last_where(call => call.hour <= hours_passed) is some(last) {
+          diary[last].said = report
+        }
+
+        for recipient in Recipient.all {
+          amend_last_telling(edit report, recipient, after(hours_passed))
+        }
+      }
+      :nothing => {}
+    }
+
+    record = copy_for(:record, report, after(hours_passed), _ => 0s).map(row => row.line.text())
+    for recipient in Recipient.all { compare(report, diary, recipient, record) }
+  }
+}
