@@ -70,7 +70,7 @@ test "the committee gets outcomes and costs, and only the record describes injur
   )
   expect record.contains("Site manager: Due 2027-01-08 17:00 UTC+01:00. Not yet told.")
   expect record.contains(
-    "Human resources: Due 2027-01-09 17:00 UTC+01:00. Told 2027-01-07 18:30 UTC+01:00."
+    "Human resources: Due 2027-01-09 17:00 UTC+01:00.\nTold 2027-01-07 18:30 UTC+01:00 (Moderate, Time off work)."
   )
 }
 
@@ -148,9 +148,11 @@ test "an action whose owner is no longer listed doesn't stop a copy" {
 test "the record says when a notice was late, or has been overtaken" {
   var report = finished_example()
   report.tellings[0].at = at("2027-01-10T09:00")
-  expect text_for(:record, report).contains("Told 2027-01-10 10:00 UTC+01:00, late.")
+  expect text_for(:record, report)
+    .contains("Told 2027-01-10 10:00 UTC+01:00 (Moderate, Time off work), late.")
   report.set_hazard(:fire, true)
-  expect text_for(:record, report).contains("UTC+01:00, before it became worse.")
+  expect text_for(:record, report)
+    .contains("(Moderate, Time off work), late, before it became worse.")
 }
 
 test "no shared copy depends on how an injury is described" (injury: Text, harm: Harm) {

@@ -6,7 +6,7 @@ import ./copies { Reader }
 import ./formats { dollars, timestamp }
 import ./labels { labels_of }
 import ./lines { Layout, Line, Piece, Row }
-import ./notices { notices_of, tick_for }
+import ./notices { Recipient, former_recipients, history_of, lateness, notices_of }
 import ./report { Person, PersonNumber, Report, untitled }
 import ./retelling { is_for, is_label, retells, retells_from, stands_for }
 import ./severity { deciding_grounds, severity_of }
@@ -182,28 +182,33 @@ fn Draft.follow_ups(self) -> List<Row> {
 }
 
 fn Draft.notices(self, now: Moment, offset_at: fn(Moment) -> Duration) -> List<Row> {
-  notices_of(@report).map(notice => {
+  var rows = notices_of(@report).map(notice => {
     due = if notice.due is some(at) {
       "Due {timestamp(at, offset_at(at))}"
     } else {
       "No deadline yet"
     }
 
-    standing = notice.standing(@report, now)
-    told = if standing is :undated | :open(_) | :overdue(_) {
-      "Not yet told"
-    } else {
-      remark = match standing {
-        :told_late(_) => ", late"
-        :outdated => ", before it became worse"
-        else => ""
-      }
+    tellings = @tellings(notice.recipient, now, offset_at)
+    told = if tellings.is_empty() { " Not yet told" } else { "\n" + tellings.join(".\n") }
+    remark = if notice.standing(@report, now) == :outdated { ", before it became worse" } else { "" }
+    fact(notice.recipient.label, Line.plain("{due}.{told}{remark}."))
+  })
 
-      told_at = tick_for(@report, notice.recipient)?.at else panic("it is ticked")
-      "Told {timestamp(told_at, offset_at(told_at))}{remark}"
-    }
+  for recipient in former_recipients(@report) {
+    tellings = @tellings(recipient, now, offset_at).map(told => "{told}, no longer required.")
+    if not tellings.is_empty() { rows.push(fact(recipient.label, Line.plain(tellings.join("\n")))) }
+  }
 
-    fact(notice.recipient.label, Line.plain("{due}. {told}."))
+  rows
+}
+
+fn Draft.tellings(self, recipient: Recipient, now: Moment, offset_at: fn(Moment) -> Duration) -> List<Text> {
+  history_of(@report, recipient, now).map(place => {
+    telling = @report.tellings[place]
+    covered = "{telling.severity.label}, {telling.worst_harm.label}"
+    remark = if lateness(@report, place, now) is none { "" } else { ", late" }
+    "Told {timestamp(telling.at, offset_at(telling.at))} ({covered}){remark}"
   })
 }
 

@@ -146,23 +146,109 @@ pub fn Telling.new(report: Report, recipient: Recipient, at: Moment) -> Telling 
   }
 }
 
-pub fn tick_for(report: Report, recipient: Recipient) -> Telling? {
-  report.tellings.first_where(telling => telling.recipient == recipient)
-}
-
 pub fn tell(edit report: Report, recipient: Recipient, at: Moment) {
   claim report.tellings == old report.tellings + [Telling(old report, recipient, at)]
 
-  telling = Telling(report, recipient, at)
-  report.tellings.retain(other => other.recipient != recipient)
-  report.tellings.push(telling)
+  report.tellings.push(Telling(report, recipient, at))
 }
 
-// They already knew the present facts.
-pub fn amend_last_telling(edit report: Report, recipient: Recipient, now: Moment) {
-  tick = tick_for(report, recipient) else return
-  if tick.at <= now { tell(edit report, recipient, tick.at) }
+// The places in `report.tellings` of this recipient's tellings whose time has come, earliest first.
+pub fn history_of(report: Report, recipient: Recipient, now: Moment) -> List<Int> {
+  claim every place in result { 0 <= place < report.tellings.size }
+  claim every place, telling in report.tellings {
+    result.has(place) == (telling.recipient == recipient and telling.at <= now)
+  }
+
+  claim every later in 0..result.size {
+    every earlier in 0..later {
+      report.tellings[result[earlier]].at <= report.tellings[result[later]].at
+    }
+  }
+
+  var places = List<Int>()
+  for place, telling in report.tellings {
+    if telling.recipient == recipient and telling.at <= now { places.push(place) }
+  }
+
+  places.sorted_by(place => report.tellings[place].at)
 }
+
+// "They already knew", so the last telling that counts covers the present facts, at its old time.
+pub fn amend_last_telling(edit report: Report, recipient: Recipient, now: Moment) {
+  claim report.tellings.size == old report.tellings.size
+  claim every place, was in old report.tellings {
+    if history_of(old report, recipient, now).last() == place {
+      report.tellings[place] == Telling(old report, was.recipient, was.at)
+    } else {
+      report.tellings[place] == was
+    }
+  }
+
+  last = history_of(report, recipient, now).last() else return
+  report.tellings[last] = Telling(report, recipient, report.tellings[last].at)
+}
+
+// Those who have a telling, though no notice to them applies any longer.
+pub fn former_recipients(report: Report) -> List<Recipient> {
+  claim every recipient in result { notice_for(report, recipient) is none }
+  claim every telling in report.tellings {
+    result.has(telling.recipient) or notice_for(report, telling.recipient) is not none
+  }
+
+  Recipient.all.filter(
+    recipient => notice_for(report, recipient) is none
+      and report.tellings.any(telling => telling.recipient == recipient)
+  )
+}
+
+// The telling at this place was the earliest to cover a duty that still applies, and came this long
+// after that duty's own deadline. Of two at one time, the earlier is the one that was entered
+// first.
+spec fn missed(report: Report, place: Int, duty: Duty, by: Duration, now: Moment) -> Bool {
+  report.tellings.get(place) is some(telling)
+    and report.known_at is some(known)
+    and telling.recipient == duty.recipient
+    and telling.knew_of(duty)
+    and duty.applies(report)
+    and known + 1h * duty.hours < telling.at <= now
+    and by == telling.at - (known + 1h * duty.hours)
+    and every i, other in report.tellings {
+      if other.recipient == duty.recipient and other.knew_of(duty) {
+        other.at > telling.at or (other.at == telling.at and i >= place)
+      }
+    }
+}
+
+// How late the telling at this place in `report.tellings` was, or none if it wasn't.
+pub fn lateness(report: Report, place: Int, now: Moment) -> Duration? {
+  require 0 <= place < report.tellings.size
+  claim if result is some(by) {
+    any duty: Duty { missed(report, place, duty, by, now) }
+  }
+
+  claim every duty: Duty {
+    every by: Duration {
+      if missed(report, place, duty, by, now) { result is some(longest) and by <= longest }
+    }
+  }
+
+  duties = Duty.all.filter(
+    duty => is_first_to_cover(report.tellings, place, duty) and duty.applies(report)
+  )
+  urgent = try duties.min_by(duty => duty.hours)
+  due = (try report.known_at) + 1h * urgent.hours
+  at = report.tellings[place].at
+  if due < at <= now { at - due } else { none }
+}
+
+fn is_first_to_cover(tellings: [Telling], place: Int, duty: Duty) -> Bool {
+  at = tellings[place].at
+  tellings[place].covers_duty(duty)
+    and not tellings.any(other => other.at < at and other.covers_duty(duty))
+    and not tellings[..place].any(other => other.at == at and other.covers_duty(duty))
+}
+
+fn Telling.covers_duty(self, duty: Duty) -> Bool { @recipient == duty.recipient and @knew_of(duty) }
 
 pub type Standing =
   | undated
@@ -172,53 +258,75 @@ pub type Standing =
   | told_late(by: Duration)
   | outdated  // They were told, but things have become worse since.
 
-// They're ticked off, at a time that has come, and nothing has become worse since the tick.
+// They have a telling whose time has come, and nothing is worse than that one said.
 pub spec fn has_been_told(report: Report, recipient: Recipient, now: Moment) -> Bool {
-  tick_for(report, recipient) is some(told)
-    and told.at <= now
-    and told.severity.is_at_least(severity_of(report))
+  any told in report.tellings {
+    told.recipient == recipient and told.at <= now and leaves_no_news(told, report)
+  }
+}
+
+pub spec fn leaves_no_news(told: Telling, report: Report) -> Bool {
+  told.severity.is_at_least(severity_of(report))
     and (every duty: Duty {
-      if duty.recipient == recipient and duty.applies(report) { told.knew_of(duty) }
+      if duty.recipient == told.recipient and duty.applies(report) { told.knew_of(duty) }
     })
     and every number, person in report.people {
       told.worst_harm.is_at_least(person.harm) and every duty: Duty {
-        if duty.recipient == recipient and duty.is_about(person) { told.covers(number, person) }
+        if duty.recipient == told.recipient and duty.is_about(person) {
+          told.covers(number, person)
+        }
       }
     }
 }
 
 pub fn Notice.standing(self, report: Report, now: Moment) -> Standing {
-  spec is_ticked = tick_for(report, @recipient) is some(tick) and tick.at <= now
+  spec is_ticked = any tick in report.tellings { tick.recipient == @recipient and tick.at <= now }
   claim (result is :told | :told_late(_)) == has_been_told(report, @recipient, now)
   claim match result {
     :undated => not is_ticked and @due is none
     :open(left) => not is_ticked and @due is some(due) and now <= due and left == due - now
     :overdue(by) => not is_ticked and @due is some(due) and now > due and by == now - due
-    :told => if @due is some(due) and tick_for(report, @recipient) is some(tick) { tick.at <= due }
-    :told_late(by) => @due is some(due)
-      and tick_for(report, @recipient) is some(tick)
-      and tick.at > due
-      and by == tick.at - due
+    :told => every place, telling in report.tellings {
+      if telling.recipient == @recipient { lateness(report, place, now) is none }
+    }
+    :told_late(by) => is_longest_delay(by, report, @recipient, now)
     :outdated => is_ticked
   }
 
   // Nobody is blamed for a deadline unless a telling covered its duty, and missed it.
   claim if result is :told_late(by) {
     report.known_at is some(known) and any telling in report.tellings {
-      any duty: Duty { telling.knew_of(duty) and by == telling.at - (known + 1h * duty.hours) }
+      any duty: Duty {
+        telling.knew_of(duty) and by == telling.at - (known + 1h * duty.hours)
+      }
     }
   }
 
-  if tick_for(report, @recipient) is some(told) and told.at <= now {
-    if not told.is_up_to_date(report) { return :outdated }
-    return if @due is some(due) and told.at > due { :told_late(told.at - due) } else { :told }
+  history = history_of(report, @recipient, now)
+  if not history.is_empty() {
+    if not history.any(place => report.tellings[place].is_up_to_date(report)) { return :outdated }
+    longest = history.filter_map(place => lateness(report, place, now)).max() else return :told
+    return :told_late(longest)
   }
 
   due = @due else return :undated
   if now > due { :overdue(now - due) } else { :open(due - now) }
 }
 
+spec fn is_longest_delay(by: Duration, report: Report, recipient: Recipient, now: Moment) -> Bool {
+  (any place, telling in report.tellings {
+    telling.recipient == recipient and lateness(report, place, now) == by
+  })
+    and every place, telling in report.tellings {
+      if telling.recipient == recipient and lateness(report, place, now) is some(delay) {
+        delay <= by
+      }
+    }
+}
+
 fn Telling.is_up_to_date(self, report: Report) -> Bool {
+  claim result == leaves_no_news(self, report)
+
   duties = Duty.all.filter(duty => duty.recipient == @recipient)
   @severity.is_at_least(severity_of(report))
     and @worst_harm.is_at_least(report.worst_harm())

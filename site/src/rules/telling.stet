@@ -1,5 +1,5 @@
 // What ticking a notice means, once the report has gone on changing.
-import ./notices { Duty, Recipient, Telling, has_been_told, tick_for }
+import ./notices { Duty, Recipient, Telling, has_been_told, leaves_no_news }
 import ./report { Report }
 import ./severity { severity_of }
 
@@ -10,7 +10,7 @@ pub proof fn a_tick_settles_its_notice(
   now: Moment,
 ) {
   require identical(after, Report { ..before, tellings: after.tellings })
-  require tick_for(after, recipient) == Telling(before, recipient, now)
+  require after.tellings.has(Telling(before, recipient, now))
   claim has_been_told(after, recipient, now)
 }
 
@@ -21,11 +21,9 @@ pub proof fn a_tick_covers_only_what_was_known(
   ticked_at: Moment,
   report: Report,
   duty: Duty,
-  now: Moment,
 ) {
-  require tick_for(report, duty.recipient) == Telling(then, duty.recipient, ticked_at)
-  require has_been_told(report, duty.recipient, now)
-  claim ticked_at <= now and severity_of(then).is_at_least(severity_of(report))
+  require leaves_no_news(Telling(then, duty.recipient, ticked_at), report)
+  claim severity_of(then).is_at_least(severity_of(report))
   claim if duty.applies(report) { duty.applies(then) }
   claim every _, person in report.people { then.worst_harm().is_at_least(person.harm) }
   claim every number, person in report.people {

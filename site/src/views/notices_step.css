@@ -42,7 +42,10 @@ li:last-child .stop { padding-bottom: 0 }
 
 .who { flex: 1 1 14rem }
 h3 { display: flex; flex-wrap: wrap; align-items: center; gap: 0.2rem 0.6rem; font-size: 1.05rem }
-input[type="datetime-local"] { width: auto }
+
+.telling { display: flex; flex-wrap: wrap; align-items: center; gap: 0.3rem 0.75rem; width: 100% }
+.telling input { width: auto }
+.covered { flex: 1 1 6rem }
 
 .alert {
   display: flex;

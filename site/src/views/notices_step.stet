@@ -1,12 +1,21 @@
 import locale
 import ../clock
-import ../rules/formats { allowance }
-import ../rules/notices { Notice, amend_last_telling, notices_of, tell }
+import ../rules/formats { allowance, span }
+import ../rules/notices {
+  Notice, Recipient, Telling, amend_last_telling, former_recipients, lateness, notices_of, tell,
+}
 import ../rules/report { Report }
 import ../rules/times { telling_problem, time_problem }
+import ../rules/trash { Trash }
+import ./controls { RemoveButton }
 import ./countdown { Countdown }
+import ./undo_offers { UndoOffers }
 
 pub view NoticesStep(edit report: Report, on.set_time) {
+  var trash = Trash<Telling>()
+
+  fn remove(place: Int) { @trash.add(@report.tellings.remove(place), place) }
+
   if time_problem(@report, clock.now) is some(problem) {
     <p class="alert danger">{problem.message}</p>
   }
@@ -23,8 +32,25 @@ pub view NoticesStep(edit report: Report, on.set_time) {
         if @report.known_at is none { <button on.click={on.set_time()}>"Enter the time"</button> }
       </div>
     </li>
-    for notice in notices_of(@report) { <NoticeRow notice={notice} report={edit @report}/> }
+    for notice in notices_of(@report) {
+      <NoticeRow notice={notice} report={edit @report} on.remove={remove(value)}/>
+    }
+    for recipient in former_recipients(@report) {
+      <li>
+        <p class="when"><small>"No deadline"</small></p>
+        <div class="stop">
+          <div class="who">
+            <h3>"{recipient.label} " <span class="badge">"No longer required"</span></h3>
+            <small class="muted">
+              "As the report now stands, this notice is no longer required."
+            </small>
+          </div>
+          <Tellings recipient={recipient} report={edit @report} on.remove={remove(value)}/>
+        </div>
+      </li>
+    }
   </ol>
+  <UndoOffers news="Telling removed" trash={edit @trash} rows={edit @report.tellings}/>
 }
 
 view When(at: Moment?) {
@@ -39,17 +65,17 @@ view When(at: Moment?) {
   </p>
 }
 
-view NoticeRow(notice: Notice, edit report: Report) {
-  live standing = notice.standing(@report, clock.now)
-  live place = @report.tellings.find_where(telling => telling.recipient == notice.recipient)
+fn places_of(recipient: Recipient, report: Report) -> List<Int> {
+  List
+    .filled_by(report.tellings.size, place => Int(place))
+    .filter(place => report.tellings[place].recipient == recipient)
+}
 
-  fn set_told(is_told: Bool) {
-    if is_told {
-      tell(edit @report, notice.recipient, clock.catch_up())
-    } else {
-      @report.tellings.retain(telling => telling.recipient != notice.recipient)
-    }
-  }
+view NoticeRow(notice: Notice, edit report: Report, on.remove: Int) {
+  live standing = notice.standing(@report, clock.now)
+  live places = places_of(notice.recipient, @report)
+
+  fn tell_now() { tell(edit @report, notice.recipient, clock.catch_up()) }
 
   <li
     class.done={@standing is :told | :told_late(_)}
@@ -61,38 +87,59 @@ view NoticeRow(notice: Notice, edit report: Report) {
         <h3>"{notice.recipient.label} " <Countdown notice={notice} report={@report}/></h3>
         <small class="muted">"Within {allowance(notice.duty.hours)}. {notice.duty.reason}."</small>
       </div>
-      if @place is some(i) {
-        <input
-          type="datetime-local"
-          aria-label="{notice.recipient.label} told at"
-          value={edit @report.tellings[i].at}
-        />
-      }
       <label>
+        // Several tellings are removed one at a time, so that one click can't erase them all.
         <input
           type="checkbox"
           aria-label="{notice.recipient.label} told"
-          checked={@place is not none}
-          on.change={set_told(checked)}
+          checked={not @places.is_empty()}
+          disabled={@places.size > 1}
+          on.change={if checked { tell_now() } else { on.remove(@places[0]) }}
         />
         "Told"
       </label>
-      if @place is some(i) {
-        if telling_problem(@report, @report.tellings[i].at, clock.now) is some(problem) {
-          <p class="alert danger" role="alert">{problem.message}</p>
-        }
-        if @standing == :outdated {
-          <p class="alert warning">
-            "The incident has become worse since this was ticked."
+      <Tellings recipient={notice.recipient} report={edit @report} on.remove={on.remove(value)}/>
+      if @standing == :outdated {
+        <p class="alert warning">
+          "The incident has become worse since they were told."
+          <span class="row">
+            <button class="small" on.click={tell_now()}>"Told again"</button>
             <button
               class="small"
-              on.click={amend_last_telling(edit @report, notice.recipient, clock.now)}
+              on.click={amend_last_telling(edit @report, notice.recipient, clock.catch_up())}
             >
-              "They know the latest"
+              "They already knew"
             </button>
-          </p>
-        }
+          </span>
+        </p>
       }
     </div>
   </li>
+}
+
+// These stay in the order that they were entered in, so that none moves while its time is typed.
+view Tellings(recipient: Recipient, edit report: Report, on.remove: Int) {
+  for i, place in places_of(recipient, @report) key i {
+    telling = @report.tellings[place]
+    name = "{recipient.label} telling {i + 1}"
+    <div class="telling" role="group" aria-label={name}>
+      <input
+        type="datetime-local"
+        aria-label={
+          if i == 0 { "{recipient.label} told at" } else { "{recipient.label} told at ({i + 1})" }
+        }
+        value={edit @report.tellings[place].at}
+      />
+      <small class="covered">
+        "{telling.severity.label}, {telling.worst_harm.label} "
+        if lateness(@report, place, clock.now) is some(by) {
+          <span class="badge warning">"{span(by)} late"</span>
+        }
+      </small>
+      <RemoveButton what={name} on.remove={on.remove(place)}/>
+      if telling_problem(@report, telling.at, clock.now) is some(problem) {
+        <p class="alert danger" role="alert">{problem.message}</p>
+      }
+    </div>
+  }
 }

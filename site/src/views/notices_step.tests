@@ -43,7 +43,7 @@ test "someone who was told has to be told again if the severity rises" {
   tab.click("Fire or explosion")
   expect recipients(tab).has("Human resources Tell again")
   go_to(tab, "Notices")
-  tab.click("They know the latest")
+  tab.click("They already knew")
   expect recipients(tab).has("Human resources Told")
 }
 
@@ -82,14 +82,17 @@ test "the full record and the page agree on who has been told, as time passes" {
   tab.type("When it became known", ago(48h))  // So the notice is due now.
   if each(false, true) { tab.click("Fire or explosion") }
   go_to(tab, "Notices")
-  tab.type("Human resources told at", ago(each(1h, 0s, -1m, -40h)))
+  delay = each(-1h, 0s, 1m, 40h)
+  tab.type("Human resources told at", ago(-delay))
   for pause in [0s, 1m] {
     wait(pause)
     line = recorded(tab, "Human resources")
     badge = recipients(tab).filter(row => row.starts_with("Human resources")).join("")
     expect line.contains("Not yet told") == (badge.ends_with("left") or badge.ends_with("overdue"))
     expect line.contains("before it became worse") == badge.ends_with("Tell again")
-    expect line.contains(", late") == badge.ends_with("late")
+    expect line.contains(", late") == (0s < delay <= pause)
+    expect badge.ends_with("late")
+      == (line.contains(", late") and not badge.ends_with("Tell again"))
   }
 }
 
