@@ -102,3 +102,16 @@ test "an insurer who was told of an injury still has to be told of the damage" {
   expect still_to_tell(report) == [:insurer]
   expect still_to_tell(all_told(report)).is_empty()
 }
+
+test "a tick that was saved without its duties isn't late for a later death" {
+  var report = Report {
+    ..with_person(Person { harm: :admitted }),
+    known_at: at("2027-01-04T08:00"),
+  }
+
+  report.tellings = [
+    Telling { ..Telling(report, :regulator, at("2027-01-04T20:00")), duties: none },
+  ]
+  report.people[1].harm = :died
+  expect lateness(report, 0, at("2027-03-01T00:00")) is none
+}
