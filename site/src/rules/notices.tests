@@ -115,3 +115,22 @@ test "a tick that was saved without its duties isn't late for a later death" {
   report.people[1].harm = :died
   expect lateness(report, 0, at("2027-03-01T00:00")) is none
 }
+
+test "a tick that was saved without its duties is as late as one that has them" {
+  now = at("2027-03-01T00:00")
+  (then, later) = (Person { harm: each(Harm.all), relation: :visitor }, each(Harm.all))
+  ticked = Report { ..with_person(then), known_at: at("2026-12-01T00:00") }
+  var report = all_told(ticked)
+  report.people[1].harm = later
+  var saved = copy report
+  has_outcomes = each(true, false)
+  for edit tick in saved.tellings {
+    tick.duties = none
+    if not has_outcomes { tick.outcomes = none }
+  }
+
+  expect still_to_tell(saved) == still_to_tell(report)
+  for place in 0..report.tellings.size {
+    expect lateness(saved, place, now) == lateness(report, place, now)
+  }
+}
