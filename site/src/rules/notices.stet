@@ -337,8 +337,21 @@ fn Telling.is_up_to_date(self, report: Report) -> Bool {
 }
 
 fn Telling.knew_of(self, duty: Duty) -> Bool {
-  duties = @duties else return true
-  duties.has(duty)
+  if @duties is some(duties) { return duties.has(duty) }
+
+  // An old tick covered its recipient's only duty, or those of several that its facts allow.
+  match duty {
+    :manager_at_once | :committee_early => @severity.is_at_least(:serious)
+    :regulator_death => @worst_harm == :died
+    :insurer_injury => @worst_harm.is_at_least(:time_off)
+    :insurer_damage => @severity.is_at_least(:moderate)
+    :insurer_visitor => if @outcomes is some(outcomes) {
+      outcomes.any(known => known.relation == :visitor and known.harm != :unhurt)
+    } else {
+      @worst_harm != :unhurt
+    }
+    else => true
+  }
 }
 
 fn Telling.covers(self, number: PersonNumber, person: Person) -> Bool {
