@@ -198,3 +198,27 @@ test "a telling stays when its notice stops applying" {
   set_outcome(tab, 1, "Admitted to hospital")
   expect recipients(tab).has("Safety regulator Told 6h late")
 }
+
+test "a second death is news to the site manager and the managing director" {
+  set_time_limit(2m)
+  tab = open_new_report()
+  tab.type("When it became known", ago(20m))
+  add_person(tab, 1, "Tom Lee", "Picker")
+  add_person(tab, 2, "Ana Ruiz", "Driver")
+  set_outcome(tab, 1, "Died")
+  set_outcome(tab, 2, "Admitted to hospital")
+  for who in ["Site manager", "Managing director", "Safety committee"] { tab.click("{who} told") }
+  address = tab.address()
+  tab.close()
+  wait(48h)
+  later = open_tab(address)
+  set_outcome(later, 2, "Died")
+  expect recipients(later).has("Safety committee Told")
+  for who in ["Site manager", "Managing director"] {
+    expect recipients(later).has("{who} Tell again")
+    later.click(css("li:has([aria-label='{who} told']) button", text: "Told again"))
+    expect recipients(later).has("{who} Told")
+  }
+
+  expect later.texts(css(".covered")) == List.filled(5, "Critical, Died")
+}
