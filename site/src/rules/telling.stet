@@ -34,3 +34,17 @@ pub proof fn a_tick_covers_only_what_was_known(
     }
   }
 }
+
+// Neither of these two counts as told while there's a death that they haven't heard of.
+pub proof fn each_death_is_news(
+  then: Report,
+  ticked_at: Moment,
+  report: Report,
+  recipient: Recipient,
+) {
+  require recipient is :site_manager | :director
+  require leaves_no_news(Telling(then, recipient, ticked_at), report)
+  claim every number, person in report.people {
+    if person.harm == :died { then.people.get(number) is some(was) and was.harm == :died }
+  }
+}

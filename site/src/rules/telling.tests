@@ -23,7 +23,8 @@ fn has_news(report: Report, call: Call, recipient: Recipient) -> Bool {
     or duties.any(duty => duty.applies(report) and not duty.applies(call.said))
     or report.people.any((number, person) => {
       is_worse = Int(person.harm) > Int(call.said.people[number].harm)
-      is_worse and duties.any(duty => duty.is_about(person))
+      must_hear = person.harm == :died and recipient is :site_manager | :director
+      is_worse and (must_hear or duties.any(duty => duty.is_about(person)))
     })
 }
 
