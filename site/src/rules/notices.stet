@@ -34,11 +34,11 @@ pub table Duty        | recipient: Recipient | hours: Int | reason: Str {
   staff               | :staff               | 168        | "The incident is moderate or worse"
 }
 
-// What happened to this person is enough to bring the duty.
+// What happened to this person is enough to bring the duty, and its recipient must hear of them.
 pub fn Duty.is_about(self, person: Person) -> Bool {
   match self {
     :family | :regulator_admission => person.harm.is_at_least(:admitted)
-    :regulator_death => person.harm == :died
+    :regulator_death | :manager_at_once | :director => person.harm == :died
     :human_resources => person.relation == :employee and person.harm.is_at_least(:treated)
     :contractor => person.relation == :contractor and person.harm != :unhurt
     :insurer_visitor => person.relation == :visitor and person.harm != :unhurt
@@ -267,6 +267,7 @@ pub spec fn has_been_told(report: Report, recipient: Recipient, now: Moment) -> 
 
 pub spec fn leaves_no_news(told: Telling, report: Report) -> Bool {
   told.severity.is_at_least(severity_of(report))
+    and not told.may_lack_a_death(report)
     and (every duty: Duty {
       if duty.recipient == told.recipient and duty.applies(report) { told.knew_of(duty) }
     })
@@ -330,10 +331,18 @@ fn Telling.is_up_to_date(self, report: Report) -> Bool {
   duties = Duty.all.filter(duty => duty.recipient == @recipient)
   @severity.is_at_least(severity_of(report))
     and @worst_harm.is_at_least(report.worst_harm())
+    and not @may_lack_a_death(report)
     and duties.all(duty => @knew_of(duty) or not duty.applies(report))
     and report.people.all(
       (number, person) => @covers(number, person) or not duties.any(duty => duty.is_about(person))
     )
+}
+
+// An old tick that has only the worst outcome can't vouch for more than one death.
+fn Telling.may_lack_a_death(self, report: Report) -> Bool {
+  @outcomes is none
+    and @recipient is :site_manager | :director
+    and report.people.count((_, person) => person.harm == :died) > 1
 }
 
 fn Telling.knew_of(self, duty: Duty) -> Bool {

@@ -84,7 +84,8 @@ test "another casualty reopens just the notices that are about them" {
   report.people[2].relation = :contractor
   expect still_to_tell(report) == [:contractor]
   report.people[2].harm = :died
-  expect still_to_tell(report) == [:family, :regulator, :contractor, :insurer]
+  expect still_to_tell(report)
+    == [:site_manager, :family, :director, :regulator, :contractor, :insurer]
   expect still_to_tell(all_told(report)).is_empty()
 }
 
@@ -133,4 +134,12 @@ test "a tick that was saved without its duties is as late as one that has them" 
   for place in 0..report.tellings.size {
     expect lateness(saved, place, now) == lateness(report, place, now)
   }
+}
+
+test "a second death is news even if the first was ticked without outcomes" {
+  var report = all_told(listing([Person { harm: :died }, Person {}]))
+  for edit tick in report.tellings { tick.outcomes = none }
+  expect still_to_tell(report).is_empty()
+  report.people[2].harm = :died
+  expect still_to_tell(report) == [:site_manager, :director]
 }
