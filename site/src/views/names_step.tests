@@ -1,4 +1,4 @@
-import test_tabs { css }
+import test_tabs { BrowserTab, css }
 import ../browsing { add_event, add_person, choose, go_to, open_example, open_new_report }
 
 with test_tabs
@@ -54,4 +54,32 @@ test "someone who was left off the list is pointed out, until they're added" {
   add_person(tab, 1, "Priya Nair", "Clerk")
   go_to(tab, "Names")
   expect tab.texts(css(".highlight")) == ["Priya"] and not tab.is_visible(css(".capitals"))
+}
+
+fn board(tab: BrowserTab) -> Text {
+  go_to(tab, "Copies")
+  go_to(tab, "Notice board")
+  tab.texts(css(".paper > *")).join("\n")
+}
+
+test "mending a typo brings a question about a match that was overruled, and not its label" {
+  tab = open_new_report()
+  add_person(tab, 1, "Maria Garcia", "Picker")
+  add_event(tab, "Her brother, also named Garcia, drove the forklfit.")
+  add_event(tab, "It hit Mariah.")
+  go_to(tab, "Names")
+  tab.click("Garcia")
+  tab.click(css("[role=menuitemradio]", showing: "Someone else"))
+  go_to(tab, "Events")
+  tab.type("Event 1", "Her brother, also named Garcia, drove the forklift.")
+  expect board(tab).contains("also named [name?]")
+  choose(tab, 2, "Maria Garcia")
+  tab.reload()
+  expect board(tab).contains("also named [name?]") and board(tab).contains("Draft: 1 name")
+  go_to(tab, "Names")
+  expect tab.texts(css(".question.open mark")) == ["Garcia"]
+  choose(tab, 1, "Maria Garcia")
+  expect tab.texts(css(".question mark")) == ["Garcia", "Mariah"]
+  choose(tab, 1, "Someone else")
+  expect board(tab).contains("also named [another person]") and not board(tab).contains("Draft")
 }
