@@ -1,23 +1,62 @@
 // Reads the report's free text, and joins each mention to what the supervisor has said about it.
 import ./mentions { Mention, could_be_name, segments_of }
 import ./report { PersonNumber, Report }
-import ./roster { Roster }
-import ./words { tokens_of }
+import ./roster { Form, Roster }
+import ./withheld { is_title }
+import ./words { tokens_of, words_of }
 
 // The free text that goes into a shared copy. A row is known by its id.
 pub type Source = title | place | event(Int) | damage(Int) | cause | follow_up(Int)
 
 // An answer is tied to the exact sentence that it was given for, and to who could have been meant.
-// If either changes, the question is asked again. `repeat` tells identical sentences apart.
-pub data Spot { source: Source, mention: Mention, repeat: Int }
+// If either changes, the question is asked again. `repeat` tells identical sentences apart, but
+// only while there are `twins` of them. That's none in an answer that was saved before it was kept.
+pub data Spot { source: Source, mention: Mention, repeat: Int, twins: Int? = none }
 
 // `wording` is for something that isn't a person, and holds what a shared copy says there.
 pub type Meaning = person(PersonNumber) | unlisted | wording(Text)
 
-pub data Answer { spot: Spot, meaning: Meaning }
+// An answer that has lapsed settles nothing, but is kept for the matches that it disputes.
+pub data Answer { spot: Spot, meaning: Meaning, has_lapsed: Bool = false }
 
-// `meaning` is none while the match is uncertain and unanswered.
-pub data Match { spot: Spot, meaning: Meaning? }
+pub fn Answer.is_for(self, spot: Spot) -> Bool {
+  not @has_lapsed
+    and @spot.source == spot.source
+    and @spot.mention == spot.mention
+    and @spot.repeat == spot.repeat
+    and (@spot.twins is none or @spot.twins == spot.twins)
+}
+
+// The rest of the sentence is dropped, so that text which was deleted isn't saved for good.
+pub fn Answer.lapsed(self) -> Answer {
+  mention = Mention { ..@spot.mention, before: "", after: "" }
+  Answer { spot: Spot { ..@spot, mention }, meaning: @meaning, has_lapsed: true }
+}
+
+// It says that the one person who was found wasn't meant.
+fn Answer.overrules(self) -> Bool {
+  @spot.mention.candidates is [number] and @meaning != :person(number)
+}
+
+// This mention could be what the answer's own has been changed into, and its label would go against
+// the answer.
+fn Answer.disputes(self, spot: Spot) -> Bool {
+  (was, now) = (@spot.mention, spot.mention)
+  if @spot.source != spot.source { return false }
+  if @overrules() {
+    return was.candidates == now.candidates or share_a_word(was.text, now.text)
+  }
+
+  now.candidates is [number] and @meaning != :person(number) and share_a_word(was.text, now.text)
+}
+
+fn share_a_word(one: Str, other: Str) -> Bool {
+  words = words_of(other)
+  one == other or words_of(one).any(word => words.has(word) and not is_title(word))
+}
+
+// `meaning` is none while the match is uncertain or disputed, and is unanswered.
+pub data Match { spot: Spot, meaning: Meaning?, is_disputed: Bool }
 
 pub type Part = prose(Text) | name(Match)
 pub data Passage { key source: Source, heading: Text, text: Text, parts: List<Part> }
@@ -32,19 +71,31 @@ pub spec fn Part.written(self) -> [u8] {
 // The parts make up the whole text, and each name among them means what it should.
 pub spec fn is_reading_of(parts: [Part], text: Str, answers: [Answer]) -> Bool {
   parts.flat_map(part => part.written()) == text.trim() and every part in parts {
-    if part is :name(found) { is_meant(found.spot, found.meaning, answers) }
+    if part is :name(found) {
+      is_meant(found, answers)
+        and found.is_disputed
+          == any given in answers { is_stale(given, parts) and given.disputes(found.spot) }
+    }
   }
 }
 
-// The supervisor's answer decides. Without one, a match stands for someone only if it was certain,
-// and nobody else could have been meant.
-spec fn is_meant(spot: Spot, meaning: Meaning?, answers: [Answer]) -> Bool {
-  if any given in answers { given.spot == spot } {
-    any given in answers { given.spot == spot and meaning == given.meaning }
-  } else if spot.mention.doubt is none and spot.mention.candidates is [number] {
-    meaning == some(:person(number))
+// The answer is for none of these parts.
+pub spec fn is_stale(given: Answer, parts: [Part]) -> Bool {
+  every part in parts {
+    if part is :name(found) { not given.is_for(found.spot) }
+  }
+}
+
+// The supervisor's answer decides. Without one, a match stands for someone only if it was certain
+// and isn't disputed, and nobody else could have been meant.
+spec fn is_meant(found: Match, answers: [Answer]) -> Bool {
+  mention = found.spot.mention
+  if any given in answers { given.is_for(found.spot) } {
+    any given in answers { given.is_for(found.spot) and found.meaning == given.meaning }
+  } else if mention.doubt is none and not found.is_disputed and mention.candidates is [number] {
+    found.meaning == some(:person(number))
   } else {
-    meaning is none
+    found.meaning is none
   }
 }
 
@@ -120,7 +171,21 @@ pub fn passages_of(report: Report) -> List<Passage> {
 fn parts_of(text: Str, source: Source, report: Report, roster: Roster) -> List<Part> {
   claim is_reading_of(result, text, report.answers)
 
-  segments = segments_of(text.trim(), roster)
+  overruled = report.answers
+    .filter(
+      given => given.spot.source == source
+        and given.spot.mention.doubt is none
+        and given.overrules()
+    )
+    .map(given => Form {
+      person: none,
+      words: words_of(given.spot.mention.text),
+      doubt: :overruled,
+    })
+
+  segments = segments_of(text.trim(), roster, extra_forms: overruled)
+  mentions =
+    segments.filter_map(segment => if segment is :mention(mention) { some(mention) } else { none })
   var parts = List<Part>(), seen = List<Mention>()
   for at, segment in segments {
     invariant parts.flat_map(part => part.written())
@@ -129,34 +194,53 @@ fn parts_of(text: Str, source: Source, report: Report, roster: Roster) -> List<P
     match segment {
       :prose(prose) => parts.push(:prose(prose))
       :mention(mention) => {
-        spot = Spot { source, mention, repeat: seen.count(earlier => earlier == mention) }
+        repeat = seen.count(earlier => earlier == mention)
+        spot = Spot { source, mention, repeat, twins: mentions.count(other => other == mention) }
         seen.push(mention)
-        parts.push(:name(Match { spot, meaning: meaning_of(spot, report.answers) }))
+        parts.push(:name(Match { spot, meaning: none, is_disputed: false }))
       }
     }
   }
 
-  parts
+  with_meanings(parts, report.answers)
 }
 
-fn meaning_of(spot: Spot, answers: [Answer]) -> Meaning? {
+fn with_meanings(parts: [Part], answers: [Answer]) -> List<Part> {
+  stale = answers.filter(
+    given => not parts.any(part => part is :name(found) and given.is_for(found.spot))
+  )
+  parts.map(part => match part {
+    :prose(prose) => Part.prose(prose)
+    :name(found) => {
+      is_disputed = stale.any(given => given.disputes(found.spot))
+      :name(Match {
+        spot: found.spot,
+        meaning: meaning_of(found.spot, is_disputed, answers),
+        is_disputed,
+      })
+    }
+  })
+}
+
+fn meaning_of(spot: Spot, is_disputed: Bool, answers: [Answer]) -> Meaning? {
   claim if spot.mention.doubt is not none or spot.mention.candidates.size <= 1 {
-    is_meant(spot, result, answers)
+    is_meant(Match { spot, meaning: result, is_disputed }, answers)
   }
 
   // An uncertain match is never settled by a guess.
-  claim if spot.mention.doubt is not none and result is some(meaning) {
-    answers.has(Answer { spot, meaning })
+  claim if (spot.mention.doubt is not none or is_disputed) and result is some(meaning) {
+    any given in answers { given.is_for(spot) and given.meaning == meaning }
   }
 
-  if answers.first_where(answer => answer.spot == spot) is some(answer) { return answer.meaning }
-  if spot.mention.doubt is not none { return none }
+  if answers.first_where(given => given.is_for(spot)) is some(answer) { return answer.meaning }
+  if spot.mention.doubt is not none or is_disputed { return none }
   :person(try spot.mention.candidates.first())
 }
 
 // A routine match was certain, and hasn't been overruled.
 pub fn Match.is_routine(self) -> Bool {
   @spot.mention.doubt is none
+    and not @is_disputed
     and @meaning is some(:person(number))
     and @spot.mention.candidates == [number]
 }
@@ -194,10 +278,17 @@ fn spots_of(report: Report) -> List<Spot> {
   passages_of(report).flat_map(passage => passage.matches()).map(found => found.spot)
 }
 
-// This also drops the answers about sentences that are no longer in the report.
+// The answers about sentences that are no longer in the report lapse, so that none of them can come
+// back to life and undo this one.
 pub fn answer(edit report: Report, spot: Spot, meaning: Meaning) {
+  claim every given in old report.answers {
+    given.is_for(spot) or report.answers.has(given) or report.answers.has(given.lapsed())
+  }
+
   spots = spots_of(report)
-  report.answers.retain(given => given.spot != spot and spots.has(given.spot))
+  report.answers = report.answers
+    .filter(given => not given.is_for(spot))
+    .map(given => if spots.any(other => given.is_for(other)) { given } else { given.lapsed() })
   report.answers.push(Answer { spot, meaning })
 }
 

@@ -60,3 +60,27 @@ test "an answer goes with the person that it names" {
   expect meanings(report) == [none]
   expect report.add_person(Person {}) == 4
 }
+
+test "removing the Sam that was chosen doesn't hand the match to the other" {
+  var report = two_sams("Sam fell on Okafor.")
+  settle(edit report, 0, :person(2))
+  report.remove_person(2)
+  expect meanings(report) == [none, :person(1)]
+}
+
+test "overruling one match leaves the others alone, until it changes" {
+  var report = two_sams("Okafor fell. His brother, also an Okafor, saw Reyes.")
+  settle(edit report, 1, :unlisted)
+  report.events[0].text += " It hurt."
+  report.add_person(Person { name: "Ann Li" })
+  expect meanings(report) == [:person(1), :unlisted, :person(2)]
+  report.events[0].text = "Okafor fell. His cousin, also an Okafor, saw Reyes."
+  expect meanings(report) == [none, none, :person(2)]
+}
+
+test "an answer that was saved without its twins still holds" {
+  var report = two_sams("Sam fell. Sam fell.")
+  settle(edit report, 1, :person(2))
+  report.answers[0].spot.twins = none
+  expect meanings(report) == [none, :person(2)]
+}

@@ -13,6 +13,7 @@ pub table Doubt | explanation: Str {
   initials      | "These are a listed person's initials."
   ordinary      | "This is a listed name, but could be an ordinary word."
   namesake      | "With the word beside it, this could be someone else's name."
+  overruled     | "You answered about a name here, and the text or the people have changed since."
 }
 
 // `before` and `after` are the rest of the sentence.
@@ -27,7 +28,7 @@ pub data Mention {
 pub type Segment = prose(Text) | mention(Mention)
 
 // A form that fits the tokens up to `end`.
-data Fit { person: PersonNumber, end: Int, doubt: Doubt?, is_whole: Bool }
+data Fit { person: PersonNumber?, end: Int, doubt: Doubt?, is_whole: Bool }
 
 pub spec fn Segment.written(self) -> [u8] {
   match self {
@@ -36,7 +37,7 @@ pub spec fn Segment.written(self) -> [u8] {
   }
 }
 
-pub fn segments_of(text: Str, roster: Roster) -> List<Segment> {
+pub fn segments_of(text: Str, roster: Roster, extra_forms: [Form] = []) -> List<Segment> {
   claim result.flat_map(segment => segment.written()) == text
   claim every segment in result {
     if segment is :mention(mention) and mention.doubt is none { mention.candidates.size <= 1 }
@@ -49,7 +50,7 @@ pub fn segments_of(text: Str, roster: Roster) -> List<Segment> {
       == tokens[..done].flat_map(token => token.text.bytes)
 
     if start < done { continue }
-    fits = best_fits(tokens, start, roster)
+    fits = best_fits(tokens, start, roster, extra_forms)
     if fits.is_empty() { continue }
     if done < start { segments.push(:prose(text_of(tokens[done..start]))) }
     segments.push(:mention(mention_of(tokens, start, fits, roster)))
@@ -61,7 +62,7 @@ pub fn segments_of(text: Str, roster: Roster) -> List<Segment> {
 }
 
 // The longest forms win, and among those, the ones that are spelled exactly.
-fn best_fits(tokens: [Token], start: Int, roster: Roster) -> List<Fit> {
+fn best_fits(tokens: [Token], start: Int, roster: Roster, extra_forms: [Form]) -> List<Fit> {
   claim every fit in result { start <= fit.end <= tokens.size }
 
   token = tokens[start]
@@ -73,6 +74,7 @@ fn best_fits(tokens: [Token], start: Int, roster: Roster) -> List<Fit> {
     fits.append(forms.filter_map(form => fit_of(form, tokens, start)))
   }
 
+  fits.append(extra_forms.filter_map(form => fit_of(form, tokens, start)))
   best = fits.map(fit => fit.rank()).max() else return []
   fits.filter(fit => fit.rank() == best)
 }
@@ -141,7 +143,7 @@ fn mention_of(tokens: [Token], start: Int, fits: [Fit], roster: Roster) -> Menti
   while to < tokens.size and not ends_sentence(tokens, to - 1) { to += 1 }
 
   (before, words, after) = (tokens[from..start], tokens[start..end], tokens[end..to])
-  candidates = Map.of(fits, fit => (fit.person, true)).keys().sorted()
+  candidates = Map.of(fits.filter_map(fit => fit.person), person => (person, true)).keys().sorted()
   doubt: Doubt? = if fits[0].doubt is some(found) {
     found
   } else if candidates.size > 1 {

@@ -1,5 +1,5 @@
 // A label that has been overruled never comes back unasked.
-import ./answers { Answer, Passage, passages_of }
+import ./answers { Answer, Passage, is_stale, passages_of }
 import ./report { PersonNumber, Report }
 
 // The supervisor said that a match wasn't the one person found for it, and that match has changed
@@ -12,16 +12,13 @@ pub proof fn an_overruled_label_waits_for_an_answer(
 ) {
   require report.answers.has(ruling), passages_of(report).has(passage)
   require ruling.spot.mention.candidates == [number], ruling.meaning != :person(number)
-  require every part in passage.parts {
-    if part is :name(found) { found.spot.mention != ruling.spot.mention }
-  }
-
+  require is_stale(ruling, passage.parts)
   claim every part in passage.parts {
     if part is :name(found)
         and found.spot.source == ruling.spot.source
         and found.meaning == some(:person(number)) {
       any given in report.answers {
-        given.spot == found.spot and given.meaning == :person(number)
+        given.is_for(found.spot) and given.meaning == :person(number)
       }
     }
   }

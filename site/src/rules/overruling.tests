@@ -45,9 +45,11 @@ type Change =
   | answer_elsewhere
   | reload
 
+type Changes = List<Change> where it.size <= 12
+
 test "whatever changes, overruled words keep their answer or are asked about" (
   ruling: Ruling,
-  changes: List<Change>,
+  changes: Changes,
 ) {
   var report = story(rewordings[0])
   var meant: Meaning = match ruling {

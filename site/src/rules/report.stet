@@ -129,10 +129,11 @@ pub fn Report.add_person(edit self, person: Person) -> ignorable PersonNumber {
 pub fn Report.remove_person(edit self, removed: PersonNumber) {
   claim not @people.has(removed) and @people_added == old @people_added
   claim every number, other in old @people { number == removed or @people.get(number) == other }
+  claim every given in old @answers { @answers.has(given) or @answers.has(given.lapsed()) }
   claim @tellings == old @tellings
 
   @people.retain((number, _) => number != removed)
-  @answers.retain(answer => answer.meaning != :person(removed))
+  @answers = @answers.map(given => if given.meaning == :person(removed) { given.lapsed() } else { given })
   if @author == removed { @author = none }
   for edit follow_up in @follow_ups {
     if follow_up.owner == removed { follow_up.owner = none }

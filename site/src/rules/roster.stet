@@ -7,7 +7,8 @@ import ./withheld { is_initial, is_title, telling_words }
 import ./words { Phrase, Token, is_apostrophe, tokens_of, words_of }
 
 pub data Form {
-  person: PersonNumber,
+  // This is none for words that were overruled, which are found even if nobody goes by them now.
+  person: PersonNumber?,
   words: Phrase,
   doubt: Doubt? = none,
   // If this is given, the form only fits a word with just these accents.

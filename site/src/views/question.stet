@@ -1,15 +1,17 @@
 // A question stays where it is once it's answered, so a double click can't answer the next one.
 import ../rules/answers { Match, Meaning }
+import ../rules/mentions { Doubt }
 import ../rules/report { Report }
 import ../rules/withheld { Withheld }
 
 pub view Question(found: Match, report: Report, on.answer: Meaning) {
   mention = found.spot.mention
+  doubt: Doubt? = if mention.doubt is none and found.is_disputed { :overruled } else { mention.doubt }
 
   <section class="entry question" class.open={found.meaning is none}>
     <header>
       <h3>"Who is “{mention.text}”?"</h3>
-      <small class="muted">{mention.doubt?.explanation else "You changed this match."}</small>
+      <small class="muted">{doubt?.explanation else "You changed this match."}</small>
     </header>
     <p class="sentence">{mention.before}<mark>{mention.text}</mark>{mention.after}</p>
     <div class="row" role="group" aria-label="Who “{mention.text}” is">
