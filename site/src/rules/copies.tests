@@ -232,3 +232,21 @@ test "a name isn't printed beside another script, or with another kind of apostr
   expect shared_as(each("Kaʻimi Akana", "Ka'imi Akana"), each("Kaʻimi", "Ka'imi", "Ka‘imi"))
     == "<[Person 1]>"
 }
+
+// What the notice board makes of an event, with three people listed.
+fn on_the_board(text: Str) -> Text {
+  crew = listing([
+    Person { name: "Marta Kowalski", role: "Picker" },
+    Person { name: "Jane Doe", role: "Driver" },
+    Person { name: "Joe Brandt", nicknames: ["Sparks"], role: "Electrician" },
+  ])
+  board = text_for(:board, Report { ..crew, events: [Event { id: 1, text }] })
+  board.lines().filter(line => line.starts_with("1. ")).map(line => "{line[3..]}").join("")
+}
+
+test "a name with an s added is hidden, unless that makes a common word" {
+  expect on_the_board("The rack hit martas cart.") == "The rack hit [name?] cart."
+  expect on_the_board("It does not lock.") == "It does not lock."
+  expect on_the_board("Does it lock?") == "Does it lock?"
+  expect on_the_board("It hit Does cart.") == "It hit [name?] cart."
+}
