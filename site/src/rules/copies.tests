@@ -250,3 +250,35 @@ test "a name with an s added is hidden, unless that makes a common word" {
   expect on_the_board("Does it lock?") == "Does it lock?"
   expect on_the_board("It hit Does cart.") == "It hit [name?] cart."
 }
+
+test "no withheld word is printed with an s added, whatever its length or its capitals" {
+  word = each("Xu", "Vik", "Zoë", "Quinn", "Kowalski")
+  people = ["{word} Ng", "Ng, {word}", "Al Ng-{word}"].map(name => Person { name })
+    + [word, "Big {word}"].map(nickname => Person { name: "Al Ng", nicknames: [nickname] })
+  (lower, upper) = (unicode.lower(word), unicode.upper(word))
+  for person in people {
+    for typed in ["{lower}s", "{word}s", "{upper}S", "{upper}s", "{lower}S"] {
+      report = Report { ..listing([person, Person { role: "{typed} helper" }]), title: "<{typed}>" }
+      shared = text_for(:committee, report)
+      expect shared.contains("<[name?]>\nDraft: 1 name") and not shared.contains(typed)
+    }
+  }
+}
+
+test "a nickname that's only withheld whole is hidden with an s added too" {
+  (nickname, typed) = each(("Q", "qs"), ("Big", "bigs"), ("Jr", "jrs"))
+  report = Report { ..listing([Person { nicknames: [nickname] }]), title: "<{typed}>" }
+  expect text_for(:board, report).contains("<[name?]>")
+}
+
+test "a common word isn't taken for a name with an s added" {
+  (name, word) = each(
+    ("Thi", "this"),
+    ("Ha", "has"),
+    ("Wa", "was"),
+    ("Ye", "yes"),
+    ("Thu", "thus"),
+    ("Les", "less"),
+  )
+  expect shared_as("{name} Quinn", word) == "<{word}>"
+}
