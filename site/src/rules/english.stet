@@ -27,6 +27,16 @@ pub const common_words = word_set("""
   you
   """)
 
+// More common words, each of which could pass for a name with an "s" added.
+const common_words_in_s = word_set("""
+  across always boss bus does gas goes hers is less loss mass ms mrs news ours pass plus theirs thus
+  unless us yes yours
+  """)
+
+pub fn is_common_with_s(name: Str) -> Bool {
+  common_words.has("{name}s") or common_words_in_s.has("{name}s")
+}
+
 // Each row has the forms of one name that can't all be guessed from their spelling.
 const familiar_forms = """
   alexander alexandra sandy sasha

@@ -1,7 +1,9 @@
 // What each person is called in a shared copy.
 import unicode
 import ./report { PersonNumber, Report }
+import ./roster { with_s_added }
 import ./withheld { Withheld }
+import ./words { words_of }
 
 pub fn labels_of(report: Report) -> Map<PersonNumber, Text> {
   claim every number, _ in report.people { result.has(number) }
@@ -11,13 +13,25 @@ pub fn labels_of(report: Report) -> Map<PersonNumber, Text> {
   }
 
   claim every number, person in report.people {
-    is_label_for(result[number], number, person.role, Withheld(report))
+    has_name_with_s(person.role, report)
+      or is_label_for(result[number], number, person.role, Withheld(report))
   }
 
   withheld = Withheld(report)
   var labels = Map<PersonNumber, Text>()
-  for number, person in report.people { labels[number] = label_of(withheld, number, person.role) }
+  for number, person in report.people {
+    role = if has_name_with_s(person.role, report) { "" } else { person.role }
+    labels[number] = label_of(withheld, number, role)
+  }
+
   labels
+}
+
+// Nothing is asked about a role, so one such as "Martas helper" is left out.
+fn has_name_with_s(role: Str, report: Report) -> Bool {
+  words_of(role).any(
+    word => word.ends_with("s") and report.people.any((_, person) => with_s_added(person).has(word))
+  )
 }
 
 // A label is a role and the person's own number, as in "Picker 2". A role can give a name away, as

@@ -70,6 +70,13 @@ fn best_fits(tokens: [Token], start: Int, roster: Roster, extra_forms: [Form]) -
 
   var fits = List<Fit>()
   for first in roster.names.filter(name => resembles(token, name)) + [token.key] {
+    // "Does it lock?" isn't about Doe, though "it hit Does cart" is.
+    if token.key.strip_suffix("s") == first
+        and english.is_common_with_s(first)
+        and expects_capital(tokens[..start]) {
+      continue
+    }
+
     forms = roster.forms.get(first) else continue
     fits.append(forms.filter_map(form => fit_of(form, tokens, start)))
   }

@@ -36,7 +36,7 @@ pub fn Roster.new(report: Report) -> Roster {
     }
 
     for words in initials(person) { roster.add(Form { person: number, words, doubt: :initials }) }
-    for word in run_together(person) {
+    for word in run_together(person) + with_s_added(person) {
       roster.add(Form { person: number, words: [word], doubt: :similar })
     }
 
@@ -128,6 +128,14 @@ fn run_together(person: Person) -> List<Text> {
     )
     .map(words => words.join(""))
     .filter(word => not english.common_words.has(word))
+}
+
+// Each word that's withheld by itself, as it's written in "martas cart".
+pub fn with_s_added(person: Person) -> List<Text> {
+  whole = (person.nicknames + [person.name]).map(name => words_of(name))
+  (telling_words(person) + whole.filter(words => words.size == 1).map(words => words[0]))
+    .filter(word => not english.is_common_with_s(word))
+    .map(word => "{word}s")
 }
 
 // The censor takes the O of Sandra O for an initial and Thế for "the", so they have to be found
