@@ -282,3 +282,9 @@ test "a common word isn't taken for a name with an s added" {
   )
   expect shared_as("{name} Quinn", word) == "<{word}>"
 }
+
+test "a nickname that opens a sentence is asked about" {
+  expect on_the_board("Sparks flew from the panel.") == "[name?] flew from the panel."
+  expect on_the_board("Then Sparks ran.") == "Then [Electrician 3] ran."
+  expect on_the_board("Brandt ran.") == "[Electrician 3] ran."
+}
