@@ -77,3 +77,25 @@ test "finding names loses none of the text, whoever is listed" (
 
   expect found.join("") == text
 }
+
+test "just a one-word match that opens a sentence, and is only a nickname, is doubted for it" {
+  word = each("Sparks", "Smoke", "Zed")
+  nickname = each(word, "Big {word}")
+  roster = Roster(listing([Person { name: "Joe Brandt", nicknames: [nickname, "Joe"] }]))
+  openings = [
+    "", "It fell. ", "Why? ", "It fell\n", "It fell.", "- ", "2) ", "“", "He said, \"", "Cause: ",
+  ]
+  for lead in openings[..] + ["Then ", "Later, ", "A fitter (", "It hit “it” and "] {
+    for called in [word, word.upper_ascii(), nickname, "{word} Brandt", "Joe", "Brandt"] {
+      text = "{lead}{called} flew."
+      doubted = segments_of(text, roster).filter_map(segment => if segment is :mention(found) {
+        some(found.doubt is not none)
+      } else {
+        none
+      })
+
+      is_lone_nickname = called.lower_ascii() == word.lower_ascii()
+      expect (text, doubted) == (text, [is_lone_nickname and openings.has(lead)])
+    }
+  }
+}
