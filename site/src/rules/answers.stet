@@ -20,11 +20,13 @@ pub type Meaning = person(PersonNumber) | unlisted | wording(Text)
 pub data Answer { spot: Spot, meaning: Meaning, has_lapsed: Bool = false }
 
 pub fn Answer.is_for(self, spot: Spot) -> Bool {
-  not @has_lapsed
-    and @spot.source == spot.source
-    and @spot.mention == spot.mention
-    and @spot.repeat == spot.repeat
-    and (@spot.twins is none or @spot.twins == spot.twins)
+  not @has_lapsed and (@spot == spot or (@spot.twins is none and @spot == spot.as_once_saved()))
+}
+
+// Earlier releases didn't count twins, or doubt a nickname that opens a sentence.
+fn Spot.as_once_saved(self) -> Spot {
+  doubt = if @mention.doubt == :nickname { none } else { @mention.doubt }
+  Spot { ..self, mention: Mention { ..@mention, doubt }, twins: none }
 }
 
 // The rest of the sentence is dropped, so that text which was deleted isn't saved for good.

@@ -18,13 +18,13 @@ fn settle(edit report: Report, position: Int, meaning: Meaning) {
   answer(edit report, spot, meaning)
 }
 
-test "the example asks about a shared nickname, a slip and an ordinary word" {
+test "the example asks about two nicknames, a slip and an ordinary word" {
   report = example_report(at("2027-01-08T09:00"))
   expect matches(report)
       .filter(found => found.meaning is none)
       .map(found => found.spot.mention.text)
-    == ["Sam", "Martha", "Mark"]
-  expect open_question_count(passages_of(report)) == 3
+    == ["Sammy", "Sam", "Martha", "Mark"]
+  expect open_question_count(passages_of(report)) == 4
   expect unmatched_capitals(passages_of(report)).is_empty()
 }
 
@@ -83,4 +83,13 @@ test "an answer that was saved without its twins still holds" {
   settle(edit report, 1, :person(2))
   report.answers[0].spot.twins = none
   expect meanings(report) == [none, :person(2)]
+}
+
+test "an answer that was saved when a nickname seemed certain still holds" {
+  var report = two_sams("Sparks flew.")
+  report.people[1].nicknames = ["Sparks"]
+  settle(edit report, 0, :wording("Embers"))
+  report.answers[0].spot.twins = none
+  report.answers[0].spot.mention.doubt = none
+  expect meanings(report) == [:wording("Embers")]
 }

@@ -20,7 +20,9 @@ fn answered(take report: Report, meanings: [Meaning]) -> Report {
 }
 
 fn finished_example() -> Report {
-  answered(example_report(at("2027-01-08T09:00")), [:person(3), :person(1), :wording("Paint")])
+  answered(example_report(at("2027-01-08T09:00")), [
+    :person(2), :person(3), :person(1), :wording("Paint"),
+  ])
 }
 
 test "the notice board gets the story and the lessons, with no injuries or costs" {
@@ -76,9 +78,9 @@ test "the committee gets outcomes and costs, and only the record describes injur
 
 test "an unanswered match is hidden, and a wrong answer can't let a listed name out" {
   report = example_report(at("2027-01-08T09:00"))
-  expect text_for(:board, report).contains("Draft: 3 names still to be checked.")
+  expect text_for(:board, report).contains("Draft: 4 names still to be checked.")
   expect text_for(:board, report).contains("knocked [name?] to the floor")
-  expect text_for(:board, answered(report, [:wording("Sam")])).contains("[…] shouted")
+  expect text_for(:board, answered(report, [:person(2), :wording("Sam")])).contains("[…] shouted")
 }
 
 test "the record says which of two people with one name was meant" {

@@ -191,19 +191,31 @@ fn Draft.notices(self, now: Moment, offset_at: fn(Moment) -> Duration) -> List<R
 
     tellings = @tellings(notice.recipient, now, offset_at)
     told = if tellings.is_empty() { " Not yet told" } else { "\n" + tellings.join(".\n") }
-    remark = if notice.standing(@report, now) == :outdated { ", before it became worse" } else { "" }
+    remark = if notice.standing(@report, now) == :outdated {
+      ", before it became worse"
+    } else {
+      ""
+    }
+
     fact(notice.recipient.label, Line.plain("{due}.{told}{remark}."))
   })
 
   for recipient in former_recipients(@report) {
     tellings = @tellings(recipient, now, offset_at).map(told => "{told}, no longer required.")
-    if not tellings.is_empty() { rows.push(fact(recipient.label, Line.plain(tellings.join("\n")))) }
+    if not tellings.is_empty() {
+      rows.push(fact(recipient.label, Line.plain(tellings.join("\n"))))
+    }
   }
 
   rows
 }
 
-fn Draft.tellings(self, recipient: Recipient, now: Moment, offset_at: fn(Moment) -> Duration) -> List<Text> {
+fn Draft.tellings(
+  self,
+  recipient: Recipient,
+  now: Moment,
+  offset_at: fn(Moment) -> Duration,
+) -> List<Text> {
   history_of(@report, recipient, now).map(place => {
     telling = @report.tellings[place]
     covered = "{telling.severity.label}, {telling.worst_harm.label}"

@@ -14,6 +14,7 @@ pub table Doubt | explanation: Str {
   ordinary      | "This is a listed name, but could be an ordinary word."
   namesake      | "With the word beside it, this could be someone else's name."
   overruled     | "You answered about a name here, and the text or the people have changed since."
+  nickname      | "This is a nickname, but at the start of a sentence it could be an ordinary word."
 }
 
 // `before` and `after` are the rest of the sentence.
@@ -28,7 +29,7 @@ pub data Mention {
 pub type Segment = prose(Text) | mention(Mention)
 
 // A form that fits the tokens up to `end`.
-data Fit { person: PersonNumber?, end: Int, doubt: Doubt?, is_whole: Bool }
+data Fit { person: PersonNumber?, end: Int, doubt: Doubt?, is_whole: Bool, is_lone_nickname: Bool }
 
 pub spec fn Segment.written(self) -> [u8] {
   match self {
@@ -111,7 +112,13 @@ fn fit_of(form: Form, tokens: [Token], start: Int) -> Fit? {
     end += 1
   }
 
-  Fit { person: form.person, end, doubt, is_whole: form.is_whole }
+  Fit {
+    person: form.person,
+    end,
+    doubt,
+    is_whole: form.is_whole,
+    is_lone_nickname: form.is_lone_nickname,
+  }
 }
 
 fn is_gap_in_name(tokens: [Token], at: Int) -> Bool {
@@ -160,6 +167,8 @@ fn mention_of(tokens: [Token], start: Int, fits: [Fit], roster: Roster) -> Menti
     :ordinary
   } else if not fits[0].is_whole and could_be_in_longer_name(tokens, start, end) {
     :namesake
+  } else if fits[0].is_lone_nickname and opens_sentence(before) {
+    :nickname
   } else {
     none
   }
@@ -201,6 +210,17 @@ fn is_name_or_initial(tokens: [Token], at: Int) -> Bool {
 // Any word has a capital at the start of a sentence, a quotation or an item in a list.
 fn expects_capital(before: [Token]) -> Bool {
   not before.any(token => token.is_word()) or before[before.size - 1].text.trim() is not "" | ","
+}
+
+// A sentence may also begin after a list's number, a colon or an opening quotation mark.
+fn opens_sentence(before: [Token]) -> Bool {
+  if before.all(token => not token.is_word() or token.key.parse_digits(10) is not none) {
+    return true
+  }
+
+  gap = before[before.size - 1].text
+  gap.bytes.any(byte => byte is '.' | '!' | '?' | ':')
+    or gap.chars.list().last() is some('"' | '“' | '‘' | '\'')
 }
 
 pub fn could_be_name(token: Token) -> Bool {

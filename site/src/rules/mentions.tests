@@ -86,7 +86,7 @@ test "just a one-word match that opens a sentence, and is only a nickname, is do
     "", "It fell. ", "Why? ", "It fell\n", "It fell.", "- ", "2) ", "“", "He said, \"", "Cause: ",
   ]
   for lead in openings[..] + ["Then ", "Later, ", "A fitter (", "It hit “it” and "] {
-    for called in [word, word.upper_ascii(), nickname, "{word} Brandt", "Joe", "Brandt"] {
+    for called in [word, word.upper_ascii(), nickname, "{nickname} Brandt", "Joe", "Brandt"] {
       text = "{lead}{called} flew."
       doubted = segments_of(text, roster).filter_map(segment => if segment is :mention(found) {
         some(found.doubt is not none)

@@ -133,7 +133,8 @@ pub fn Report.remove_person(edit self, removed: PersonNumber) {
   claim @tellings == old @tellings
 
   @people.retain((number, _) => number != removed)
-  @answers = @answers.map(given => if given.meaning == :person(removed) { given.lapsed() } else { given })
+  @answers =
+    @answers.map(given => if given.meaning == :person(removed) { given.lapsed() } else { given })
   if @author == removed { @author = none }
   for edit follow_up in @follow_ups {
     if follow_up.owner == removed { follow_up.owner = none }

@@ -15,6 +15,8 @@ pub data Form {
   spelling: Text? = none,
   // It has both the first name and the last.
   is_whole: Bool = false,
+  // It's one word, which only a nickname has.
+  is_lone_nickname: Bool = false,
 }
 
 // `forms` is keyed by each form's first word, and `names` has everyone's telling words.
@@ -31,8 +33,15 @@ pub fn Roster.new(report: Report) -> Roster {
   var roster = Roster {}
   for number, person in report.people {
     roster.names.extend(telling_words(person))
+    name = words_of(person.name)
     for words in spellings(person) {
-      roster.add(Form { person: number, words, is_whole: is_whole_name(words, person) })
+      is_lone_nickname = words is [word] and not name.has(word)
+      roster.add(Form {
+        person: number,
+        words,
+        is_whole: is_whole_name(words, person),
+        is_lone_nickname,
+      })
     }
 
     for words in initials(person) { roster.add(Form { person: number, words, doubt: :initials }) }

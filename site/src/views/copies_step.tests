@@ -28,11 +28,12 @@ test "only the full record has names, on the screen, the clipboard or the disk" 
 
 test "answers reach the copy" {
   tab = open_example()
-  expect lines_of(tab, "Notice board").has("Draft: 3 names still to be checked.")
-  expect tab.count(css(".paper .unsure")) == 3
-  choose(tab, 1, "Samantha Reyes")
-  choose(tab, 2, "Someone else")
-  choose(tab, 3, "Not a person")
+  expect lines_of(tab, "Notice board").has("Draft: 4 names still to be checked.")
+  expect tab.count(css(".paper .unsure")) == 4
+  choose(tab, 1, "Samuel Okafor")
+  choose(tab, 2, "Samantha Reyes")
+  choose(tab, 3, "Someone else")
+  choose(tab, 4, "Not a person")
   tab.type("In shared copies, write", "Paint")
   text = lines_of(tab, "Notice board").join("\n")
   expect text.contains("[Electrician 3] shouted") and text.contains("knocked [another person] to")
@@ -47,8 +48,10 @@ test "a nickname that's listed after the story was written is withheld from then
   expect lines_of(tab, "Safety committee").has("1. Sparks tripped over [Welder 1]'s cable.")
   go_to(tab, "People")
   tab.type(css("#nicknames-2"), "Sparks")
-  expect lines_of(tab, "Safety committee").has("1. [Welder 2] tripped over [Welder 1]'s cable.")
+  expect lines_of(tab, "Safety committee").has("1. [name?] tripped over [Welder 1]'s cable.")
   expect lines_of(tab, "Full record").has("1. Sparks tripped over Ann's cable.")
+  choose(tab, 1, "Bo Diaz")
+  expect lines_of(tab, "Safety committee").has("1. [Welder 2] tripped over [Welder 1]'s cable.")
 }
 
 test "a copy gives the time as it was entered, with its zone" {
@@ -69,8 +72,8 @@ test "a printout has the copy, and none of the page round it" {
 
 test "the screen, the clipboard and the download all have the whole copy" {
   tab = open_example()
-  choose(tab, 2, "Someone else")
-  choose(tab, 3, "Not a person")
+  choose(tab, 3, "Someone else")
+  choose(tab, 4, "Not a person")
   shown = lines_of(tab, each("Full record", "Safety committee", "Notice board")).join("\n")
   tab.click("Copy text")
   tab.click("Download")

@@ -3,36 +3,41 @@ import ../browsing { add_event, add_person, choose, go_to, open_example, open_ne
 
 with test_tabs
 
-test "the example's three questions can be answered, and stay answered" {
+test "the example's four questions can be answered, and stay answered" {
   tab = open_example()
-  expect tab.texts(css("[role=tab] .count")) == ["3"]
+  expect tab.texts(css("[role=tab] .count")) == ["4"]
   go_to(tab, "Names")
-  expect tab.texts(css(".question mark")) == ["Sam", "Martha", "Mark"]
-  expect tab.texts(css(".question:first-of-type button")) == [
+  expect tab.texts(css(".question mark")) == ["Sammy", "Sam", "Martha", "Mark"]
+  expect tab.texts(css(".question:nth-of-type(2) button")) == [
     "Samuel Okafor, Forklift driver",
     "Samantha Reyes, Electrician",
     "Someone else",
     "Not a person",
   ]
 
-  choose(tab, 1, "Samantha Reyes")
-  choose(tab, 1, "Samantha Reyes")
+  choose(tab, 1, "Samuel Okafor")
+  choose(tab, 2, "Samantha Reyes")
+  choose(tab, 2, "Samantha Reyes")
   expect tab.texts(css("[role=tab] .count")) == ["2"]
-  choose(tab, 2, "Someone else")
-  choose(tab, 3, "Not a person")
+  choose(tab, 3, "Someone else")
+  choose(tab, 4, "Not a person")
   tab.reload()
   go_to(tab, "Names")
   expect tab.is_visible("Every match is settled.") and tab.count(css("[role=tab] .count")) == 0
-  expect tab.texts(css("[aria-pressed=true]"))
-    == ["Samantha Reyes, Electrician", "Someone else", "Not a person"]
+  expect tab.texts(css("[aria-pressed=true]")) == [
+    "Samuel Okafor, Forklift driver",
+    "Samantha Reyes, Electrician",
+    "Someone else",
+    "Not a person",
+  ]
 }
 
 test "an ordinary word that's also a name has to be reworded" {
   tab = open_example()
-  choose(tab, 3, "Not a person")
+  choose(tab, 4, "Not a person")
   expect tab.has_text(css(".alert"), "would be blanked out")
   tab.type("In shared copies, write", "Paint")
-  choose(tab, 3, "Not a person")
+  choose(tab, 4, "Not a person")
   expect tab.value("In shared copies, write") == "Paint" and not tab.is_visible(css(".alert"))
 }
 

@@ -6,7 +6,11 @@ import ../rules/withheld { Withheld }
 
 pub view Question(found: Match, report: Report, on.answer: Meaning) {
   mention = found.spot.mention
-  doubt: Doubt? = if mention.doubt is none and found.is_disputed { :overruled } else { mention.doubt }
+  doubt: Doubt? = if mention.doubt is none and found.is_disputed {
+    :overruled
+  } else {
+    mention.doubt
+  }
 
   <section class="entry question" class.open={found.meaning is none}>
     <header>

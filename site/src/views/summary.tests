@@ -17,7 +17,7 @@ test "a new report lists what it lacks, and each line leads to its step" {
 test "a finished report lacks nothing, until a row is left half filled" {
   tab = open_example()
   expect tab.texts(css(".omissions li")) == ["Answer the questions about names"]
-  for question in 1..=3 { choose(tab, question, "Someone else") }
+  for question in 1..=4 { choose(tab, question, "Someone else") }
   expect not tab.is_visible(css(".omissions"))
   go_to(tab, "Damage")
   tab.click("Add a damaged item")
