@@ -1,4 +1,4 @@
-import test_tabs { css }
+import test_tabs { BrowserTab, css, role }
 import ../browsing { go_to, open_example, open_new_report, rating }
 
 with test_tabs
@@ -43,4 +43,25 @@ test "rows keep their order, whichever are removed and in whatever order they're
 
   costs = List.filled_by(4, i => tab.value(css("[aria-label='Item {i + 1}'] .cost input")))
   expect costs == ["6800.00", "4150.00", "420.00", ""]
+}
+
+fn open_one_item() -> BrowserTab {
+  tab = open_new_report()
+  go_to(tab, "Damage")
+  tab.click("Add a damaged item")
+  tab
+}
+
+test "an estimate may begin with a dollar sign, and a refusal shows a good amount" {
+  tab = open_one_item()
+  tab.type(css("#cost-1"), "$30,000")
+  expect tab.texts(css(".total strong")) == ["$30,000"] and rating(tab) == "Serious"
+  tab.type(css("#cost-1"), "$ 2,499.99")
+  expect tab.texts(css(".total strong")) == ["$2,499.99"] and rating(tab) == "Minor"
+  for typed in ["30k", "$-5"] {
+    tab.type(css("#cost-1"), typed)
+    tab.press("tab")
+    expect tab.texts(css(".total")) == ["Estimated total $0 and 1 item with no estimate"]
+    expect tab.has_text(role(:alert), "such as 30,000")
+  }
 }
