@@ -1,5 +1,6 @@
-import test_tabs { BrowserTab, css, role }
+import test_tabs { BrowserTab, css, open_blank_tab, role }
 import ../browsing { go_to, open_example, open_new_report, rating }
+import ../rules/formats { dollars }
 
 with test_tabs
 
@@ -64,4 +65,27 @@ test "an estimate may begin with a dollar sign, and a refusal shows a good amoun
     expect tab.texts(css(".total")) == ["Estimated total $0 and 1 item with no estimate"]
     expect tab.has_text(role(:alert), "such as 30,000")
   }
+}
+
+test "any amount can be typed as the page itself writes it" {
+  tab = open_one_item()
+  for cents in [0, 5, 999_00, 1_000_00, 24_999_99, 250_000_10, 1_234_567_890_12] {
+    written = dollars(cents)
+    for sign in ["$", " $ ", ""] {
+      tab.type(css("#cost-1"), written.replace("$", sign))
+      expect tab.texts(css(".total")) == ["Estimated total {written}"]
+    }
+  }
+}
+
+test "a comma marks the cents only where the reader's language does that" {
+  (language, total) = each(("de", "$12.50"), ("en", "$0"))
+  tab = open_blank_tab()
+  tab.set_language(language)
+  tab.visit("/")
+  tab.click("Start a report")
+  go_to(tab, "Damage")
+  tab.click("Add a damaged item")
+  tab.type(css("#cost-1"), "12,50")
+  expect tab.texts(css(".total strong")) == [total]
 }
