@@ -2,7 +2,13 @@
 .what { flex: 1 1 16rem }
 .cost { width: 10rem }
 .cost input { width: 100%; text-align: end }
-input:invalid { border-color: var(--alarm); outline-color: var(--alarm); color: var(--alarm) }
+.advice { order: 1; width: 100%; text-align: end }
+
+input[aria-invalid="true"] {
+  border-color: var(--alarm);
+  outline-color: var(--alarm);
+  color: var(--alarm);
+}
 
 .total {
   padding: 0.8rem 3.3rem 0.8rem 1rem;

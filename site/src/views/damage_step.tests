@@ -1,4 +1,4 @@
-import test_tabs { BrowserTab, css, open_blank_tab, role }
+import test_tabs { BrowserTab, css, open_blank_tab, open_tab }
 import ../browsing { go_to, open_example, open_new_report, rating }
 import ../rules/formats { dollars }
 
@@ -63,7 +63,7 @@ test "an estimate may begin with a dollar sign, and a refusal shows a good amoun
     tab.type(css("#cost-1"), typed)
     tab.press("tab")
     expect tab.texts(css(".total")) == ["Estimated total $0 and 1 item with no estimate"]
-    expect tab.has_text(role(:alert), "such as 30,000")
+    expect tab.has_text(css(".toast", showing: typed), "such as 30,000")
   }
 }
 
@@ -88,4 +88,16 @@ test "a comma marks the cents only where the reader's language does that" {
   tab.click("Add a damaged item")
   tab.type(css("#cost-1"), "12,50")
   expect tab.texts(css(".total strong")) == [total]
+}
+
+test "an estimate follows another tab, and stays as it was typed in its own" {
+  first = open_one_item()
+  second = open_tab(first.address())
+  go_to(second, "Damage")
+  first.type(css("#cost-1"), "$3,000")
+  expect (first.value(css("#cost-1")), second.value(css("#cost-1"))) == ("$3,000", "3000.00")
+  second.type(css("#cost-1"), "")
+  expect first.value(css("#cost-1")) == "" and not first.is_visible(css(".advice"))
+  first.type(css("#cost-1"), "lots")
+  expect first.has_text(css(".advice"), "such as 30,000")
 }
