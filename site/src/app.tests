@@ -116,6 +116,7 @@ test "every step fits a phone" {
   tab = open_example()
   tab.resize(360, 740)
   expect tab.texts(css(".gist")) == ["Moderate Site manager 7h left"]
+  tab.click("Fire or explosion")  // So Notices offers its two choices.
   for step in tab.texts(css("[role=tab] span")) {
     go_to(tab, step)
     expect not tab.overflows_horizontally(css("html"))

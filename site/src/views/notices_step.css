@@ -55,6 +55,8 @@ h3 { display: flex; flex-wrap: wrap; align-items: center; gap: 0.2rem 0.6rem; fo
   width: 100%;
 }
 
+.choices { display: flex; flex-wrap: wrap; gap: 0.5rem; max-width: 100% }
+
 @media (max-width: 40rem) {
   li { grid-template-columns: 5.5rem minmax(0, 1fr) }
 }

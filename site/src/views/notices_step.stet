@@ -102,7 +102,7 @@ view NoticeRow(notice: Notice, edit report: Report, on.remove: Int) {
       if @standing == :outdated {
         <p class="alert warning">
           "The incident has become worse since they were told."
-          <span class="row">
+          <span class="choices">
             <button class="small" on.click={tell_now()}>"Told again"</button>
             <button
               class="small"
