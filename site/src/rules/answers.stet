@@ -72,7 +72,11 @@ pub spec fn Part.written(self) -> [u8] {
 
 // The parts make up the whole text, and each name among them means what it should.
 pub spec fn is_reading_of(parts: [Part], text: Str, answers: [Answer]) -> Bool {
-  parts.flat_map(part => part.written()) == text.trim() and every part in parts {
+  parts.flat_map(part => part.written()) == text.trim() and are_meant(parts, answers)
+}
+
+pub spec fn are_meant(parts: [Part], answers: [Answer]) -> Bool {
+  every part in parts {
     if part is :name(found) {
       is_meant(found, answers)
         and found.is_disputed
@@ -173,19 +177,7 @@ pub fn passages_of(report: Report) -> List<Passage> {
 fn parts_of(text: Str, source: Source, report: Report, roster: Roster) -> List<Part> {
   claim is_reading_of(result, text, report.answers)
 
-  overruled = report.answers
-    .filter(
-      given => given.spot.source == source
-        and given.spot.mention.doubt is none
-        and given.overrules()
-    )
-    .map(given => Form {
-      person: none,
-      words: words_of(given.spot.mention.text),
-      doubt: :overruled,
-    })
-
-  segments = segments_of(text.trim(), roster, extra_forms: overruled)
+  segments = segments_of(text.trim(), roster, extra_forms: overruled_forms(source, report.answers))
   mentions =
     segments.filter_map(segment => if segment is :mention(mention) { some(mention) } else { none })
   var parts = List<Part>(), seen = List<Mention>()
@@ -207,7 +199,25 @@ fn parts_of(text: Str, source: Source, report: Report, roster: Roster) -> List<P
   with_meanings(parts, report.answers)
 }
 
+// The words of a certain match that was overruled are found in its field, whoever is listed now.
+fn overruled_forms(source: Source, answers: [Answer]) -> List<Form> {
+  answers
+    .filter(given => given.spot.source == source and given.overrules())
+    .map(given => given.spot.mention)
+    .filter(mention => mention.doubt is none)
+    .map(mention => Form { person: none, words: words_of(mention.text), doubt: :overruled })
+}
+
 fn with_meanings(parts: [Part], answers: [Answer]) -> List<Part> {
+  proved require every part in parts {
+    if part is :name(found) and found.spot.mention.doubt is none {
+      found.spot.mention.candidates.size <= 1
+    }
+  }
+
+  claim result.flat_map(part => part.written()) == parts.flat_map(part => part.written())
+  claim are_meant(result, answers)
+
   stale = answers.filter(
     given => not parts.any(part => part is :name(found) and given.is_for(found.spot))
   )
