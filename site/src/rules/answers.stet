@@ -31,6 +31,9 @@ fn Spot.as_once_saved(self) -> Spot {
 
 // The rest of the sentence is dropped, so that text which was deleted isn't saved for good.
 pub fn Answer.lapsed(self) -> Answer {
+  claim result.has_lapsed and result.meaning == @meaning and result.spot.source == @spot.source
+  claim result.spot.mention.candidates == @spot.mention.candidates
+
   mention = Mention { ..@spot.mention, before: "", after: "" }
   Answer { spot: Spot { ..@spot, mention }, meaning: @meaning, has_lapsed: true }
 }
