@@ -16,28 +16,40 @@ It's written in Stet, whose pages are experimental, and it has only been tried i
     stet test --thorough --scripts
     stet release                      # writes site/dist, to serve at the top of a site
 
-## Questions that the brief leaves open
+## Rules and limits
 
-- **May an ordinary word that's also a listed name be printed?** Here it may not. If Mark is listed,
-  "Mark the floor" is blanked in a shared copy even after you say that it isn't a person, and you're
-  asked for another word. So a wrong click can't let a listed name out. The form's own words are
-  blanked too, which can hint at a name: if Al Minor is listed, a copy may say "Severity: […]".
-- **Does a worse outcome that's learned of later start a new clock?** Here it doesn't, so its notices
-  may be overdue as soon as they appear. If it raises the severity or the worst injury, anyone who
-  was already told is marked "Tell again". If not, only the notices that the news calls for are, as
-  when a second admission means another family to call, or damage reaches the insurer's threshold.
-- **Should the record keep each time that someone was told?** Here it keeps one. "They know the
-  latest" leaves that time as it was, so change it if you called again, or news of a death can look
-  as if it was given on time. If a notice stops applying, the record no longer lists it.
-- **Should a correction outlast a change to its sentence?** Here it doesn't. If you reword the
-  sentence, or list another person who could be meant, the match is judged afresh. So if you had
-  overruled a match that seemed certain, mending a typo brings its label back without a question.
-- **Is part of a name withheld by itself if it's spelled like a title or an initial?** These words
-  are exceptions, which aren't blanked alone: a single letter from A to Z, a number, Mr, Mrs, Ms,
-  Miss, Dr, Jr, Sr, "the", "of" and "and", and in a nickname, "big", "little", "old" and "young". If
-  its capitals or accents show that one is a name, as in Sandra O, Thế or A.J. Fox, it's hidden and
-  you're asked about it. It's still printed in a role, if you say that it isn't a person, or if it's
-  typed as plain "The", "A" or "I". List it as a nickname to withhold it everywhere.
+- **An ordinary word that's also a listed name is never printed.** If Mark is listed, "Mark the
+  floor" is blanked in a shared copy even after you say that it isn't a person, and you're asked for
+  another word. So a wrong click can't let a listed name out. The form's own words are blanked too,
+  which can hint at a name: if Al Minor is listed, a copy may say "Severity: […]".
+- **Part of a name isn't blanked alone if it's spelled like a title or an initial.** These words are
+  the exceptions: a single letter from A to Z, a number, Mr, Mrs, Ms, Miss, Dr, Jr, Sr, "the", "of"
+  and "and", and in a nickname, "big", "little", "old" and "young". If its capitals or accents show
+  that one is a name, as in Sandra O, Thế or A.J. Fox, it's hidden and you're asked about it. It's
+  still printed in a role, if you say that it isn't a person, or if it's typed as plain "The", "A" or
+  "I". List it as a nickname to withhold it everywhere.
+- **A withheld word with an "s" added is hidden and asked about,** as in "martas cart", unless that
+  makes one of the common words in english.stet, such as "does". A role that has such a word is left
+  out of its label.
+- **A one-word match that opens a sentence is asked about if it comes only from a nickname,** as in
+  "Sparks flew". A sentence also opens after a colon, an opening quotation mark or a list's number.
+- **A worse outcome starts no new clock,** so its notices may be overdue as soon as they appear. If
+  it raises the severity or the worst injury, anyone who was already told is marked "Tell again". If
+  not, only the notices that the news calls for are: a second admission means another family to call,
+  damage may reach the insurer's threshold, and each further death also reopens the site manager and
+  the managing director. A higher cost alone reopens nothing.
+- **"Tell again" offers two choices.** "Told again" adds a telling, dated now. "They already knew"
+  makes the latest telling that counts cover the present facts, at its old time. You can correct each
+  telling's time, or remove it. Unticking only works while there's just one. A telling in the future
+  doesn't count yet, and isn't in the full record.
+- **A tick that an earlier version saved opens as one telling.** If it didn't record its duties, it's
+  taken to have covered all that its severity and outcomes allow. If it has only the worst outcome,
+  the site manager and the managing director are taken to have heard of at most one death.
+- **An estimate may begin with "$".** Commas divide thousands, and if the browser's language writes
+  "12,50", they can mark the cents too. Anything else that isn't a number, such as "30k", is refused,
+  and leaves the item with no estimate.
+- **If two tabs save one report at the same moment, the later wins.** Otherwise they follow each
+  other's changes.
 
 ## The rules, and what's proved
 
@@ -72,26 +84,49 @@ exactly the same whatever is written there. That's about that one field, and not
 you describe in an event.
 
 **Each person keeps one distinct label,** such as "Order picker 1". It's proved that everyone has a
-label, that no two are the same, that it has their role unless that gives a name away, and that adding
-or removing someone changes nobody else's number. If the cook is Ann Cook, hers is "Person 1". It's
-proved that a match gets the label of the person you chose, or if you haven't answered, of the one
-person found for it if it's certain, and otherwise "[name?]". That the right people are found for
-a match is only tested, on generated stories about people whose names overlap, and on
-strangers who share part of a name.
+label, that no two are the same, that it has their role unless that gives a name away (with or without
+an "s"), and that adding or removing someone changes nobody else's number. If the cook is Ann Cook,
+hers is "Person 1". It's proved that a match gets the label of the person you chose, or if you haven't
+answered, of the one person found for it if it's certain and no earlier answer disputes it, and
+otherwise "[name?]". That the right people are found for a match is only tested, on generated stories
+about people whose names overlap, and on strangers who share part of a name.
+
+**A label that you've overruled never comes back unasked.** An answer holds until its sentence
+changes, or the people who could be meant do. After that, its field asks about those words, and about
+each match of the person whom you overruled. Other fields get no new questions, even if you move the
+sentence to one. It's proved that this person's label then goes only where an answer of yours puts
+it, in that field, and that neither answering another question nor removing someone forgets an
+answer. These are only tested:
+
+- that those words get nobody else's label either, and that a certain match that you overruled is
+  still asked about once nobody on the list goes by it
+- that choosing one of two Sams doesn't later hand the match to the other
+- that identical sentences can't swap their answers, and that other fields are left alone
 
 **Deadlines run from when the incident became known.** It's proved that everyone whom a duty applies
 to gets a notice, due at that time plus the shortest period among their duties. The present time
 plays no part, and there's no deadline until you enter that time. Hours count through nights and
-weekends. It's also proved when a notice is open, overdue or told late, and by how long. How those
-times are written, and time zones, are only tested.
+weekends. It's also proved when a notice is open or overdue, and by how long. How those times are
+written, and time zones, are only tested.
 
-**"Everyone has been told" shows only when that's so.** A recipient counts as told if they're ticked,
-at a time that isn't in the future, and aren't to be told again. It's proved that the outstanding
-notices are exactly the rest, that the first is the most urgent, and that a tick stops counting if
-the severity rises, a new duty to that recipient arises, or anyone that the notice is about has a
-worse outcome. A higher cost alone doesn't reopen a notice, and a tick that an earlier version of the
-page saved may only know the severity and the worst injury. It's only tested that the page shows
-those words when none is outstanding, and that the full record agrees with it.
+**Changing the facts never loses or alters a telling.** If a notice stops applying, its tellings stay,
+marked "no longer required". It's proved that "Told again" only adds a telling, that "They already
+knew" changes only what the latest one covers, and that adding or removing a person or a hazard
+changes none. It's only tested that other edits change none, that old ticks open as tellings, and
+that **Notices** and the full record list them.
+
+**A telling is never late for a duty that it didn't cover.** It's proved that a telling is late
+exactly when it's the earliest to cover a duty that still applies, and came after that duty's own
+deadline. It's also proved that a notice that's up to date shows the longest such delay. Which duties
+an old tick covered is inferred, and that's only tested.
+
+**"Everyone has been told" shows only when that's so.** A recipient counts as told if they have a
+telling that isn't in the future, and that covers the present facts. It's proved that the outstanding
+notices are exactly the rest of those that apply, and that the first is the most urgent. It's proved
+that a telling is no longer enough if the severity rises, a new duty to that recipient arises, or
+anyone that the notice is about has a worse outcome, or for the site manager and the managing
+director, if anyone else dies. An old tick may reopen less readily. It's only tested that the page
+shows those words when none is outstanding, and that the full record agrees with it.
 
 Finding names, deciding which matches to ask about, saving, and everything that's drawn are only
 tested. The proofs cover calls that return, and don't rule out a panic.
@@ -99,24 +134,24 @@ tested. The proofs cover calls that return, and don't rule out a panic.
 ## Good to know
 
 - Misspellings, initials, short forms and run-together names are found by rules of thumb for English,
-  which miss some, such as "martas cart". Someone who isn't listed isn't withheld, though **Names**
-  points out most capitalized words that match nobody. A role or a detail can still identify someone,
-  so read a copy before you share it.
+  which miss some. Someone who isn't listed isn't withheld, though **Names** points out most
+  capitalized words that match nobody. A role or a detail can still identify someone, so read a copy
+  before you share it.
 - Part of a name is asked about if an initial or a capitalized word is beside it, as in "Pedro Garcia"
-  or "Ask Garcia". Some wrong matches still seem certain: "Sparks flew" if that's a nickname, "Robert
-  de Niro" if another Robert is listed, or "in bay B. Garcia ran" if there's a Bob Garcia. Click the
-  name under **Names** to change it.
+  or "Ask Garcia". Some wrong matches still seem certain: "Robert de Niro" if another Robert is
+  listed, or "in bay B. Garcia ran" if there's a Bob Garcia. Click the name under **Names** to change it.
 - Two people with one name are told apart by their numbers, as in "Jose Garcia (2)".
 - A match that you haven't answered shows as "[name?]", and the copy is marked as a draft.
 - An action with no text is in no copy, and nor is the injury of someone who's set to "Not hurt".
-- Two tabs follow each other's changes. If both save one report at the same moment, the later wins.
+- Once this version has saved a report, an earlier one can't open it.
 
 ## The code
 
 site/src/rules has the policy, the name finder and the copies, with their claims, and has no vars or
 views. Begin with severity.stet, notices.stet and copies.stet. worsening.stet, telling.stet,
-retelling.stet and blanking.stet have only claims and the terms that they use. site/src/views has a
-file for each step, and site/src/cabinet.stet saves the reports.
+overruling.stet, retelling.stet and blanking.stet have only claims and the terms that they use.
+site/src/views has a file for each step. site/src/cabinet.stet saves the reports, and
+rules/old_reports.stet upgrades those that were saved with ticks.
 
 The page uses Stet's look, icons, tabs, dialogs, toasts, menus, MultiSelect, sortable list and data
 table. It leaves out tooltips, so that hints show on a phone too, and avatars, since a person's color
