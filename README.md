@@ -36,20 +36,53 @@ It's written in Stet, whose pages are experimental, and it has only been tried i
 - **A worse outcome starts no new clock,** so its notices may be overdue as soon as they appear. If
   it raises the severity or the worst injury, anyone who was already told is marked "Tell again". If
   not, only the notices that the news calls for are: a second admission means another family to call,
-  damage may reach the insurer's threshold, and each further death also reopens the site manager and
-  the managing director. A higher cost alone reopens nothing.
+  damage may reach the insurer's threshold, and each further death also reopens anyone who's marked
+  "Hears of each death". That mark gives no notice by itself. A higher cost alone reopens nothing.
 - **"Tell again" offers two choices.** "Told again" adds a telling, dated now. "They already knew"
   makes the latest telling that counts cover the present facts, at its old time. You can correct each
   telling's time, or remove it. Unticking only works while there's just one. A telling in the future
   doesn't count yet, and isn't in the full record.
 - **A tick that an earlier version saved opens as one telling.** If it didn't record its duties, it's
   taken to have covered all that its severity and outcomes allow. If it has only the worst outcome,
-  the site manager and the managing director are taken to have heard of at most one death.
+  anyone who hears of each death is taken to have heard of at most one.
 - **An estimate may begin with "$".** Commas divide thousands, and if the browser's language writes
   "12,50", they can mark the cents too. Anything else that isn't a number, such as "30k", is refused,
   and leaves the item with no estimate.
 - **If two tabs save one report at the same moment, the later wins.** Otherwise they follow each
   other's changes.
+
+## Your own policy
+
+The button in the top bar opens the policy sheet. There you can edit the policy in force, download it
+for other supervisors, load one from a file, or put the sample back. Nothing takes effect until it's
+saved.
+
+- **A policy has** a name, a severity for each injury outcome and each hazard, the damage totals that
+  make an incident Moderate, Serious and Critical, how many people hurt make it Serious, and its
+  recipients. Any damage is at least Minor, and the highest level counts.
+- **Each of a recipient's rows has** whole hours from 1 to 8,760, and one condition: every incident, a
+  severity or worse, a hazard, damage of an amount or more, or an injury outcome or worse, for anyone
+  or only for employees, contractors or visitors. A row about an outcome is about each person who fits
+  it. A row for damage of $0 or more applies once anything is damaged. If no row applies, the page
+  says "Nobody has to be told".
+- **A policy is refused** if a worse outcome has a lower severity, a death isn't Critical, an injury is
+  a Near miss, the totals aren't above zero and strictly rising, the number hurt is under 2, hours or
+  an amount are invalid, a name is blank, or two recipients share a name. Names are compared ignoring
+  capitals and outer spaces. A file is also refused if it's damaged or isn't a policy. It has no
+  checksum, so an edit by hand that keeps these rules is accepted.
+- **A report keeps its policy.** A new one takes the policy in force. The example, and reports from
+  earlier versions, have the sample. Inside a report, the sheet shows that report's policy, and its
+  buttons still act on the one in force. The full record names the policy, and the shared copies don't.
+- **A policy's time is when it was saved in this browser,** even if it came from a file. Two policies
+  that differ only in that time count as the same, so no move is offered between them.
+- **"Use the current policy" moves a report,** after showing the severity before and after, and each
+  notice that's added, dropped or given other hours. The full record lists every move, with its time,
+  both policies, and those changes as they were shown.
+- **After a move, recipients are matched by name,** so a renamed one is new, and tellings to one that's
+  gone stay under the old name, as "no longer required". A telling covers a row only if it covered one
+  with the same recipient and condition, so another amount is another row. Lateness goes by the new
+  hours. As ever, someone is told only if one telling covers all of the present facts. "They already
+  knew" keeps what a telling covered under another policy, for as long as that's still so.
 
 ## The rules, and what's proved
 
