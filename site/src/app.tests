@@ -81,6 +81,12 @@ test "the list counts only those still to tell, and gives the first of their dea
   }
 }
 
+test "the list's first column keeps clear of the row's edge" {
+  tab = open_example()
+  tab.click("All reports")
+  expect tab.bounding_box(css("tbody a")).x - tab.bounding_box(css("tbody tr")).x >= 8.0
+}
+
 test "deleting asks first, and the old address then says that the report is gone" {
   tab = open_example()
   tab.click("All reports")
