@@ -1,0 +1,125 @@
+// A company's policy: what makes an incident how severe, and who must be told by when.
+import unicode
+import ./report { Dollars, Harm, Hazard, Relation }
+import ./severity { Severity }
+
+pub const most_hours = 8760
+
+pub type Condition =
+  | every_incident
+  | severity(Severity)
+  | hazard(Hazard)
+  | damage(Dollars)
+  | outcome(Harm, Relation?)  // With no relation, it's for anyone.
+
+// One of a recipient's rows. The hours are hours that really pass, so nights, weekends and changes
+// of the clocks all count.
+pub data Duty { condition: Condition, hours: Int }
+
+pub data Recipient { name: Text, hears_of_each_death: Bool, duties: List<Duty> }
+
+pub data OutcomeLevels {
+  first_aid: Severity,
+  treated: Severity,
+  time_off: Severity,
+  admitted: Severity,
+  permanent: Severity,
+  died: Severity,
+}
+
+pub data HazardLevels {
+  collapse: Severity,
+  vehicle: Severity,
+  fall: Severity,
+  electric: Severity,
+  fire: Severity,
+  chemical: Severity,
+}
+
+// The totals from which damage has each severity.
+pub data DamageLevels { moderate: Dollars, serious: Dollars, critical: Dollars }
+
+// What someone has written, which may yet be refused. No field has a default, so that a file that
+// has lost one can't be read.
+pub data Terms {
+  name: Text,
+  outcomes: OutcomeLevels,
+  hazards: HazardLevels,
+  damage: DamageLevels,
+  serious_when_hurt: Int,
+  recipients: List<Recipient>,
+}
+
+// `saved_at` is none for the sample, which comes with the page.
+pub data Policy { terms: Terms, saved_at: Moment? } where is_acceptable(terms)
+
+pub fn is_acceptable(terms: Terms) -> Bool {
+  not is_blank_name(terms.name)
+    and terms.outcomes.are_acceptable()
+    and 0 < terms.damage.moderate < terms.damage.serious < terms.damage.critical
+    and terms.serious_when_hurt >= 2
+    and terms.recipients.all(recipient => recipient.is_acceptable())
+    and have_distinct_names(terms.recipients)
+}
+
+fn have_distinct_names(recipients: [Recipient]) -> Bool {
+  claim result == every later in 0..recipients.size {
+    every earlier in 0..later { not is_same_name(recipients[earlier].name, recipients[later].name) }
+  }
+
+  keys = recipients.map(recipient => unicode.name_key(recipient.name))
+  for i, key in keys {
+    if keys[..i].has(key) { return false }
+  }
+
+  true
+}
+
+fn OutcomeLevels.are_acceptable(self) -> Bool {
+  @died == :critical
+    and @permanent.is_at_least(@admitted)
+    and @admitted.is_at_least(@time_off)
+    and @time_off.is_at_least(@treated)
+    and @treated.is_at_least(@first_aid)
+    and @first_aid != :near_miss
+}
+
+fn Recipient.is_acceptable(self) -> Bool {
+  not is_blank_name(@name) and @duties.all(duty => 1 <= duty.hours <= most_hours and match duty.condition {
+    :damage(amount) => amount >= 0
+    :outcome(harm, _) => harm != :unhurt
+    else => true
+  })
+}
+
+pub fn is_blank_name(name: Str) -> Bool { unicode.trim(name).is_empty() }
+
+pub fn is_same_name(one: Str, other: Str) -> Bool {
+  unicode.name_key(one) == unicode.name_key(other)
+}
+
+// These run from the least harm to the most.
+pub const injuries: List<Harm> = Harm.all.filter(harm => harm != :unhurt)
+
+pub fn OutcomeLevels.level(self, harm: Harm) -> Severity {
+  match harm {
+    :unhurt => :near_miss
+    :first_aid => @first_aid
+    :treated => @treated
+    :time_off => @time_off
+    :admitted => @admitted
+    :permanent => @permanent
+    :died => @died
+  }
+}
+
+pub fn HazardLevels.level(self, hazard: Hazard) -> Severity {
+  match hazard {
+    :collapse => @collapse
+    :vehicle => @vehicle
+    :fall => @fall
+    :electric => @electric
+    :fire => @fire
+    :chemical => @chemical
+  }
+}
