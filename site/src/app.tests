@@ -15,7 +15,7 @@ test "the severity follows the hazards, and says why" {
   tab.click("Fire or explosion")
   tab.click("A vehicle hit something")
   expect rating(tab) == "Serious" and tab.count(css(".gauge .lit")) == 4
-  expect tab.texts(css(".grounds li")) == ["A fire, an explosion or a chemical escape"]
+  expect tab.texts(css(".grounds li")) == ["Fire or explosion"]
   tab.click("Fire or explosion")
   expect rating(tab) == "Minor"
 }

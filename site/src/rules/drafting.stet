@@ -86,7 +86,7 @@ fn Draft.facts(self, offset_at: fn(Moment) -> Duration) -> List<Row> {
   claim @tells(result, :place, @report.place)
 
   var rows: List<Row> = [fact("Severity", Line.plain(severity_of(@report).label))]
-  grounds = deciding_grounds(@report).map(ground => ground.label).join("; ")
+  grounds = deciding_grounds(@report).join("; ")
   if @reader != :board and not grounds.is_empty() {
     rows.push(fact("Because", Line.plain(grounds)))
   }

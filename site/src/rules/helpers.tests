@@ -1,5 +1,7 @@
 import time
+import ./policy { Policy, Terms }
 import ./report { Person, Report }
+import ./sample { sample }
 
 // Reads a time in UTC, such as "2027-01-04T08:00".
 pub fn at(text: Str) -> Moment { time.parse("{text}:00Z") else panic("not a time") }
@@ -9,4 +11,11 @@ pub fn listing(people: [Person]) -> Report {
   var report = Report { people_added: people.size }
   for i, person in people { report.people[i + 1] = person }
   report
+}
+
+// The sample, as it's saved after this change.
+pub fn sample_but(change: fn(edit Terms)) -> Policy {
+  var terms = sample.terms
+  change(edit terms)
+  Policy.of(terms, at("2027-01-02T10:00")) else panic("the policy was refused")
 }

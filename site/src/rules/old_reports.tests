@@ -7,7 +7,8 @@ test "a report that was saved with ticks loses nothing, and each tick is one tel
   spot = passages_of(report).flat_map(passage => passage.matches())[0].spot
   answer(edit report, spot, :unlisted)
   saved = json.encode(report)
-    .replace(`"stet_version":2,`, "")
+    .replace(`"stet_version":3,`, "")
+    .replace(`,"policy":` + json.encode(sample), "")
     .replace(`"tellings":[{"recipient":"human_resources",`, `"told":[["human_resources",{`)
     .replace(`"staff"]}]`, `"staff"]}]]`)
   expect not saved.contains("version") and not saved.contains("recipient")

@@ -1,4 +1,5 @@
 // A company's policy: what makes an incident how severe, and who must be told by when.
+import json { Json }
 import unicode
 import ./report { Dollars, Harm, Hazard, Relation }
 import ./severity { Severity }
@@ -51,7 +52,17 @@ pub data Terms {
 }
 
 // `saved_at` is none for the sample, which comes with the page.
-pub data Policy { terms: Terms, saved_at: Moment? } where is_acceptable(terms)
+pub type Policy { pub readonly terms: Terms, pub readonly saved_at: Moment? }
+  claim is_acceptable(@terms)
+
+pub Policy is Json
+
+pub fn Policy.of(terms: Terms, saved_at: Moment?) -> Policy? {
+  claim (result is not none) == is_acceptable(terms)
+  claim if result is some(policy) { policy.terms == terms and policy.saved_at == saved_at }
+
+  if is_acceptable(terms) { Policy { terms, saved_at } } else { none }
+}
 
 pub fn is_acceptable(terms: Terms) -> Bool {
   not is_blank_name(terms.name)
@@ -64,7 +75,9 @@ pub fn is_acceptable(terms: Terms) -> Bool {
 
 fn have_distinct_names(recipients: [Recipient]) -> Bool {
   claim result == every later in 0..recipients.size {
-    every earlier in 0..later { not is_same_name(recipients[earlier].name, recipients[later].name) }
+    every earlier in 0..later {
+      not is_same_name(recipients[earlier].name, recipients[later].name)
+    }
   }
 
   keys = recipients.map(recipient => unicode.name_key(recipient.name))
@@ -85,11 +98,14 @@ fn OutcomeLevels.are_acceptable(self) -> Bool {
 }
 
 fn Recipient.is_acceptable(self) -> Bool {
-  not is_blank_name(@name) and @duties.all(duty => 1 <= duty.hours <= most_hours and match duty.condition {
-    :damage(amount) => amount >= 0
-    :outcome(harm, _) => harm != :unhurt
-    else => true
-  })
+  not is_blank_name(@name)
+    and @duties.all(
+      duty => 1 <= duty.hours <= most_hours and match duty.condition {
+        :damage(amount) => amount >= 0
+        :outcome(harm, _) => harm != :unhurt
+        else => true
+      }
+    )
 }
 
 pub fn is_blank_name(name: Str) -> Bool { unicode.trim(name).is_empty() }

@@ -5,7 +5,9 @@ import time
 import unicode
 import ./answers { Answer }
 import ./notices { Telling }
-import ./old_reports { ReportV1, upgraded }
+import ./old_reports { ReportV2, upgraded }
+import ./policy { Policy }
+import ./sample { sample }
 
 // A person's number is theirs for good, and isn't given out again if they're removed.
 pub type PersonNumber = Int where it >= 1
@@ -87,12 +89,14 @@ pub data Report {
   answers: List<Answer> = [],
   // These are in the order in which they were entered, whatever their times.
   tellings: List<Telling> = [],
+  // This is the report's own copy, which a change to the policy in force can't reach.
+  policy: Policy = sample,
 }
 
 pub Report is Json {
   is_saved = true
-  version = 2
-  fn upgrade(take old: ReportV1) -> Report { upgraded(old) }
+  version = 3
+  fn upgrade(take old: ReportV2) -> Report { upgraded(old) }
 }
 
 pub const untitled = "Untitled incident"

@@ -1,5 +1,7 @@
-// The first half of the sample policy, which says how severe an incident is.
-import ./report { Harm, Report }
+// How severe an incident is, by its report's policy.
+import ./policy { Terms, injuries }
+import ./reasons { damage_reason, outcome_reason }
+import ./report { Harm, Hazard, Report }
 
 // These run from the least severe to the most.
 pub table Severity | label: Str {
@@ -13,20 +15,45 @@ pub table Severity | label: Str {
 pub fn Severity.is_at_least(self, other: Severity) -> Bool { Int(self) >= Int(other) }
 
 // Each ground sets a floor under the severity.
-pub table Ground   | severity: Severity | label: Str {
-  death            | :critical          | "Someone died"
-  permanent_injury | :critical          | "A permanent injury or worse"
-  vast_damage      | :critical          | "Damage of $250,000 or more"
-  admission        | :serious           | "A hospital admission or worse"
-  several_hurt     | :serious           | "Three or more people hurt"
-  fire_or_chemical | :serious           | "A fire, an explosion or a chemical escape"
-  heavy_damage     | :serious           | "Damage of $25,000 or more"
-  treatment        | :moderate          | "An injury beyond first aid"
-  dangerous_event  | :moderate          | "A collapse, a fall or live electricity"
-  costly_damage    | :moderate          | "Damage of $2,500 or more"
-  any_injury       | :minor             | "Anyone hurt"
-  any_damage       | :minor             | "Anything damaged"
-  collision        | :minor             | "A vehicle collision"
+pub type Ground =
+  | outcome(Harm)
+  | several_hurt
+  | hazard(Hazard)
+  | vast_damage
+  | heavy_damage
+  | costly_damage
+  | any_damage
+
+pub const grounds: List<Ground> = [
+  :outcome(:died), :outcome(:permanent), :outcome(:admitted), :outcome(:time_off),
+  :outcome(:treated), :outcome(:first_aid),
+  :several_hurt,
+  :hazard(:collapse), :hazard(:vehicle), :hazard(:fall), :hazard(:electric), :hazard(:fire),
+  :hazard(:chemical),
+  :vast_damage, :heavy_damage, :costly_damage, :any_damage,
+]
+
+pub fn Ground.severity(self, terms: Terms) -> Severity {
+  match self {
+    :outcome(harm) => terms.outcomes.level(harm)
+    :hazard(hazard) => terms.hazards.level(hazard)
+    :vast_damage => :critical
+    :several_hurt | :heavy_damage => :serious
+    :costly_damage => :moderate
+    :any_damage => :minor
+  }
+}
+
+pub fn Ground.label(self, terms: Terms) -> Text {
+  match self {
+    :outcome(harm) => outcome_reason(harm, none)
+    :several_hurt => "{terms.serious_when_hurt.with_commas()} or more people hurt"
+    :hazard(hazard) => hazard.label
+    :vast_damage => damage_reason(terms.damage.critical)
+    :heavy_damage => damage_reason(terms.damage.serious)
+    :costly_damage => damage_reason(terms.damage.moderate)
+    :any_damage => "Anything damaged"
+  }
 }
 
 pub fn anyone_suffered(report: Report, harm: Harm) -> Bool {
@@ -34,33 +61,29 @@ pub fn anyone_suffered(report: Report, harm: Harm) -> Bool {
 }
 
 pub fn Ground.applies(self, report: Report) -> Bool {
+  terms = report.policy.terms
   match self {
-    :death => anyone_suffered(report, :died)
-    :permanent_injury => anyone_suffered(report, :permanent)
-    :vast_damage => report.damage_cents() >= 250_000_00
-    :admission => anyone_suffered(report, :admitted)
-    :several_hurt => report.hurt_people().size >= 3
-    :fire_or_chemical => report.hazards.any(hazard => hazard is :fire | :chemical)
-    :heavy_damage => report.damage_cents() >= 25_000_00
-    :treatment => anyone_suffered(report, :treated)
-    :dangerous_event => report.hazards.any(hazard => hazard is :collapse | :fall | :electric)
-    :costly_damage => report.damage_cents() >= 2_500_00
-    :any_injury => anyone_suffered(report, :first_aid)
+    :outcome(harm) => anyone_suffered(report, harm)
+    :several_hurt => report.hurt_people().size >= terms.serious_when_hurt
+    :hazard(hazard) => report.hazards.has(hazard)
+    :vast_damage => report.damage_cents() >= terms.damage.critical.units
+    :heavy_damage => report.damage_cents() >= terms.damage.serious.units
+    :costly_damage => report.damage_cents() >= terms.damage.moderate.units
     :any_damage => not report.damage.is_empty()
-    :collision => report.hazards.has(:vehicle)
   }
 }
 
 // The severity is the highest of the grounds that apply.
 pub fn severity_of(report: Report) -> Severity {
   claim every ground: Ground {
-    if ground.applies(report) { result.is_at_least(ground.severity) }
+    if ground.applies(report) { result.is_at_least(ground.severity(report.policy.terms)) }
   }
 
-  claim result == :near_miss
-    or any ground: Ground { ground.applies(report) and ground.severity == result }
+  claim result == :near_miss or any ground: Ground {
+    ground.applies(report) and ground.severity(report.policy.terms) == result
+  }
 
-  // Whatever the table says, a death is never played down and an injury is never a near miss.
+  // Whatever the policy says, a death is never played down and an injury is never a near miss.
   claim every _, person in report.people {
     if person.harm == :died { result == :critical }
   }
@@ -69,13 +92,26 @@ pub fn severity_of(report: Report) -> Severity {
     if person.harm != :unhurt { result != :near_miss }
   }
 
-  grounds = Ground.all.filter(ground => ground.applies(report))
-  gravest = grounds.max_by(ground => Int(ground.severity)) else return :near_miss
-  gravest.severity
+  terms = report.policy.terms
+  applying = grounds.filter(ground => ground.applies(report))
+  gravest = applying.max_by(ground => Int(ground.severity(terms))) else return :near_miss
+  gravest.severity(terms)
 }
 
 // The grounds that explain the severity, leaving out those that a graver one outweighs.
-pub fn deciding_grounds(report: Report) -> List<Ground> {
-  severity = severity_of(report)
-  Ground.all.filter(ground => ground.severity == severity and ground.applies(report))
+pub fn deciding_grounds(report: Report) -> List<Text> {
+  (terms, severity) = (report.policy.terms, severity_of(report))
+  grounds
+    .filter(ground => ground.severity(terms) == severity and ground.applies(report))
+    .filter(ground => not ground.goes_without_saying(terms))
+    .map(ground => ground.label(terms))
+}
+
+// A milder outcome "or worse" already gives this severity. A death is always worth saying.
+fn Ground.goes_without_saying(self, terms: Terms) -> Bool {
+  self is :outcome(harm)
+    and harm != :died
+    and injuries.any(
+      milder => not milder.is_at_least(harm) and terms.outcomes.level(milder) == @severity(terms)
+    )
 }

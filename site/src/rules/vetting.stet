@@ -13,8 +13,7 @@ pub fn accept(terms: Terms, saved_at: Moment?) -> Policy {
   claim succeeds == is_acceptable(terms)
   claim if succeeds { result.terms == terms and result.saved_at == saved_at }
 
-  if not is_acceptable(terms) { fail Refusal { problems: problems_of(terms) } }
-  Policy { terms, saved_at }
+  Policy.of(terms, saved_at) else fail Refusal { problems: problems_of(terms) }
 }
 
 fn problems_of(terms: Terms) -> List<Text> {

@@ -1,3 +1,4 @@
+import json
 import ./policy { DamageLevels }
 import ./sample { sample }
 
@@ -77,4 +78,10 @@ test "whatever is refused has something to mend, and nothing else has" (other: T
   }
 
   expect problems_of(terms).is_empty() == is_acceptable(terms)
+}
+
+test "a policy that breaks a rule can't be read back from storage either" {
+  saved = json.encode(sample)
+  expect json.try_decode<Policy>(saved) == sample
+  expect json.try_decode<Policy>(saved.replace(`"hours":48`, `"hours":0`)) is none
 }

@@ -4,9 +4,10 @@ import ./report { Report }
 import ./severity { severity_of }
 
 // Everything that went wrong in `before` is at least as bad in `after`, which may also have more
-// people, damage and hazards.
+// people, damage and hazards. They have the same policy, which can be any that's accepted.
 pub spec fn is_at_least_as_bad(after: Report, before: Report) -> Bool {
-  are_people_no_better(after, before)
+  identical(after.policy, before.policy)
+    and are_people_no_better(after, before)
     and is_damage_no_less(after, before)
     and every hazard in before.hazards { after.hazards.has(hazard) }
 }

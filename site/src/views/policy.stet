@@ -5,7 +5,8 @@ import extra/data_table
 import widgets/dialog
 import ../rules/formats { allowance }
 import ../rules/notices { Duty }
-import ../rules/severity { Ground, Severity }
+import ../rules/sample { sample }
+import ../rules/severity { Severity, grounds }
 
 data Clause { recipient: Text, reason: Text, hours: Int }
 pub Clause is fields.Fields
@@ -53,7 +54,9 @@ view Levels() {
     for severity in Severity.all.reversed() {
       <div data-severity={severity}>
         <dt>{severity.label}</dt>
-        for ground in Ground.all if ground.severity == severity { <dd>{ground.label}</dd> }
+        for i, ground in grounds if ground.severity(sample.terms) == severity key i {
+          <dd>{ground.label(sample.terms)}</dd>
+        }
         if severity == :near_miss { <dd>"None of the above"</dd> }
       </div>
     }

@@ -59,7 +59,7 @@ view Rating(report: Report) {
       for level in Severity.all { <span class.lit={@severity.is_at_least(level)}></span> }
     </div>
     <ul class="grounds muted">
-      for ground in deciding_grounds(report) { <li>{ground.label}</li> }
+      for ground in deciding_grounds(report) { <li>{ground}</li> }
       if @severity == :near_miss { <li>"No harm or damage is recorded"</li> }
     </ul>
   </section>
