@@ -6,7 +6,7 @@ import ./copies { Reader }
 import ./formats { dollars, timestamp }
 import ./labels { labels_of }
 import ./lines { Layout, Line, Piece, Row }
-import ./notices { Recipient, former_recipients, history_of, lateness, notices_of }
+import ./notices { former_recipients, history_of, lateness, notices_of }
 import ./report { Person, PersonNumber, Report, untitled }
 import ./retelling { is_for, is_label, retells, retells_from, stands_for }
 import ./severity { deciding_grounds, severity_of }
@@ -189,7 +189,7 @@ fn Draft.notices(self, now: Moment, offset_at: fn(Moment) -> Duration) -> List<R
       "No deadline yet"
     }
 
-    tellings = @tellings(notice.recipient, now, offset_at)
+    tellings = @tellings(notice.recipient.name, now, offset_at)
     told = if tellings.is_empty() { " Not yet told" } else { "\n" + tellings.join(".\n") }
     remark = if notice.standing(@report, now) == :outdated {
       ", before it became worse"
@@ -197,14 +197,12 @@ fn Draft.notices(self, now: Moment, offset_at: fn(Moment) -> Duration) -> List<R
       ""
     }
 
-    fact(notice.recipient.label, Line.plain("{due}.{told}{remark}."))
+    fact(notice.recipient.name, Line.plain("{due}.{told}{remark}."))
   })
 
   for recipient in former_recipients(@report) {
     tellings = @tellings(recipient, now, offset_at).map(told => "{told}, no longer required.")
-    if not tellings.is_empty() {
-      rows.push(fact(recipient.label, Line.plain(tellings.join("\n"))))
-    }
+    if not tellings.is_empty() { rows.push(fact(recipient, Line.plain(tellings.join("\n")))) }
   }
 
   rows
@@ -212,7 +210,7 @@ fn Draft.notices(self, now: Moment, offset_at: fn(Moment) -> Duration) -> List<R
 
 fn Draft.tellings(
   self,
-  recipient: Recipient,
+  recipient: Str,
   now: Moment,
   offset_at: fn(Moment) -> Duration,
 ) -> List<Text> {

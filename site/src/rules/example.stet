@@ -74,6 +74,7 @@ pub fn example_report(now: Moment) -> Report {
     report.events.push(Event { id, text })
   }
 
-  tell(edit report, :human_resources, known_at + 90m)
+  told = copy report.policy.recipient_named("Human resources") else panic("the sample has them")
+  tell(edit report, told, known_at + 90m)
   report
 }

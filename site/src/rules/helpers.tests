@@ -1,5 +1,5 @@
 import time
-import ./policy { Policy, Terms }
+import ./policy { Policy, Recipient, Terms }
 import ./report { Person, Report }
 import ./sample { sample }
 
@@ -18,4 +18,9 @@ pub fn sample_but(change: fn(edit Terms)) -> Policy {
   var terms = sample.terms
   change(edit terms)
   Policy.of(terms, at("2027-01-02T10:00")) else panic("the policy was refused")
+}
+
+// One of the sample's recipients.
+pub fn named(name: Str) -> Recipient {
+  sample.recipient_named(name) else panic("no such recipient")
 }

@@ -1,87 +1,55 @@
-// The second half of the sample policy, which says who must be told and by when.
+// Who must be told and by when, by a report's policy.
+import ./policy { Condition, Duty, Recipient, is_same_name }
 import ./report { Harm, Person, PersonNumber, Relation, Report }
 import ./severity { Severity, severity_of }
 
-pub table Recipient | label: Str {
-  site_manager      | "Site manager"
-  family            | "Emergency contacts"
-  director          | "Managing director"
-  regulator         | "Safety regulator"
-  environment       | "Environmental agency"
-  human_resources   | "Human resources"
-  contractor        | "Contractor's employer"
-  insurer           | "Insurer"
-  committee         | "Safety committee"
-  staff             | "Staff notice board"
+// What happened to this person is enough to meet the condition.
+pub fn fits(person: Person, condition: Condition) -> Bool {
+  condition is :outcome(harm, relation)
+    and person.harm.is_at_least(harm)
+    and (relation is none or relation == person.relation)
 }
 
-// The hours are hours that really pass, so nights, weekends and changes of the clocks all count.
-pub table Duty        | recipient: Recipient | hours: Int | reason: Str {
-  manager_at_once     | :site_manager        | 1          | "The incident is serious or critical"
-  manager_routine     | :site_manager        | 24         | "Every incident is reported"
-  family              | :family              | 2          | "A hospital admission or worse"
-  director            | :director            | 4          | "The incident is critical"
-  regulator_death     | :regulator           | 8          | "Someone died"
-  regulator_admission | :regulator           | 24         | "A hospital admission or worse"
-  environment         | :environment         | 24         | "A chemical escaped"
-  human_resources     | :human_resources     | 48         | "An employee needed more than first aid"
-  contractor          | :contractor          | 24         | "A contractor was hurt"
-  insurer_visitor     | :insurer             | 48         | "A visitor was hurt"
-  insurer_injury      | :insurer             | 72         | "Time off work or worse"
-  insurer_damage      | :insurer             | 120        | "Damage of $2,500 or more"
-  committee_early     | :committee           | 72         | "The incident is serious or critical"
-  committee_routine   | :committee           | 168        | "Every incident is reviewed"
-  staff               | :staff               | 168        | "The incident is moderate or worse"
+pub fn must_hear_of(recipient: Recipient, person: Person) -> Bool {
+  (recipient.hears_of_each_death and person.harm == :died)
+    or recipient.duties.any(duty => fits(person, duty.condition))
 }
 
-// What happened to this person is enough to bring the duty, and its recipient must hear of them.
-pub fn Duty.is_about(self, person: Person) -> Bool {
-  match self {
-    :family | :regulator_admission => person.harm.is_at_least(:admitted)
-    :regulator_death | :manager_at_once | :director => person.harm == :died
-    :human_resources => person.relation == :employee and person.harm.is_at_least(:treated)
-    :contractor => person.relation == :contractor and person.harm != :unhurt
-    :insurer_visitor => person.relation == :visitor and person.harm != :unhurt
-    :insurer_injury => person.harm.is_at_least(:time_off)
-    else => false
-  }
-}
-
-pub fn Duty.applies(self, report: Report) -> Bool {
-  match self {
-    :manager_routine | :committee_routine => true
-    :staff => severity_of(report).is_at_least(:moderate)
-    :manager_at_once | :committee_early => severity_of(report).is_at_least(:serious)
-    :director => severity_of(report).is_at_least(:critical)
-    :environment => report.hazards.has(:chemical)
-    :insurer_damage => report.damage_cents() >= 2_500_00
-    :family | :regulator_admission | :regulator_death | :human_resources | :contractor
-      | :insurer_visitor | :insurer_injury => report.people.any((_, person) => @is_about(person))
+pub fn meets(report: Report, condition: Condition) -> Bool {
+  match condition {
+    :every_incident => true
+    :severity(severity) => severity_of(report).is_at_least(severity)
+    :hazard(hazard) => report.hazards.has(hazard)
+    :damage(amount) => not report.damage.is_empty() and report.damage_cents() >= amount.units
+    :outcome(_, _) => report.people.any((_, person) => fits(person, condition))
   }
 }
 
 // `due` is none until the report says when the incident became known.
-pub data Notice { key recipient: Recipient, duty: Duty, due: Moment? }
+pub data Notice { recipient: Recipient, duty: Duty, due: Moment? }
 
 // A recipient gets one notice, under the most urgent of their duties. This isn't given the present
 // time, so filling in the form late can't move a deadline.
 pub fn notice_for(report: Report, recipient: Recipient) -> Notice? {
-  claim every duty: Duty {
-    if duty.recipient == recipient and duty.applies(report) {
-      result is some(notice) and notice.duty.hours <= duty.hours
-    }
+  claim every duty in recipient.duties {
+    if meets(report, duty.condition) { result is some(notice) and notice.duty.hours <= duty.hours }
   }
 
   claim if result is some(notice) {
     notice.recipient == recipient
-      and notice.duty.recipient == recipient
-      and notice.duty.applies(report)
+      and recipient.duties.has(notice.duty)
+      and meets(report, notice.duty.condition)
       and runs_from(notice, report.known_at)
   }
 
-  duties = Duty.all.filter(duty => duty.recipient == recipient and duty.applies(report))
+  duties = recipient.duties.filter(duty => meets(report, duty.condition))
   urgent = try duties.min_by(duty => duty.hours)
   Notice { recipient, duty: urgent, due: report.known_at.map(known => known + 1h * urgent.hours) }
+}
+
+// The notice to whoever has this name in the report's policy.
+pub fn notice_to(report: Report, name: Str) -> Notice? {
+  notice_for(report, try report.policy.recipient_named(name))
 }
 
 spec fn runs_from(notice: Notice, known_at: Moment?) -> Bool {
@@ -96,11 +64,12 @@ spec fn runs_from(notice: Notice, known_at: Moment?) -> Bool {
 pub fn notices_of(report: Report) -> List<Notice> {
   claim every notice in result {
     runs_from(notice, report.known_at)
-      and notice.duty.applies(report)
-      and notice.duty.recipient == notice.recipient
+      and meets(report, notice.duty.condition)
+      and notice.recipient.duties.has(notice.duty)
+      and report.policy.terms.recipients.has(notice.recipient)
   }
 
-  claim every recipient: Recipient {
+  claim every recipient in report.policy.terms.recipients {
     if notice_for(report, recipient) is some(notice) { result.has(notice) }
   }
 
@@ -108,7 +77,7 @@ pub fn notices_of(report: Report) -> List<Notice> {
     every earlier in 0..later { result[earlier].duty.hours <= result[later].duty.hours }
   }
 
-  Recipient.all
+  report.policy.terms.recipients
     .filter_map(recipient => notice_for(report, recipient))
     .sorted_by(notice => notice.duty.hours)
 }
@@ -119,13 +88,15 @@ pub data Outcome { number: PersonNumber, relation: Relation, harm: Harm }
 // When someone was told, and how bad the incident was when that was recorded. The harm is kept too,
 // since a death is news even if the incident was already critical, and so is a second death.
 pub data Telling {
-  recipient: Recipient,
+  // This is the name that they had then, which the report's policy may no longer have.
+  recipient: Text,
   at: Moment,
   severity: Severity,
   worst_harm: Harm,
-  // These are none in a tick that was saved before they were kept.
+  // This is none in a tick that was saved before outcomes were kept.
   outcomes: List<Outcome>? = none,
-  duties: List<Duty>? = none,
+  // The conditions of the recipient's duties that it covered.
+  conditions: List<Condition>,
 }
 
 pub fn Telling.new(report: Report, recipient: Recipient, at: Moment) -> Telling {
@@ -135,16 +106,18 @@ pub fn Telling.new(report: Report, recipient: Recipient, at: Moment) -> Telling 
     harm: person.harm,
   })
 
-  duties = Duty.all.filter(duty => duty.applies(report))
+  duties = recipient.duties.filter(duty => meets(report, duty.condition))
   Telling {
-    recipient,
+    recipient: recipient.name,
     at,
     severity: severity_of(report),
     worst_harm: report.worst_harm(),
     outcomes,
-    duties,
+    conditions: duties.map(duty => duty.condition),
   }
 }
+
+pub fn Telling.is_to(self, name: Str) -> Bool { is_same_name(@recipient, name) }
 
 pub fn tell(edit report: Report, recipient: Recipient, at: Moment) {
   claim report.tellings == old report.tellings + [Telling(old report, recipient, at)]
@@ -153,10 +126,10 @@ pub fn tell(edit report: Report, recipient: Recipient, at: Moment) {
 }
 
 // The places in `report.tellings` of this recipient's tellings whose time has come, earliest first.
-pub fn history_of(report: Report, recipient: Recipient, now: Moment) -> List<Int> {
+pub fn history_of(report: Report, name: Str, now: Moment) -> List<Int> {
   claim every place in result { 0 <= place < report.tellings.size }
   claim every place, telling in report.tellings {
-    result.has(place) == (telling.recipient == recipient and telling.at <= now)
+    result.has(place) == (telling.is_to(name) and telling.at <= now)
   }
 
   claim every later in 0..result.size {
@@ -167,7 +140,7 @@ pub fn history_of(report: Report, recipient: Recipient, now: Moment) -> List<Int
 
   var places = List<Int>()
   for place, telling in report.tellings {
-    if telling.recipient == recipient and telling.at <= now { places.push(place) }
+    if telling.is_to(name) and telling.at <= now { places.push(place) }
   }
 
   places.sorted_by(place => report.tellings[place].at)
@@ -177,28 +150,61 @@ pub fn history_of(report: Report, recipient: Recipient, now: Moment) -> List<Int
 pub fn amend_last_telling(edit report: Report, recipient: Recipient, now: Moment) {
   claim report.tellings.size == old report.tellings.size
   claim every place, was in old report.tellings {
-    if history_of(old report, recipient, now).last() == place {
-      report.tellings[place] == Telling(old report, was.recipient, was.at)
+    if history_of(old report, recipient.name, now).last() == place {
+      is_amended_from(
+        report.tellings[place],
+        was,
+        Telling(old report, recipient, was.at),
+        old report,
+      )
     } else {
       report.tellings[place] == was
     }
   }
 
-  last = history_of(report, recipient, now).last() else return
-  report.tellings[last] = Telling(report, recipient, report.tellings[last].at)
+  last = history_of(report, recipient.name, now).last() else return
+  was = copy report.tellings[last]
+  fresh = Telling(report, recipient, was.at)
+
+  // What it covered under an earlier policy counts again if the report is moved back.
+  kept = was.conditions.filter(
+    condition => meets(report, condition) and not fresh.conditions.has(condition)
+  )
+  report.tellings[last] = Telling {
+    ..fresh,
+    recipient: was.recipient,
+    conditions: fresh.conditions + kept,
+  }
 }
 
-// Those who have a telling, though no notice to them applies any longer.
-pub fn former_recipients(report: Report) -> List<Recipient> {
-  claim every recipient in result { notice_for(report, recipient) is none }
+spec fn is_amended_from(telling: Telling, was: Telling, fresh: Telling, report: Report) -> Bool {
+  telling == Telling { ..fresh, recipient: was.recipient, conditions: telling.conditions }
+    and every condition: Condition {
+      telling.conditions.has(condition)
+        == (fresh.conditions.has(condition)
+          or (was.conditions.has(condition) and meets(report, condition)))
+    }
+}
+
+// The names of those who have a telling, though no notice to them applies any longer.
+pub fn former_recipients(report: Report) -> List<Text> {
+  claim every name in result { notice_to(report, name) is none }
   claim every telling in report.tellings {
-    result.has(telling.recipient) or notice_for(report, telling.recipient) is not none
+    result.any(name => telling.is_to(name)) or notice_to(report, telling.recipient) is not none
   }
 
-  Recipient.all.filter(
-    recipient => notice_for(report, recipient) is none
-      and report.tellings.any(telling => telling.recipient == recipient)
-  )
+  names = report.policy.terms.recipients.map(recipient => recipient.name)
+    + report.tellings.map(telling => telling.recipient)
+  var former = List<Text>()
+  for name in names {
+    if report.tellings.any(telling => telling.is_to(name))
+        and notice_to(report, name) is none
+        and not former.any(listed => is_same_name(listed, name)) {
+      former.push(name)
+    }
+  }
+
+  former
 }
 
 // The telling at this place was the earliest to cover a duty that still applies, and came this long
@@ -207,13 +213,14 @@ pub fn former_recipients(report: Report) -> List<Recipient> {
 spec fn missed(report: Report, place: Int, duty: Duty, by: Duration, now: Moment) -> Bool {
   report.tellings.get(place) is some(telling)
     and report.known_at is some(known)
-    and telling.recipient == duty.recipient
+    and report.policy.recipient_named(telling.recipient) is some(recipient)
+    and recipient.duties.has(duty)
     and telling.knew_of(duty)
-    and duty.applies(report)
+    and meets(report, duty.condition)
     and known + 1h * duty.hours < telling.at <= now
     and by == telling.at - (known + 1h * duty.hours)
     and every i, other in report.tellings {
-      if other.recipient == duty.recipient and other.knew_of(duty) {
+      if other.is_to(telling.recipient) and other.knew_of(duty) {
         other.at > telling.at or (other.at == telling.at and i >= place)
       }
     }
@@ -232,8 +239,9 @@ pub fn lateness(report: Report, place: Int, now: Moment) -> Duration? {
     }
   }
 
-  duties = Duty.all.filter(
-    duty => is_first_to_cover(report.tellings, place, duty) and duty.applies(report)
+  recipient = try report.policy.recipient_named(report.tellings[place].recipient)
+  duties = recipient.duties.filter(
+    duty => is_first_to_cover(report.tellings, place, duty) and meets(report, duty.condition)
   )
   urgent = try duties.min_by(duty => duty.hours)
   due = (try report.known_at) + 1h * urgent.hours
@@ -242,13 +250,13 @@ pub fn lateness(report: Report, place: Int, now: Moment) -> Duration? {
 }
 
 fn is_first_to_cover(tellings: [Telling], place: Int, duty: Duty) -> Bool {
-  at = tellings[place].at
-  tellings[place].covers_duty(duty)
-    and not tellings.any(other => other.at < at and other.covers_duty(duty))
-    and not tellings[..place].any(other => other.at == at and other.covers_duty(duty))
+  (at, name) = (tellings[place].at, tellings[place].recipient[..])
+  tellings[place].knew_of(duty)
+    and not tellings.any(other => other.at < at and other.covers_duty(name, duty))
+    and not tellings[..place].any(other => other.at == at and other.covers_duty(name, duty))
 }
 
-fn Telling.covers_duty(self, duty: Duty) -> Bool { @recipient == duty.recipient and @knew_of(duty) }
+fn Telling.covers_duty(self, name: Str, duty: Duty) -> Bool { @knew_of(duty) and @is_to(name) }
 
 pub type Standing =
   | undated
@@ -261,36 +269,33 @@ pub type Standing =
 // They have a telling whose time has come, and nothing is worse than that one said.
 pub spec fn has_been_told(report: Report, recipient: Recipient, now: Moment) -> Bool {
   any told in report.tellings {
-    told.recipient == recipient and told.at <= now and leaves_no_news(told, report)
+    told.is_to(recipient.name) and told.at <= now and leaves_no_news(told, recipient, report)
   }
 }
 
-pub spec fn leaves_no_news(told: Telling, report: Report) -> Bool {
+pub spec fn leaves_no_news(told: Telling, recipient: Recipient, report: Report) -> Bool {
   told.severity.is_at_least(severity_of(report))
-    and not told.may_lack_a_death(report)
-    and (every duty: Duty {
-      if duty.recipient == told.recipient and duty.applies(report) { told.knew_of(duty) }
+    and not told.may_lack_a_death(recipient, report)
+    and (every duty in recipient.duties {
+      if meets(report, duty.condition) { told.knew_of(duty) }
     })
     and every number, person in report.people {
-      told.worst_harm.is_at_least(person.harm) and every duty: Duty {
-        if duty.recipient == told.recipient and duty.is_about(person) {
-          told.covers(number, person)
-        }
-      }
+      told.worst_harm.is_at_least(person.harm)
+        and if must_hear_of(recipient, person) { told.covers(number, person) }
     }
 }
 
 pub fn Notice.standing(self, report: Report, now: Moment) -> Standing {
-  spec is_ticked = any tick in report.tellings { tick.recipient == @recipient and tick.at <= now }
+  spec is_ticked = any tick in report.tellings { tick.is_to(@recipient.name) and tick.at <= now }
   claim (result is :told | :told_late(_)) == has_been_told(report, @recipient, now)
   claim match result {
     :undated => not is_ticked and @due is none
     :open(left) => not is_ticked and @due is some(due) and now <= due and left == due - now
     :overdue(by) => not is_ticked and @due is some(due) and now > due and by == now - due
     :told => every place, telling in report.tellings {
-      if telling.recipient == @recipient { lateness(report, place, now) is none }
+      if telling.is_to(@recipient.name) { lateness(report, place, now) is none }
     }
-    :told_late(by) => is_longest_delay(by, report, @recipient, now)
+    :told_late(by) => is_longest_delay(by, report, @recipient.name, now)
     :outdated => is_ticked
   }
 
@@ -303,9 +308,12 @@ pub fn Notice.standing(self, report: Report, now: Moment) -> Standing {
     }
   }
 
-  history = history_of(report, @recipient, now)
+  history = history_of(report, @recipient.name, now)
   if not history.is_empty() {
-    if not history.any(place => report.tellings[place].is_up_to_date(report)) { return :outdated }
+    if not history.any(place => report.tellings[place].is_up_to_date(@recipient, report)) {
+      return :outdated
+    }
+
     longest = history.filter_map(place => lateness(report, place, now)).max() else return :told
     return :told_late(longest)
   }
@@ -314,54 +322,36 @@ pub fn Notice.standing(self, report: Report, now: Moment) -> Standing {
   if now > due { :overdue(now - due) } else { :open(due - now) }
 }
 
-spec fn is_longest_delay(by: Duration, report: Report, recipient: Recipient, now: Moment) -> Bool {
+spec fn is_longest_delay(by: Duration, report: Report, name: Str, now: Moment) -> Bool {
   (any place, telling in report.tellings {
-    telling.recipient == recipient and lateness(report, place, now) == by
+    telling.is_to(name) and lateness(report, place, now) == by
   })
     and every place, telling in report.tellings {
-      if telling.recipient == recipient and lateness(report, place, now) is some(delay) {
-        delay <= by
-      }
+      if telling.is_to(name) and lateness(report, place, now) is some(delay) { delay <= by }
     }
 }
 
-fn Telling.is_up_to_date(self, report: Report) -> Bool {
-  claim result == leaves_no_news(self, report)
+fn Telling.is_up_to_date(self, recipient: Recipient, report: Report) -> Bool {
+  claim result == leaves_no_news(self, recipient, report)
 
-  duties = Duty.all.filter(duty => duty.recipient == @recipient)
   @severity.is_at_least(severity_of(report))
     and @worst_harm.is_at_least(report.worst_harm())
-    and not @may_lack_a_death(report)
-    and duties.all(duty => @knew_of(duty) or not duty.applies(report))
+    and not @may_lack_a_death(recipient, report)
+    and recipient.duties.all(duty => @knew_of(duty) or not meets(report, duty.condition))
     and report.people.all(
-      (number, person) => @covers(number, person) or not duties.any(duty => duty.is_about(person))
+      (number, person) => @covers(number, person) or not must_hear_of(recipient, person)
     )
 }
 
 // An old tick that has only the worst outcome can't vouch for more than one death.
-fn Telling.may_lack_a_death(self, report: Report) -> Bool {
+fn Telling.may_lack_a_death(self, recipient: Recipient, report: Report) -> Bool {
   @outcomes is none
-    and @recipient is :site_manager | :director
+    and recipient.hears_of_each_death
     and report.people.count((_, person) => person.harm == :died) > 1
 }
 
-fn Telling.knew_of(self, duty: Duty) -> Bool {
-  if @duties is some(duties) { return duties.has(duty) }
-
-  // An old tick covered its recipient's only duty, or those of several that its facts allow.
-  match duty {
-    :manager_at_once | :committee_early => @severity.is_at_least(:serious)
-    :regulator_death => @worst_harm == :died
-    :insurer_injury => @worst_harm.is_at_least(:time_off)
-    :insurer_damage => @severity.is_at_least(:moderate)
-    :insurer_visitor => if @outcomes is some(outcomes) {
-      outcomes.any(known => known.relation == :visitor and known.harm != :unhurt)
-    } else {
-      @worst_harm != :unhurt
-    }
-    else => true
-  }
-}
+// The hours play no part, so a telling still covers a duty that another policy gives other hours.
+fn Telling.knew_of(self, duty: Duty) -> Bool { @conditions.has(duty.condition) }
 
 fn Telling.covers(self, number: PersonNumber, person: Person) -> Bool {
   outcomes = @outcomes else return true
@@ -379,14 +369,16 @@ pub fn outstanding_notices(report: Report, now: Moment) -> List<Notice> {
   }
 
   claim every notice in result {
-    is_owed(report, notice.duty, now) and runs_from(notice, report.known_at)
+    is_owed(report, notice.recipient, notice.duty, now) and runs_from(notice, report.known_at)
   }
 
   // The page shows the first of these, and says "Everyone has been told" if there's none. Neither
   // can hide a duty that's more urgent.
-  claim every duty: Duty {
-    if is_owed(report, duty, now) {
-      result.first() is some(next) and next.duty.hours <= duty.hours
+  claim every recipient in report.policy.terms.recipients {
+    every duty in recipient.duties {
+      if is_owed(report, recipient, duty, now) {
+        result.first() is some(next) and next.duty.hours <= duty.hours
+      }
     }
   }
 
@@ -396,6 +388,8 @@ pub fn outstanding_notices(report: Report, now: Moment) -> List<Notice> {
   left
 }
 
-spec fn is_owed(report: Report, duty: Duty, now: Moment) -> Bool {
-  duty.applies(report) and not has_been_told(report, duty.recipient, now)
+spec fn is_owed(report: Report, recipient: Recipient, duty: Duty, now: Moment) -> Bool {
+  recipient.duties.has(duty)
+    and meets(report, duty.condition)
+    and not has_been_told(report, recipient, now)
 }

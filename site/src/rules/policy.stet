@@ -114,6 +114,18 @@ pub fn is_same_name(one: Str, other: Str) -> Bool {
   unicode.name_key(one) == unicode.name_key(other)
 }
 
+pub fn Policy.recipient_named(self, name: Str) -> read Recipient? {
+  claim if result is some(found) {
+    @terms.recipients.has(found) and is_same_name(found.name, name)
+  }
+
+  claim every recipient in @terms.recipients {
+    if is_same_name(recipient.name, name) { result == recipient }
+  }
+
+  @terms.recipients.first_where(recipient => is_same_name(recipient.name, name))
+}
+
 // These run from the least harm to the most.
 pub const injuries: List<Harm> = Harm.all.filter(harm => harm != :unhurt)
 

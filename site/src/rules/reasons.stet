@@ -1,6 +1,19 @@
 // How a policy's conditions are put in words.
 import ./formats { dollars }
+import ./policy { Condition }
 import ./report { Dollars, Harm, Relation }
+
+pub fn reason_for(condition: Condition) -> Text {
+  match condition {
+    :every_incident => "Every incident is reported"
+    :severity(:near_miss) => "The incident is a near miss or worse"
+    :severity(:critical) => "The incident is critical"
+    :severity(severity) => "The incident is {severity.label.lower_ascii()} or worse"
+    :hazard(hazard) => hazard.label
+    :damage(amount) => damage_reason(amount)
+    :outcome(harm, relation) => outcome_reason(harm, relation)
+  }
+}
 
 pub fn damage_reason(amount: Dollars) -> Text { "Damage of {dollars(i128(amount.units))} or more" }
 

@@ -1,5 +1,6 @@
 // What ticking a notice means, once the report has gone on changing.
-import ./notices { Duty, Recipient, Telling, has_been_told, leaves_no_news }
+import ./notices { Telling, fits, has_been_told, leaves_no_news, meets }
+import ./policy { Duty, Recipient }
 import ./report { Report }
 import ./severity { severity_of }
 
@@ -15,35 +16,43 @@ pub proof fn a_tick_settles_its_notice(
 }
 
 // A tick never stands for more than the report said when it was made. So calling one family doesn't
-// count as calling the family of someone who's admitted later.
+// count as calling the family of someone who's admitted later. The report may since have been moved
+// to another policy, in which `told` has become `recipient`.
 pub proof fn a_tick_covers_only_what_was_known(
   then: Report,
+  told: Recipient,
   ticked_at: Moment,
   report: Report,
+  recipient: Recipient,
   duty: Duty,
 ) {
-  require leaves_no_news(Telling(then, duty.recipient, ticked_at), report)
+  require recipient.duties.has(duty)
+  require leaves_no_news(Telling(then, told, ticked_at), recipient, report)
   claim severity_of(then).is_at_least(severity_of(report))
-  claim if duty.applies(report) { duty.applies(then) }
+  claim if meets(report, duty.condition) {
+    meets(then, duty.condition) and any was in told.duties { was.condition == duty.condition }
+  }
+
   claim every _, person in report.people { then.worst_harm().is_at_least(person.harm) }
   claim every number, person in report.people {
-    if duty.is_about(person) {
+    if fits(person, duty.condition) {
       then.people.get(number) is some(was)
-        and duty.is_about(was)
+        and fits(was, duty.condition)
         and was.harm.is_at_least(person.harm)
     }
   }
 }
 
-// Neither of these two counts as told while there's a death that they haven't heard of.
+// Nobody who hears of each death counts as told while there's one that they haven't heard of.
 pub proof fn each_death_is_news(
   then: Report,
+  told: Recipient,
   ticked_at: Moment,
   report: Report,
   recipient: Recipient,
 ) {
-  require recipient is :site_manager | :director
-  require leaves_no_news(Telling(then, recipient, ticked_at), report)
+  require recipient.hears_of_each_death
+  require leaves_no_news(Telling(then, told, ticked_at), recipient, report)
   claim every number, person in report.people {
     if person.harm == :died { then.people.get(number) is some(was) and was.harm == :died }
   }

@@ -5,6 +5,7 @@ import ./formats { timestamp }
 import ./helpers { at, listing }
 import ./notices { Standing, amend_last_telling, notice_for, outstanding_notices, tell }
 import ./report { Damage, Harm, Person }
+import ./sample { sample }
 
 type Hour = Int where 0 <= it <= 6
 const hours: List<Int> = [0, 8, 12, 30, 60, 130, 200]
@@ -17,22 +18,22 @@ type Steps = List<(Facts, Act)> where it.size <= 6
 data Call { hour: Int, said: Report }
 
 fn has_news(report: Report, call: Call, recipient: Recipient) -> Bool {
-  duties = Duty.all.filter(duty => duty.recipient == recipient)
+  duties = recipient.duties
   Int(severity_of(report)) > Int(severity_of(call.said))
     or Int(report.worst_harm()) > Int(call.said.worst_harm())
-    or duties.any(duty => duty.applies(report) and not duty.applies(call.said))
+    or duties.any(duty => meets(report, duty.condition) and not meets(call.said, duty.condition))
     or report.people.any((number, person) => {
       is_worse = Int(person.harm) > Int(call.said.people[number].harm)
-      must_hear = person.harm == :died and recipient is :site_manager | :director
-      is_worse and (must_hear or duties.any(duty => duty.is_about(person)))
+      must_hear = person.harm == :died and recipient.name is "Site manager" | "Managing director"
+      is_worse and (must_hear or duties.any(duty => fits(person, duty.condition)))
     })
 }
 
 // The calls are given earliest first.
 fn hours_late(report: Report, calls: [Call], recipient: Recipient) -> List<Int> {
   var delays = List.filled(calls.size, 0)
-  for duty in Duty.all.filter(duty => duty.recipient == recipient and duty.applies(report)) {
-    first = calls.find_where(call => duty.applies(call.said)) else continue
+  for duty in recipient.duties.filter(duty => meets(report, duty.condition)) {
+    first = calls.find_where(call => meets(call.said, duty.condition)) else continue
     delays[first] = max(delays[first], calls[first].hour - duty.hours)
   }
 
@@ -46,7 +47,7 @@ fn compare(report: Report, diary: [Call], recipient: Recipient, record: [Text]) 
   calls = diary.filter(call => call.hour <= hours_passed)
   delays = hours_late(report, calls, recipient)
   notice = notice_for(report, recipient)
-  row = record.filter(line => line.starts_with("{recipient.label}:")).join("")
+  row = record.filter(line => line.starts_with("{recipient.name}:")).join("")
   entries = row.split_text("Told ").list()[1..]
   expect entries.size == calls.size
   for i, call in calls {
@@ -83,14 +84,16 @@ test "the record and each notice agree with a diary of the calls" (steps: Steps)
       :call(pick) => {
         diary.push(Call { hour: hours[pick], said: report })
         diary.sort_by(call => call.hour)
-        for recipient in Recipient.all { tell(edit report, recipient, after(hours[pick])) }
+        for recipient in sample.terms.recipients {
+          tell(edit report, recipient, after(hours[pick]))
+        }
       }
       :already_knew => {
         if diary.find_last_where(call => call.hour <= hours_passed) is some(last) {
           diary[last].said = report
         }
 
-        for recipient in Recipient.all {
+        for recipient in sample.terms.recipients {
           amend_last_telling(edit report, recipient, after(hours_passed))
         }
       }
@@ -98,6 +101,6 @@ test "the record and each notice agree with a diary of the calls" (steps: Steps)
     }
 
     record = copy_for(:record, report, after(hours_passed), _ => 0s).map(row => row.line.text())
-    for recipient in Recipient.all { compare(report, diary, recipient, record) }
+    for recipient in sample.terms.recipients { compare(report, diary, recipient, record) }
   }
 }

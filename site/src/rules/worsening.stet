@@ -1,5 +1,6 @@
 // Adding a worse outcome never lowers the severity, drops a notice or allows more time for one.
-import ./notices { Duty, Recipient, notice_for }
+import ./notices { meets, notice_for }
+import ./policy { Condition, Recipient }
 import ./report { Report }
 import ./severity { severity_of }
 
@@ -39,12 +40,14 @@ pub proof fn worse_never_relaxes_a_notice(before: Report, after: Report, recipie
     notice_for(after, recipient) is some(now) and now.duty.hours <= was.duty.hours
   }
 
-  if notice_for(before, recipient) is some(was) { duty_still_applies(before, after, was.duty) }
+  if notice_for(before, recipient) is some(was) {
+    condition_is_still_met(before, after, was.duty.condition)
+  }
 }
 
-proof fn duty_still_applies(before: Report, after: Report, duty: Duty) {
-  require is_at_least_as_bad(after, before), duty.applies(before)
-  claim duty.applies(after)
+proof fn condition_is_still_met(before: Report, after: Report, condition: Condition) {
+  require is_at_least_as_bad(after, before), meets(before, condition)
+  claim meets(after, condition)
 
   worse_never_lowers_the_severity(before, after)
   damage_costs_no_less(before, after)

@@ -2,8 +2,9 @@ import locale
 import ../clock
 import ../rules/formats { allowance, span }
 import ../rules/notices {
-  Notice, Recipient, Telling, amend_last_telling, former_recipients, lateness, notices_of, tell,
+  Notice, Telling, amend_last_telling, former_recipients, lateness, notices_of, tell,
 }
+import ../rules/reasons { reason_for }
 import ../rules/report { Report }
 import ../rules/times { telling_problem, time_problem }
 import ../rules/trash { Trash }
@@ -32,7 +33,7 @@ pub view NoticesStep(edit report: Report, on.set_time) {
         if @report.known_at is none { <button on.click={on.set_time()}>"Enter the time"</button> }
       </div>
     </li>
-    for notice in notices_of(@report) {
+    for notice in notices_of(@report) key notice.recipient.name {
       <NoticeRow notice={notice} report={edit @report} on.remove={remove(value)}/>
     }
     for recipient in former_recipients(@report) {
@@ -40,7 +41,7 @@ pub view NoticesStep(edit report: Report, on.set_time) {
         <p class="when"><small>"No deadline"</small></p>
         <div class="stop">
           <div class="who">
-            <h3>"{recipient.label} " <span class="badge">"No longer required"</span></h3>
+            <h3>"{recipient} " <span class="badge">"No longer required"</span></h3>
             <small class="muted">
               "As the report now stands, this notice is no longer required."
             </small>
@@ -65,15 +66,15 @@ view When(at: Moment?) {
   </p>
 }
 
-fn places_of(recipient: Recipient, report: Report) -> List<Int> {
+fn places_of(recipient: Str, report: Report) -> List<Int> {
   List
     .filled_by(report.tellings.size, place => Int(place))
-    .filter(place => report.tellings[place].recipient == recipient)
+    .filter(place => report.tellings[place].is_to(recipient))
 }
 
 view NoticeRow(notice: Notice, edit report: Report, on.remove: Int) {
   live standing = notice.standing(@report, clock.now)
-  live places = places_of(notice.recipient, @report)
+  live places = places_of(notice.recipient.name, @report)
 
   fn tell_now() { tell(edit @report, notice.recipient, clock.catch_up()) }
 
@@ -84,21 +85,27 @@ view NoticeRow(notice: Notice, edit report: Report, on.remove: Int) {
     <When at={notice.due}/>
     <div class="stop">
       <div class="who">
-        <h3>"{notice.recipient.label} " <Countdown notice={notice} report={@report}/></h3>
-        <small class="muted">"Within {allowance(notice.duty.hours)}. {notice.duty.reason}."</small>
+        <h3>"{notice.recipient.name} " <Countdown notice={notice} report={@report}/></h3>
+        <small class="muted">
+          "Within {allowance(notice.duty.hours)}. {reason_for(notice.duty.condition)}."
+        </small>
       </div>
       <label>
         // Several tellings are removed one at a time, so that one click can't erase them all.
         <input
           type="checkbox"
-          aria-label="{notice.recipient.label} told"
+          aria-label="{notice.recipient.name} told"
           checked={not @places.is_empty()}
           disabled={@places.size > 1}
           on.change={if checked { tell_now() } else { on.remove(@places[0]) }}
         />
         "Told"
       </label>
-      <Tellings recipient={notice.recipient} report={edit @report} on.remove={on.remove(value)}/>
+      <Tellings
+        recipient={notice.recipient.name}
+        report={edit @report}
+        on.remove={on.remove(value)}
+      />
       if @standing == :outdated {
         <p class="alert warning">
           "The incident has become worse since they were told."
@@ -118,16 +125,14 @@ view NoticeRow(notice: Notice, edit report: Report, on.remove: Int) {
 }
 
 // These stay in the order that they were entered in, so that none moves while its time is typed.
-view Tellings(recipient: Recipient, edit report: Report, on.remove: Int) {
+view Tellings(recipient: Str, edit report: Report, on.remove: Int) {
   for i, place in places_of(recipient, @report) key i {
     telling = @report.tellings[place]
-    name = "{recipient.label} telling {i + 1}"
+    name = "{recipient} telling {i + 1}"
     <div class="telling" role="group" aria-label={name}>
       <input
         type="datetime-local"
-        aria-label={
-          if i == 0 { "{recipient.label} told at" } else { "{recipient.label} told at ({i + 1})" }
-        }
+        aria-label={if i == 0 { "{recipient} told at" } else { "{recipient} told at ({i + 1})" }}
         value={edit @report.tellings[place].at}
       />
       <small class="covered">

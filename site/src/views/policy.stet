@@ -4,18 +4,18 @@ import icons { Icon }
 import extra/data_table
 import widgets/dialog
 import ../rules/formats { allowance }
-import ../rules/notices { Duty }
+import ../rules/reasons { reason_for }
 import ../rules/sample { sample }
 import ../rules/severity { Severity, grounds }
 
 data Clause { recipient: Text, reason: Text, hours: Int }
 pub Clause is fields.Fields
 
-const clauses = Duty.all.map(duty => Clause {
-  recipient: duty.recipient.label,
-  reason: duty.reason,
+const clauses = sample.terms.recipients.flat_map(recipient => recipient.duties.map(duty => Clause {
+  recipient: recipient.name,
+  reason: reason_for(duty.condition),
   hours: duty.hours,
-})
+}))
 
 pub view Policy(on.close) {
   <dialog.Sheet

@@ -14,8 +14,8 @@ pub view Summary(report: Report, omissions: List<Omission>, on.go: Step) {
     <section class="panel">
       <h2 class="eyebrow">"Who must be told"</h2>
       <ul class="recipients">
-        for notice in notices_of(report) {
-          <li>"{notice.recipient.label} "<Countdown notice={notice} report={report}/></li>
+        for notice in notices_of(report) key notice.recipient.name {
+          <li>"{notice.recipient.name} "<Countdown notice={notice} report={report}/></li>
         }
       </ul>
     </section>
@@ -42,7 +42,7 @@ pub view Gist(report: Report) {
   <p class="gist" data-severity={severity}>
     <strong>"{severity.label} "</strong>
     if outstanding_notices(report, clock.now).first() is some(notice) {
-      "{notice.recipient.label} " <Countdown notice={notice} report={report}/>
+      "{notice.recipient.name} " <Countdown notice={notice} report={report}/>
     } else {
       "Everyone has been told"
     }
