@@ -1,5 +1,7 @@
 // Steps that the page tests share.
+import json
 import test_tabs { BrowserTab, css, open_blank_tab, open_tab }
+import ./rules/policy { Policy }
 
 pub fn open_new_report(zone: Str = "UTC") -> BrowserTab {
   tab = open_blank_tab()
@@ -41,4 +43,62 @@ pub fn add_event(tab: BrowserTab, text: Str) {
 pub fn choose(tab: BrowserTab, question: Int, answer: Str) {
   go_to(tab, "Names")
   tab.click(css(".question:nth-of-type({question}) button", showing: answer))
+}
+
+// Puts a policy in force, as another tab would.
+pub fn put_in_force(tab: BrowserTab, policy: Policy) {
+  tab.store(:unsent, "policy", json.encode(policy))
+}
+
+pub fn open_report_under(policy: Policy) -> BrowserTab {
+  tab = open_tab("/")
+  put_in_force(tab, policy)
+  tab.click("Start a report")
+  tab
+}
+
+pub fn set_outcome(tab: BrowserTab, number: Int, outcome: Str) {
+  go_to(tab, "People")
+  tab.type(css("#person-{number} .fields > label:last-child select"), outcome)
+  go_to(tab, "Notices")
+}
+
+pub fn add_damage(tab: BrowserTab, cost: Str) {
+  go_to(tab, "Damage")
+  tab.click("Add a damaged item")
+  tab.type("Estimate in dollars", cost)
+}
+
+pub fn lines_of(tab: BrowserTab, reader: Str) -> List<Text> {
+  go_to(tab, "Copies")
+  go_to(tab, reader)
+  tab.texts(css(".paper > *"))
+}
+
+// The ticket's first case, from the list of reports, in a browser where Acme is in force.
+pub fn expect_acme_answers(tab: BrowserTab) {
+  tab.click("Start a report")
+  add_damage(tab, "$10,000")
+  expect rating(tab) == "Serious" and tab.texts(css(".grounds li")) == ["Damage of $10,000 or more"]
+  expect recipients(tab) == [
+    "Site manager Within 1 hour",
+    "Safety committee Within 72 hours",
+    "Insurer Within 5 days",
+    "Staff notice board Within 7 days",
+  ]
+  tab.type("Estimate in dollars", "$9,999.99")
+  expect rating(tab) == "Moderate"
+  expect recipients(tab) == [
+    "Site manager Within 24 hours",
+    "Insurer Within 5 days",
+    "Safety committee Within 7 days",
+    "Staff notice board Within 7 days",
+  ]
+  for reader in ["Full record", "Safety committee", "Notice board"] {
+    expect lines_of(tab, reader).join("\n").contains("Acme") == (reader == "Full record")
+  }
+
+  tab.click("All reports")
+  tab.click("Try an example")
+  expect rating(tab) == "Moderate" and not recipients(tab).join("").contains("Union rep")
 }

@@ -1,7 +1,7 @@
 import unicode
 import ./answers { Meaning, answer, passages_of }
 import ./example { example_report }
-import ./helpers { at, listing }
+import ./helpers { at, listing, sample_but }
 import ./lines { plain_text }
 import ./report { Damage, Event, FollowUp, Harm }
 
@@ -289,4 +289,19 @@ test "a nickname that opens a sentence is asked about" {
   expect on_the_board("Sparks flew from the panel.") == "[name?] flew from the panel."
   expect on_the_board("Then Sparks ran.") == "Then [Electrician 3] ran."
   expect on_the_board("Brandt ran.") == "[Electrician 3] ran."
+}
+
+test "only the full record names the policy, or anyone in it" {
+  renamed = sample_but(terms => {
+    terms.name = "Acme"
+    for edit recipient in terms.recipients { recipient.name += " at Acme" }
+  })
+
+  report = Report { ..finished_example(), policy: renamed }
+  expect text_for(:record, report)
+    .contains("This report is under: Acme (saved 2027-01-02 11:00 UTC+01:00)\n")
+  expect text_for(:record, finished_example())
+    .contains("This report is under: Sample company policy\n")
+  reader = each(Reader.committee, :board)
+  expect text_for(reader, report) == text_for(reader, finished_example())
 }

@@ -7,6 +7,7 @@ import ./formats { dollars, timestamp }
 import ./labels { labels_of }
 import ./lines { Layout, Line, Piece, Row }
 import ./notices { former_recipients, history_of, lateness, notices_of }
+import ./policy { Edition }
 import ./report { Person, PersonNumber, Report, untitled }
 import ./retelling { is_for, is_label, retells, retells_from, stands_for }
 import ./severity { deciding_grounds, severity_of }
@@ -43,6 +44,7 @@ pub fn draft(
   rows += section("Why it happened", sheet.cause())
   rows += section("Follow-up", sheet.follow_ups())
   if reader == :record { rows += section("Notices", sheet.notices(now, offset_at)) }
+  if reader == :record { rows += section("Policy", sheet.policy(offset_at)) }
   rows + [sheet.footnote()]
 }
 
@@ -200,6 +202,7 @@ fn Draft.notices(self, now: Moment, offset_at: fn(Moment) -> Duration) -> List<R
     fact(notice.recipient.name, Line.plain("{due}.{told}{remark}."))
   })
 
+  if rows.is_empty() { rows.push(plain_row(:paragraph, "Nobody has to be told.")) }
   for recipient in former_recipients(@report) {
     tellings = @tellings(recipient, now, offset_at).map(told => "{told}, no longer required.")
     if not tellings.is_empty() { rows.push(fact(recipient, Line.plain(tellings.join("\n")))) }
@@ -220,6 +223,15 @@ fn Draft.tellings(
     remark = if lateness(@report, place, now) is none { "" } else { ", late" }
     "Told {timestamp(telling.at, offset_at(telling.at))} ({covered}){remark}"
   })
+}
+
+fn Draft.policy(self, offset_at: fn(Moment) -> Duration) -> List<Row> {
+  [fact("This report is under", Line.plain(edition_text(@report.policy.edition(), offset_at)))]
+}
+
+fn edition_text(edition: Edition, offset_at: fn(Moment) -> Duration) -> Text {
+  at = edition.saved_at else return edition.name
+  "{edition.name} (saved {timestamp(at, offset_at(at))})"
 }
 
 fn Draft.footnote(self) -> Row {

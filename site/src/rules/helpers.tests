@@ -1,5 +1,5 @@
 import time
-import ./policy { Policy, Recipient, Terms }
+import ./policy { Duty, Policy, Recipient, Terms }
 import ./report { Person, Report }
 import ./sample { sample }
 
@@ -23,4 +23,19 @@ pub fn sample_but(change: fn(edit Terms)) -> Policy {
 // One of the sample's recipients.
 pub fn named(name: Str) -> Recipient {
   sample.recipient_named(name) else panic("no such recipient")
+}
+
+pub fn acme() -> Policy {
+  sample_but(terms => {
+    terms.name = "Acme"
+    terms.damage.serious = 10_000
+    terms.recipients[3].duties[1].hours = 12
+    terms.recipients.push(recipient("Union rep", [
+      Duty { condition: :outcome(:first_aid, :employee), hours: 6 },
+    ]))
+  })
+}
+
+pub fn recipient(name: Str, duties: List<Duty>) -> Recipient {
+  Recipient { name, hears_of_each_death: false, duties }
 }

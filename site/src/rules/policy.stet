@@ -114,6 +114,14 @@ pub fn is_same_name(one: Str, other: Str) -> Bool {
   unicode.name_key(one) == unicode.name_key(other)
 }
 
+// Saving a policy again, or loading it in another browser, doesn't make it another policy.
+pub fn Policy.is_same_as(self, other: Policy) -> Bool { @terms == other.terms }
+
+// What the full record calls a policy.
+pub data Edition { name: Text, saved_at: Moment? }
+
+pub fn Policy.edition(self) -> Edition { Edition { name: @terms.name, saved_at: @saved_at } }
+
 pub fn Policy.recipient_named(self, name: Str) -> read Recipient? {
   claim if result is some(found) {
     @terms.recipients.has(found) and is_same_name(found.name, name)

@@ -1,13 +1,7 @@
-import test_tabs { BrowserTab, css }
-import ../browsing { add_event, add_person, choose, go_to, open_example, open_new_report }
+import test_tabs { css }
+import ../browsing { add_event, add_person, choose, go_to, lines_of, open_example, open_new_report }
 
 with test_tabs
-
-fn lines_of(tab: BrowserTab, reader: Str) -> List<Text> {
-  go_to(tab, "Copies")
-  go_to(tab, reader)
-  tab.texts(css(".paper > *"))
-}
 
 test "only the full record has names, on the screen, the clipboard or the disk" {
   tab = open_example()

@@ -2,6 +2,7 @@
 import icons { Icon }
 import ../cabinet
 import ../clock
+import ../in_force
 import ../rules/example { example_report }
 import ../rules/report { Report }
 import ./report_list { ReportList }
@@ -15,7 +16,7 @@ pub view Home() {
         "Record what happened in your own words. The form rates the incident, lists who must be told and by when, and prepares copies to share with the names taken out."
       </p>
       <div class="row">
-        <button class="primary" on.click={cabinet.start(Report {})}>
+        <button class="primary" on.click={cabinet.start(Report { policy: in_force.current })}>
           <Icon name={icons.plus}/>"Start a report"
         </button>
         <button on.click={cabinet.start(example_report(clock.catch_up()))}>"Try an example"</button>
@@ -61,7 +62,7 @@ view Promises() {
     <section>
       <h2><Icon name={icons.gauge}/>"A severity, with its reasons"</h2>
       <p>
-        "From near miss to critical, by a sample company policy. Adding a worse outcome never lowers it."
+        "From near miss to critical, by your company's policy or a sample. Adding a worse outcome never lowers it."
       </p>
     </section>
     <section>

@@ -14,12 +14,14 @@ import ./undo_offers { UndoOffers }
 
 pub view NoticesStep(edit report: Report, on.set_time) {
   var trash = Trash<Telling>()
+  live notices = notices_of(@report)
 
   fn remove(place: Int) { @trash.add(@report.tellings.remove(place), place) }
 
   if time_problem(@report, clock.now) is some(problem) {
     <p class="alert danger">{problem.message}</p>
   }
+  if @notices.is_empty() { <p class="nothing-yet">"Nobody has to be told"</p> }
   <ol class="timeline">
     <li class="origin">
       <When at={@report.known_at}/>
@@ -33,7 +35,7 @@ pub view NoticesStep(edit report: Report, on.set_time) {
         if @report.known_at is none { <button on.click={on.set_time()}>"Enter the time"</button> }
       </div>
     </li>
-    for notice in notices_of(@report) key notice.recipient.name {
+    for notice in @notices key notice.recipient.name {
       <NoticeRow notice={notice} report={edit @report} on.remove={remove(value)}/>
     }
     for recipient in former_recipients(@report) {

@@ -1,5 +1,10 @@
 import test_tabs { BrowserTab, css, open_tab, wait }
-import ../browsing { add_person, ago, go_to, open_example, open_new_report, recipients }
+import ../browsing {
+  add_person, ago, go_to, lines_of, open_example, open_new_report, open_report_under, recipients,
+  set_outcome,
+}
+import ../rules/helpers { acme, sample_but }
+import ../rules/policy { Duty, Recipient }
 
 with test_tabs
 
@@ -109,12 +114,6 @@ test "a tick that an earlier release saved still opens, and can be saved again" 
   expect recipients(tab)[0] == "Site manager Told 3h late"
 }
 
-fn set_outcome(tab: BrowserTab, number: Int, outcome: Str) {
-  go_to(tab, "People")
-  tab.type(css("#person-{number} .fields > label:last-child select"), outcome)
-  go_to(tab, "Notices")
-}
-
 // The incident became known 30 hours ago, and the regulator heard of an admission this much later.
 fn open_admission(told_after: Duration) -> BrowserTab {
   tab = open_new_report()
@@ -221,4 +220,46 @@ test "a second death is news to the site manager and the managing director" {
   }
 
   expect later.texts(css(".covered")) == List.filled(5, "Critical, Died")
+}
+
+test "a company's row about employees reopens for another employee, and not for a visitor" {
+  tab = open_report_under(acme())
+  tab.type("When it became known", ago(2h))
+  add_person(tab, 1, "Tom Lee", "Picker")
+  set_outcome(tab, 1, "First aid only")
+  expect tab.texts(css(".rating")) == ["Minor"] and recipients(tab)[0] == "Union rep 4h left"
+  expect tab.is_visible("Within 6 hours. An employee was hurt.")
+  tab.click("Union rep told")
+  add_person(tab, 2, "Ana Ruiz", "Buyer")
+  tab.type(css("#person-2 select:has([value=visitor])"), "Visitor")
+  set_outcome(tab, 2, "First aid only")
+  expect recipients(tab)[0] == "Union rep Told" and recipients(tab).has("Insurer 1d 22h left")
+  expect tab.is_visible("Within 48 hours. A visitor was hurt.")
+  go_to(tab, "People")
+  tab.type(css("#person-2 select:has([value=visitor])"), "Employee")
+  expect recipients(tab)[0] == "Union rep Tell again"
+}
+
+test "nobody has to be told until a row applies, and a second death is news only if so marked" {
+  hears_of_each_death = each(true, false)
+  duties: List<Duty> = [Duty { condition: :severity(:critical), hours: 4 }]
+  tab = open_report_under(sample_but(terms => {
+    terms.recipients = [Recipient { name: "Head office", hears_of_each_death, duties }]
+  }))
+
+  expect tab.has_text(css("aside"), "Nobody has to be told")
+  expect lines_of(tab, "Full record").has("Nobody has to be told.")
+  go_to(tab, "Notices")
+  expect tab.texts(css(".nothing-yet")) == ["Nobody has to be told"]
+  tab.resize(360, 740)
+  expect tab.texts(css(".gist")) == ["Near miss Nobody has to be told"]
+
+  add_person(tab, 1, "Tom Lee", "Picker")
+  set_outcome(tab, 1, "Died")
+  tab.click("Head office told")
+  expect recipients(tab) == ["Head office Told"] and not tab.screen().contains("Nobody has")
+  add_person(tab, 2, "Ana Ruiz", "Driver")
+  set_outcome(tab, 2, "Died")
+  expect recipients(tab)
+    == [if hears_of_each_death { "Head office Tell again" } else { "Head office Told" }]
 }

@@ -1,6 +1,7 @@
 .policy { width: min(42rem, 100%); max-width: 100% }
 header { display: flex; align-items: center; justify-content: space-between }
-h2 { margin: 0 }
+h2, .saved { margin: 0 }
+h2, .names { overflow-wrap: anywhere }
 hgroup { margin-top: 0.75rem }
 dl { margin: 0 }
 

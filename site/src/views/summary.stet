@@ -9,15 +9,18 @@ import ../rules/steps { Step }
 import ./countdown { Countdown }
 
 pub view Summary(report: Report, omissions: List<Omission>, on.go: Step) {
+  live notices = notices_of(report)
+
   <aside aria-label="Summary">
     <Rating report={report}/>
     <section class="panel">
       <h2 class="eyebrow">"Who must be told"</h2>
       <ul class="recipients">
-        for notice in notices_of(report) key notice.recipient.name {
+        for notice in @notices key notice.recipient.name {
           <li>"{notice.recipient.name} "<Countdown notice={notice} report={report}/></li>
         }
       </ul>
+      if @notices.is_empty() { <p class="muted">"Nobody has to be told"</p> }
     </section>
     if not omissions.is_empty() {
       <section class="panel">
@@ -43,6 +46,8 @@ pub view Gist(report: Report) {
     <strong>"{severity.label} "</strong>
     if outstanding_notices(report, clock.now).first() is some(notice) {
       "{notice.recipient.name} " <Countdown notice={notice} report={report}/>
+    } else if notices_of(report).is_empty() {
+      "Nobody has to be told"
     } else {
       "Everyone has been told"
     }
