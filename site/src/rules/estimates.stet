@@ -24,6 +24,13 @@ pub fn read_cost(typed: Str, decimal_mark: Str = ".") -> Cost? {
   Cost.of(try Dollars.read(digits))
 }
 
+// Reads a count, such as "12" or "8,760".
+pub fn read_whole(typed: Str) -> Int? {
+  number = with_plain_digits(unicode.trim(typed))
+  if number.has('.') { return none }
+  (without_thousands(number) else number).cut('.').0.to_int()
+}
+
 fn with_plain_digits(text: Str) -> Text {
   text.chars.list()
     .map(char => if unicode.digit_value(char) is some(digit) { "{digit}" } else { "{char}" })

@@ -32,3 +32,8 @@ test "anything that isn't plainly an amount is refused" {
     expect (typed, read_cost(typed)) == (typed, none)
   }
 }
+
+test "a count is a whole number, however its digits are written" {
+  expect read_whole(each("8760", " 8,760 ", "٨٧٦٠")) == 8760
+  expect read_whole(each("", "1.5", "1,5", "1,000.5", "$5", "5h", "9".repeat(20))) is none
+}
