@@ -102,3 +102,42 @@ pub fn expect_acme_answers(tab: BrowserTab) {
   tab.click("Try an example")
   expect rating(tab) == "Moderate" and not recipients(tab).join("").contains("Union rep")
 }
+
+pub fn open_policy(tab: BrowserTab) { tab.click(css(".top-bar button")) }
+
+pub fn edit_policy(tab: BrowserTab) {
+  open_policy(tab)
+  tab.click("Edit")
+}
+
+// A field of one of the policy's rows, such as "Insurer, row 2". The fields are counted from 1.
+pub fn row_field(row: Str, field: Int) -> Text {
+  css("[aria-label='{row}'] label:nth-child({field}) :is(input, select)")
+}
+
+// Writes Acme in the sheet, starting from the sample, and saves it.
+pub fn save_acme(tab: BrowserTab) {
+  edit_policy(tab)
+  tab.type("Policy name", "Acme")
+  tab.type("Serious from", "10,000")
+  tab.type(row_field("Safety regulator, row 2", 4), "12")
+  tab.click("Add a recipient")
+  tab.type(css("input:focus"), "Union rep")
+  for i, typed in ["An injury outcome or worse", "First aid only", "Employees", "6"] {
+    tab.type(row_field("Union rep, row 1", i + 1), typed)
+  }
+
+  tab.click("Save policy")
+  tab.click("Close")
+}
+
+pub fn put_sample_back(tab: BrowserTab) {
+  open_policy(tab)
+  tab.click("Put the sample back")
+  tab.click("Put it back")
+  tab.click("Close")
+}
+
+pub fn stored_policy(tab: BrowserTab) -> Policy? {
+  json.try_decode<Policy>(try tab.stored(:unsent, "policy"))
+}

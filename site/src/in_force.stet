@@ -7,5 +7,6 @@ live slot = storage.slot("policy", sample, area: :unsent)
 
 pub live current = @slot.value
 pub live is_unreadable = @slot.is_unreadable
+pub live cannot_save = @slot.has_failed
 
 pub fn adopt(next: Policy) { @slot.set(next) }

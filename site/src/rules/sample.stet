@@ -3,9 +3,8 @@
 import ./policy {
   Condition, DamageLevels, Duty, HazardLevels, OutcomeLevels, Policy, Recipient, Terms,
 }
-import ./vetting { accept }
 
-pub const sample: Policy = accept(terms, none)
+pub const sample: Policy = Policy.of(terms, none) else panic("the sample breaks a rule")
 
 const terms = Terms {
   name: "Sample company policy",

@@ -16,7 +16,7 @@ pub fn accept(terms: Terms, saved_at: Moment?) -> Policy {
   Policy.of(terms, saved_at) else fail Refusal { problems: problems_of(terms) }
 }
 
-fn problems_of(terms: Terms) -> List<Text> {
+pub fn problems_of(terms: Terms) -> List<Text> {
   var problems = List<Text>()
   if is_blank_name(terms.name) { problems.push("Give the policy a name.") }
   problems += outcome_problems(terms.outcomes)

@@ -4,31 +4,121 @@ import icons { Icon }
 import locale
 import extra/data_table
 import widgets/dialog
+import ../in_force
 import ../rules/formats { allowance }
 import ../rules/policy { Policy, Recipient, Terms }
+import ../rules/policy_form { PolicyForm }
 import ../rules/reasons { reason_for }
 import ../rules/sample { sample }
 import ../rules/severity { Severity, grounds }
+import ./policy_editor { PolicyEditor }
 
 // `policy` is the open report's, or else the one in force.
 pub view PolicySheet(policy: Policy, on.close) {
-  <dialog.Sheet class="policy" side={:right} aria-label={policy.terms.name} on.close={on.close()}>
+  var form: PolicyForm? = none
+  live title = if @form is none { policy.terms.name } else { "Edit the policy in force" }
+
+  fn show(next: PolicyForm?) {
+    @form = next
+    Window.focus("policy-heading")
+  }
+
+  fn save(next: Policy) {
+    in_force.adopt(next)
+    show(none)
+  }
+
+  // A stray tap beside the sheet shouldn't cost a whole policy.
+  action close() {
+    skip if running
+
+    if @form is some(typed) and typed != PolicyForm(in_force.current.terms) {
+      if not await dialog.confirm(
+        "Discard your changes to the policy?",
+        accept: "Discard",
+        decline: "Keep editing",
+        is_destructive: true,
+      ) {
+        return
+      }
+    }
+
+    await on.close()
+  }
+
+  <dialog.Sheet class="policy" side={:right} aria-label={@title} on.close={close()}>
     <div class="stack">
       <header>
-        <h2>{policy.terms.name}</h2>
-        <button class="ghost icon" aria-label="Close" on.click={on.close()}>
+        <h2 id="policy-heading" tabindex="-1">{@title}</h2>
+        <button class="ghost icon" aria-label="Close" on.click={close()}>
           <Icon name={icons.x}/>
         </button>
       </header>
-      if policy.saved_at is some(at) { <p class="muted saved">"Saved {locale.date_time(at)}"</p> }
-      if policy.is_same_as(sample) {
-        <p class="muted">
-          "This policy is made up. Your own company's, and the law where you work, may ask for more."
-        </p>
+      if @form is some(typed) {
+        <PolicyEditor form={edit typed} on.save={save(value)} on.cancel={show(none)}/>
+      } else {
+        <Origin policy={policy}/>
+        <InForce shown={policy} on.edit={show(PolicyForm(in_force.current.terms))}/>
+        <Rules terms={policy.terms}/>
       }
-      <Rules terms={policy.terms}/>
     </div>
   </dialog.Sheet>
+}
+
+view Origin(policy: Policy) {
+  if policy.saved_at is some(at) { <p class="muted saved">"Saved {locale.date_time(at)}"</p> }
+  if policy.is_same_as(sample) {
+    <p class="muted">
+      "This policy is made up. Your own company's, and the law where you work, may ask for more."
+    </p>
+  }
+}
+
+// The buttons act on the policy in force, even where the sheet shows a report's.
+view InForce(shown: Policy, on.edit) {
+  action put_back() {
+    skip if running
+
+    detail = "New reports will take the sample in place of “{in_force.current.terms.name}”, which is gone unless you've downloaded it. No existing report changes."
+    if await dialog.confirm(
+      "Put the sample back?",
+      detail: detail,
+      accept: "Put it back",
+      is_destructive: true,
+    ) {
+      in_force.adopt(sample)
+    }
+  }
+
+  <section class="entry" aria-label="The policy in force" tabindex="-1">
+    <p class="standing" role="status">
+      if shown.is_same_as(in_force.current) {
+        "This is the policy in force, which new reports take."
+      } else {
+        "This sheet shows the report's own policy. The one in force, which these buttons are for, is "
+        <strong>{caption(in_force.current)}</strong>
+        "."
+      }
+    </p>
+    if in_force.cannot_save {
+      <p class="alert danger" role="alert">
+        "This browser couldn't store the policy in force, so it only lasts until you leave."
+      </p>
+    }
+    <div class="row">
+      <button on.click={on.edit()}><Icon name={icons.pencil}/>"Edit"</button>
+      if in_force.current != sample or in_force.is_unreadable {
+        <button class="ghost" on.click={put_back()}>
+          <Icon name={icons.undo_2}/>"Put the sample back"
+        </button>
+      }
+    </div>
+  </section>
+}
+
+pub fn caption(policy: Policy) -> Text {
+  at = policy.saved_at else return policy.terms.name
+  "{policy.terms.name} (saved {locale.date_time(at)})"
 }
 
 view Rules(terms: Terms) {
