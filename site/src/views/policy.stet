@@ -1,31 +1,41 @@
 // The policy sheet, drawn from the same terms that decide the severity and the notices.
+import browser
 import fields
 import icons { Icon }
 import locale
+import uploads
 import extra/data_table
 import widgets/dialog
+import ../clock
 import ../in_force
 import ../rules/formats { allowance }
 import ../rules/policy { Policy, Recipient, Terms }
+import ../rules/policy_file { file_name, file_text, read_policy }
 import ../rules/policy_form { PolicyForm }
 import ../rules/reasons { reason_for }
 import ../rules/sample { sample }
 import ../rules/severity { Severity, grounds }
-import ./policy_editor { PolicyEditor }
+import ../rules/vetting { accept }
+import ./policy_editor { PolicyEditor, Problems }
 
 // `policy` is the open report's, or else the one in force.
 pub view PolicySheet(policy: Policy, on.close) {
   var form: PolicyForm? = none
-  live title = if @form is none { policy.terms.name } else { "Edit the policy in force" }
+  var loaded: Policy? = none
+  live title = if @form is not none {
+    "Edit the policy in force"
+  } else {
+    @loaded?.terms.name else policy.terms.name
+  }
 
-  fn show(next: PolicyForm?) {
-    @form = next
+  fn show(next_form: PolicyForm? = none, next_loaded: Policy? = none) {
+    (@form, @loaded) = (next_form, next_loaded)
     Window.focus("policy-heading")
   }
 
   fn save(next: Policy) {
     in_force.adopt(next)
-    show(none)
+    show()
   }
 
   // A stray tap beside the sheet shouldn't cost a whole policy.
@@ -55,10 +65,27 @@ pub view PolicySheet(policy: Policy, on.close) {
         </button>
       </header>
       if @form is some(typed) {
-        <PolicyEditor form={edit typed} on.save={save(value)} on.cancel={show(none)}/>
+        <PolicyEditor form={edit typed} on.save={save(value)} on.cancel={show()}/>
+      } else if @loaded is some(offered) {
+        <section class="entry" aria-label="Loaded from a file">
+          <p class="standing">
+            "This is the policy in the file. If you save it, new reports take it in place of “{in_force.current.terms.name}”. No existing report changes."
+          </p>
+          <div class="row">
+            <button class="primary" on.click={save(accept(offered.terms, clock.catch_up()))}>
+              "Save policy"
+            </button>
+            <button on.click={show()}>"Cancel"</button>
+          </div>
+        </section>
+        <Rules terms={offered.terms}/>
       } else {
         <Origin policy={policy}/>
-        <InForce shown={policy} on.edit={show(PolicyForm(in_force.current.terms))}/>
+        <InForce
+          shown={policy}
+          on.edit={show(next_form: PolicyForm(in_force.current.terms))}
+          on.loaded={show(next_loaded: value)}
+        />
         <Rules terms={policy.terms}/>
       }
     </div>
@@ -75,7 +102,26 @@ view Origin(policy: Policy) {
 }
 
 // The buttons act on the policy in force, even where the sheet shows a report's.
-view InForce(shown: Policy, on.edit) {
+view InForce(shown: Policy, on.edit, on.loaded: Policy) {
+  var problems = List<Text>()
+
+  action load(file: File) {
+    restart if running
+
+    @problems = []
+    contents = await Files.read_bytes(file) else {
+      @problems = ["It couldn't be opened."]
+      return
+    }
+
+    offered = read_policy(contents) catch refusal {
+      @problems = refusal.problems
+      return
+    }
+
+    await on.loaded(offered)
+  }
+
   action put_back() {
     skip if running
 
@@ -107,12 +153,29 @@ view InForce(shown: Policy, on.edit) {
     }
     <div class="row">
       <button on.click={on.edit()}><Icon name={icons.pencil}/>"Edit"</button>
+      <button
+        class="ghost"
+        on.click={Files.download(File([file_text(in_force.current)], file_name))}
+      >
+        <Icon name={icons.download}/>"Download"
+      </button>
+      <uploads.FileButton
+        class="ghost"
+        accept=".json,application/json"
+        multiple={false}
+        on.files={for file in value { load(file) }}
+      >
+        <Icon name={icons.upload}/>"Load a file"
+      </uploads.FileButton>
       if in_force.current != sample or in_force.is_unreadable {
         <button class="ghost" on.click={put_back()}>
           <Icon name={icons.undo_2}/>"Put the sample back"
         </button>
       }
     </div>
+    if not @problems.is_empty() {
+      <Problems lead="That file wasn't loaded." problems={@problems}/>
+    }
   </section>
 }
 

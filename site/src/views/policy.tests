@@ -1,5 +1,8 @@
-import test_tabs { css, open_tab, role }
-import ../browsing { expect_acme_answers, open_example, open_report_under, put_in_force }
+import test_tabs { BrowserTab, css, open_tab, role }
+import ../browsing {
+  expect_acme_answers, lines_of, open_example, open_policy, open_report_under, put_in_force,
+  put_sample_back, save_acme, stored_policy,
+}
 import ../rules/helpers { acme, recipient, sample_but }
 import ../rules/policy { Duty }
 
@@ -58,4 +61,75 @@ test "the page says so if the policy in force can't be read" {
   tab.store(:unsent, "policy", `{"terms":`)
   tab.reload()
   expect tab.has_text(role(:alert), "couldn't be read, so new reports take the sample")
+}
+
+fn load(tab: BrowserTab, contents: Str) {
+  tab.add_file("chosen.json", "application/json", contents.bytes)
+  tab.type(css("input[type=file]"), "chosen.json")
+}
+
+test "a policy goes to another browser in a file, which has nothing from any report" {
+  office = open_example()
+  save_acme(office)
+  open_policy(office)
+  office.click("Download")
+  [file] = office.downloads() else panic("expected one download")
+  expect file.text() == file_text(acme())
+
+  tab = open_tab("/", browser: "phone")
+  open_policy(tab)
+  load(tab, file.text())
+  expect tab.texts(css("dialog h2")) == ["Acme"]
+  expect tab.texts(css("tbody tr")).has("Union rep An employee was hurt 6 hours")
+  tab.click("Cancel")
+  expect tab.texts(css("dialog h2")) == ["Sample company policy"] and stored_policy(tab) is none
+  load(tab, file.text())
+  tab.click("Save policy")
+  expect tab.texts(css("dialog h2, .saved")) == ["Acme", "Saved Mar 1, 2027, 9:00 AM"]
+  tab.reload()
+  expect_acme_answers(tab)
+}
+
+test "a file that's damaged, isn't a policy or breaks a rule is refused, and changes nothing" {
+  tab = open_report_under(acme())
+  _ = lines_of(tab, "Full record")
+  tab.click("Download")
+  open_policy(tab)
+  good = file_text(acme())
+  damaged = "It's damaged, or isn't a policy. Choose a file that was downloaded from this sheet."
+  for (contents, problem) in [
+    ("", damaged),
+    (
+      good.replace(`"hours": 6`, `"hours": 0`),
+      "Union rep, row 1: the hours must be a whole number from 1 to 8,760.",
+    ),
+    (tab.downloads()[0].text(), damaged),
+    (good.first_bytes(good.size / 2), damaged),
+  ] {
+    load(tab, contents)
+    expect tab.texts(css("[role=alert] li")) == [problem] and not tab.is_visible("Save policy")
+    expect stored_policy(tab) == acme()
+  }
+}
+
+test "saving, loading or putting back a policy changes no report, even one that's open" {
+  tab = open_report_under(sample_but(terms => terms.name = "First"))
+  tab.click("Fire or explosion")
+  key = "reports/{tab.address().cut('=').1 else ""}"
+  (stored, record) = (tab.stored_file(key), lines_of(tab, "Full record"))
+  expect stored is not none
+  match each(0..3) {
+    0 => save_acme(tab)
+    1 => put_sample_back(tab)
+    else => {
+      open_policy(tab)
+      load(tab, file_text(acme()))
+      tab.click("Save policy")
+      tab.click("Close")
+    }
+  }
+
+  expect stored_policy(tab)?.terms.name != "First" and lines_of(tab, "Full record") == record
+  tab.reload()
+  expect tab.stored_file(key) == stored and lines_of(tab, "Full record") == record
 }

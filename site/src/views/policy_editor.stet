@@ -49,16 +49,20 @@ pub view PolicyEditor(edit form: PolicyForm, on.save: Policy, on.cancel) {
   <button class="add" on.click={add_recipient()}><Icon name={icons.plus}/>"Add a recipient"</button>
   <footer>
     if not @problems.is_empty() {
-      <div class="alert danger problems" role="alert" tabindex="0">
-        <strong>"The policy wasn't saved."</strong>
-        <ul>
-          for i, problem in @problems key i { <li>{problem}</li> }
-        </ul>
-      </div>
+      <Problems lead="The policy wasn't saved." problems={@problems}/>
     }
     <button on.click={on.cancel()}>"Cancel"</button>
     <button class="primary" on.click={save()}>"Save policy"</button>
   </footer>
+}
+
+pub view Problems(lead: Str, problems: List<Text>) {
+  <div class="alert danger problems" role="alert" tabindex="0">
+    <strong>{lead}</strong>
+    <ul>
+      for i, problem in problems key i { <li>{problem}</li> }
+    </ul>
+  </div>
 }
 
 view Levels(edit form: PolicyForm) {
