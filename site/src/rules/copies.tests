@@ -3,6 +3,7 @@ import ./answers { Meaning, answer, passages_of }
 import ./example { example_report }
 import ./helpers { at, listing, sample_but }
 import ./lines { plain_text }
+import ./moves { move_to }
 import ./report { Damage, Event, FollowUp, Harm }
 
 fn text_for(reader: Reader, report: Report) -> Text {
@@ -297,7 +298,8 @@ test "only the full record names the policy, or anyone in it" {
     for edit recipient in terms.recipients { recipient.name += " at Acme" }
   })
 
-  report = Report { ..finished_example(), policy: renamed }
+  var report = finished_example()
+  move_to(edit report, renamed, at("2027-01-08T09:00"))
   expect text_for(:record, report)
     .contains("This report is under: Acme (saved 2027-01-02 11:00 UTC+01:00)\n")
   expect text_for(:record, finished_example())

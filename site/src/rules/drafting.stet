@@ -226,7 +226,14 @@ fn Draft.tellings(
 }
 
 fn Draft.policy(self, offset_at: fn(Moment) -> Duration) -> List<Row> {
-  [fact("This report is under", Line.plain(edition_text(@report.policy.edition(), offset_at)))]
+  moves = @report.moves.map(move => {
+    (from, to) = (edition_text(move.from, offset_at), edition_text(move.to, offset_at))
+    details = "From {from} to {to}.\n{move.effect.lines().join("\n")}"
+    fact("Moved {timestamp(move.at, offset_at(move.at))}", Line.plain(details))
+  })
+
+  current = edition_text(@report.policy.edition(), offset_at)
+  [fact("This report is under", Line.plain(current))] + moves
 }
 
 fn edition_text(edition: Edition, offset_at: fn(Moment) -> Duration) -> Text {

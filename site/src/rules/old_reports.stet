@@ -146,6 +146,7 @@ pub fn upgraded(saved: ReportV2) -> Report {
     answers: saved.answers,
     tellings: saved.tellings.map(telling => telling.upgraded()),
     policy: sample,
+    moves: [],
   }
 }
 

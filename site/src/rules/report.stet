@@ -4,6 +4,7 @@ import json { Json }
 import time
 import unicode
 import ./answers { Answer }
+import ./moves { Move }
 import ./notices { Telling }
 import ./old_reports { ReportV2, upgraded }
 import ./policy { Policy }
@@ -91,6 +92,7 @@ pub data Report {
   tellings: List<Telling> = [],
   // This is the report's own copy, which a change to the policy in force can't reach.
   policy: Policy = sample,
+  moves: List<Move> = [],
 }
 
 pub Report is Json {

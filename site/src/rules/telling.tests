@@ -1,8 +1,10 @@
-// This changes a report at random between calls, and compares the full record with a plain diary
-// that keeps a copy of the whole report beside each call.
+// This changes a report and its policy at random between calls, and compares the full record with
+// a plain diary that keeps a copy of the whole report beside each call.
 import ./copies { copy_for }
 import ./formats { timestamp }
-import ./helpers { at, listing }
+import ./helpers { acme, at, listing, sample_but }
+import ./moves { move_to }
+import ./policy { Condition, Policy }
 import ./notices { Standing, amend_last_telling, notice_for, outstanding_notices, tell }
 import ./report { Damage, Harm, Person }
 import ./sample { sample }
@@ -11,20 +13,44 @@ type Hour = Int where 0 <= it <= 6
 const hours: List<Int> = [0, 8, 12, 30, 60, 130, 200]
 const hours_passed = 150
 
+type Choice = the_sample | with_acme | reshuffled
+
+fn policy_for(choice: Choice) -> Policy {
+  match choice {
+    :the_sample => sample
+    :with_acme => acme()
+    :reshuffled => sample_but(terms => {
+      terms.outcomes.treated = :minor
+      terms.damage.serious = 3_000
+      terms.recipients[0].hears_of_each_death = false
+      terms.recipients[3].name = "OSHA"
+      terms.recipients[5].duties[0].condition = :outcome(:treated, none)
+      terms.recipients[7].duties[0].hours = 10
+      terms.recipients[7].duties[2].condition = :damage(1_000)
+      terms.recipients[8].hears_of_each_death = true
+    })
+  }
+}
+
 data Facts { employee: Harm, visitor: Harm, has_damage: Bool }
 type Act = call(Hour) | already_knew | nothing
-type Steps = List<(Facts, Act)> where it.size <= 6
+type Steps = List<(Facts, Choice, Act)> where it.size <= 6
 
-data Call { hour: Int, said: Report }
+// `rows` are the conditions of the recipient's rows that the call covered.
+data Call { name: Text, hour: Int, said: Report, rows: List<Condition> }
+
+fn rows_that_apply(report: Report, rows: List<Condition>) -> List<Condition> {
+  rows.filter(condition => meets(report, condition))
+}
 
 fn has_news(report: Report, call: Call, recipient: Recipient) -> Bool {
   duties = recipient.duties
   Int(severity_of(report)) > Int(severity_of(call.said))
     or Int(report.worst_harm()) > Int(call.said.worst_harm())
-    or duties.any(duty => meets(report, duty.condition) and not meets(call.said, duty.condition))
+    or duties.any(duty => meets(report, duty.condition) and not call.rows.has(duty.condition))
     or report.people.any((number, person) => {
       is_worse = Int(person.harm) > Int(call.said.people[number].harm)
-      must_hear = person.harm == :died and recipient.name is "Site manager" | "Managing director"
+      must_hear = person.harm == :died and recipient.hears_of_each_death
       is_worse and (must_hear or duties.any(duty => fits(person, duty.condition)))
     })
 }
@@ -33,7 +59,7 @@ fn has_news(report: Report, call: Call, recipient: Recipient) -> Bool {
 fn hours_late(report: Report, calls: [Call], recipient: Recipient) -> List<Int> {
   var delays = List.filled(calls.size, 0)
   for duty in recipient.duties.filter(duty => meets(report, duty.condition)) {
-    first = calls.find_where(call => meets(call.said, duty.condition)) else continue
+    first = calls.find_where(call => call.rows.has(duty.condition)) else continue
     delays[first] = max(delays[first], calls[first].hour - duty.hours)
   }
 
@@ -42,9 +68,11 @@ fn hours_late(report: Report, calls: [Call], recipient: Recipient) -> List<Int> 
 
 fn after(hour: Int) -> Moment { at("2027-01-04T08:00") + 1h * hour }
 
-fn compare(report: Report, diary: [Call], recipient: Recipient, record: [Text]) {
+fn compare(report: Report, diary: [Call], name: Str, record: [Text]) {
+  recipient = report.policy.terms.recipients.first_where(listed => listed.name == name)
+    else Recipient { name, hears_of_each_death: false, duties: [] }
   now = after(hours_passed)
-  calls = diary.filter(call => call.hour <= hours_passed)
+  calls = diary.filter(call => call.name == name and call.hour <= hours_passed)
   delays = hours_late(report, calls, recipient)
   notice = notice_for(report, recipient)
   row = record.filter(line => line.starts_with("{recipient.name}:")).join("")
@@ -74,33 +102,42 @@ fn compare(report: Report, diary: [Call], recipient: Recipient, record: [Text]) 
 }
 
 test "the record and each notice agree with a diary of the calls" (steps: Steps) {
+  set_time_limit(2m)
+  is_ever_moved = each(false, true)
+  names = acme().terms.recipients.map(listed => listed.name) + ["OSHA"]
   var report = Report { ..listing([Person {}, Person { relation: :visitor }]), known_at: after(0) }
   var diary = List<Call>()
-  for (facts, act) in steps {
+  for (facts, choice, act) in steps {
     report.people[1].harm = facts.employee
     report.people[2].harm = facts.visitor
     report.damage = if facts.has_damage { [Damage { id: 1, cost: 3000 }] } else { [] }
-    match act {
-      :call(pick) => {
-        diary.push(Call { hour: hours[pick], said: report })
-        diary.sort_by(call => call.hour)
-        for recipient in sample.terms.recipients {
+    if is_ever_moved {
+      move_to(edit report, policy_for(choice), after(hours_passed))
+    }
+
+    said = Report { ..report, tellings: [], moves: [] }
+    for recipient in said.policy.terms.recipients {
+      (name, rows) = (recipient.name, recipient.duties.map(duty => duty.condition))
+      match act {
+        :call(pick) => {
+          diary.push(Call { name, hour: hours[pick], said, rows: rows_that_apply(said, rows) })
+          diary.sort_by(call => call.hour)
           tell(edit report, recipient, after(hours[pick]))
         }
-      }
-      :already_knew => {
-        if diary.find_last_where(call => call.hour <= hours_passed) is some(last) {
-          diary[last].said = report
-        }
+        :already_knew => {
+          if diary.find_last_where(call => call.name == name and call.hour <= hours_passed)
+              is some(last) {
+            diary[last].said = said
+            diary[last].rows = rows_that_apply(said, rows + diary[last].rows)
+          }
 
-        for recipient in sample.terms.recipients {
           amend_last_telling(edit report, recipient, after(hours_passed))
         }
+        :nothing => {}
       }
-      :nothing => {}
     }
 
     record = copy_for(:record, report, after(hours_passed), _ => 0s).map(row => row.line.text())
-    for recipient in sample.terms.recipients { compare(report, diary, recipient, record) }
+    for name in names { compare(report, diary, name, record) }
   }
 }
