@@ -141,3 +141,17 @@ pub fn put_sample_back(tab: BrowserTab) {
 pub fn stored_policy(tab: BrowserTab) -> Policy? {
   json.try_decode<Policy>(try tab.stored(:unsent, "policy"))
 }
+
+// The incident became known 30 hours ago, and the regulator heard of an admission this much later.
+pub fn open_admission(told_after: Duration) -> BrowserTab {
+  tab = open_new_report()
+  tab.type("When it became known", ago(30h))
+  add_person(tab, 1, "Tom Lee", "Picker")
+  set_outcome(tab, 1, "Admitted to hospital")
+  tab.click("Safety regulator told")
+  tab.type("Safety regulator told at", ago(30h - told_after))
+  tab
+}
+
+// How the full record writes a time this long ago.
+pub fn stamp(length: Duration) -> Text { "{ago(length).replace("T", " ")} UTC" }

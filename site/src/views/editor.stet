@@ -2,6 +2,7 @@
 import icons { Icon }
 import widgets/tabs
 import ../cabinet
+import ../in_force
 import ../rules/answers { open_question_count, passages_of }
 import ../rules/omissions { omissions_of }
 import ../rules/report { Report }
@@ -11,6 +12,7 @@ import ./damage_step { DamageStep }
 import ./events_step { EventsStep }
 import ./follow_up_step { FollowUpStep }
 import ./incident_step { IncidentStep }
+import ./move_offer { MoveOffer }
 import ./names_step { NamesStep }
 import ./notices_step { NoticesStep }
 import ./people_step { PeopleStep }
@@ -45,6 +47,9 @@ pub view Editor(id: Text, saved: Report) {
     <h1>{@report.heading()}</h1>
     <Gist report={@report}/>
   </header>
+  if not @report.policy.is_same_as(in_force.current) {
+    <MoveOffer report={edit @report} current={in_force.current}/>
+  }
   <div class="steps">
     <tabs.Tabs
       id="steps"

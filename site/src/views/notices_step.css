@@ -40,7 +40,7 @@ li:last-child .stop { padding-bottom: 0 }
 .done .stop::after { border: 0; background: #2f9160 }
 .overdue .stop::after { border: 0; background: var(--alarm) }
 
-.who { flex: 1 1 14rem }
+.who { flex: 1 1 14rem; overflow-wrap: anywhere }
 h3 { display: flex; flex-wrap: wrap; align-items: center; gap: 0.2rem 0.6rem; font-size: 1.05rem }
 
 .telling { display: flex; flex-wrap: wrap; align-items: center; gap: 0.3rem 0.75rem; width: 100% }

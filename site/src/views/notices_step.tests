@@ -1,7 +1,7 @@
 import test_tabs { BrowserTab, css, open_tab, wait }
 import ../browsing {
-  add_person, ago, go_to, lines_of, open_example, open_new_report, open_report_under, recipients,
-  set_outcome,
+  add_person, ago, go_to, lines_of, open_admission, open_example, open_new_report,
+  open_report_under, recipients, set_outcome, stamp,
 }
 import ../rules/helpers { acme, sample_but }
 import ../rules/policy { Duty, Recipient }
@@ -113,20 +113,6 @@ test "a tick that an earlier release saved still opens, and can be saved again" 
   tab.reload()
   expect recipients(tab)[0] == "Site manager Told 3h late"
 }
-
-// The incident became known 30 hours ago, and the regulator heard of an admission this much later.
-fn open_admission(told_after: Duration) -> BrowserTab {
-  tab = open_new_report()
-  tab.type("When it became known", ago(30h))
-  add_person(tab, 1, "Tom Lee", "Picker")
-  set_outcome(tab, 1, "Admitted to hospital")
-  tab.click("Safety regulator told")
-  tab.type("Safety regulator told at", ago(30h - told_after))
-  tab
-}
-
-// How the full record writes a time this long ago.
-fn stamp(length: Duration) -> Text { "{ago(length).replace("T", " ")} UTC" }
 
 test "a second telling is kept beside the first, and can be removed alone" {
   tab = open_admission(5h)

@@ -16,6 +16,7 @@ import ../rules/reasons { reason_for }
 import ../rules/sample { sample }
 import ../rules/severity { Severity, grounds }
 import ../rules/vetting { accept }
+import ./controls { name_and_time }
 import ./policy_editor { PolicyEditor, Problems }
 
 // `policy` is the open report's, or else the one in force.
@@ -142,7 +143,7 @@ view InForce(shown: Policy, on.edit, on.loaded: Policy) {
         "This is the policy in force, which new reports take."
       } else {
         "This sheet shows the report's own policy. The one in force, which these buttons are for, is "
-        <strong>{caption(in_force.current)}</strong>
+        <strong>{name_and_time(in_force.current)}</strong>
         "."
       }
     </p>
@@ -177,11 +178,6 @@ view InForce(shown: Policy, on.edit, on.loaded: Policy) {
       <Problems lead="That file wasn't loaded." problems={@problems}/>
     }
   </section>
-}
-
-pub fn caption(policy: Policy) -> Text {
-  at = policy.saved_at else return policy.terms.name
-  "{policy.terms.name} (saved {locale.date_time(at)})"
 }
 
 view Rules(terms: Terms) {

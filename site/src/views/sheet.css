@@ -73,7 +73,7 @@ p:has(> .caption:first-child) {
   display: inline-block;
   min-width: var(--hang);
   text-indent: 0;
-  white-space: pre;
+  white-space: pre-wrap;
 }
 
 @media screen and (max-width: 40rem) {

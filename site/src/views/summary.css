@@ -16,6 +16,7 @@ ul { display: grid; gap: 0.25rem; margin: 0; padding: 0; list-style: none; font-
 .gauge .lit { background: var(--severity) }
 
 .recipients { gap: 0.5rem }
+.recipients, .gist, .grounds { overflow-wrap: anywhere }
 .recipients li { display: flex; align-items: center; justify-content: space-between; gap: 0.5rem }
 
 .omissions li { display: flex; align-items: center; gap: 0.5rem; color: var(--muted-foreground) }
