@@ -21,7 +21,7 @@ view Page() {
     </a>
     <button class="ghost" on.click={@is_policy_open = true}>
       <Icon name={icons.book_open}/>
-      if @policy.is_same_as(sample) { "Sample policy" } else { "Company policy" }
+      if @policy.is_same_as(sample()) { "Sample policy" } else { "Company policy" }
     </button>
   </header>
   <main>

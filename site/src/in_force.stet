@@ -3,7 +3,7 @@ import storage
 import ./rules/policy { Policy }
 import ./rules/sample { sample }
 
-live slot = storage.slot("policy", sample, area: :unsent)
+live slot = storage.slot("policy", sample(), area: :unsent)
 
 pub live current = @slot.value
 pub live is_unreadable = @slot.is_unreadable

@@ -2,6 +2,7 @@ import time
 import ./policy { Duty, Policy, Recipient, Terms }
 import ./report { Person, Report }
 import ./sample { sample }
+import ./vetting { accept }
 
 // Reads a time in UTC, such as "2027-01-04T08:00".
 pub fn at(text: Str) -> Moment { time.parse("{text}:00Z") else panic("not a time") }
@@ -15,14 +16,14 @@ pub fn listing(people: [Person]) -> Report {
 
 // The sample, as it's saved after this change.
 pub fn sample_but(change: fn(edit Terms)) -> Policy {
-  var terms = sample.terms
+  var terms = sample().terms
   change(edit terms)
-  Policy.of(terms, at("2027-01-02T10:00")) else panic("the policy was refused")
+  accept(terms, at("2027-01-02T10:00"))
 }
 
 // One of the sample's recipients.
 pub fn named(name: Str) -> Recipient {
-  sample.recipient_named(name) else panic("no such recipient")
+  sample().recipient_named(name) else panic("no such recipient")
 }
 
 pub fn acme() -> Policy {

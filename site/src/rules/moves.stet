@@ -1,7 +1,7 @@
 // Moving a report to another policy.
 import ./formats { allowance }
 import ./notices { notice_to }
-import ./policy { Edition, Policy, is_same_name }
+import ./policy { Edition, Policy, distinct_names, is_same_name }
 import ./report { Report }
 import ./severity { Severity, severity_of }
 
@@ -25,26 +25,23 @@ pub fn effect_of(report: Report, policy: Policy) -> Effect {
       and change.before != change.after
   }
 
-  claim every name: Text {
+  claim every name in policy.names() + report.policy.names() {
     if hours_for(report, name) != hours_for(after, name) {
-      any change in result.changes { is_same_name(change.recipient, name) }
+      any change in result.changes { is_same_name(name, change.recipient) }
     }
   }
 
   moved = Report { ..report, policy }
-  gone = report.policy.terms.recipients.filter(
-    recipient => policy.recipient_named(recipient.name) is none
-  )
-  changes = (policy.terms.recipients + gone).map(recipient => Change {
-    recipient: recipient.name,
-    before: hours_for(report, recipient.name),
-    after: hours_for(moved, recipient.name),
-  })
-
+  names = policy.names() + report.policy.names()
+  changed = distinct_names(names.filter(name => hours_for(report, name) != hours_for(moved, name)))
   Effect {
     severity_before: severity_of(report),
     severity_after: severity_of(moved),
-    changes: changes.filter(change => change.before != change.after),
+    changes: changed.map(name => Change {
+      recipient: name,
+      before: hours_for(report, name),
+      after: hours_for(moved, name),
+    }),
   }
 }
 

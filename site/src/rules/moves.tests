@@ -55,7 +55,7 @@ test "a row with another amount is another row, and what they already knew isn't
   expect standing(report, "Insurer") == :outdated
   amend_last_telling(edit report, copy report.policy.terms.recipients[7], after(30))
   expect standing(report, "Insurer") == :told
-  move_to(edit report, sample, after(30))
+  move_to(edit report, sample(), after(30))
   expect standing(report, "Insurer") == :told
 }
 

@@ -1,5 +1,5 @@
 // Who must be told and by when, by a report's policy.
-import ./policy { Condition, Duty, Recipient, is_same_name }
+import ./policy { Condition, Duty, Recipient, distinct_names, is_same_name }
 import ./report { Harm, Person, PersonNumber, Relation, Report }
 import ./severity { Severity, severity_of }
 
@@ -49,6 +49,15 @@ pub fn notice_for(report: Report, recipient: Recipient) -> Notice? {
 
 // The notice to whoever has this name in the report's policy.
 pub fn notice_to(report: Report, name: Str) -> Notice? {
+  claim every recipient in report.policy.terms.recipients {
+    if is_same_name(recipient.name, name) { result == notice_for(report, recipient) }
+  }
+
+  claim if result is some(notice) {
+    report.policy.terms.recipients.has(notice.recipient)
+      and is_same_name(notice.recipient.name, name)
+  }
+
   notice_for(report, try report.policy.recipient_named(name))
 }
 
@@ -190,21 +199,12 @@ spec fn is_amended_from(telling: Telling, was: Telling, fresh: Telling, report: 
 pub fn former_recipients(report: Report) -> List<Text> {
   claim every name in result { notice_to(report, name) is none }
   claim every telling in report.tellings {
-    result.any(name => telling.is_to(name)) or notice_to(report, telling.recipient) is not none
+    (any name in result { telling.is_to(name) }) or notice_to(report, telling.recipient) is not none
   }
 
-  names = report.policy.terms.recipients.map(recipient => recipient.name)
-    + report.tellings.map(telling => telling.recipient)
-  var former = List<Text>()
-  for name in names {
-    if report.tellings.any(telling => telling.is_to(name))
-        and notice_to(report, name) is none
-        and not former.any(listed => is_same_name(listed, name)) {
-      former.push(name)
-    }
-  }
-
-  former
+  listed = report.policy.names().filter(name => report.tellings.any(telling => telling.is_to(name)))
+  names = listed + report.tellings.map(telling => telling.recipient)
+  distinct_names(names.filter(name => notice_to(report, name) is none))
 }
 
 // The telling at this place was the earliest to cover a duty that still applies, and came this long

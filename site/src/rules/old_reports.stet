@@ -145,7 +145,7 @@ pub fn upgraded(saved: ReportV2) -> Report {
     rows_added: saved.rows_added,
     answers: saved.answers,
     tellings: saved.tellings.map(telling => telling.upgraded()),
-    policy: sample,
+    policy: sample(),
     moves: [],
   }
 }

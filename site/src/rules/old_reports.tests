@@ -22,9 +22,8 @@ test "a report that was saved with ticks loses nothing, and each tick is one tel
 
 test "each row that an old telling can name is one of the sample's, and so is each recipient" {
   expect Duty.all.map(duty => "{duty.recipient.label}: {reason_for(duty.condition)}")
-    == sample.terms.recipients.flat_map(
-      listed => listed.duties.map(duty => "{listed.name}: {reason_for(duty.condition)}")
-    )
+    == sample().terms.recipients
+      .flat_map(listed => listed.duties.map(duty => "{listed.name}: {reason_for(duty.condition)}"))
 }
 
 test "an old telling covers only its own recipient's rows, though it listed everyone's" {

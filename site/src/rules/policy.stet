@@ -3,6 +3,7 @@ import json { Json }
 import unicode
 import ./report { Dollars, Harm, Hazard, Relation }
 import ./severity { Severity }
+import ./vetting { accept }
 
 pub const most_hours = 8760
 
@@ -55,40 +56,43 @@ pub data Terms {
 pub type Policy { pub readonly terms: Terms, pub readonly saved_at: Moment? }
   claim is_acceptable(@terms)
 
-pub Policy is Json
+pub data SavedPolicy { terms: Terms, saved_at: Moment? }
 
-pub fn Policy.of(terms: Terms, saved_at: Moment?) -> Policy? {
-  claim (result is not none) == is_acceptable(terms)
-  claim if result is some(policy) { policy.terms == terms and policy.saved_at == saved_at }
+// What's in storage is vetted again as it's read.
+pub Policy is StandIn {
+  fn stand_in(self) -> SavedPolicy { SavedPolicy { terms: @terms, saved_at: @saved_at } }
 
-  if is_acceptable(terms) { Policy { terms, saved_at } } else { none }
+  fn from_stand_in(take saved: SavedPolicy) -> Policy? {
+    accept(saved.terms, saved.saved_at) catch _ { return none }
+  }
 }
 
-pub fn is_acceptable(terms: Terms) -> Bool {
+pub Policy is Json
+
+pub fn Policy.new(terms: Terms, saved_at: Moment?) -> Policy {
+  proved require is_acceptable(terms)
+
+  Policy { terms, saved_at }
+}
+
+pub spec fn is_acceptable(terms: Terms) -> Bool {
   not is_blank_name(terms.name)
     and terms.outcomes.are_acceptable()
     and 0 < terms.damage.moderate < terms.damage.serious < terms.damage.critical
     and terms.serious_when_hurt >= 2
-    and terms.recipients.all(recipient => recipient.is_acceptable())
+    and (every recipient in terms.recipients { recipient.is_acceptable() })
     and have_distinct_names(terms.recipients)
 }
 
-fn have_distinct_names(recipients: [Recipient]) -> Bool {
-  claim result == every later in 0..recipients.size {
+pub spec fn have_distinct_names(recipients: [Recipient]) -> Bool {
+  every later in 0..recipients.size {
     every earlier in 0..later {
       not is_same_name(recipients[earlier].name, recipients[later].name)
     }
   }
-
-  keys = recipients.map(recipient => unicode.name_key(recipient.name))
-  for i, key in keys {
-    if keys[..i].has(key) { return false }
-  }
-
-  true
 }
 
-fn OutcomeLevels.are_acceptable(self) -> Bool {
+pub spec fn OutcomeLevels.are_acceptable(self) -> Bool {
   @died == :critical
     and @permanent.is_at_least(@admitted)
     and @admitted.is_at_least(@time_off)
@@ -97,22 +101,51 @@ fn OutcomeLevels.are_acceptable(self) -> Bool {
     and @first_aid != :near_miss
 }
 
-fn Recipient.is_acceptable(self) -> Bool {
-  not is_blank_name(@name)
-    and @duties.all(
-      duty => 1 <= duty.hours <= most_hours and match duty.condition {
-        :damage(amount) => amount >= 0
-        :outcome(harm, _) => harm != :unhurt
-        else => true
-      }
-    )
+pub spec fn Recipient.is_acceptable(self) -> Bool {
+  not is_blank_name(@name) and every duty in @duties {
+    1 <= duty.hours <= most_hours and match duty.condition {
+      :damage(amount) => amount >= 0
+      :outcome(harm, _) => harm != :unhurt
+      else => true
+    }
+  }
 }
 
 pub fn is_blank_name(name: Str) -> Bool { unicode.trim(name).is_empty() }
 
-pub fn is_same_name(one: Str, other: Str) -> Bool {
-  unicode.name_key(one) == unicode.name_key(other)
+pub fn is_same_name(one: Str, other: Str) -> Bool { key_of(one) == key_of(other) }
+
+// Both ways give the same key. The first is quicker, and a proof can follow it for the sample.
+fn key_of(name: Str) -> Text {
+  if name.is_ascii() { unicode.trim(name).lower_ascii() } else { unicode.name_key(name) }
 }
+
+// The first spelling of each name.
+pub fn distinct_names(names: [Text]) -> List<Text> {
+  claim every kept in result { names.has(kept) }
+  claim every name in names {
+    any kept in result { is_same_name(name, kept) }
+  }
+
+  var found = List<Text>(), keys = List<Text>()
+  for i, name in names {
+    invariant keys.size == found.size and every at, kept in found {
+      names.has(kept) and key_of(kept) returns _ and keys[at] == key_of(kept)
+    }
+
+    invariant every done in names[..i] { key_of(done) returns _ and keys.has(key_of(done)) }
+
+    key = key_of(name)
+    if not keys.has(key) {
+      found.push(name)
+      keys.push(key)
+    }
+  }
+
+  found
+}
+
+pub fn Policy.names(self) -> List<Text> { @terms.recipients.map(recipient => recipient.name) }
 
 // Saving a policy again, or loading it in another browser, doesn't make it another policy.
 pub fn Policy.is_same_as(self, other: Policy) -> Bool { @terms == other.terms }

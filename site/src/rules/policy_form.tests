@@ -1,6 +1,6 @@
 import ./helpers { acme, recipient }
-import ./policy { is_acceptable }
 import ./sample { sample }
+import ./vetting { problems_of }
 
 test "a form that isn't touched gives back its policy" (
   outcomes: OutcomeLevels,
@@ -16,7 +16,7 @@ test "a form that isn't touched gives back its policy" (
 
 test "text that isn't a number is refused, in any field" {
   typed = each("", " ", "30k", "1.505", "-5")
-  var form = PolicyForm(sample.terms)
+  var form = PolicyForm(sample().terms)
   match each(0..6) {
     0 => form.moderate_damage = typed
     1 => form.serious_damage = typed
@@ -26,13 +26,13 @@ test "text that isn't a number is refused, in any field" {
     else => form.recipients[7].rows[2].hours = typed
   }
 
-  expect not is_acceptable(form.terms("."))
+  expect not problems_of(form.terms(".")).is_empty()
 }
 
 test "spaces round a name, and the fields of a row's other kinds, are left out" {
-  var form = PolicyForm(sample.terms)
+  var form = PolicyForm(sample().terms)
   form.name += " "
   form.recipients[0].name = " Site manager "
   form.recipients[0].rows[0].amount = "lots"
-  expect form.terms(".") == sample.terms
+  expect form.terms(".") == sample().terms
 }

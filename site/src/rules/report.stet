@@ -91,7 +91,7 @@ pub data Report {
   // These are in the order in which they were entered, whatever their times.
   tellings: List<Telling> = [],
   // This is the report's own copy, which a change to the policy in force can't reach.
-  policy: Policy = sample,
+  policy: Policy = sample(),
   moves: List<Move> = [],
 }
 

@@ -2,9 +2,19 @@
 // choice are under this one, so a change to it would change them.
 import ./policy {
   Condition, DamageLevels, Duty, HazardLevels, OutcomeLevels, Policy, Recipient, Terms,
+  is_same_name,
 }
 
-pub const sample: Policy = Policy.of(terms, none) else panic("the sample breaks a rule")
+pub fn sample() -> Policy {
+  // No two of the ten recipients share a name.
+  prove every later in 0..10 {
+    every earlier in 0..later {
+      not is_same_name(terms.recipients[earlier].name, terms.recipients[later].name)
+    }
+  }
+
+  Policy(terms, none)
+}
 
 const terms = Terms {
   name: "Sample company policy",

@@ -74,7 +74,7 @@ test "the sample gives the answers that it always has" (
   expect severity_of(report) == old_severity(report)
 
   notices = notices_of(report)
-  for listed in sample.terms.recipients {
+  for listed in sample().terms.recipients {
     notice = notices.first_where(given => given.recipient == listed)
     expect notice?.duty.hours == old_hours(listed.name, report)
     for _, person in report.people {

@@ -1,6 +1,6 @@
 // What ticking a notice means, once the report has gone on changing.
 import ./notices { Telling, fits, has_been_told, leaves_no_news, meets }
-import ./policy { Duty, Recipient }
+import ./policy { Duty, Recipient, is_same_name }
 import ./report { Report }
 import ./severity { severity_of }
 
@@ -12,7 +12,9 @@ pub proof fn a_tick_settles_its_notice(
 ) {
   require identical(after, Report { ..before, tellings: after.tellings })
   require after.tellings.has(Telling(before, recipient, now))
-  claim has_been_told(after, recipient, now)
+  claim if is_same_name(recipient.name, recipient.name) returns _ {
+    has_been_told(after, recipient, now)
+  }
 }
 
 // A tick never stands for more than the report said when it was made. So calling one family doesn't

@@ -17,7 +17,7 @@ type Choice = the_sample | with_acme | reshuffled
 
 fn policy_for(choice: Choice) -> Policy {
   match choice {
-    :the_sample => sample
+    :the_sample => sample()
     :with_acme => acme()
     :reshuffled => sample_but(terms => {
       terms.outcomes.treated = :minor

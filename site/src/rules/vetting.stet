@@ -13,10 +13,14 @@ pub fn accept(terms: Terms, saved_at: Moment?) -> Policy {
   claim succeeds == is_acceptable(terms)
   claim if succeeds { result.terms == terms and result.saved_at == saved_at }
 
-  Policy.of(terms, saved_at) else fail Refusal { problems: problems_of(terms) }
+  problems = problems_of(terms)
+  if not problems.is_empty() { fail Refusal { problems } }
+  Policy(terms, saved_at)
 }
 
 pub fn problems_of(terms: Terms) -> List<Text> {
+  claim result.is_empty() == is_acceptable(terms)
+
   var problems = List<Text>()
   if is_blank_name(terms.name) { problems.push("Give the policy a name.") }
   problems += outcome_problems(terms.outcomes)
@@ -44,6 +48,8 @@ pub fn problems_of(terms: Terms) -> List<Text> {
 }
 
 fn outcome_problems(outcomes: OutcomeLevels) -> List<Text> {
+  claim result.is_empty() == outcomes.are_acceptable()
+
   var problems = List<Text>()
   for i, harm in injuries {
     severity = outcomes.level(harm)
@@ -63,6 +69,10 @@ fn outcome_problems(outcomes: OutcomeLevels) -> List<Text> {
 }
 
 fn recipient_problems(recipient: Recipient, earlier: [Recipient]) -> List<Text> {
+  claim result.is_empty()
+    == (recipient.is_acceptable()
+      and every other in earlier { not is_same_name(other.name, recipient.name) })
+
   var problems = List<Text>()
   who = caption_of(recipient.name, earlier.size)
   if is_blank_name(recipient.name) {

@@ -4,13 +4,13 @@ import ./sample { sample }
 
 // Why the sample is refused after this change, or nothing if it's accepted.
 fn refusal(change: fn(edit Terms)) -> List<Text> {
-  var terms = sample.terms
+  var terms = sample().terms
   change(edit terms)
   _ = accept(terms, none) catch e { return e.problems }
   []
 }
 
-expect accept(sample.terms, none) == sample
+expect accept(sample().terms, none) == sample()
 
 test "an outcome that's played down is refused" {
   expect refusal(terms => terms.outcomes.time_off = :minor)
@@ -68,7 +68,7 @@ test "a name can't be blank, or another recipient's in other capitals or spaces"
 }
 
 test "whatever is refused has something to mend, and nothing else has" (other: Terms) {
-  var terms = sample.terms
+  var terms = sample().terms
   match each(0..5) {
     0 => terms.name = other.name
     1 => terms.outcomes = other.outcomes
@@ -77,11 +77,17 @@ test "whatever is refused has something to mend, and nothing else has" (other: T
     else => terms.recipients = other.recipients
   }
 
-  expect problems_of(terms).is_empty() == is_acceptable(terms)
+  claim problems_of(terms).is_empty() == is_acceptable(terms)
 }
 
 test "a policy that breaks a rule can't be read back from storage either" {
-  saved = json.encode(sample)
-  expect json.try_decode<Policy>(saved) == sample
+  saved = json.encode(sample())
+  expect json.try_decode<Policy>(saved) == sample()
   expect json.try_decode<Policy>(saved.replace(`"hours":48`, `"hours":0`)) is none
+}
+
+test "names are compared in one way, whatever their letters" (name: Text, other: Text) {
+  expect is_same_name(name, "\u{a0}{unicode.nfd(name)}\u{a0}")
+  expect is_same_name(name, other) == (unicode.name_key(name) == unicode.name_key(other))
+  expect is_same_name("ÉCOLE", "école") and not is_same_name("ecole", "école")
 }

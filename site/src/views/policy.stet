@@ -95,7 +95,7 @@ pub view PolicySheet(policy: Policy, on.close) {
 
 view Origin(policy: Policy) {
   if policy.saved_at is some(at) { <p class="muted saved">"Saved {locale.date_time(at)}"</p> }
-  if policy.is_same_as(sample) {
+  if policy.is_same_as(sample()) {
     <p class="muted">
       "This policy is made up. Your own company's, and the law where you work, may ask for more."
     </p>
@@ -133,7 +133,7 @@ view InForce(shown: Policy, on.edit, on.loaded: Policy) {
       accept: "Put it back",
       is_destructive: true,
     ) {
-      in_force.adopt(sample)
+      in_force.adopt(sample())
     }
   }
 
@@ -168,7 +168,7 @@ view InForce(shown: Policy, on.edit, on.loaded: Policy) {
       >
         <Icon name={icons.upload}/>"Load a file"
       </uploads.FileButton>
-      if in_force.current != sample or in_force.is_unreadable {
+      if in_force.current != sample() or in_force.is_unreadable {
         <button class="ghost" on.click={put_back()}>
           <Icon name={icons.undo_2}/>"Put the sample back"
         </button>

@@ -27,7 +27,7 @@ test "a policy that's saved outlasts a reload, until the sample is put back" {
   tab.click("Close")
   expect_acme_answers(tab)
   put_sample_back(tab)
-  expect stored_policy(tab) == sample
+  expect stored_policy(tab) == sample()
 }
 
 test "a policy that breaks a rule is refused, with what to mend" {
@@ -103,7 +103,7 @@ test "recipients and their rows can be added, renamed, marked and removed" {
   tab.type("A vehicle hit something", "Critical")
   tab.click("Save policy")
 
-  var wanted = sample.terms
+  var wanted = sample().terms
   wanted.hazards.vehicle = :critical
   _ = wanted.recipients.remove(0)
   wanted.recipients[6] = Recipient {
