@@ -133,6 +133,7 @@ pub fn distinct_names(names: [Text]) -> List<Text> {
       names.has(kept) and key_of(kept) returns _ and keys[at] == key_of(kept)
     }
 
+    // Each name so far has a spelling among those that were found.
     invariant every done in names[..i] { key_of(done) returns _ and keys.has(key_of(done)) }
 
     key = key_of(name)

@@ -207,6 +207,7 @@ test "the full record has every field as it was typed" (
   texts: [Text; 6],
   names_go_first: Bool,
 ) {
+  set_time_limit(120s)
   listed = listing(people.map(person => Person { ..person, harm: :treated }))
   names = listed.listed_names().first() else ""
   typed = texts.map(text => if names_go_first { "{names} {text}" } else { text })

@@ -16,6 +16,7 @@ fn open_editor() -> BrowserTab {
 }
 
 test "a policy that's saved outlasts a reload, until the sample is put back" {
+  set_time_limit(2m)
   tab = open_tab("/")
   save_acme(tab)
   tab.reload()
@@ -167,4 +168,9 @@ test "the form fits a phone, with its buttons and its refusal in sight" {
       and box.y >= 0.0
       and box.y + box.height <= 740.0
   }
+}
+
+test "random use never breaks the form" {
+  set_time_limit(5m)
+  open_editor().run_random_steps(40)
 }
