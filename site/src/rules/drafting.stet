@@ -193,10 +193,12 @@ fn Draft.notices(self, now: Moment, offset_at: fn(Moment) -> Duration) -> List<R
 
     tellings = @tellings(notice.recipient.name, now, offset_at)
     told = if tellings.is_empty() { " Not yet told" } else { "\n" + tellings.join(".\n") }
-    remark = if notice.standing(@report, now) == :outdated {
+    remark = if notice.standing(@report, now) != :outdated {
+      ""
+    } else if @report.moves.is_empty() {
       ", before it became worse"
     } else {
-      ""
+      ", before it became worse or its policy changed"
     }
 
     fact(notice.recipient.name, Line.plain("{due}.{told}{remark}."))

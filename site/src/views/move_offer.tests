@@ -85,6 +85,11 @@ test "a move that raises the severity means telling again, and the first telling
   tab.click("Move the report")
   expect rating(tab) == "Serious" and recipients(tab)[0] == "Site manager Tell again"
   expect tab.texts(css(".covered")) == ["Moderate, Not hurt"]
+  expect tab.has_text(css(".timeline"), "or its policy has changed, since they were told.")
+  expect lines_of(tab, "Full record")
+    .join("")
+    .contains("(Moderate, Not hurt), before it became worse or its policy changed.")
+  go_to(tab, "Notices")
   tab.click("Told again")
   expect recipients(tab)[0] == "Site manager Told 1d 5h late"
   expect tab.texts(css(".covered")) == ["Moderate, Not hurt", "Serious, Not hurt 1d 5h late"]

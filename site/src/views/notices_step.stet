@@ -110,7 +110,11 @@ view NoticeRow(notice: Notice, edit report: Report, on.remove: Int) {
       />
       if @standing == :outdated {
         <p class="alert warning">
-          "The incident has become worse since they were told."
+          if @report.moves.is_empty() {
+            "The incident has become worse since they were told."
+          } else {
+            "The incident has become worse, or its policy has changed, since they were told."
+          }
           <span class="choices">
             <button class="small" on.click={tell_now()}>"Told again"</button>
             <button
