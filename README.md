@@ -1,13 +1,13 @@
 # Workplace Incident Report
 
-A form for the supervisor who has to write up an incident. It rates the incident by a sample company
-policy, lists who must be told and by when, and prepares three copies: a full record, and copies for
-the safety committee and the notice board with roles in place of names.
+A form for the supervisor who has to write up an incident. It rates the incident by your
+company's policy or a sample, lists who must be told and by when, and prepares three copies: a full
+record, and copies for the safety committee and the notice board with roles in place of names.
 
 Choose **Try an example** or **Start a report**, and go through the steps. **Names** asks about any
 match that's uncertain, **Notices** is where you tick off who has been told, and **Copies** prints,
 copies or downloads each one. Reports are saved as you type, unencrypted, in this browser only. The
-page has no server and contacts nobody. Its policy is made up, and isn't legal advice.
+page has no server and contacts nobody. The sample policy is made up, and isn't legal advice.
 
 It's written in Stet, whose pages are experimental, and it has only been tried in Chromium.
 
@@ -49,7 +49,7 @@ It's written in Stet, whose pages are experimental, and it has only been tried i
   "12,50", they can mark the cents too. Anything else that isn't a number, such as "30k", is refused,
   and leaves the item with no estimate.
 - **If two tabs save one report at the same moment, the later wins.** Otherwise they follow each
-  other's changes.
+  other's changes. If both are editing the policy, the later save replaces the earlier.
 
 ## Your own policy
 
@@ -74,7 +74,8 @@ saved.
   earlier versions, have the sample. Inside a report, the sheet shows that report's policy, and its
   buttons still act on the one in force. The full record names the policy, and the shared copies don't.
 - **A policy's time is when it was saved in this browser,** even if it came from a file. Two policies
-  that differ only in that time count as the same, so no move is offered between them.
+  that differ only in that time count as the same, so no move is offered between them. If the one in
+  force can't be read from storage, the page says so, and new reports take the sample.
 - **"Use the current policy" moves a report,** after showing the severity before and after, and each
   notice that's added, dropped or given other hours. The full record lists every move, with its time,
   both policies, and those changes as they were shown.
@@ -86,10 +87,25 @@ saved.
 
 ## The rules, and what's proved
 
+What's proved here holds under every policy that's accepted, and not only the sample.
+
 **Adding a worse outcome never lowers the severity.** It's proved that adding people, damage or
 hazards, worsening an injury or raising a cost never lowers it, never drops a notice and never allows
 more hours for one. It's also proved that a death is always critical, and an injury is never a near
-miss. That the thresholds and recipients match the policy's wording is only tested.
+miss. That the thresholds and conditions mean what the sheet says, and that the sample gives the
+answers that it always has, are only tested.
+
+**Only a sound policy is ever used.** It's proved that a policy is accepted exactly when it breaks none
+of the rules above, and that there's no other way to get one, from the form, a file or storage. The
+wording of a refusal, how names are compared, and reading the form's fields and a file are only tested.
+
+**Saving, loading or putting back a policy changes no existing report.** Each report holds its own
+copy. That this keeps it unchanged, and that the shared copies don't name the policy, are only tested.
+
+**Moving a report never loses or alters a telling.** It's proved that a move changes only the report's
+policy, and adds one entry to its list of moves. It's proved that the preview and that entry have the
+severity before and after, and exactly those recipients whose notice is added, dropped or given other
+hours. How the page and the full record word them is only tested.
 
 **No listed name or nickname appears in a shared copy.** This is checked on every call: each line,
 headings included, is searched for the names, any that are left are blanked, and as a last resort the
@@ -157,9 +173,10 @@ an old tick covered is inferred, and that's only tested.
 telling that isn't in the future, and that covers the present facts. It's proved that the outstanding
 notices are exactly the rest of those that apply, and that the first is the most urgent. It's proved
 that a telling is no longer enough if the severity rises, a new duty to that recipient arises, or
-anyone that the notice is about has a worse outcome, or for the site manager and the managing
-director, if anyone else dies. An old tick may reopen less readily. It's only tested that the page
-shows those words when none is outstanding, and that the full record agrees with it.
+anyone that the notice is about has a worse outcome, or for one who hears of each death, if
+anyone else dies. After a move, a duty is new unless the telling covered one with the same condition.
+An old tick may reopen less readily. It's only tested that the page shows those words when none is
+outstanding, or "Nobody has to be told" when none applies, and that the full record agrees with it.
 
 Finding names, deciding which matches to ask about, saving, and everything that's drawn are only
 tested. The proofs cover calls that return, and don't rule out a panic.
@@ -176,17 +193,22 @@ tested. The proofs cover calls that return, and don't rule out a panic.
 - Two people with one name are told apart by their numbers, as in "Jose Garcia (2)".
 - A match that you haven't answered shows as "[name?]", and the copy is marked as a draft.
 - An action with no text is in no copy, and nor is the injury of someone who's set to "Not hurt".
+- A policy has no limit on its size, but typing slows down in a report with 50 or more notices that
+  have all been given.
 - Once this version has saved a report, an earlier one can't open it.
 
 ## The code
 
 site/src/rules has the policy, the name finder and the copies, with their claims, and has no vars or
-views. Begin with severity.stet, notices.stet and copies.stet. worsening.stet, telling.stet,
-overruling.stet, retelling.stet and blanking.stet have only claims and the terms that they use.
-site/src/views has a file for each step. site/src/cabinet.stet saves the reports, and
-rules/old_reports.stet upgrades those that were saved with ticks.
+views. Begin with policy.stet, severity.stet, notices.stet and copies.stet. worsening.stet,
+telling.stet, overruling.stet, retelling.stet and blanking.stet have only claims and the terms that
+they use. vetting.stet accepts or refuses a policy, and moves.stet moves a report to another.
+site/src/views has a file for each step. site/src/cabinet.stet saves the reports, in_force.stet saves
+the policy, and rules/old_reports.stet upgrades the reports that earlier versions saved.
 
-The page uses Stet's look, icons, tabs, dialogs, toasts, menus, MultiSelect, sortable list and data
-table. It leaves out tooltips, so that hints show on a phone too, and avatars, since a person's color
-should follow their label and not their name. extra/undo would also take back later typing, so a
-removed row is put back from a toast instead.
+The page uses Stet's look, icons, tabs, dialogs, toasts, menus, MultiSelect, sortable list, data
+table and file button. It leaves out tooltips, so that hints show on a phone too, and avatars, since
+a person's color should follow their label and not their name. extra/undo would also take back later
+typing, so a removed row is put back from a toast instead. A policy's file is read at once and sent
+nowhere, so it needs no upload list, and its rows are plain fields and not a grid, since each kind
+has other fields.
