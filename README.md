@@ -51,6 +51,26 @@ It's written in Stet, whose pages are experimental, and it has only been tried i
 - **If two tabs save one report at the same moment, the later wins.** Otherwise they follow each
   other's changes. If both are editing the policy, the later save replaces the earlier.
 
+## A download's name
+
+A download is named after its incident, as in "2026-11-03-ladder-slipped-committee.txt". **Copies**
+shows the name under the Download button, and it isn't printed. The policy's file keeps its own name.
+
+- **The date** is the one on the copy's "Happened" line, and is left out if that isn't filled in.
+- **The title** is in lower case. Apostrophes are dropped, even those that Unicode counts as letters,
+  as in "Hawaiʻi". Any other run of characters that aren't letters or digits becomes one hyphen. It
+  keeps the whole words from its start that fit in 40 characters, or else cuts the first word there.
+  If nothing is left, it's "incident".
+- **Letters of any script stay, with their accents and vowel signs.** A sign that can't be composed
+  with its letter counts as a character, and a cut never parts the two.
+- **The ending** is "full-record.txt", "committee.txt" or "notice-board.txt".
+- **A shared copy's name withholds what the copy does,** since it travels with the file. It's made
+  from the title as that copy prints it, so "Marta fell" gives "order-picker-1-fell", or "name-fell"
+  while the match is unanswered. Only the full record's name has the title as you typed it.
+- **If tidying the title would spell a listed name,** as when dropping an apostrophe makes one, a shared
+  copy's name has "incident" for its title. It loses its date if that spells one, such as the nickname
+  "11". The endings and "incident" say nothing of a report, so they stay even if Bill Board is listed.
+
 ## Your own policy
 
 The button in the top bar opens the policy sheet. There you can edit the policy in force, download it
