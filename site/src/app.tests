@@ -87,6 +87,15 @@ test "the list's first column keeps clear of the row's edge" {
   expect tab.bounding_box(css("tbody a")).x - tab.bounding_box(css("tbody tr")).x >= 8.0
 }
 
+test "the list leaves a gap between a deadline and its badge" {
+  tab = open_new_report()
+  tab.type("When it became known", "2020-03-02T09:30")
+  tab.click("All reports")
+  tab.resize(each(1280, 600, 360), 800)
+  (time, badge) = (tab.bounding_box(css(".deadline")), tab.bounding_box(css("tbody .badge")))
+  expect badge.x - (time.x + time.width) >= 6.0 or badge.y - (time.y + time.height) >= 3.0
+}
+
 test "deleting asks first, and the old address then says that the report is gone" {
   tab = open_example()
   tab.click("All reports")

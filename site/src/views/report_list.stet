@@ -54,7 +54,7 @@ pub view ReportList() {
           "happened_at" => if entry.happened_at is some(at) { {locale.date_time(at)} }
           "to_tell" => "{entry.to_tell}"
           "next_due" => if entry.next_due is some(due) {
-            {locale.date_time(due)}
+            <span class="deadline">{locale.date_time(due)}</span>
             if clock.now > due { " " <span class="badge danger">"Overdue"</span> }
           }
           else => <button
