@@ -11,10 +11,10 @@ import ./withheld {
   text_that_names_nobody_is_allowed,
 }
 
-pub table Reader | label: Str         | masthead: Str                              | file_name: Str {
-  record         | "Full record"      | "Confidential incident record"             | "incident-full-record.txt"
-  committee      | "Safety committee" | "Incident report for the safety committee" | "incident-committee.txt"
-  board          | "Notice board"     | "Safety notice"                            | "incident-notice-board.txt"
+pub table Reader | label: Str         | masthead: Str                              | file_ending: Str {
+  record         | "Full record"      | "Confidential incident record"             | "full-record"
+  committee      | "Safety committee" | "Incident report for the safety committee" | "committee"
+  board          | "Notice board"     | "Safety notice"                            | "notice-board"
 }
 
 // `now` decides which ticks count yet, and `offset_at` says how far the reader's clocks are ahead

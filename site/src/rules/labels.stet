@@ -28,7 +28,7 @@ pub fn labels_of(report: Report) -> Map<PersonNumber, Text> {
 }
 
 // Nothing is asked about a role, so one such as "Martas helper" is left out.
-fn has_name_with_s(role: Str, report: Report) -> Bool {
+pub fn has_name_with_s(role: Str, report: Report) -> Bool {
   words_of(role).any(
     word => word.ends_with("s") and report.people.any((_, person) => with_s_added(person).has(word))
   )

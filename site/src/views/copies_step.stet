@@ -5,6 +5,7 @@ import widgets/tabs
 import widgets/toasts
 import ../clock
 import ../rules/copies { Reader, copy_for }
+import ../rules/file_names { file_name }
 import ../rules/lines { plain_text }
 import ../rules/report { Report }
 import ./sheet { Sheet }
@@ -21,6 +22,7 @@ fn local_offset(moment: Moment) -> Duration { locale.utc_offset(moment) else 0s 
 pub view CopiesStep(report: Report) {
   var reader = Reader.committee
   live rows = copy_for(@reader, report, clock.now, moment => local_offset(moment))
+  live name = file_name(@reader, report, @rows, moment => local_offset(moment))
 
   action copy_text() {
     skip if running
@@ -58,7 +60,7 @@ pub view CopiesStep(report: Report) {
       }
     </small>
     <button class="ghost" on.click={copy_text()}><Icon name={icons.clipboard}/>"Copy text"</button>
-    <button class="ghost" on.click={Files.download(File([plain_text(@rows)], @reader.file_name))}>
+    <button class="ghost" on.click={Files.download(File([plain_text(@rows)], @name))}>
       <Icon name={icons.download}/>"Download"
     </button>
     <button class="primary" on.click={Window.print()}><Icon name={icons.printer}/>"Print"</button>

@@ -1,4 +1,4 @@
-import test_tabs { css }
+import test_tabs { BrowserTab, css }
 import ../browsing { add_event, add_person, choose, go_to, lines_of, open_example, open_new_report }
 
 with test_tabs
@@ -13,6 +13,7 @@ test "only the full record has names, on the screen, the clipboard or the disk" 
   copied = tab.copied() else panic("nothing was copied")
   [file] = tab.downloads() else panic("expected one download")
   expect not file.name.contains("Marta")
+  expect file.name.contains("marta") == (reader == "Full record")
   for name in "Marta Kowa Sam Okafor Reyes Mark Lindqvist".words() {
     for text in [shown, copied, file.text()] {
       expect text.contains(name) == (reader == "Full record")
@@ -74,4 +75,61 @@ test "the screen, the clipboard and the download all have the whole copy" {
   copied = tab.copied() else panic("nothing was copied")
   expect copied.contains("a turning zone on the floor") and tab.downloads()[0].text() == copied
   expect shown.words().list() == copied.words().list()
+}
+
+// Downloads a copy, and returns the file's name.
+fn download(tab: BrowserTab, reader: Str) -> Text {
+  go_to(tab, "Copies")
+  go_to(tab, reader)
+  tab.click("Download")
+  file = tab.downloads().last() else panic("nothing was downloaded")
+  file.name
+}
+
+test "a download is named after its date, its title as it stands, and its reader" {
+  tab = open_new_report()
+  tab.type("Short title", "Ladder slipped")
+  tab.type("When it happened", "2026-11-03T14:20")
+  expect download(tab, "Full record") == "2026-11-03-ladder-slipped-full-record.txt"
+  expect download(tab, "Safety committee") == "2026-11-03-ladder-slipped-committee.txt"
+  expect download(tab, "Notice board") == "2026-11-03-ladder-slipped-notice-board.txt"
+  go_to(tab, "Incident")
+  tab.type("Short title", "Ladder broke")
+  expect download(tab, "Full record") == "2026-11-03-ladder-broke-full-record.txt"
+}
+
+test "a download with no title to go by is called an incident" {
+  tab = open_new_report()
+  expect download(tab, "Full record") == "incident-full-record.txt"
+  expect download(tab, "Safety committee") == "incident-committee.txt"
+  expect download(tab, "Notice board") == "incident-notice-board.txt"
+  go_to(tab, "Incident")
+  tab.type("Short title", "???")
+  tab.type("When it happened", "2026-11-03T14:20")
+  expect download(tab, "Safety committee") == "2026-11-03-incident-committee.txt"
+}
+
+test "a download has the local date when it happened, and never the date when it became known" {
+  tab = open_new_report(zone: "America/New_York")
+  tab.type("Short title", "Oil spill")
+  tab.type("When it happened", "2026-12-31T23:30")
+  tab.type("When it became known", "2027-01-02T09:00")
+  expect download(tab, "Notice board") == "2026-12-31-oil-spill-notice-board.txt"
+  go_to(tab, "Incident")
+  tab.type("When it happened", "")
+  expect download(tab, "Notice board") == "oil-spill-notice-board.txt"
+}
+
+test "a download's title is tidied and shortened" {
+  rest = "fell from the top rack beside the loading dock"
+  (title, name) = each(
+    ("  Driver's cab: FIRE / smoke (bay #2)! ", "drivers-cab-fire-smoke-bay-2-committee.txt"),
+    ("../Échelle cassée à l’entrepôt", "échelle-cassée-à-lentrepôt-committee.txt"),
+    ("Pallet {rest}", "pallet-fell-from-the-top-rack-beside-the-committee.txt"),
+    ("Pallets {rest}", "pallets-fell-from-the-top-rack-beside-committee.txt"),
+    ("x".repeat(45), "{"x".repeat(40)}-committee.txt"),
+  )
+  tab = open_new_report()
+  tab.type("Short title", title)
+  expect download(tab, "Safety committee") == name
 }

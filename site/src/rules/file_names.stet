@@ -1,0 +1,55 @@
+// What a copy is called when it's downloaded. The name travels with the file, so a shared copy's
+// withholds all that the copy does.
+import time
+import ./copies { Reader }
+import ./labels { has_name_with_s }
+import ./lines { Row }
+import ./report { Report }
+import ./slugs { slug_of }
+import ./withheld { Withheld }
+import ./words { words_of }
+
+const no_title = "incident"
+
+// `rows` is this reader's copy of the report, and `offset_at` is the one that it was made with.
+pub fn file_name(
+  reader: Reader,
+  report: Report,
+  rows: [Row],
+  offset_at: fn(Moment) -> Duration,
+) -> Text {
+  date = if report.happened_at is some(at) { "{time.date(at + offset_at(at))}" } else { "" }
+  "{stem_for(reader, report, date, title_for(reader, report, rows))}-{reader.file_ending}.txt"
+}
+
+// The record's heading isn't used, since it adds who was meant to what was typed.
+fn title_for(reader: Reader, report: Report, rows: [Row]) -> Text {
+  if reader == :record or report.title.is_blank() { return report.title }
+  heading = rows.first_where(row => row.layout == :title) else panic("every copy has a title")
+  heading.line.text()
+}
+
+// Dropping an apostrophe, cutting a word or adding the date can spell a name that the copy doesn't
+// have, so there are plainer stems to fall back on.
+fn stem_for(reader: Reader, report: Report, date: Str, title: Str) -> Text {
+  (day, slug) = (slug_of(date), slug_of(title))
+  subject: Text = if slug.is_empty() { no_title } else { slug }
+  if reader == :record { return dated(day, subject) }
+
+  withheld = Withheld(report)
+  for stem in [dated(day, subject), subject, dated(day, no_title)] {
+    if withheld.allows(stem) and not gains_name_with_s(stem, title, report) { return stem }
+  }
+
+  no_title
+}
+
+// "D'Andre's" would give Dandre away. A word that the copy prints, such as "marks", has been cleared.
+fn gains_name_with_s(stem: Str, title: Str, report: Report) -> Bool {
+  printed = words_of(title)
+  words_of(stem).any(word => not printed.has(word) and has_name_with_s(word, report))
+}
+
+fn dated(day: Str, subject: Str) -> Text {
+  if day.is_empty() { subject } else { "{day}-{subject}" }
+}
