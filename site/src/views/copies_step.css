@@ -26,6 +26,11 @@
 
 .readers span { display: flex; align-items: center; gap: 0.4rem; font-weight: 700 }
 .caution { flex: 1 1 18rem }
+.download-name { flex-basis: 100%; overflow-wrap: anywhere; text-align: end }
+
+@media (max-width: 40rem) {
+  .download-name { text-align: start }
+}
 
 .tray {
   margin: 0;

@@ -64,6 +64,7 @@ pub view CopiesStep(report: Report) {
       <Icon name={icons.download}/>"Download"
     </button>
     <button class="primary" on.click={Window.print()}><Icon name={icons.printer}/>"Print"</button>
+    <small class="download-name muted">"Downloads as " <span>{@name}</span></small>
   </div>
   <tabs.Panel id="readers" class="tray"><Sheet reader={@reader} rows={@rows}/></tabs.Panel>
 }

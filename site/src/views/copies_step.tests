@@ -1,4 +1,4 @@
-import test_tabs { BrowserTab, css }
+import test_tabs { BrowserTab, css, open_tab }
 import ../browsing { add_event, add_person, choose, go_to, lines_of, open_example, open_new_report }
 
 with test_tabs
@@ -77,12 +77,14 @@ test "the screen, the clipboard and the download all have the whole copy" {
   expect shown.words().list() == copied.words().list()
 }
 
-// Downloads a copy, and returns the file's name.
+// Downloads a copy, and returns the file's name, which the page has to have shown.
 fn download(tab: BrowserTab, reader: Str) -> Text {
   go_to(tab, "Copies")
   go_to(tab, reader)
+  shown = tab.texts(css(".download-name"))
   tab.click("Download")
   file = tab.downloads().last() else panic("nothing was downloaded")
+  expect shown == ["Downloads as {file.name}"]
   file.name
 }
 
@@ -132,4 +134,25 @@ test "a download's title is tidied and shortened" {
   tab = open_new_report()
   tab.type("Short title", title)
   expect download(tab, "Safety committee") == name
+}
+
+test "a download's name follows a change that's made in another tab" {
+  tab = open_example()
+  expect download(tab, "Notice board").ends_with("-shelf-collapse-in-aisle-7-notice-board.txt")
+  other = open_tab(tab.address())
+  go_to(other, "Incident")
+  other.type("Short title", "Marta fell")
+  expect download(tab, "Notice board").ends_with("-order-picker-1-fell-notice-board.txt")
+}
+
+test "a long name fits a phone, and isn't printed" {
+  tab = open_new_report()
+  tab.resize(360, 740)
+  letter = each("x", "m")
+  tab.type("Short title", letter.repeat(45))
+  go_to(tab, "Copies")
+  name = "{letter.repeat(40)}-committee.txt"
+  expect tab.is_visible(name) and not tab.overflows_horizontally(css("html"))
+  tab.set_printing(true)
+  expect not tab.is_visible(name) and not tab.screen().contains(".txt")
 }
