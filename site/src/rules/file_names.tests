@@ -53,7 +53,8 @@ test "a shared name follows the answer to an uncertain match, and the record's s
 
 test "a name that only the tidying spells is withheld too" {
   padding = "1".repeat(38)
-  (title, typed) = each(("X'u fell", "xu-fell"), ("x’u's cart", "xus-cart"), ("{padding}xunder", "{padding}xu"))
+  (title, typed) =
+    each(("X'u fell", "xu-fell"), ("x’u's cart", "xus-cart"), ("{padding}xunder", "{padding}xu"))
   expect names_of(about(Person { name: "Xu Ng" }, title))
     == names_with("2026-11-03-{typed}", "2026-11-03-incident")
 }
