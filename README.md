@@ -67,9 +67,10 @@ shows the name under the Download button, and it isn't printed. The policy's fil
 - **A shared copy's name withholds what the copy does,** since it travels with the file. It's made
   from the title as that copy prints it, so "Marta fell" gives "order-picker-1-fell", or "name-fell"
   while the match is unanswered. Only the full record's name has the title as you typed it.
-- **If tidying the title would spell a listed name,** as when dropping an apostrophe makes one, a shared
-  copy's name has "incident" for its title. It loses its date if that spells one, such as the nickname
-  "11". The endings and "incident" say nothing of a report, so they stay even if Bill Board is listed.
+- **If tidying the title would spell a listed name,** with or without an "s", as when dropping an
+  apostrophe makes one, a shared copy's name has "incident" for its title. It loses its date if that
+  spells one, such as the nickname "11". The endings and "incident" say nothing of a report, so they
+  stay even if Bill Board is listed.
 
 ## Your own policy
 
@@ -137,6 +138,15 @@ that's proved of the characters themselves ("don't" isn't Don). These are only t
 - how other text is cut into words: accents, other scripts, curly quotes, invisible marks and
   initials such as "A.J.". For those, the proof rests on that cutting being right.
 - that the screen, the printout, the clipboard and the download add no name to those lines
+
+**Nor does one appear in the date or the title of a shared copy's file name.** This is checked on
+every call too, and proved in the same sense as for a line, but for the bare word "incident". It's only
+tested that the name follows the copy's title, and so hides misspellings, unanswered matches and names
+with an "s" added.
+
+**The three downloads of a report never have the same name.** That's proved, and so is that before
+".txt" a name has only letters with their accents, digits and single hyphens, and that its title has at
+most 40 characters. Which date and words it has, and that the page shows and uses it, are only tested.
 
 **A copy keeps what was written.** It's proved that the full record has the title, the place, the
 cause and each event, damaged item and action, word for word, with at most a name in brackets added
@@ -223,6 +233,7 @@ site/src/rules has the policy, the name finder and the copies, with their claims
 views. Begin with policy.stet, severity.stet, notices.stet and copies.stet. worsening.stet,
 telling.stet, overruling.stet, retelling.stet and blanking.stet have only claims and the terms that
 they use. vetting.stet accepts or refuses a policy, and moves.stet moves a report to another.
+file_names.stet names a download, and slugs.stet tidies its title.
 site/src/views has a file for each step. site/src/cabinet.stet saves the reports, in_force.stet saves
 the policy, and rules/old_reports.stet upgrades the reports that earlier versions saved.
 
