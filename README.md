@@ -108,7 +108,12 @@ saved.
 
 ## The rules, and what's proved
 
-What's proved here holds under every policy that's accepted, and not only the sample.
+What's proved here holds under every policy that's accepted, and not only the sample. Finding names,
+deciding which matches to ask about, saving, and everything that's drawn are only tested. The proofs
+don't rule out a crash.
+
+Below, a *shared copy* is the committee's or the notice board's. A *duty* is one of a recipient's rows
+in the policy, and a *telling* is the record that they were told, and when.
 
 **Adding a worse outcome never lowers the severity.** It's proved that adding people, damage or
 hazards, worsening an injury or raising a cost never lowers it, never drops a notice and never allows
@@ -116,8 +121,8 @@ more hours for one. It's also proved that a death is always critical, and an inj
 miss. That the thresholds and conditions mean what the sheet says, and that the sample gives the
 answers that it always has, are only tested.
 
-**Only a sound policy is ever used.** It's proved that a policy is accepted exactly when it breaks none
-of the rules above, and that there's no other way to get one, from the form, a file or storage. The
+**Only a sound policy is ever used.** It's proved that a policy is accepted exactly when it has none
+of the faults under "A policy is refused", whether it comes from the form, a file or storage. The
 wording of a refusal, how names are compared, and reading the form's fields and a file are only tested.
 
 **Saving, loading or putting back a policy changes no existing report.** Each report holds its own
@@ -128,34 +133,38 @@ policy, and adds one entry to its list of moves. It's proved that the preview an
 severity before and after, and exactly those recipients whose notice is added, dropped or given other
 hours. How the page and the full record word them is only tested.
 
-**No listed name or nickname appears in a shared copy.** This is checked on every call: each line,
-headings included, is searched for the names, any that are left are blanked, and as a last resort the
-line is emptied. It's proved that no line of either shared copy then has a listed name or nickname,
-or one word of it such as a first name or a surname (but for the exceptions above), whatever you
-answered. For a word in the letters A to Z, in any case, between plain spaces, digits or punctuation,
-that's proved of the characters themselves ("don't" isn't Don). These are only tested:
+**No listed name or nickname appears in a shared copy.** This is checked on every call, that is, each
+time a copy is made. Each line, headings included, is searched for the names. Any that are left are
+blanked, and as a last resort the line is emptied. It's proved that, whatever you answered, no line
+then has a listed name or nickname, or one word of it such as a surname. "Rules and limits" lists the
+few words that aren't withheld alone, such as initials, "Dr" and "the".
 
-- how other text is cut into words: accents, other scripts, curly quotes, invisible marks and
-  initials such as "A.J.". For those, the proof rests on that cutting being right.
+The proof is about whole words. A name that's joined to other letters, as in "hitTom" or after a Hebrew
+prefix, may be printed. These are only tested:
+
+- how text is cut into words where it has accents, other scripts, curly quotes, invisible marks or
+  initials such as "A.J.". For plain words in the letters A to Z, that's proved too.
 - that the screen, the printout, the clipboard and the download add no name to those lines
 
-**Nor does one appear in the date or the title of a shared copy's file name.** This is checked on
-every call too, and proved in the same sense as for a line, but for the bare word "incident". It's only
-tested that the name follows the copy's title, and so hides misspellings, unanswered matches and names
-with an "s" added.
+**No listed name or nickname appears in the date or the title of a shared copy's file name.** This is
+checked on every call too, and proved with the same limits. The stand-in title "incident" stays even
+if someone goes by it. It's only tested that the file name also hides what the copy's title does:
+misspellings, unanswered matches and names with an "s" added.
 
 **The three downloads of a report never have the same name.** That's proved, and so is that before
-".txt" a name has only letters with their accents, digits and single hyphens, and that its title has at
-most 40 characters. Which date and words it has, and that the page shows and uses it, are only tested.
+".txt" a name has only letters with their accents, digits and single hyphens. It's proved that tidying
+a title leaves at most 40 characters. That the name has that title and the right date, and that the
+page shows and uses it, are only tested.
 
 **A copy keeps what was written.** It's proved that the full record has the title, the place, the
 cause and each event, damaged item and action, word for word, with at most a name in brackets added
 after a mention. It's proved that a shared copy has them too (the notice board gets no damaged
-items), with just the matches replaced. Such a line is changed further only if it still has a name.
-Then only words of listed names are blanked, and never a label, unless the line is emptied. These are
-only tested:
+items), with whatever was taken for a name replaced. If a line still has a name after that, words of
+listed names are blanked or the line is emptied, and nothing else in it changes. These are only tested:
 
-- that ordinary words aren't taken for matches, and that an ordinary line isn't emptied
+- that ordinary words aren't taken for names. This fails in Chinese, Japanese, Korean and Thai, where
+  each character of a listed name is replaced wherever it occurs, even inside another word.
+- that an ordinary line isn't emptied
 - the order of the lines, and the rest of a copy: the people's details, times, costs and notices
 
 **An injury's description is for the full record only.** It's proved that both shared copies come out
@@ -165,16 +174,17 @@ you describe in an event.
 **Each person keeps one distinct label,** such as "Order picker 1". It's proved that everyone has a
 label, that no two are the same, that it has their role unless that gives a name away (with or without
 an "s"), and that adding or removing someone changes nobody else's number. If the cook is Ann Cook,
-hers is "Person 1". It's proved that a match gets the label of the person you chose, or if you haven't
-answered, of the one person found for it if it's certain and no earlier answer disputes it, and
-otherwise "[name?]". That the right people are found for a match is only tested, on generated stories
-about people whose names overlap, and on strangers who share part of a name.
+hers is "Person 1".
 
-**A label that you've overruled never comes back unasked.** An answer holds until its sentence
-changes, or the people who could be meant do. After that, its field asks about those words, and about
-each match of the person whom you overruled. Other fields get no new questions, even if you move the
-sentence to one. It's proved that this person's label then goes only where an answer of yours puts
-it, in that field, and that neither answering another question nor removing someone forgets an
+It's proved that a match gets the label of the person you chose. If you haven't answered, it gets a
+label only if it seems certain and no earlier answer disputes it, and otherwise it's "[name?]". That
+it's the right person's label is only tested, and some wrong matches seem certain (see "Good to know").
+
+**A label that you've overruled never comes back unasked in the same field,** such as one event. It can
+if you move the sentence to another field. An answer holds until its sentence changes, or the people
+who could be meant do. After that, the field asks about those words, and about each match of the person
+whom you overruled. It's proved that this person's label then goes only where an answer of yours puts
+it in that field, and that neither answering another question nor removing someone forgets an
 answer. These are only tested:
 
 - that those words get nobody else's label either, and that a certain match that you overruled is
@@ -196,20 +206,24 @@ that **Notices** and the full record list them.
 
 **A telling is never late for a duty that it didn't cover.** It's proved that a telling is late
 exactly when it's the earliest to cover a duty that still applies, and came after that duty's own
-deadline. It's also proved that a notice that's up to date shows the longest such delay. Which duties
-an old tick covered is inferred, and that's only tested.
+deadline. So if the regulator heard of one death in time, telling them of a second is never marked
+late. It's also proved that a notice that's up to date gives the longest such delay. Which duties were
+covered by a tick that an earlier version saved is inferred, and that's only tested.
 
 **"Everyone has been told" shows only when that's so.** A recipient counts as told if they have a
 telling that isn't in the future, and that covers the present facts. It's proved that the outstanding
 notices are exactly the rest of those that apply, and that the first is the most urgent. It's proved
-that a telling is no longer enough if the severity rises, a new duty to that recipient arises, or
-anyone that the notice is about has a worse outcome, or for one who hears of each death, if
-anyone else dies. After a move, a duty is new unless the telling covered one with the same condition.
-An old tick may reopen less readily. It's only tested that the page shows those words when none is
-outstanding, or "Nobody has to be told" when none applies, and that the full record agrees with it.
+that a telling is no longer enough once:
 
-Finding names, deciding which matches to ask about, saving, and everything that's drawn are only
-tested. The proofs cover calls that return, and don't rule out a panic.
+- the severity rises
+- a new duty to that recipient arises. After a move, a duty is new unless the telling covered one with
+  the same condition.
+- anyone that the notice is about has a worse outcome
+- anyone else dies, if the recipient hears of each death
+
+A tick that an earlier version saved holds fewer facts, so it may miss some of these. It's only tested
+that the page says "Everyone has been told" when no notice is outstanding, or "Nobody has to be told"
+when none applies, and that the full record agrees with it.
 
 ## Good to know
 
