@@ -1,0 +1,50 @@
+import test_tabs { BrowserTab, css, open_tab, wait }
+import ../browsing {
+  add_person, ago, edit_policy, open_new_report, recipients, row_field, set_outcome,
+}
+
+with test_tabs
+
+// Two clicks on the spot where this control is, 130 ms apart. The browser counts each as a first
+// click, as it does if the hand slips between them.
+fn click_twice(tab: BrowserTab, target: Str) {
+  tab.hover(target)
+  for pause in [130ms, 1s] {
+    tab.pointer_down()
+    tab.pointer_up()
+    wait(pause)
+  }
+}
+
+test "a double click on Remove takes one recipient or one row, and a later click takes another" {
+  tab = open_tab("/")
+  tab.resize(each(1280, 390), 800)
+  edit_policy(tab)
+  click_twice(tab, "Remove Managing director")
+  expect tab.count(css("dialog .entry[role=group]")) == 9
+  expect tab.value("Recipient 3") == "Safety regulator"
+  click_twice(tab, "Remove Safety regulator, row 1")
+  expect tab.value(row_field("Safety regulator, row 1", 2)) == "admitted"
+  expect tab.value(row_field("Safety regulator, row 1", 4)) == "24"
+  tab.click("Remove Safety regulator, row 1")
+  expect tab.is_visible("With no rows, they're never told.")
+}
+
+fn with_two_tellings() -> BrowserTab {
+  tab = open_new_report()
+  tab.type("When it became known", ago(30m))
+  add_person(tab, 1, "Tom Lee", "Picker")
+  set_outcome(tab, 1, "First aid only")
+  tab.click("Site manager told")
+  set_outcome(tab, 1, "Died")
+  tab.click("Told again")
+  tab
+}
+
+test "a double click on Remove takes one telling" {
+  tab = with_two_tellings()
+  tab.resize(each(1280, 390), 800)
+  click_twice(tab, "Remove Site manager telling 1")
+  expect tab.texts(css(".covered")) == ["Critical, Died"]
+  expect recipients(tab)[0] == "Site manager Told"
+}
