@@ -1,6 +1,6 @@
 import test_tabs { BrowserTab, css, open_tab, wait }
 import ../browsing {
-  add_person, ago, edit_policy, open_new_report, recipients, row_field, set_outcome,
+  add_person, ago, edit_policy, go_to, open_new_report, recipients, row_field, set_outcome,
 }
 
 with test_tabs
@@ -47,4 +47,50 @@ test "a double click on Remove takes one telling" {
   click_twice(tab, "Remove Site manager telling 1")
   expect tab.texts(css(".covered")) == ["Critical, Died"]
   expect recipients(tab)[0] == "Site manager Told"
+}
+
+// A page on which this list has something after the row that's to be removed.
+fn showing(list: Str, browser: Str) -> BrowserTab {
+  tab = open_tab("/", browser: browser)
+  tab.click("Try an example")
+  match list {
+    "Policy" => edit_policy(tab)
+    "Notices" => {
+      tab.click("Fire or explosion")
+      go_to(tab, list)
+      tab.click("Told again")
+    }
+    else => go_to(tab, list)
+  }
+
+  tab
+}
+
+test "in every list, a double click on Remove does just what one click does" {
+  set_time_limit(2m)
+  (list, row) = each(
+    ("Policy", "Remove Site manager"),
+    ("Policy", "Remove Insurer, row 1"),
+    ("Policy", "Remove Insurer, row 2"),
+    ("People", "Remove Samuel Okafor"),
+    ("People", "Remove: Sam"),
+    ("Events", "Remove event 1"),
+    ("Damage", "Remove item 1"),
+    ("Follow-up", "Remove action 1"),
+    ("Notices", "Remove Human resources telling 1"),
+  )
+  buttons = css("[aria-label^=Remove]")
+  (once, twice) = (showing(list, "one"), showing(list, "other"))
+  before = once.count(buttons)
+  once.click(row)
+  twice.double_click(row)
+  expect once.count(buttons) < before or once.is_visible("Remove Samuel Okafor?")
+  expect twice.count(buttons) == once.count(buttons) and twice.screen() == once.screen()
+}
+
+test "each press of a key on Remove takes a row, however quick" {
+  tab = showing("Policy", "tab")
+  tab.focus("Remove Insurer, row 1")
+  for _ in 0..2 { tab.press("enter") }
+  expect tab.count(css("[aria-label=Insurer] .duty")) == 1
 }
