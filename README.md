@@ -48,6 +48,8 @@ It's written in Stet, whose pages are experimental, and it has only been tried i
 - **An estimate may begin with "$".** Commas divide thousands, and if the browser's language writes
   "12,50", they can mark the cents too. Anything else that isn't a number, such as "30k", is refused,
   and leaves the item with no estimate.
+- **A double click on Remove takes one thing.** A click half a second later takes another, unless your
+  system still counts it as part of the double click. Each press of a key counts.
 - **If two tabs save one report at the same moment, the later wins.** Otherwise they follow each
   other's changes. If both are editing the policy, the later save replaces the earlier.
 

@@ -49,47 +49,51 @@ test "a double click on Remove takes one telling" {
   expect recipients(tab)[0] == "Site manager Told"
 }
 
-// A page on which this list has something after the row that's to be removed.
-fn showing(list: Str, browser: Str) -> BrowserTab {
+// The example, with two tellings to one recipient, so that every list has more than one row.
+fn with_every_list(browser: Str) -> BrowserTab {
   tab = open_tab("/", browser: browser)
   tab.click("Try an example")
-  match list {
-    "Policy" => edit_policy(tab)
-    "Notices" => {
-      tab.click("Fire or explosion")
-      go_to(tab, list)
-      tab.click("Told again")
-    }
-    else => go_to(tab, list)
-  }
-
+  tab.click("Fire or explosion")
+  go_to(tab, "Notices")
+  tab.click("Told again")
   tab
 }
 
 test "in every list, a double click on Remove does just what one click does" {
-  set_time_limit(2m)
-  (list, row) = each(
-    ("Policy", "Remove Site manager"),
-    ("Policy", "Remove Insurer, row 1"),
-    ("Policy", "Remove Insurer, row 2"),
-    ("People", "Remove Samuel Okafor"),
-    ("People", "Remove: Sam"),
-    ("Events", "Remove event 1"),
-    ("Damage", "Remove item 1"),
-    ("Follow-up", "Remove action 1"),
-    ("Notices", "Remove Human resources telling 1"),
-  )
+  set_time_limit(3m)
   buttons = css("[aria-label^=Remove]")
-  (once, twice) = (showing(list, "one"), showing(list, "other"))
-  before = once.count(buttons)
-  once.click(row)
-  twice.double_click(row)
-  expect once.count(buttons) < before or once.is_visible("Remove Samuel Okafor?")
-  expect twice.count(buttons) == once.count(buttons) and twice.screen() == once.screen()
+  (once, twice) = (with_every_list("one"), with_every_list("other"))
+  lists: List<(Text, List<Text>)> = [
+    ("Notices", ["Remove Human resources telling 1"]),
+    ("Events", ["Remove event 1"]),
+    ("Damage", ["Remove item 1"]),
+    ("Follow-up", ["Remove action 1"]),
+    ("People", [css("#person-2 [aria-label='Remove: Sam']"), "Remove Samuel Okafor"]),
+    ("Policy", ["Remove Site manager", "Remove Insurer, row 1"]),
+  ]
+  for (list, rows) in lists {
+    for tab in [once, twice] {
+      if list == "Policy" { edit_policy(tab) } else { go_to(tab, list) }
+    }
+
+    for row in rows {
+      before = once.count(buttons)
+      once.click(row)
+      twice.double_click(row)
+      if once.is_visible("Remove Samuel Okafor?") {
+        once.click("Remove")
+        twice.double_click("Remove")
+      }
+
+      expect twice.count(buttons) == once.count(buttons) < before
+      expect twice.screen().lines()[1..] == once.screen().lines()[1..]  // Their addresses differ.
+    }
+  }
 }
 
 test "each press of a key on Remove takes a row, however quick" {
-  tab = showing("Policy", "tab")
+  tab = open_tab("/")
+  edit_policy(tab)
   tab.focus("Remove Insurer, row 1")
   for _ in 0..2 { tab.press("enter") }
   expect tab.count(css("[aria-label=Insurer] .duty")) == 1
