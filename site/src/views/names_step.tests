@@ -88,3 +88,38 @@ test "mending a typo brings a question about a match that was overruled, and not
   choose(tab, 1, "Someone else")
   expect board(tab).contains("also named [another person]") and not board(tab).contains("Draft")
 }
+
+fn questions(tab: BrowserTab) -> List<Text> {
+  go_to(tab, "Names")
+  tab.texts(css(".question mark"))
+}
+
+const phoned = "We phoned Mrs. Garcia, who drove Jose home. Mr. Garcia rested."
+
+test "a wife doesn't get her husband's label" {
+  tab = open_new_report()
+  add_person(tab, 1, "Mr. Jose Garcia", "Picker")
+  add_event(tab, phoned)
+  expect questions(tab) == ["Mrs. Garcia"] and board(tab).contains("Draft: 1 name")
+  choose(tab, 1, "Someone else")
+  expect board(tab)
+    .contains("We phoned [another person], who drove [Picker 1] home. [Picker 1] rested.")
+}
+
+test "a title is asked about until the listed name or a nickname has it" {
+  tab = open_new_report()
+  add_person(tab, 1, "Jose Garcia", "Picker")
+  add_event(tab, phoned)
+  expect questions(tab) == ["Mrs. Garcia", "Mr. Garcia"]
+  go_to(tab, "People")
+  tab.type("Nicknames", "Mr. Garcia")
+  expect questions(tab) == ["Mrs. Garcia"]
+}
+
+test "a father doesn't get his son's label" {
+  tab = open_new_report()
+  add_person(tab, 1, "John Smith Jr.", "Picker")
+  add_event(tab, "John Smith Sr. drove the truck that hit John Smith Jr.")
+  expect questions(tab) == ["John Smith"]
+  expect board(tab).contains("1. [name?] Sr. drove the truck that hit [Picker 1].")
+}
