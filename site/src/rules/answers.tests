@@ -1,5 +1,6 @@
 import ./example { example_report }
 import ./helpers { at, listing }
+import ./mentions { Doubt }
 import ./report { Event, Person }
 
 fn two_sams(text: Str) -> Report {
@@ -92,4 +93,33 @@ test "an answer that was saved when a nickname seemed certain still holds" {
   report.answers[0].spot.twins = none
   report.answers[0].spot.mention.doubt = none
   expect meanings(report) == [:wording("Embers")]
+}
+
+// The report, with this answer about the middle part of its one sentence, as it was once saved.
+fn saved_with(name: Text, sentence: (Text, Text, Text), doubt: Doubt?, meaning: Meaning) -> Report {
+  (before, text, after) = sentence
+  mention = Mention { before, text, after, candidates: [1], doubt }
+  Report {
+    ..listing([Person { name }]),
+    cause: before + text + after,
+    answers: [Answer { spot: Spot { source: :cause, mention, repeat: 0, twins: 1 }, meaning }],
+  }
+}
+
+test "an answer that was saved before titles were asked about still holds" {
+  meaning = each(Meaning.unlisted, :person(1))
+  for report in [
+    saved_with("Mr. Jose Garcia", ("We phoned ", "Mrs. Garcia", "."), none, meaning),
+    saved_with("John Smith Jr.", ("", "John Smith", " Sr."), none, meaning),
+    saved_with("Miss Ana Garcia", ("We phoned Miss ", "Garcia", "."), :namesake, meaning),
+  ] {
+    expect meanings(report) == [meaning]
+  }
+}
+
+test "an answer about a match with a title isn't taken for one about its twin with none" {
+  var report = two_sams("Ask mrs. Okafor first. Okafor first.")
+  position = each(0, 1)
+  settle(edit report, position, :unlisted)
+  expect meanings(report)[position] == :unlisted and meanings(report)[1 - position] != :unlisted
 }

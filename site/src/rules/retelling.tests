@@ -224,3 +224,46 @@ test "the full record has every field as it was typed" (
   details = people.flat_map(person => person.nicknames + [person.name, person.role, person.injury])
   for text in typed + details { expect text.is_blank() or record.contains(text.trim()) }
 }
+
+const titles: List<Text> = ["Mr", "Mrs", "Ms", "Miss", "Dr", "Jr", "Sr"]
+
+// Each way to write a title before a name, or Jr or Sr after it.
+fn with_title(title: Str, name: Str) -> List<Text> {
+  [title[..], title.upper_ascii()[..], title.lower_ascii()[..]].flat_map(word => {
+    if title is "Jr" | "Sr" {
+      [" {word}", " {word}.", ", {word}", ", {word}."].map(suffix => name + suffix)
+    } else {
+      ["{word} ", "{word}. ", "{word}."].map(prefix => prefix + name)
+    }
+  })
+}
+
+test "a match with a title gets a label unasked just if that person has the title" {
+  set_time_limit(2m)
+  own = each(titles)
+  people: List<Person> = [
+    Person { name: with_title(own, "Jose Garcia")[1], nicknames: ["Zed"] },
+    Person { name: "Jose Garcia", nicknames: ["Zed", with_title(own, "G")[0]] },
+  ]
+  for person in people {
+    // Someone else has every title, which makes no difference.
+    report = listing([person, Person { name: "Priya Novak", nicknames: titles.map(t => "{t} N") }])
+    for title in titles {
+      for name in ["Garcia", "Jose", "Jose Garcia", "J. Garcia", "Jose G.", "Zed"] {
+        for called in with_title(title, name) {
+          cause = "it hit {called} hard"
+          meanings =
+            passages_of(Report { ..report, cause })[0].matches().map(found => found.meaning)
+          wanted: Meaning? = if title == own { :person(1) } else { none }
+          expect (person.name, cause, meanings) == (person.name, cause, [wanted])
+        }
+      }
+    }
+  }
+}
+
+test "a title that's somewhere else in the sentence raises no question" {
+  cause = each("Mrs. Li saw Garcia.", "Ask the Dr, Garcia said.", "Jr staff saw Garcia miss it.")
+  report = Report { ..listing([Person { name: "Jose Garcia" }]), cause }
+  expect passages_of(report)[0].matches().map(found => found.meaning) == [:person(1)]
+}
