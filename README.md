@@ -33,6 +33,10 @@ It's written in Stet, whose pages are experimental, and it has only been tried i
   out of its label.
 - **A one-word match that opens a sentence is asked about if it comes only from a nickname,** as in
   "Sparks flew". A sentence also opens after a colon, an opening quotation mark or a list's number.
+- **A match with a title is asked about,** unless that person's listed name or a nickname has the same
+  word. That's Mr, Mrs, Ms, Miss or Dr just before it, or Jr or Sr just after it. Capitals, a full stop,
+  a line break, or a comma before Jr or Sr make no difference, so "a near miss. Garcia ran" is asked
+  about too.
 - **A worse outcome starts no new clock,** so its notices may be overdue as soon as they appear. If
   it raises the severity or the worst injury, anyone who was already told is marked "Tell again". If
   not, only the notices that the news calls for are: a second admission means another family to call,

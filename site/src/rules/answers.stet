@@ -1,5 +1,5 @@
 // Reads the report's free text, and joins each mention to what the supervisor has said about it.
-import ./mentions { Mention, could_be_name, segments_of }
+import ./mentions { Doubt, Mention, could_be_name, segments_of }
 import ./report { PersonNumber, Report }
 import ./roster { Form, Roster }
 import ./withheld { is_title }
@@ -20,13 +20,25 @@ pub type Meaning = person(PersonNumber) | unlisted | wording(Text)
 pub data Answer { spot: Spot, meaning: Meaning, has_lapsed: Bool = false }
 
 pub fn Answer.is_for(self, spot: Spot) -> Bool {
-  not @has_lapsed and (@spot == spot or (@spot.twins is none and @spot == spot.as_once_saved()))
+  not @has_lapsed
+    and @spot.source == spot.source
+    and @spot.repeat == spot.repeat
+    and (@spot.twins is none or @spot.twins == spot.twins)
+    and are_twins(@spot.mention, spot.mention)
 }
 
-// Earlier releases didn't count twins, or doubt a nickname that opens a sentence.
-fn Spot.as_once_saved(self) -> Spot {
-  doubt = if @mention.doubt == :nickname { none } else { @mention.doubt }
-  Spot { ..self, mention: Mention { ..@mention, doubt }, twins: none }
+// They're the same words in the same sentence. A doubt that only comes from how the sentence reads
+// plays no part, since releases have differed on when to raise one.
+fn are_twins(one: Mention, other: Mention) -> Bool {
+  one.text == other.text
+    and one.before == other.before
+    and one.after == other.after
+    and one.candidates == other.candidates
+    and own_doubt(one) == own_doubt(other)
+}
+
+fn own_doubt(mention: Mention) -> Doubt? {
+  if mention.doubt is some(:ordinary | :namesake | :nickname) { none } else { mention.doubt }
 }
 
 // The rest of the sentence is dropped, so that text which was deleted isn't saved for good.
@@ -191,8 +203,14 @@ fn parts_of(text: Str, source: Source, report: Report, roster: Roster) -> List<P
     match segment {
       :prose(prose) => parts.push(:prose(prose))
       :mention(mention) => {
-        repeat = seen.count(earlier => earlier == mention)
-        spot = Spot { source, mention, repeat, twins: mentions.count(other => other == mention) }
+        repeat = seen.count(earlier => are_twins(earlier, mention))
+        spot = Spot {
+          source,
+          mention,
+          repeat,
+          twins: mentions.count(other => are_twins(other, mention)),
+        }
+
         seen.push(mention)
         parts.push(:name(Match { spot, meaning: none, is_disputed: false }))
       }

@@ -1,6 +1,5 @@
 import ./example { example_report }
 import ./helpers { at, listing }
-import ./mentions { Doubt }
 import ./report { Event, Person }
 
 fn two_sams(text: Str) -> Report {
@@ -111,6 +110,7 @@ test "an answer that was saved before titles were asked about still holds" {
   for report in [
     saved_with("Mr. Jose Garcia", ("We phoned ", "Mrs. Garcia", "."), none, meaning),
     saved_with("John Smith Jr.", ("", "John Smith", " Sr."), none, meaning),
+    saved_with("John Smith Jr.", ("It hit ", "Smith jr", "."), :ordinary, meaning),
     saved_with("Miss Ana Garcia", ("We phoned Miss ", "Garcia", "."), :namesake, meaning),
   ] {
     expect meanings(report) == [meaning]

@@ -158,6 +158,8 @@ fn mention_of(tokens: [Token], start: Int, fits: [Fit], roster: Roster) -> Menti
 
   (before, words, after) = (tokens[from..start], tokens[start..end], tokens[end..to])
   candidates = Map.of(fits.filter_map(fit => fit.person), person => (person, true)).keys().sorted()
+  own_titles = candidates.flat_map(number => roster.titles[number])
+  (first, last) = with_own_titles(tokens, start, end, own_titles)
   doubt: Doubt? = if fits[0].doubt is some(found) {
     found
   } else if candidates.size > 1 {
@@ -165,9 +167,10 @@ fn mention_of(tokens: [Token], start: Int, fits: [Fit], roster: Roster) -> Menti
   } else if words.count(word => roster.names.has(word.key)) <= 1
       and could_be_ordinary(before, words) {
     :ordinary
-  } else if not fits[0].is_whole and could_be_in_longer_name(tokens, start, end) {
+  } else if has_other_title(tokens, first, last, own_titles)
+      or (not fits[0].is_whole and could_be_in_longer_name(tokens, first, last)) {
     :namesake
-  } else if fits[0].is_lone_nickname and opens_sentence(before) {
+  } else if fits[0].is_lone_nickname and first == start and opens_sentence(before) {
     :nickname
   } else {
     none
@@ -184,12 +187,49 @@ fn mention_of(tokens: [Token], start: Int, fits: [Fit], roster: Roster) -> Menti
 
 // A match that rests on one telling word is only certain if its sentence suggests nothing else.
 fn could_be_ordinary(before: [Token], words: [Token]) -> Bool {
-  if words[words.size - 1].is_lower_case() { return true }
+  last = words.last_where(word => word.is_word() and not is_suffix(word.key)) else words[0]
+  if last.is_lower_case() { return true }
   [word] = words else return false
   if english.calendar_words.has(word.key) { return true }
 
   is_everyday = english.everyday_names.has(word.key) or english.common_words.has(word.key)
   is_everyday and (expects_capital(before) or word.text == unicode.upper(word.text))
+}
+
+fn is_courtesy_title(word: Str) -> Bool { word is "mr" | "mrs" | "ms" | "miss" | "dr" }
+
+fn is_suffix(word: Str) -> Bool { word is "jr" | "sr" }
+
+// Returns the Mr, Mrs, Ms, Miss or Dr that's just before this token.
+fn title_before(tokens: [Token], start: Int) -> Text? {
+  word = (try tokens.get(start - 2)).key
+  if is_courtesy_title(word) and is_space_or(".", tokens[start - 1]) { word } else { none }
+}
+
+// Returns the Jr or Sr that's just after the tokens up to `end`.
+fn title_after(tokens: [Token], end: Int) -> Text? {
+  word = (try tokens.get(end + 1)).key
+  if is_suffix(word) and is_space_or(".,", tokens[end]) { word } else { none }
+}
+
+fn is_space_or(marks: Str, gap: Token) -> Bool {
+  gap.text.chars.list()
+    .all(char => char.is_space() or unicode.is_default_ignorable(char) or marks.contains("{char}"))
+}
+
+// Widens a match over the titles beside it that its person is listed with.
+fn with_own_titles(tokens: [Token], start: Int, end: Int, own: [Text]) -> (Int, Int) {
+  has_before = title_before(tokens, start) is some(title) and own.has(title)
+  has_after = title_after(tokens, end) is some(title) and own.has(title)
+  (if has_before { start - 2 } else { start }, if has_after { end + 2 } else { end })
+}
+
+// "Mrs. Garcia" needn't be Mr. Garcia, nor "John Smith Sr." John Smith. A match may have taken in
+// the title that it begins with.
+fn has_other_title(tokens: [Token], start: Int, end: Int, own: [Text]) -> Bool {
+  (is_courtesy_title(tokens[start].key) and not own.has(tokens[start].key))
+    or (title_before(tokens, start) is some(title) and not own.has(title))
+    or (title_after(tokens, end) is some(title) and not own.has(title))
 }
 
 // "Pedro Garcia", "P. Garcia" and "Dr. Maria Ruiz" needn't be Maria Garcia.

@@ -28,7 +28,7 @@ test "a name is found whole, in the forms that people write" {
   expect marked("Sam Okafor's cart hit SAM TURNER.") == "<Sam Okafor 1>'s cart hit <SAM TURNER 2>."
   expect marked("Big Sam, Sam T. and S. Okafor") == "<Big Sam 1>, <Sam T 2>. and <S. Okafor 1>"
   expect marked("Ms. O’Neil is Mary O'Neil, or M.J.")
-    == "<Ms. O’Neil 3> is <Mary O'Neil 3>, or <M.J 3>."
+    == "<Ms. O’Neil 3 namesake> is <Mary O'Neil 3>, or <M.J 3>."
   expect marked("sam okafor told Will") == "<sam okafor 1> told <Will 4>"
 }
 

@@ -194,12 +194,15 @@ test "a whole name is found without a question, whatever is beside it" {
   expect text_for(:board, report).contains("Driver [Picker 1] Hurt")
 }
 
-test "someone who has no namesake is found without a question" {
+test "someone who has no namesake is found without a question, unless they're given a title" {
   cast = [
     Actor { first: 0, surname: 0, nickname: 0, listed: each(Listed.all) },
     Actor { first: 2, surname: 2, nickname: 1, listed: :plain },
   ]
-  for way in Way.all { expect guesses(cast, way) == [:person(1)] }
+  for way in Way.all {
+    // Nobody here is listed as a Ms.
+    expect guesses(cast, way) == [if way == :titled { none } else { some(:person(1)) }]
+  }
 }
 
 test "the full record has every field as it was typed" (
@@ -250,12 +253,14 @@ test "a match with a title gets a label unasked just if that person has the titl
     report = listing([person, Person { name: "Priya Novak", nicknames: titles.map(t => "{t} N") }])
     for title in titles {
       for name in ["Garcia", "Jose", "Jose Garcia", "J. Garcia", "Jose G.", "Zed"] {
+        // "Mr Jose" is a match by itself, which another rule asks about for the initial beside it.
+        if name == "Jose G." and title == own and own is not "Jr" | "Sr" { continue }
         for called in with_title(title, name) {
           cause = "it hit {called} hard"
           meanings =
             passages_of(Report { ..report, cause })[0].matches().map(found => found.meaning)
           wanted: Meaning? = if title == own { :person(1) } else { none }
-          expect (person.name, cause, meanings) == (person.name, cause, [wanted])
+          expect "{person.name}: {cause} {meanings}" == "{person.name}: {cause} {[wanted]}"
         }
       }
     }

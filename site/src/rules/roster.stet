@@ -19,10 +19,12 @@ pub data Form {
   is_lone_nickname: Bool = false,
 }
 
-// `forms` is keyed by each form's first word, and `names` has everyone's telling words.
+// `forms` is keyed by each form's first word, and `names` has everyone's telling words. `titles`
+// has those that are in each person's name or nicknames, such as "mrs" and "jr".
 pub type Roster {
   pub readonly forms: Map<Text, List<Form>> = Map(),
   pub readonly names: List<Text> = [],
+  pub readonly titles: Map<PersonNumber, List<Text>> = Map(),
 }
 
 // This is enough for "van der Berg". A longer stretch of a name is found in several parts.
@@ -34,6 +36,8 @@ pub fn Roster.new(report: Report) -> Roster {
   for number, person in report.people {
     roster.names.extend(telling_words(person))
     name = words_of(person.name)
+    listed = name + person.nicknames.flat_map(nickname => words_of(nickname))
+    roster.titles[number] = listed.filter(word => is_title(word))
     for words in spellings(person) {
       is_lone_nickname = words is [word] and not name.has(word)
       roster.add(Form {
