@@ -243,8 +243,7 @@ fn on_the_board(text: Str) -> Text {
     Person { name: "Jane Doe", role: "Driver" },
     Person { name: "Joe Brandt", nicknames: ["Sparks"], role: "Electrician" },
   ])
-  board = text_for(:board, Report { ..crew, events: [Event { id: 1, text }] })
-  board.lines().filter(line => line.starts_with("1. ")).map(line => "{line[3..]}").join("")
+  event_in(Report { ..crew, events: [Event { id: 1, text }] })
 }
 
 test "a name with an s added is hidden, unless that makes a common word" {
@@ -306,4 +305,36 @@ test "only the full record names the policy, or anyone in it" {
     .contains("This report is under: Sample company policy\n")
   reader = each(Reader.committee, :board)
   expect text_for(reader, report) == text_for(reader, finished_example())
+}
+
+// What the notice board makes of an event, before and after each question is given this answer.
+fn before_and_after(listed: [Text], text: Str, meant: Int) -> (Text, Text) {
+  people: List<Person> = [
+    Person { name: listed[0], role: "Picker" },
+    Person { name: listed[1], role: "Driver" },
+  ]
+  report = Report { ..listing(people), events: [Event { id: 1, text }] }
+  (event_in(report), event_in(answered(report, List.filled(9, Meaning.person(meant)))))
+}
+
+fn event_in(report: Report) -> Text {
+  lines = text_for(:board, report).lines().filter(line => line.starts_with("1. "))
+  lines.map(line => "{line[3..]}").join("")
+}
+
+test "a label leaves the next word whole" {
+  (text, meant, shared) = each(
+    ("We handed Tom V-belts.", 2, "We handed [Driver 2] V-belts."),
+    ("We sent Sam A4 paper.", 1, "We sent [Picker 1] A4 paper."),
+    ("Then Tom V. fell.", 2, "Then [Driver 2]. fell."),
+    ("Tom'd left.", 2, "[Driver 2]'d left."),
+  )
+  expect before_and_after(["Sam Adams", "Tom Vance"], text, meant).1 == shared
+}
+
+test "a name with an apostrophe has one label, and nothing of it is left" {
+  cast: List<Text> = ["Sa'd Amin", "Sean OBrien"]
+  expect before_and_after(cast, "Then Sa'd Amin ran.", 1).1 == "Then [Picker 1] ran."
+  expect before_and_after(cast, "Then O'Brien hit the rack.", 2)
+    == ("Then [name?] hit the rack.", "Then [Driver 2] hit the rack.")
 }
