@@ -123,3 +123,16 @@ test "an answer about a match with a title isn't taken for one about its twin wi
   settle(edit report, position, :unlisted)
   expect meanings(report)[position] == :unlisted and meanings(report)[1 - position] != :unlisted
 }
+
+test "an answer that was saved when a match began or ended inside a word still holds" {
+  meaning = each(Meaning.unlisted, :person(1))
+  for report in [
+    saved_with("Tom Vance", ("We handed ", "Tom V", "-belts."), none, meaning),
+    saved_with("Bob Garcia", ("In bay 4", "B Garcia", " fell."), none, meaning),
+    saved_with("Sean OBrien", ("Then O'", "Brien", " hit it."), :similar, meaning),
+    saved_with("Sa'd Amin", ("Then ", "Sa", "'d ran."), none, meaning),
+    saved_with("Sa'd Amin", ("Then Sa'd ", "Amin", " ran."), none, meaning),
+  ] {
+    expect meanings(report).last() == some(some(meaning))
+  }
+}

@@ -272,3 +272,79 @@ test "a title that's somewhere else in the sentence raises no question" {
   report = Report { ..listing([Person { name: "Jose Garcia" }]), cause }
   expect passages_of(report)[0].matches().map(found => found.meaning) == [:person(1)]
 }
+
+// The cause as the notice board gives it, once each question is answered with this one person.
+fn retold(person: Person, cause: Text) -> Text {
+  var report = Report { ..listing([Person { ..person, role: "Picker" }]), cause }
+  for found in passages_of(report)[0].matches().filter(found => found.meaning is none) {
+    report.answers.push(Answer { spot: found.spot, meaning: :person(1) })
+  }
+
+  lines = text_for(:board, report).lines()
+  lines[lines.size - 3]
+}
+
+test "a word beside a name is printed whole, whatever letter it begins or ends with" {
+  letter = each("A", "E", "O", "V")
+  person = Person { name: each("Tom {letter}xel", "{letter}xel, Tom", "Tom {letter}. Quinn") }
+  for rest in ["-belts", "‑ring", "4", "12 bolts", "'Hara", "’Hara", "/C", "&E", ".I.P. passes"] {
+    for word in [letter + rest, (letter + rest).lower_ascii()] {
+      expect retold(person, "we gave Tom {word} too") == "we gave [Picker 1] {word} too"
+    }
+  }
+
+  for word in ["4T", "size-T", "A/T"] {
+    surname = if person.name.has('.') { "Quinn" } else { "{letter}xel" }
+    expect retold(person, "in {word} {surname} fell") == "in {word} [Picker 1] fell"
+  }
+}
+
+test "an initial that's a word by itself goes with its name" {
+  rest = each("", ".", ". fell", ", then", "'s cart", "'ll go", " - yes", "—yes", "/Ann", "が")
+  expect retold(Person { name: "Tom Vance" }, "ask Tom V{rest}") == "ask [Picker 1]{rest}"
+}
+
+test "a name that has a mark in it gets one label, and leaves only what follows it" {
+  set_time_limit(2m)
+  (listed, typed) = each(
+    ("Sa'd", "Sa'd"),
+    ("Sa'd", "Sa’d"),
+    ("Saʿd", "Sa'd"),
+    ("Ja'm", "Ja'm"),
+    ("Ra's", "Ra's"),
+    ("Mas'ud", "Mas’ud"),
+    ("O'Brien", "O'Brien"),
+    ("OBrien", "O'Brien"),
+    ("Obrien", "O’Brien"),
+    ("DeAndre", "De'Andre"),
+    ("Kaimi", "Kaʻimi"),
+    ("ElSayed", "El-Sayed"),
+  )
+  for (person, ways) in [
+    (Person { name: "{listed} Quinn" }, [typed[..], "{typed} Quinn"[..], "Mr. {typed}"[..]]),
+    (Person { name: "Quinn {listed}" }, [typed[..], "Quinn {typed}"[..], "Q. {typed}"[..]]),
+    (
+      Person { name: "Al Quinn", nicknames: [listed] },
+      [typed[..], "{typed} Quinn"[..], "{typed}s"[..]],
+    ),
+  ] {
+    for way in ways {
+      for called in [way, way.upper_ascii(), way.lower_ascii()] {
+        for rest in ["", ".", " ran", "'s cart", "'d left", "'ll go", "-led"] {
+          if called.starts_with("mr.") or called.starts_with("q.") { continue }
+          expect retold(person, "then {called}{rest}") == "then [Picker 1]{rest}"
+        }
+      }
+    }
+  }
+}
+
+test "an ending or a contraction that's no part of a name is printed" {
+  (person, cause, shared) = each(
+    (Person { name: "Tom Lee", nicknames: ["Tom's boy"] }, "Tom's cart", "[Picker 1]'s cart"),
+    (Person { name: "Sa'd Amin" }, "Amin'd left", "[Picker 1]'d left"),
+    (Person { name: "Ive Shell" }, "I've said she'll go", "I've said she'll go"),
+    (Person { name: "Anne Roy" }, "le chariot d'Anne", "le chariot d'[Picker 1]"),
+  )
+  expect retold(person, cause) == shared
+}
