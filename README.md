@@ -37,6 +37,10 @@ It's written in Stet, whose pages are experimental, and it has only been tried i
   word. That's Mr, Mrs, Ms, Miss or Dr just before it, or Jr or Sr just after it. Capitals, a full stop,
   a line break, or a comma before Jr or Sr make no difference, so "a near miss. Garcia ran" is asked
   about too.
+- **A label takes a whole name, and no letter of the word beside it.** The V of "Tom V." is an initial,
+  but not that of "Tom V-belts", nor the A of "A4" or "A/C". The "'d" of a listed Sa'd is part of the
+  name, and that of "Tom'd" isn't. A name that's typed with an apostrophe or a hyphen that it isn't
+  listed with, such as O'Brien for OBrien, is hidden whole and asked about.
 - **A worse outcome starts no new clock,** so its notices may be overdue as soon as they appear. If
   it raises the severity or the worst injury, anyone who was already told is marked "Tell again". If
   not, only the notices that the news calls for are: a second admission means another family to call,

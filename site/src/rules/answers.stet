@@ -1,8 +1,9 @@
 // Reads the report's free text, and joins each mention to what the supervisor has said about it.
+import ./joints { endings_of, is_joining_mark }
 import ./mentions { Doubt, Mention, could_be_name, segments_of }
 import ./report { PersonNumber, Report }
 import ./roster { Form, Roster }
-import ./withheld { is_title }
+import ./withheld { is_initial, is_title }
 import ./words { tokens_of, words_of }
 
 // The free text that goes into a shared copy. A row is known by its id.
@@ -24,7 +25,29 @@ pub fn Answer.is_for(self, spot: Spot) -> Bool {
     and @spot.source == spot.source
     and @spot.repeat == spot.repeat
     and (@spot.twins is none or @spot.twins == spot.twins)
-    and are_twins(@spot.mention, spot.mention)
+    and (are_twins(@spot.mention, spot.mention) or is_recut(@spot.mention, spot.mention))
+}
+
+// Earlier releases took the V of "Tom V-belts" into a match, and only parts of "Sa'd Amin" or
+// "O'Brien". An answer about one of those is for the match that now stands in its place.
+fn is_recut(was: Mention, now: Mention) -> Bool {
+  if not was.candidates.any(number => now.candidates.has(number)) { return false }
+  if is_part_of(was, now) {
+    return now.text.chars.list().any(char => is_joining_mark(char))
+  }
+
+  is_part_of(now, was) and without_initials(was) == without_initials(now)
+}
+
+fn is_part_of(part: Mention, whole: Mention) -> Bool {
+  part.text.size < whole.text.size
+    and part.before.starts_with(whole.before)
+    and part.after.ends_with(whole.after)
+    and part.before + part.text + part.after == whole.before + whole.text + whole.after
+}
+
+fn without_initials(mention: Mention) -> List<Text> {
+  words_of(mention.text).filter(word => not is_initial(word))
 }
 
 // They're the same words in the same sentence. A doubt that only comes from how the sentence reads
@@ -226,7 +249,12 @@ fn overruled_forms(source: Source, answers: [Answer]) -> List<Form> {
     .filter(given => given.spot.source == source and given.overrules())
     .map(given => given.spot.mention)
     .filter(mention => mention.doubt is none)
-    .map(mention => Form { person: none, words: words_of(mention.text), doubt: :overruled })
+    .map(mention => Form {
+      person: none,
+      words: words_of(mention.text),
+      doubt: :overruled,
+      endings: endings_of([mention.text]),
+    })
 }
 
 fn with_meanings(parts: [Part], answers: [Answer]) -> List<Part> {

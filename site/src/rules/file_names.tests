@@ -54,9 +54,16 @@ test "a shared name follows the answer to an uncertain match, and the record's s
 test "a name that only the tidying spells is withheld too" {
   padding = "1".repeat(38)
   (title, typed) =
-    each(("X'u fell", "xu-fell"), ("x’u's cart", "xus-cart"), ("{padding}xunder", "{padding}xu"))
+    each(("X''u fell", "xu-fell"), ("x’’u's cart", "xus-cart"), ("{padding}xunder", "{padding}xu"))
   expect names_of(about(Person { name: "Xu Ng" }, title))
     == names_with("2026-11-03-{typed}", "2026-11-03-incident")
+}
+
+test "a name that's typed with an apostrophe in it is hidden, as it is in the copy" {
+  (title, typed, shared) =
+    each(("X'u fell", "xu-fell", "name-fell"), ("x’u's cart", "xus-cart", "name-s-cart"))
+  expect names_of(about(Person { name: "Xu Ng" }, title))
+    == names_with("2026-11-03-{typed}", "2026-11-03-{shared}")
 }
 
 test "a date that spells a nickname is left out of a shared name" {

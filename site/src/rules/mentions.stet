@@ -1,6 +1,7 @@
 // Finds the listed people in a text, and says which matches are uncertain.
 import unicode
 import ./english
+import ./joints { is_letter_of_word, joined_words, with_endings }
 import ./likeness { resembles }
 import ./report { PersonNumber }
 import ./roster { Form, Roster, spelling_as_name }
@@ -44,7 +45,8 @@ pub fn segments_of(text: Str, roster: Roster, extra_forms: [Form] = []) -> List<
     if segment is :mention(mention) and mention.doubt is none { mention.candidates.size <= 1 }
   }
 
-  tokens = tokens_of(text)
+  endings = roster.endings + extra_forms.flat_map(form => form.endings)
+  tokens = with_endings(tokens_of(text), endings)
   var segments = List<Segment>(), done = 0
   for start in 0..tokens.size {
     invariant segments.flat_map(segment => segment.written())
@@ -62,7 +64,8 @@ pub fn segments_of(text: Str, roster: Roster, extra_forms: [Form] = []) -> List<
   segments
 }
 
-// The longest forms win, and among those, the ones that are spelled exactly.
+// The longest forms win, and among those, the ones that are spelled exactly. One that would take a
+// letter from the next word loses to any that wouldn't.
 fn best_fits(tokens: [Token], start: Int, roster: Roster, extra_forms: [Form]) -> List<Fit> {
   claim every fit in result { start <= fit.end <= tokens.size }
 
@@ -70,7 +73,8 @@ fn best_fits(tokens: [Token], start: Int, roster: Roster, extra_forms: [Form]) -
   if not token.is_word() { return [] }
 
   var fits = List<Fit>()
-  for first in roster.names.filter(name => resembles(token, name)) + [token.key] {
+  joined = joined_words(tokens, start).map(word => word.0)
+  for first in roster.names.filter(name => resembles(token, name)) + [token.key] + joined {
     // "Does it lock?" isn't about Doe, though "it hit Does cart" is.
     if token.key.strip_suffix("s") == first
         and english.is_common_with_s(first)
@@ -83,11 +87,22 @@ fn best_fits(tokens: [Token], start: Int, roster: Roster, extra_forms: [Form]) -
   }
 
   fits.append(extra_forms.filter_map(form => fit_of(form, tokens, start)))
-  best = fits.map(fit => fit.rank()).max() else return []
-  fits.filter(fit => fit.rank() == best)
+  if ends_word_before_name(tokens, start, roster) { fits.retain(fit => fit.end == start + 1) }
+  best = fits.map(fit => fit.rank(tokens)).max() else return []
+  fits.filter(fit => fit.rank(tokens) == best)
 }
 
-fn Fit.rank(self) -> (Int, Bool) { (@end, @doubt is none) }
+fn Fit.rank(self, tokens: [Token]) -> (Bool, Int, Bool) {
+  (not is_letter_of_word(tokens, @end - 1, 1), @end, @doubt is none)
+}
+
+// The B of "bay 4B Garcia" is no initial, and Garcia is found without it.
+fn ends_word_before_name(tokens: [Token], at: Int, roster: Roster) -> Bool {
+  is_letter_of_word(tokens, at, -1)
+    and tokens.get(at + 2) is some(next)
+    and roster.names.has(next.key)
+    and not is_letter_of_word(tokens, at, 1)
+}
 
 fn fit_of(form: Form, tokens: [Token], start: Int) -> Fit? {
   claim if result is some(fit) and start <= tokens.size { start <= fit.end <= tokens.size }
@@ -100,16 +115,19 @@ fn fit_of(form: Form, tokens: [Token], start: Int) -> Fit? {
     if form.doubt == :initials and token.text != unicode.upper(token.text) { return none }
     if form.spelling is not none and spelling_as_name(token) != form.spelling { return none }
     if token.text == "a" and form.words.size > 1 { return none }
-    if token.key != word {
-      // "Sam turned" is Sam and a verb, even if he's Sam Turner.
-      if token.is_lower_case() != tokens[start].is_lower_case() or not resembles(token, word) {
-        return none
-      }
-
-      doubt = :similar
+    if token.key == word {
+      end += 1
+      continue
     }
 
-    end += 1
+    doubt = :similar
+    if joined_words(tokens, end).first_where(joined => joined.0 == word) is some((_, word_end)) {
+      end = word_end
+    } else if token.is_lower_case() == tokens[start].is_lower_case() and resembles(token, word) {
+      end += 1
+    } else {
+      return none  // "Sam turned" is Sam and a verb, even if he's Sam Turner.
+    }
   }
 
   Fit {

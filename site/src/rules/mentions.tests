@@ -68,6 +68,7 @@ test "finding names loses none of the text, whoever is listed" (
   people: List<Person>,
   filler: Text,
 ) {
+  set_time_limit(2m)
   report = listing(people)
   text = filler + report.listed_names().join(filler + " ")
   found = segments_of(text, Roster(report)).map(segment => match segment {

@@ -100,3 +100,12 @@ test "an overruled match doesn't take the label of an identical sentence beside 
   report.events[0].text = text
   expect matches_in(report, 1)[position].meaning is none
 }
+
+test "an overruled name with an apostrophe is still asked about once nobody goes by it" {
+  var report = story("Then Sa'd Amin ran.")
+  number = report.add_person(Person { name: "Sa'd Amin" })
+  settle(edit report, 1, 0, :unlisted)
+  report.remove_person(number)
+  expect matches_in(report, 1).map(found => (found.spot.mention.text, found.meaning))
+    == [("Sa'd Amin", none)]
+}

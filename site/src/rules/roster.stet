@@ -1,6 +1,7 @@
 // The ways in which the listed people might be written about.
 import unicode
 import ./english
+import ./joints { Ending, endings_of }
 import ./mentions { Doubt }
 import ./report { Person, PersonNumber, Report }
 import ./withheld { is_initial, is_title, telling_words }
@@ -17,6 +18,8 @@ pub data Form {
   is_whole: Bool = false,
   // It's one word, which only a nickname has.
   is_lone_nickname: Bool = false,
+  // Words that were overruled bring their own, since the roster may no longer have them.
+  endings: List<Ending> = [],
 }
 
 // `forms` is keyed by each form's first word, and `names` has everyone's telling words. `titles`
@@ -25,6 +28,7 @@ pub type Roster {
   pub readonly forms: Map<Text, List<Form>> = Map(),
   pub readonly names: List<Text> = [],
   pub readonly titles: Map<PersonNumber, List<Text>> = Map(),
+  pub readonly endings: List<Ending> = [],
 }
 
 // This is enough for "van der Berg". A longer stretch of a name is found in several parts.
@@ -32,7 +36,7 @@ const longest_part = 3
 const courtesy_titles: List<Phrase> = [["mr"], ["mrs"], ["ms"], ["dr"]]
 
 pub fn Roster.new(report: Report) -> Roster {
-  var roster = Roster {}
+  var roster = Roster { endings: endings_of(report.listed_names()) }
   for number, person in report.people {
     roster.names.extend(telling_words(person))
     name = words_of(person.name)
@@ -49,7 +53,7 @@ pub fn Roster.new(report: Report) -> Roster {
     }
 
     for words in initials(person) { roster.add(Form { person: number, words, doubt: :initials }) }
-    for word in run_together(person) + with_s_added(person) {
+    for word in run_together(person) + with_s_added(person) + with_apostrophe_and_s(person) {
       roster.add(Form { person: number, words: [word], doubt: :similar })
     }
 
@@ -149,6 +153,16 @@ pub fn with_s_added(person: Person) -> List<Text> {
   (telling_words(person) + whole.filter(words => words.size == 1).map(words => words[0]))
     .filter(word => not english.is_common_with_s(word))
     .map(word => "{word}s")
+}
+
+// These are the keys of "Sa'ds" and "O'Briens", once their parts are joined.
+fn with_apostrophe_and_s(person: Person) -> List<Text> {
+  (person.nicknames + [person.name])
+    .flat_map(name => unicode.words(name).map(word => word.chars.list()))
+    .filter(chars => chars.any(char => is_apostrophe(char)))
+    .map(chars => chars.filter(char => not is_apostrophe(char)).map(char => "{char}").join(""))
+    .map(word => "{words_of(word).join("")}s")
+    .filter(word => not is_initial(word) and not english.common_words.has(word))
 }
 
 // The censor takes the O of Sandra O for an initial and Thế for "the", so they have to be found
