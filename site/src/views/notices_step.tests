@@ -249,3 +249,43 @@ test "nobody has to be told until a row applies, and a second death is news only
   expect recipients(tab)
     == [if hears_of_each_death { "Head office Tell again" } else { "Head office Told" }]
 }
+
+fn correct_to(tab: BrowserTab, relation: Str) {
+  go_to(tab, "People")
+  tab.type("On site as", relation)
+}
+
+fn says_worse(tab: BrowserTab) -> Bool {
+  record = lines_of(tab, "Full record").join("\n")
+  go_to(tab, "Notices")
+  record.contains("became worse") or tab.has_text(css(".timeline"), "become worse")
+}
+
+test "correcting what someone is on site as reopens only a notice whose row now applies" {
+  set_time_limit(2m)
+  tab = open_new_report()
+  tab.type("When it became known", ago(30m))
+  add_person(tab, 1, "Tom Lee", "Picker")
+  set_outcome(tab, 1, "Admitted to hospital")
+  for who in ["Emergency contacts", "Safety regulator", "Human resources", "Insurer"] {
+    tab.click("{who} told")
+  }
+
+  correct_to(tab, "Contractor")
+  expect recipients(tab)[1..5] == [
+    "Emergency contacts Told",
+    "Safety regulator Told",
+    "Contractor's employer 23h 30m left",
+    "Insurer Told",
+  ]
+  expect not says_worse(tab)
+  expect tab.texts(css(".timeline h3")).has("Human resources No longer required")
+
+  correct_to(tab, "Visitor")
+  tab.reload()
+  expect recipients(tab)[1..4]
+    == ["Emergency contacts Told", "Safety regulator Told", "Insurer Tell again"]
+  expect not says_worse(tab)
+  set_outcome(tab, 1, "Died")
+  expect says_worse(tab)
+}
