@@ -1,7 +1,7 @@
 // What ticking a notice means, once the report has gone on changing.
 import ./notices { Telling, fits, has_been_told, leaves_no_news, meets }
 import ./policy { Duty, Recipient, is_same_name }
-import ./report { Report }
+import ./report { Person, Report }
 import ./severity { severity_of }
 
 pub proof fn a_tick_settles_its_notice(
@@ -58,4 +58,31 @@ pub proof fn each_death_is_news(
   claim every number, person in report.people {
     if person.harm == :died { then.people.get(number) is some(was) and was.harm == :died }
   }
+}
+
+// Nothing has changed but what people are on site as.
+spec fn is_only_corrected(report: Report, then: Report) -> Bool {
+  identical(report, Report { ..then, people: report.people, tellings: report.tellings })
+    and report.people.keys() == then.people.keys()
+    and every number, was in then.people {
+      report.people.get(number) is some(person)
+        and person == Person { ..was, relation: person.relation }
+    }
+}
+
+// Such a correction reopens a notice just if one of its rows now applies to someone, and didn't
+// when the recipient was told.
+pub proof fn a_correction_is_news_only_for_a_new_row(
+  then: Report,
+  report: Report,
+  recipient: Recipient,
+  ticked_at: Moment,
+) {
+  require is_only_corrected(report, then)
+  claim leaves_no_news(Telling(then, recipient, ticked_at), recipient, report)
+    == every number, person in report.people {
+      every duty in recipient.duties {
+        if fits(person, duty.condition) { fits(then.people[number], duty.condition) }
+      }
+    }
 }

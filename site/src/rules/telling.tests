@@ -6,7 +6,7 @@ import ./helpers { acme, at, listing, sample_but }
 import ./moves { move_to }
 import ./policy { Condition, Policy }
 import ./notices { Standing, amend_last_telling, notice_for, outstanding_notices, tell }
-import ./report { Damage, Harm, Person }
+import ./report { Damage, Harm, Person, Relation }
 import ./sample { sample }
 
 type Hour = Int where 0 <= it <= 6
@@ -32,9 +32,12 @@ fn policy_for(choice: Choice) -> Policy {
   }
 }
 
-data Facts { employee: Harm, visitor: Harm, has_damage: Bool }
+data Facts { harms: [Harm; 2], has_damage: Bool }
+
+// A step either brings new facts, or only corrects what one of the two people is on site as.
+type News = facts(Facts) | correction(is_first: Bool, relation: Relation)
 type Act = call(Hour) | already_knew | nothing
-type Steps = List<(Facts, Choice, Act)> where it.size <= 6
+type Steps = List<(News, Choice, Act)> where it.size <= 6
 
 // `rows` are the conditions of the recipient's rows that the call covered.
 data Call { name: Text, hour: Int, said: Report, rows: List<Condition> }
@@ -51,8 +54,18 @@ fn has_news(report: Report, call: Call, recipient: Recipient) -> Bool {
     or report.people.any((number, person) => {
       is_worse = Int(person.harm) > Int(call.said.people[number].harm)
       must_hear = person.harm == :died and recipient.hears_of_each_death
-      is_worse and (must_hear or duties.any(duty => fits(person, duty.condition)))
+      rows = duties.map(duty => duty.condition).filter(condition => fits(person, condition))
+      (is_worse and (must_hear or not rows.is_empty()))
+        or rows.any(condition => not fits(call.said.people[number], condition))
     })
+}
+
+fn is_no_worse(report: Report, call: Call) -> Bool {
+  report.damage.size <= call.said.damage.size
+    and report.policy.is_same_as(call.said.policy)
+    and report.people.all(
+      (number, person) => Int(person.harm) <= Int(call.said.people[number].harm)
+    )
 }
 
 // The calls are given earliest first.
@@ -88,6 +101,7 @@ fn compare(report: Report, diary: [Call], name: Str, record: [Text]) {
   knows_all = calls.any(call => not has_news(report, call, recipient))
   is_outstanding = outstanding_notices(report, now).any(left => left.recipient == recipient)
   expect is_outstanding == (notice is not none and not knows_all)
+  if calls.any(call => is_no_worse(report, call)) { expect not row.contains("worse") }
   if notice is some(given) and delays.max() is some(longest) {
     wanted: Standing = if not knows_all {
       :outdated
@@ -107,10 +121,16 @@ test "the record and each notice agree with a diary of the calls" (steps: Steps)
   names = acme().terms.recipients.map(listed => listed.name) + ["OSHA"]
   var report = Report { ..listing([Person {}, Person { relation: :visitor }]), known_at: after(0) }
   var diary = List<Call>()
-  for (facts, choice, act) in steps {
-    report.people[1].harm = facts.employee
-    report.people[2].harm = facts.visitor
-    report.damage = if facts.has_damage { [Damage { id: 1, cost: 3000 }] } else { [] }
+  for (news, choice, act) in steps {
+    match news {
+      :facts(facts) => {
+        for i, harm in facts.harms { report.people[i + 1].harm = harm }
+        report.damage = if facts.has_damage { [Damage { id: 1, cost: 3000 }] } else { [] }
+      }
+      :correction(is_first, relation) =>
+        report.people[if is_first { 1 } else { 2 }].relation = relation
+    }
+
     if is_ever_moved {
       move_to(edit report, policy_for(choice), after(hours_passed))
     }
