@@ -46,6 +46,10 @@ It's written in Stet, whose pages are experimental, and it has only been tried i
   not, only the notices that the news calls for are: a second admission means another family to call,
   damage may reach the insurer's threshold, and each further death also reopens anyone who's marked
   "Hears of each death". That mark gives no notice by itself. A higher cost alone reopens nothing.
+- **Correcting "On site as" reopens a notice only if** one of that recipient's rows now applies to that
+  person, and didn't when they were told. The page and the full record then say that it was corrected,
+  and only say "worse" if something else would have reopened it anyway. If an old tick doesn't record
+  who was hurt, they say that the report changed.
 - **"Tell again" offers two choices.** "Told again" adds a telling, dated now. "They already knew"
   makes the latest telling that counts cover the present facts, at its old time. You can correct each
   telling's time, or remove it. Unticking only works while there's just one. A telling in the future

@@ -8,6 +8,7 @@ import ./labels { labels_of }
 import ./lines { Layout, Line, Piece, Row }
 import ./notices { former_recipients, history_of, lateness, notices_of }
 import ./policy { Edition }
+import ./reopening { reopening_of }
 import ./report { Person, PersonNumber, Report, untitled }
 import ./retelling { is_for, is_label, retells, retells_from, stands_for }
 import ./severity { deciding_grounds, severity_of }
@@ -193,12 +194,10 @@ fn Draft.notices(self, now: Moment, offset_at: fn(Moment) -> Duration) -> List<R
 
     tellings = @tellings(notice.recipient.name, now, offset_at)
     told = if tellings.is_empty() { " Not yet told" } else { "\n" + tellings.join(".\n") }
-    remark = if notice.standing(@report, now) != :outdated {
-      ""
-    } else if @report.moves.is_empty() {
-      ", before it became worse"
+    remark = if notice.standing(@report, now) == :outdated {
+      ", {reopening_of(@report, notice.recipient, now).in_record()}"
     } else {
-      ", before it became worse or its policy changed"
+      ""
     }
 
     fact(notice.recipient.name, Line.plain("{due}.{told}{remark}."))

@@ -264,7 +264,7 @@ pub type Standing =
   | overdue(by: Duration)
   | told
   | told_late(by: Duration)
-  | outdated  // They were told, but things have become worse since.
+  | outdated  // They were told, but there's more for them to hear of now.
 
 // They have a telling whose time has come, and nothing is worse than that one said.
 pub spec fn has_been_told(report: Report, recipient: Recipient, now: Moment) -> Bool {
@@ -281,7 +281,7 @@ pub spec fn leaves_no_news(told: Telling, recipient: Recipient, report: Report) 
     })
     and every number, person in report.people {
       told.worst_harm.is_at_least(person.harm)
-        and if must_hear_of(recipient, person) { told.covers(number, person) }
+        and if must_hear_of(recipient, person) { told.covers(number, person, recipient) }
     }
 }
 
@@ -331,7 +331,7 @@ spec fn is_longest_delay(by: Duration, report: Report, name: Str, now: Moment) -
     }
 }
 
-fn Telling.is_up_to_date(self, recipient: Recipient, report: Report) -> Bool {
+pub fn Telling.is_up_to_date(self, recipient: Recipient, report: Report) -> Bool {
   claim result == leaves_no_news(self, recipient, report)
 
   @severity.is_at_least(severity_of(report))
@@ -339,7 +339,7 @@ fn Telling.is_up_to_date(self, recipient: Recipient, report: Report) -> Bool {
     and not @may_lack_a_death(recipient, report)
     and recipient.duties.all(duty => @knew_of(duty) or not meets(report, duty.condition))
     and report.people.all(
-      (number, person) => @covers(number, person) or not must_hear_of(recipient, person)
+      (number, person) => @covers(number, person, recipient) or not must_hear_of(recipient, person)
     )
 }
 
@@ -353,13 +353,20 @@ fn Telling.may_lack_a_death(self, recipient: Recipient, report: Report) -> Bool 
 // The hours play no part, so a telling still covers a duty that another policy gives other hours.
 fn Telling.knew_of(self, duty: Duty) -> Bool { @conditions.has(duty.condition) }
 
-fn Telling.covers(self, number: PersonNumber, person: Person) -> Bool {
+// What the person was on site as only matters to a row that's just for some people.
+fn Telling.covers(self, number: PersonNumber, person: Person, recipient: Recipient) -> Bool {
   outcomes = @outcomes else return true
   outcomes.any(
     known => known.number == number
-      and known.relation == person.relation
       and known.harm.is_at_least(person.harm)
+      and recipient.duties.all(
+        duty => not fits(person, duty.condition) or is_open_to(known.relation, duty.condition)
+      )
   )
+}
+
+fn is_open_to(relation: Relation, condition: Condition) -> Bool {
+  if condition is :outcome(_, some(only)) { only == relation } else { true }
 }
 
 // The notices that are still to be given, or given again, with the most urgent first.

@@ -5,6 +5,7 @@ import ../rules/notices {
   Notice, Telling, amend_last_telling, former_recipients, lateness, notices_of, tell,
 }
 import ../rules/reasons { reason_for }
+import ../rules/reopening { reopening_of }
 import ../rules/report { Report }
 import ../rules/times { telling_problem, time_problem }
 import ../rules/trash { Trash }
@@ -110,11 +111,7 @@ view NoticeRow(notice: Notice, edit report: Report, on.remove: Int) {
       />
       if @standing == :outdated {
         <p class="alert warning">
-          if @report.moves.is_empty() {
-            "The incident has become worse since they were told."
-          } else {
-            "The incident has become worse, or its policy has changed, since they were told."
-          }
+          {reopening_of(@report, notice.recipient, clock.now).on_page()}
           <span class="choices">
             <button class="small" on.click={tell_now()}>"Told again"</button>
             <button

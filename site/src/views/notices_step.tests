@@ -286,6 +286,8 @@ test "correcting what someone is on site as reopens only a notice whose row now 
   expect recipients(tab)[1..4]
     == ["Emergency contacts Told", "Safety regulator Told", "Insurer Tell again"]
   expect not says_worse(tab)
+  expect tab.has_text(css(".timeline"), "Someone's “On site as” has been corrected since they were")
+  expect recorded(tab, "Insurer").ends_with(", before someone's “On site as” was corrected.")
   set_outcome(tab, 1, "Died")
   expect says_worse(tab)
 }
