@@ -1,5 +1,8 @@
-import test_tabs { BrowserTab, css }
+import json
+import test_tabs { BrowserTab, css, open_tab }
 import ../browsing { add_event, add_person, lines_of, open_new_report }
+import ../rules/helpers { listing }
+import ../rules/report { Damage, Event, FollowUp, Person, Report }
 
 with test_tabs
 
@@ -30,4 +33,63 @@ test "a copy's labels come in the order that the story is read in" {
       (middle(tab, css("b", text: "[Driver 1]")), middle(tab, css("b", text: "[Picker 2]")))
     expect (first > second) == is_from_the_right
   }
+}
+
+fn open_saved(report: Report) -> BrowserTab {
+  tab = open_tab("/?report=saved")
+  tab.store_file("reports/saved", json.encode(report).bytes)
+  tab.reload()
+  tab
+}
+
+// What goes before the first name and between the two, and whether that's read from the right.
+const stories: List<(Text, Text, Bool)> = [
+  ("", " דחף ", true),
+  ("", " دفع ", true),
+  ("", " hit ", false),
+  ("", " толкнул ", false),
+  ("\u{200e}(3) ", " דחף PC ", true),
+  ("\u{200f}؟ ", " hit את ", false),
+  ("אז ", " hit ", true),
+  ("", ", ", false),
+  ("ואז ", ", ", true),
+]
+
+test "whatever is typed runs the way of its first letter that's outside a name" {
+  set_time_limit(5m)
+  (one, other, role) = each(("דוד", "משה", "Driver"), ("David", "Moshe", "נהג"))
+  people: List<Person> = [Person { name: one, role }, Person { name: other, role }]
+  texts = stories.map(((lead, between, _)) => "{lead}{one}{between}{other}.")
+  var report = Report { ..listing(people), title: texts[0], place: texts[1], cause: texts[4] }
+  for id, text in texts {
+    report.events.push(Event { id, text })
+    report.damage.push(Damage { id, item: text })
+    report.follow_ups.push(FollowUp { id, text })
+  }
+
+  rows = stories.map(story => story.2)
+  tab = open_saved(report)
+  for reader in ["Safety committee", "Notice board"] {
+    _ = lines_of(tab, reader)
+    damage = if reader == "Notice board" { rows[..0] } else { rows[..] }
+    wanted = rows[..2] + rows + damage + [rows[4]] + rows
+    for is_printing in [true, false] {
+      tab.set_printing(is_printing)
+      labels = tab.bounding_boxes(css(".paper :is(h3, p):has(b + b) b"))
+      expect labels.chunks(2).map(pair => pair[0].x > pair[1].x) == wanted
+    }
+  }
+}
+
+test "a label stays in one piece, and fits a phone" {
+  set_time_limit(2m)
+  people: List<Person> = [
+    Person { name: "דוד", role: "Night shift forklift driver" },
+    Person { name: "משה", role: "Deputy head of goods inward at the north warehouse" },
+  ]
+  tab = open_saved(Report { ..listing(people), cause: "ואז דוד נפל ".repeat(9) + "על משה" })
+  tab.resize(360, 740)
+  _ = lines_of(tab, "Notice board")
+  heights = tab.bounding_boxes(css("b[data-hue='1']")).map(box => box.height)
+  expect heights.all(height => height < 30.0) and not tab.overflows_horizontally(css("html"))
 }
