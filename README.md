@@ -41,6 +41,11 @@ It's written in Stet, whose pages are experimental, and it has only been tried i
   but not that of "Tom V-belts", nor the A of "A4" or "A/C". The "'d" of a listed Sa'd is part of the
   name, and that of "Tom'd" isn't. A name that's typed with an apostrophe or a hyphen that it isn't
   listed with, such as O'Brien for OBrien, is hidden whole and asked about.
+- **Each thing that you type runs the way of its first letter that's outside a name or a label,** in all
+  three copies, on the screen and in print. With no such letter, it runs from the left. A label stays in
+  one piece, and lines keep to the left margin. Copied and downloaded text has no direction marks.
+  One field has one direction, so if an English event quotes a Hebrew sentence, that sentence's labels
+  go from the left and may seem swapped. Give it an event of its own.
 - **A worse outcome starts no new clock,** so its notices may be overdue as soon as they appear. If
   it raises the severity or the worst injury, anyone who was already told is marked "Tell again". If
   not, only the notices that the news calls for are: a second admission means another family to call,

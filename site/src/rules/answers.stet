@@ -327,6 +327,10 @@ pub fn Passage.matches(self) -> List<Match> {
   @parts.filter_map(part => if part is :name(found) { some(found) } else { none })
 }
 
+pub fn Passage.prose(self) -> List<Text> {
+  @parts.filter_map(part => if part is :prose(text) { some(text) } else { none })
+}
+
 pub fn open_question_count(passages: [Passage]) -> Int {
   passages.sum(passage => passage.matches().count(found => found.meaning is none))
 }

@@ -5,12 +5,14 @@ import ./answers { Match, Passage, Source, is_written, open_question_count, pass
 import ./copies { Reader }
 import ./formats { dollars, timestamp }
 import ./labels { labels_of }
-import ./lines { Layout, Line, Piece, Row }
+import ./lines { Layout, Line, Piece, Row, Style }
+import ./mentions { segments_of }
 import ./notices { former_recipients, history_of, lateness, notices_of }
 import ./policy { Edition }
 import ./reopening { reopening_of }
 import ./report { Person, PersonNumber, Report, untitled }
 import ./retelling { is_for, is_label, retells, retells_from, stands_for }
+import ./roster { Roster }
 import ./severity { deciding_grounds, severity_of }
 
 const another_person = Piece { text: "[another person]", style: :blank }
@@ -63,6 +65,19 @@ fn plain_row(layout: Layout, text: Str) -> Row { Row { layout, line: Line.plain(
 
 fn fact(caption: Str, value: Line) -> Row { Row { layout: :fact, line: value.after("{caption}:") } }
 
+fn recipient_row(name: Str, text: Text) -> Row {
+  Row {
+    layout: :fact,
+    line: Line {
+      pieces: [
+        Piece { text: name, style: :lead, is_typed: true },
+        Piece { text: ": ", style: :lead },
+        Piece { text },
+      ],
+    },
+  }
+}
+
 fn step(index: Int, line: Line) -> Row { Row { layout: :step, line: line.after("{index + 1}.") } }
 
 fn section(heading: Str, rows: List<Row>) -> List<Row> {
@@ -114,23 +129,48 @@ fn Draft.facts(self, offset_at: fn(Moment) -> Duration) -> List<Row> {
 }
 
 fn Draft.people(self) -> List<Row> {
+  record_roster = if @reader == :record { some(Roster(@report)) } else { none }
   @report.people.map((number, person) => {
-    var about = " · {person.relation.label}. {person.involvement.label}. {person.harm.label}."
-    if @reader == :record { about += private_details(person, @labels[number]) }
-    Row { layout: :paragraph, line: Line { pieces: [@person(number), Piece { text: about }] } }
+    about = " · {person.relation.label}. {person.involvement.label}. {person.harm.label}."
+    var pieces: List<Piece> = [@person(number), Piece { text: about }]
+    if record_roster is some(roster) { pieces += private_details(person, @labels[number], roster) }
+    Row { layout: :paragraph, line: Line { pieces } }
   })
 }
 
-fn private_details(person: Person, label: Str) -> Text {
-  var details = ""
+fn private_details(person: Person, label: Str, roster: Roster) -> List<Piece> {
+  var pieces = List<Piece>()
   if person.harm != :unhurt and not person.injury.is_blank() {
-    details += "\nInjury: {person.injury.trim()}"
+    pieces.push(Piece { text: "\nInjury: " })
+    pieces += with_names_marked(person.injury, roster)
   }
 
-  details += "\n"
-  if not person.role.is_blank() { details += "Role: {person.role.trim()}. " }
-  if not person.nicknames.is_empty() { details += "Known as {person.nicknames.join(", ")}. " }
-  details + "Shared copies say [{label}]."
+  pieces.push(Piece { text: "\n" })
+  if not person.role.is_blank() {
+    pieces.push(Piece { text: "Role: " })
+    pieces += with_names_marked(person.role, roster)
+    pieces.push(Piece { text: ". " })
+  }
+
+  for i, nickname in person.nicknames {
+    pieces.push(Piece { text: if i == 0 { "Known as " } else { ", " } })
+    pieces.push(Piece { text: nickname, style: :name })
+  }
+
+  if not person.nicknames.is_empty() { pieces.push(Piece { text: ". " }) }
+  pieces + [
+    Piece { text: "Shared copies say " },
+    Piece { text: "[{label}]", style: :name },
+    Piece { text: "." },
+  ]
+}
+
+// Nothing is asked about the names in this text. They're only found so as not to set its direction.
+fn with_names_marked(typed: Str, roster: Roster) -> List<Piece> {
+  segments_of(typed.trim(), roster).map(segment => match segment {
+    :prose(text) => Piece.typed(text)
+    :mention(mention) => Piece { text: mention.text, style: :name, is_typed: true }
+  })
 }
 
 fn Draft.events(self) -> List<Row> {
@@ -200,13 +240,13 @@ fn Draft.notices(self, now: Moment, offset_at: fn(Moment) -> Duration) -> List<R
       ""
     }
 
-    fact(notice.recipient.name, Line.plain("{due}.{told}{remark}."))
+    recipient_row(notice.recipient.name, "{due}.{told}{remark}.")
   })
 
   if rows.is_empty() { rows.push(plain_row(:paragraph, "Nobody has to be told.")) }
   for recipient in former_recipients(@report) {
     tellings = @tellings(recipient, now, offset_at).map(told => "{told}, no longer required.")
-    if not tellings.is_empty() { rows.push(fact(recipient, Line.plain(tellings.join("\n")))) }
+    if not tellings.is_empty() { rows.push(recipient_row(recipient, tellings.join("\n"))) }
   }
 
   rows
@@ -228,18 +268,20 @@ fn Draft.tellings(
 
 fn Draft.policy(self, offset_at: fn(Moment) -> Duration) -> List<Row> {
   moves = @report.moves.map(move => {
-    (from, to) = (edition_text(move.from, offset_at), edition_text(move.to, offset_at))
-    details = "From {from} to {to}.\n{move.effect.lines().join("\n")}"
-    fact("Moved {timestamp(move.at, offset_at(move.at))}", Line.plain(details))
+    var pieces: List<Piece> = [Piece { text: "From " }]
+    pieces += edition_pieces(move.from, offset_at) + [Piece { text: " to " }]
+    pieces += edition_pieces(move.to, offset_at) + [Piece { text: "." }]
+    for line in move.effect.wording() { pieces += [Piece { text: "\n" }] + line.pieces }
+    fact("Moved {timestamp(move.at, offset_at(move.at))}", Line { pieces })
   })
 
-  current = edition_text(@report.policy.edition(), offset_at)
-  [fact("This report is under", Line.plain(current))] + moves
+  current = edition_pieces(@report.policy.edition(), offset_at)
+  [fact("This report is under", Line { pieces: current })] + moves
 }
 
-fn edition_text(edition: Edition, offset_at: fn(Moment) -> Duration) -> Text {
-  at = edition.saved_at else return edition.name
-  "{edition.name} (saved {timestamp(at, offset_at(at))})"
+fn edition_pieces(edition: Edition, offset_at: fn(Moment) -> Duration) -> List<Piece> {
+  at = edition.saved_at else return [Piece.typed(edition.name)]
+  [Piece.typed(edition.name), Piece { text: " (saved {timestamp(at, offset_at(at))})" }]
 }
 
 fn Draft.footnote(self) -> Row {
@@ -257,7 +299,7 @@ fn Draft.free_text(self, source: Source, written: Text) -> Line? {
 
   passage = try @passages.first_where(found => found.source == source and found.text == written)
   pieces = passage.parts.map(part => match part {
-    :prose(text) => Piece { text }
+    :prose(text) => Piece.typed(text)
     :name(found) => if @reader == :record { @as_written(found) } else { @as_shared(found) }
   })
 
@@ -270,21 +312,28 @@ fn Draft.as_written(self, found: Match) -> Piece {
 
   mention = found.spot.mention
   if found.meaning is some(:person(number)) and not found.is_routine() {
-    return Piece { text: "{mention.text} [{@report.name_of(number)}]" }
+    return Piece {
+      text: "{mention.text} [{@report.name_of(number)}]",
+      style: :name,
+      is_typed: true,
+    }
   }
 
-  Piece { text: mention.text }
+  style: Style = if found.meaning is some(:wording(_)) { :plain } else { :name }
+  Piece { text: mention.text, style, is_typed: true }
 }
 
 fn Draft.as_shared(self, found: Match) -> Piece {
   claim if @reader != :record { stands_for(result, :name(found), @reader, @report) }
 
-  match found.meaning {
+  piece = match found.meaning {
     some(:person(number)) => @person(number)
     some(:unlisted) => another_person
     some(:wording(text)) => Piece { text }
     none => Piece { text: "[name?]", style: :unsure }
   }
+
+  Piece { ..piece, is_typed: true }
 }
 
 fn Draft.person(self, number: PersonNumber) -> Piece {

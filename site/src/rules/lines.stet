@@ -2,10 +2,17 @@
 import ./report { PersonNumber }
 
 // `unsure` stands for a match that nobody has confirmed, and `blank` for a word that was taken out.
-pub type Style = plain | lead | person(PersonNumber) | unsure | blank
+// A `name` is one in the full record that looks like the words round it.
+pub type Style = plain | lead | name | person(PersonNumber) | unsure | blank
 
-pub data Piece { text: Text, style: Style = :plain }
+// Pieces in a row that are typed make up one thing that the supervisor wrote, such as an event.
+pub data Piece { text: Text, style: Style = :plain, is_typed: Bool = false }
 pub data Line { pieces: List<Piece> }
+
+pub fn Piece.typed(text: Str) -> Piece { Piece { text, is_typed: true } }
+
+// It's neither a name nor a label.
+pub fn Piece.is_prose(self) -> Bool { @style is :plain | :lead }
 
 pub fn Line.plain(text: Str) -> Line { Line { pieces: [Piece { text }] } }
 

@@ -1,5 +1,6 @@
 // Moving a report to another policy.
 import ./formats { allowance }
+import ./lines { Line, Piece }
 import ./notices { notice_to }
 import ./policy { Edition, Policy, distinct_names, is_same_name }
 import ./report { Report }
@@ -64,22 +65,25 @@ pub fn move_to(edit report: Report, policy: Policy, at: Moment) {
 }
 
 // The page shows these lines before a move, and the full record has them afterwards.
-pub fn Effect.lines(self) -> List<Text> {
-  var lines: List<Text> = [
-    "Severity: {@severity_before.label} before, {@severity_after.label} after.",
+pub fn Effect.wording(self) -> List<Line> {
+  var lines: List<Line> = [
+    Line.plain("Severity: {@severity_before.label} before, {@severity_after.label} after."),
   ]
   for change in @changes {
-    lines.push(match (change.before, change.after) {
-      (some(before), some(after)) =>
-        "{change.recipient}: from {allowance(before)} to {allowance(after)}."
-      (none, some(after)) => "{change.recipient}: added, within {allowance(after)}."
-      (_, none) => "{change.recipient}: dropped."
-    })
+    text = match (change.before, change.after) {
+      (some(before), some(after)) => ": from {allowance(before)} to {allowance(after)}."
+      (none, some(after)) => ": added, within {allowance(after)}."
+      (_, none) => ": dropped."
+    }
+
+    lines.push(Line { pieces: [Piece.typed(change.recipient), Piece { text }] })
   }
 
   if @changes.is_empty() {
-    lines.push("No notice is added, dropped or given other hours.")
+    lines.push(Line.plain("No notice is added, dropped or given other hours."))
   }
 
   lines
 }
+
+pub fn Effect.lines(self) -> List<Text> { @wording().map(line => line.text()) }

@@ -9,8 +9,6 @@ import ./words { Phrase, find_phrase, has_phrase, has_plain_word, tokens_of, wor
 const titles: List<Text> = ["mr", "mrs", "ms", "miss", "dr", "jr", "sr", "the", "of", "and"]
 const epithets: List<Text> = ["big", "little", "old", "young"]
 
-const blank = Piece { text: "[…]", style: :blank }
-
 pub fn is_initial(word: Str) -> Bool { word.size == 1 }
 
 pub fn is_title(word: Str) -> Bool { titles.has(word) }
@@ -192,6 +190,7 @@ fn Withheld.blank_piece(self, piece: Piece, reach: Reach) -> List<Piece> {
 
   tokens = tokens_of(piece.text)
   is_withheld = @mark(words_of(piece.text))
+  blank = Piece { ..piece, text: "[…]", style: :blank }
   var cut = List<Piece>(), words_seen = 0
   for at, token in tokens {
     invariant keeps_other_tokens(cut, tokens[..at], @all_words)
@@ -203,18 +202,18 @@ fn Withheld.blank_piece(self, piece: Piece, reach: Reach) -> List<Piece> {
     if token.is_word() { words_seen += 1 }
   }
 
-  joined(cut)
+  joined(cut, is_label: not piece.is_prose())
 }
 
-// Joins the pieces that lie between two blanks.
-fn joined(cut: [Piece]) -> List<Piece> {
+// Joins the pieces that lie between two blanks. A label such as "[another person]" stays in one.
+fn joined(cut: [Piece], is_label: Bool) -> List<Piece> {
   claim text_in(result) == text_in(cut)
 
   var pieces = List<Piece>()
   for at, piece in cut {
     invariant text_in(pieces) == text_in(cut[..at])
 
-    if piece.style != :blank and edit pieces.last() is some(last) and last.style != :blank {
+    if edit pieces.last() is some(last) and (is_label or (piece.is_prose() and last.is_prose())) {
       last.text.add(piece.text)
     } else {
       pieces.push(piece)

@@ -1,6 +1,7 @@
 import icons { Icon }
 import widgets/menus
 import ../rules/answers { Match, Meaning, Passage, answer, open_question_count, unmatched_capitals }
+import ../rules/directions { direction_of }
 import ../rules/report { Report }
 import ./controls { hue_of }
 import ./question { Question }
@@ -37,7 +38,7 @@ pub view NamesStep(edit report: Report, passages: List<Passage>) {
     <dl>
       for passage in passages if not passage.matches().is_empty() {
         <dt class="eyebrow">{passage.heading}</dt>
-        <dd>
+        <dd dir={direction_of(passage.prose())}>
           for i, part in passage.parts key i {
             match part {
               :prose(text) => "{text}"

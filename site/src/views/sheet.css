@@ -19,13 +19,15 @@ h4 {
   break-after: avoid;
 }
 
+/* A label moves to the next line whole, and only wraps if it's wider than that. */
+b, .name[dir] { display: inline-block; text-indent: 0 }
+
 b {
   padding: 0.1em 0.25em;
   border-radius: 3px;
   background: var(--tint, #e6e6e6);
   color: var(--tinted-text, inherit);
   font: 600 0.85em var(--font-sans);
-  box-decoration-break: clone;
 }
 
 .unsure { background: var(--hi-vis) }
@@ -62,14 +64,14 @@ b {
 [data-layout="fact"] { --hang: 10.5rem; margin-bottom: 0.2rem }
 [data-layout="step"] { --hang: 1.75rem }
 
-p:has(> .caption:first-child) {
+p:has(> .lead) {
   padding-inline-start: var(--hang);
   text-indent: calc(-1 * var(--hang));
 }
 
-.caption { color: #595959; font: 600 0.85rem var(--font-sans) }
+.lead, .caption { color: #595959; font: 600 0.85rem var(--font-sans) }
 
-.caption:first-child {
+.lead {
   display: inline-block;
   min-width: var(--hang);
   text-indent: 0;

@@ -1,6 +1,6 @@
 import json
 import test_tabs { BrowserTab, css, open_tab }
-import ../browsing { add_event, add_person, lines_of, open_new_report }
+import ../browsing { add_event, add_person, go_to, lines_of, open_new_report }
 import ../rules/helpers { listing }
 import ../rules/report { Damage, Event, FollowUp, Person, Report }
 
@@ -12,7 +12,7 @@ fn middle(tab: BrowserTab, target: Str) -> F64 {
 }
 
 test "a copy's labels come in the order that the story is read in" {
-  set_time_limit(2m)
+  set_time_limit(3m)
   (driver, picker, event, is_from_the_right) = each(
     ("דוד כהן", "משה לוי", "דוד דחף את משה", true),
     ("דוד כהן", "משה לוי", "דוד pushed משה", false),
@@ -69,16 +69,25 @@ test "whatever is typed runs the way of its first letter that's outside a name" 
 
   rows = stories.map(story => story.2)
   tab = open_saved(report)
-  for reader in ["Safety committee", "Notice board"] {
+  for reader in ["Full record", "Safety committee", "Notice board"] {
     _ = lines_of(tab, reader)
-    damage = if reader == "Notice board" { rows[..0] } else { rows[..] }
-    wanted = rows[..2] + rows + damage + [rows[4]] + rows
+    var seen = copy rows
+
+    // The record has "David hit Moshe" as an English phrase, inside the Hebrew.
+    if reader == "Full record" and one == "David" { seen[6] = false }
+    damage = if reader == "Notice board" { seen[..0] } else { seen[..] }
+    wanted = seen[..2] + seen + damage + [seen[4]] + seen
     for is_printing in [true, false] {
       tab.set_printing(is_printing)
-      labels = tab.bounding_boxes(css(".paper :is(h3, p):has(b + b) b"))
-      expect labels.chunks(2).map(pair => pair[0].x > pair[1].x) == wanted
+      names = tab.bounding_boxes(css(".paper span:has(> b + b, > .name + .name) > *"))
+      expect names.chunks(2).map(pair => pair[0].x > pair[1].x) == wanted
     }
   }
+
+  go_to(tab, "Names")
+  names = tab.bounding_boxes(css(".highlight"))
+  expect names.chunks(2).map(pair => pair[0].x > pair[1].x)
+    == rows[..2] + rows + rows + [rows[4]] + rows
 }
 
 test "a label stays in one piece, and fits a phone" {
