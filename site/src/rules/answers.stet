@@ -270,7 +270,8 @@ fn with_meanings(parts: [Part], answers: [Answer]) -> List<Part> {
   stale = answers.filter(
     given => not parts.any(part => part is :name(found) and given.is_for(found.spot))
   )
-  parts.map(part => match part {
+  prove every given in answers { stale.has(given) == is_stale(given, parts) }
+  meant = parts.map(part => match part {
     :prose(prose) => Part.prose(prose)
     :name(found) => {
       is_disputed = stale.any(given => given.disputes(found.spot))
@@ -281,6 +282,9 @@ fn with_meanings(parts: [Part], answers: [Answer]) -> List<Part> {
       })
     }
   })
+
+  prove every given in answers { is_stale(given, meant) == is_stale(given, parts) }
+  meant
 }
 
 fn meaning_of(spot: Spot, is_disputed: Bool, answers: [Answer]) -> Meaning? {

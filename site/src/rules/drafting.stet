@@ -110,6 +110,7 @@ fn Draft.facts(self, offset_at: fn(Moment) -> Duration) -> List<Row> {
   }
 
   if @free_text(:place, @report.place) is some(place) { rows.push(fact("Where", place)) }
+  prove @tells(rows, :place, @report.place)
   if @report.happened_at is some(at) {
     rows.push(fact("Happened", Line.plain(timestamp(at, offset_at(at)))))
   }

@@ -1,8 +1,8 @@
 // What ticking a notice means, once the report has gone on changing.
-import ./notices { Telling, fits, has_been_told, leaves_no_news, meets }
+import ./notices { Outcome, Telling, fits, has_been_told, leaves_no_news, meets }
 import ./policy { Duty, Recipient, is_same_name }
-import ./report { Person, Report }
-import ./severity { severity_of }
+import ./report { Harm, Person, Report }
+import ./severity { Ground, anyone_suffered, severity_of }
 
 pub proof fn a_tick_settles_its_notice(
   before: Report,
@@ -85,4 +85,30 @@ pub proof fn a_correction_is_news_only_for_a_new_row(
         if fits(person, duty.condition) { fits(then.people[number], duty.condition) }
       }
     }
+
+  correcting_keeps_the_severity(then, report)
+  told = Telling(then, recipient, ticked_at)
+  prove every number, person in report.people {
+    told.outcomes is some(outcomes) and outcomes.has(Outcome {
+      number,
+      relation: then.people[number].relation,
+      harm: person.harm,
+    })
+  }
+
+  prove every duty in recipient.duties {
+    told.conditions.has(duty.condition) == meets(then, duty.condition)
+  }
+
+  prove every _, person in report.people { told.worst_harm.is_at_least(person.harm) }
+}
+
+proof fn correcting_keeps_the_severity(then: Report, report: Report) {
+  require is_only_corrected(report, then)
+  claim severity_of(report) == severity_of(then)
+
+  pigeonhole(then.hurt_people(), number => number, report.hurt_people())
+  pigeonhole(report.hurt_people(), number => number, then.hurt_people())
+  prove every harm: Harm { anyone_suffered(report, harm) == anyone_suffered(then, harm) }
+  prove every ground: Ground { ground.applies(report) == ground.applies(then) }
 }
