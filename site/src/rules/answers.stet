@@ -25,18 +25,22 @@ pub fn Answer.is_for(self, spot: Spot) -> Bool {
     and @spot.source == spot.source
     and @spot.repeat == spot.repeat
     and (@spot.twins is none or @spot.twins == spot.twins)
-    and (are_twins(@spot.mention, spot.mention) or is_recut(@spot.mention, spot.mention))
+    and (are_twins(@spot.mention, spot.mention) or @is_for_recut(spot.mention))
 }
 
 // Earlier releases took the V of "Tom V-belts" into a match, and only parts of "Sa'd Amin" or
 // "O'Brien". An answer about one of those is for the match that now stands in its place.
-fn is_recut(was: Mention, now: Mention) -> Bool {
-  if not was.candidates.any(number => now.candidates.has(number)) { return false }
-  if is_part_of(was, now) {
-    return now.text.chars.list().any(char => is_joining_mark(char))
+fn Answer.is_for_recut(self, now: Mention) -> Bool {
+  was = @spot.mention
+  if is_part_of(now, was) {
+    return without_initials(was) == without_initials(now)
+      and was.candidates.all(number => now.candidates.has(number))
   }
 
-  is_part_of(now, was) and without_initials(was) == without_initials(now)
+  is_part_of(was, now)
+    and now.text.chars.list().any(char => is_joining_mark(char))
+    and (now.candidates == was.candidates
+      or (@meaning is :person(number) and now.candidates == [number]))
 }
 
 fn is_part_of(part: Mention, whole: Mention) -> Bool {

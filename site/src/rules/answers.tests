@@ -136,3 +136,11 @@ test "an answer that was saved when a match began or ended inside a word still h
     expect meanings(report).last() == some(some(meaning))
   }
 }
+
+test "an answer about part of a name lapses if the whole turns out to be someone else's" {
+  var report = two_sams("Sam O'Neil fell.")
+  report.people[1].name = "Sam Li"
+  settle(edit report, 0, each(Meaning.person(1), :unlisted))
+  report.people[2].name = "Sam O'Neil"
+  expect meanings(report) == [none]
+}

@@ -234,9 +234,9 @@ const titles: List<Text> = ["Mr", "Mrs", "Ms", "Miss", "Dr", "Jr", "Sr"]
 fn with_title(title: Str, name: Str) -> List<Text> {
   [title[..], title.upper_ascii()[..], title.lower_ascii()[..]].flat_map(word => {
     if title is "Jr" | "Sr" {
-      [" {word}", " {word}.", ", {word}", ", {word}."].map(suffix => name + suffix)
+      [" {word}", " {word}.", ", {word}", ", {word}.", "\u{a0}{word}"].map(suffix => name + suffix)
     } else {
-      ["{word} ", "{word}. ", "{word}."].map(prefix => prefix + name)
+      ["{word} ", "{word}. ", "{word}.", "{word}.\u{a0}", "{word}\n"].map(prefix => prefix + name)
     }
   })
 }
