@@ -51,6 +51,8 @@ It's written in Stet, whose pages are experimental, and it has only been tried i
   not, only the notices that the news calls for are: a second admission means another family to call,
   damage may reach the insurer's threshold, and each further death also reopens anyone who's marked
   "Hears of each death". That mark gives no notice by itself. A higher cost alone reopens nothing.
+  A rise in severity is measured from the severity that the telling covered, so falling below that
+  and coming back to it reopens nothing, even if it's for a new reason.
 - **Correcting "On site as" reopens a notice only if** one of that recipient's rows now applies to that
   person, and didn't when they were told. The page and the full record then say that it was corrected,
   and only say "worse" if something else would have reopened it anyway. If an old tick doesn't record
@@ -181,10 +183,10 @@ after a mention. It's proved that a shared copy has them too (the notice board g
 items), with whatever was taken for a name replaced. If a line still has a name after that, words of
 listed names are blanked or the line is emptied, and nothing else in it changes. These are only tested:
 
-- that ordinary words aren't taken for names. This fails in Chinese, Japanese, Korean and Thai, where
-  each character of a listed name is replaced wherever it occurs, even inside another word.
+- that ordinary words aren't taken for names, which sometimes fails (see "Good to know")
+- that a label takes all of a name, and no letter of the next word
 - that an ordinary line isn't emptied
-- the order of the lines, and the rest of a copy: the people's details, times, costs and notices
+- which way each line runs, the order of the lines, and the rest of a copy: the people's details, times, costs and notices
 
 **An injury's description is for the full record only.** It's proved that both shared copies come out
 exactly the same whatever is written there. That's about that one field, and not about an injury that
@@ -234,11 +236,15 @@ telling that isn't in the future, and that covers the present facts. It's proved
 notices are exactly the rest of those that apply, and that the first is the most urgent. It's proved
 that a telling is no longer enough once:
 
-- the severity rises
+- the severity rises above the one that it covered
 - a new duty to that recipient arises. After a move, a duty is new unless the telling covered one with
   the same condition.
 - anyone that the notice is about has a worse outcome
 - anyone else dies, if the recipient hears of each death
+
+It's also proved that if nothing has changed since a telling but what people are on site as, it's
+still enough unless one of that recipient's rows now applies to someone that it didn't then, and
+that in that case it isn't. The reason that's given for "Tell again" is only tested.
 
 A tick that an earlier version saved holds fewer facts, so it may miss some of these. It's only tested
 that the page says "Everyone has been told" when no notice is outstanding, or "Nobody has to be told"
@@ -250,9 +256,28 @@ when none applies, and that the full record agrees with it.
   which miss some. Someone who isn't listed isn't withheld, though **Names** points out most
   capitalized words that match nobody. A role or a detail can still identify someone, so read a copy
   before you share it.
+- Stories in Chinese, Japanese, Korean or Thai don't work. Each character of a listed name is replaced
+  wherever it occurs, even inside another word, and often with no question.
+- A word that differs from a listed name only by an accent or a letter's form is taken for that name,
+  with no question, and can't be printed. Examples are "Tủ" with Tú listed, and على with علي.
+- A longer name that has a listed one in it gets that person's label with no question, and the rest is
+  printed. With Maria Garcia listed, "Maria Garcia-Lopez" becomes "[Picker 1]-Lopez".
 - Part of a name is asked about if an initial or a capitalized word is beside it, as in "Pedro Garcia"
-  or "Ask Garcia". Some wrong matches still seem certain: "Robert de Niro" if another Robert is
-  listed, or "in bay B. Garcia ran" if there's a Bob Garcia. Click the name under **Names** to change it.
+  or "Ask Garcia". Some wrong matches still seem certain: "PEDRO GARCIA" in capitals, "Robert de Niro"
+  if another Robert is listed, "in bay B. Garcia ran" if there's a Bob Garcia, "in Lane 3" if there's
+  an Ann Lane, or "Burns were treated" if there's an Al Burns. Click the name under **Names** to change it.
+- A role isn't searched for short forms or misspellings, so "Mike Kowalsky's helper" is printed even if
+  Michael Kowalski is listed. And once someone is removed, a role that has their name is printed, with
+  no warning.
+- **Names** doesn't point out an unlisted name that opens the title, as in "Pedro fell", so it goes
+  into the shared copies and their file names.
+- A possessive after a label leaves an "s" in a shared file's name, as in "picker-1-s-hand-cut".
+- Typing another name over someone's keeps their tellings, so the wrong family may stay "Told". Remove
+  the person and add the right one.
+- "They already knew" can't be undone, except by removing the telling and entering it again.
+- A late call about a second victim isn't marked late if the same duty was covered in time for the first.
+- A telling that's dated before the incident became known still counts. **Notices** points that out,
+  but the full record doesn't.
 - Two people with one name are told apart by their numbers, as in "Jose Garcia (2)".
 - A match that you haven't answered shows as "[name?]", and the copy is marked as a draft.
 - An action with no text is in no copy, and nor is the injury of someone who's set to "Not hurt".
@@ -266,7 +291,8 @@ site/src/rules has the policy, the name finder and the copies, with their claims
 views. Begin with policy.stet, severity.stet, notices.stet and copies.stet. worsening.stet,
 telling.stet, overruling.stet, retelling.stet and blanking.stet have only claims and the terms that
 they use. vetting.stet accepts or refuses a policy, and moves.stet moves a report to another.
-file_names.stet names a download, and slugs.stet tidies its title.
+reopening.stet says why a notice is to be given again, joints.stet where a word such as "V-belts"
+ends, and directions.stet which way a line runs. file_names.stet names a download, and slugs.stet tidies its title.
 site/src/views has a file for each step. site/src/cabinet.stet saves the reports, in_force.stet saves
 the policy, and rules/old_reports.stet upgrades the reports that earlier versions saved.
 
