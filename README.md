@@ -40,7 +40,8 @@ It's written in Stet, whose pages are experimental, and it has only been tried i
 - **A label takes a whole name, and no letter of the word beside it.** The V of "Tom V." is an initial,
   but not that of "Tom V-belts", nor the A of "A4" or "A/C". The "'d" of a listed Sa'd is part of the
   name, and that of "Tom'd" isn't. A name that's typed with an apostrophe or a hyphen that it isn't
-  listed with, such as O'Brien for OBrien, is hidden whole and asked about.
+  listed with, such as O'Brien for OBrien, is hidden whole and asked about, unless it reads as a
+  contraction, such as "she'll" for Shell.
 - **Each thing that you type runs the way of its first letter that's outside a name or a label,** in all
   three copies, on the screen and in print. With no such letter, it runs from the left. A label stays in
   one piece, and lines keep to the left margin. Copied and downloaded text has no direction marks.
