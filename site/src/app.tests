@@ -127,6 +127,18 @@ test "the page says when it can't save, and keeps what was typed" {
   expect tab.texts(css("h1")) == ["Ladder slip"]
 }
 
+test "a saved report that has been cut short is pointed out, and left in storage" {
+  tab = open_example()
+  id = tab.address().cut('=').1 else panic("no report is open")
+  whole = tab.stored_file("reports/{id}") else panic("the example wasn't saved")
+  damaged = whole.body[..whole.body.size / 2]
+  tab.store_file("reports/damaged", damaged)
+  tab.visit("/")
+  expect tab.is_visible("1 saved report couldn't be read.")
+  expect tab.texts(css("tbody a")) == ["Shelf collapse in aisle 7"]
+  expect tab.stored_file("reports/damaged") is some(kept) and kept.body == damaged
+}
+
 test "every step fits a phone" {
   tab = open_example()
   tab.resize(360, 740)

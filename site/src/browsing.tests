@@ -75,6 +75,11 @@ pub fn lines_of(tab: BrowserTab, reader: Str) -> List<Text> {
   tab.texts(css(".paper > *"))
 }
 
+// A copy's events, then its damaged items, and then its actions.
+pub fn numbered_lines(tab: BrowserTab, reader: Str) -> List<Text> {
+  lines_of(tab, reader).filter(line => line.cut('.').0.to_int() is not none)
+}
+
 // The ticket's first case, from the list of reports, in a browser where Acme is in force.
 pub fn expect_acme_answers(tab: BrowserTab) {
   tab.click("Start a report")

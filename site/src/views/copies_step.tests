@@ -1,5 +1,8 @@
 import test_tabs { BrowserTab, css, open_tab }
-import ../browsing { add_event, add_person, choose, go_to, lines_of, open_example, open_new_report }
+import ../browsing {
+  add_damage, add_event, add_person, choose, go_to, lines_of, numbered_lines, open_example,
+  open_new_report, set_outcome,
+}
 
 with test_tabs
 
@@ -47,6 +50,22 @@ test "a nickname that's listed after the story was written is withheld from then
   expect lines_of(tab, "Full record").has("1. Sparks tripped over Ann's cable.")
   choose(tab, 1, "Bo Diaz")
   expect lines_of(tab, "Safety committee").has("1. [Welder 2] tripped over [Welder 1]'s cable.")
+}
+
+test "the record leaves out an empty action and an unhurt person's injury, but not an unnamed item" {
+  tab = open_new_report()
+  add_person(tab, 1, "Tom Lee", "Picker")
+  tab.type("Outcome", "First aid only")
+  tab.type("Injury, for the full record only", "Cut thumb")
+  set_outcome(tab, 1, "Not hurt")
+  add_damage(tab, "$40")
+  go_to(tab, "Follow-up")
+  for _ in 0..2 { tab.click("Add an action") }
+  tab.type(css("input:focus"), "Fit guards")
+  expect not lines_of(tab, "Full record").any(line => line.contains("Cut thumb"))
+  expect numbered_lines(tab, "Full record") == ["1. Unnamed item ($40)", "1. Fit guards To do"]
+  set_outcome(tab, 1, "First aid only")
+  expect lines_of(tab, "Full record").any(line => line.contains("Injury: Cut thumb"))
 }
 
 test "a copy gives the time as it was entered, with its zone" {

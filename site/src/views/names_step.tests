@@ -1,5 +1,7 @@
 import test_tabs { BrowserTab, css }
-import ../browsing { add_event, add_person, choose, go_to, open_example, open_new_report }
+import ../browsing {
+  add_event, add_person, choose, go_to, numbered_lines, open_example, open_new_report,
+}
 
 with test_tabs
 
@@ -122,4 +124,57 @@ test "a father doesn't get his son's label" {
   add_event(tab, "John Smith Sr. drove the truck that hit John Smith Jr.")
   expect questions(tab) == ["John Smith"]
   expect board(tab).contains("1. [name?] Sr. drove the truck that hit [Picker 1].")
+}
+
+test "Mrs is taken into a match, but Miss and Sr are left beside it" {
+  tab = open_new_report()
+  add_person(tab, 1, "Mr. Jose Garcia", "Picker")
+  for event in ["We phoned Mrs. Garcia.", "We phoned Miss Garcia.", "We saw Garcia, Sr. drive."] {
+    add_event(tab, event)
+  }
+
+  expect questions(tab) == ["Mrs. Garcia", "Garcia", "Garcia"]
+  for question in 1..=3 { choose(tab, question, "Someone else") }
+  expect numbered_lines(tab, "Notice board") == [
+    "1. We phoned [another person].",
+    "2. We phoned Miss [another person].",
+    "3. We saw [another person], Sr. drive.",
+  ]
+}
+
+test "a question's sentence ends at the full stop of miss, and not at that of Dr" {
+  tab = open_new_report()
+  add_person(tab, 1, "Jose Garcia", "Picker")
+  add_event(tab, "It was a near miss. Garcia ran.")
+  add_event(tab, "We told Dr. Garcia. Then Garcia ran.")
+  go_to(tab, "Names")
+  expect tab.texts(css(".question .sentence")) == ["Garcia ran.", "We told Dr. Garcia."]
+}
+
+test "a question says whether its match was overruled, or has changed since" {
+  tab = open_new_report()
+  add_person(tab, 1, "Maria Garcia", "Picker")
+  add_event(tab, "Her brother, also named Garcia, drove the forklfit.")
+  go_to(tab, "Names")
+  tab.click("Garcia")
+  tab.click(css("[role=menuitemradio]", showing: "Someone else"))
+  expect tab.texts(css(".question header small")) == ["You changed this match."]
+  go_to(tab, "Events")
+  tab.type("Event 1", "Her brother, also named Garcia, drove the forklift.")
+  go_to(tab, "Names")
+  expect tab.texts(css(".question header small"))
+    == ["You answered about a name here, and the text or the people have changed since."]
+}
+
+test "two people with one name are told apart by their numbers" {
+  tab = open_new_report()
+  add_person(tab, 1, "Jose Garcia", "Picker")
+  add_person(tab, 2, "Jose Garcia", "Driver")
+  add_event(tab, "Then Jose fell.")
+  expect questions(tab) == ["Jose"]
+  expect tab.texts(css(".question button"))
+    == ["Jose Garcia (1), Picker", "Jose Garcia (2), Driver", "Someone else", "Not a person"]
+  choose(tab, 1, "Driver")
+  expect numbered_lines(tab, "Full record") == ["1. Then Jose [Jose Garcia (2)] fell."]
+  expect numbered_lines(tab, "Notice board") == ["1. Then [Driver 2] fell."]
 }

@@ -1,7 +1,7 @@
 import test_tabs { BrowserTab, css, open_tab, wait }
 import ../browsing {
-  add_person, ago, go_to, lines_of, open_admission, open_example, open_new_report,
-  open_report_under, recipients, set_outcome, stamp,
+  add_damage, add_person, ago, go_to, lines_of, open_admission, open_example, open_new_report,
+  open_report_under, rating, recipients, set_outcome, stamp,
 }
 import ../rules/helpers { acme, sample_but }
 import ../rules/policy { Duty, Recipient }
@@ -50,6 +50,21 @@ test "someone who was told has to be told again if the severity rises" {
   go_to(tab, "Notices")
   tab.click("They already knew")
   expect recipients(tab).has("Human resources Told")
+}
+
+test "a rise in severity is measured from the severity that the telling covered" {
+  tab = open_new_report()
+  tab.type("When it became known", ago(30m))
+  tab.click("Fire or explosion")
+  go_to(tab, "Notices")
+  tab.click("Site manager told")
+  go_to(tab, "Incident")
+  tab.click("Fire or explosion")
+  expect (rating(tab), recipients(tab)[0]) == ("Near miss", "Site manager Told")
+  add_damage(tab, "$30,000")
+  expect (rating(tab), recipients(tab)[0]) == ("Serious", "Site manager Told")
+  tab.type("Estimate in dollars", "$250,000")
+  expect (rating(tab), recipients(tab)[0]) == ("Critical", "Site manager Tell again")
 }
 
 test "only a deadline that's close is marked as a warning" {

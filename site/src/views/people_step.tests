@@ -1,5 +1,7 @@
 import test_tabs { css }
-import ../browsing { add_person, go_to, open_example, open_new_report, rating, recipients }
+import ../browsing {
+  add_person, ago, go_to, numbered_lines, open_example, open_new_report, rating, recipients,
+}
 
 with test_tabs
 
@@ -52,6 +54,24 @@ test "removing someone who's still mentioned comes with a warning" {
   tab.click("Remove Mark Lindqvist")
   tab.click("Remove")
   expect tab.count(css(".entry")) == 3 and tab.value("Who is writing this report?") == ""
+}
+
+test "someone who's removed is no longer withheld, the author or the owner of an action" {
+  tab = open_example()
+  go_to(tab, "People")
+  tab.click("Remove Mark Lindqvist")
+  tab.click("Remove")
+  expect tab.texts(css(".omissions li")) == [
+    "Say who is writing this",
+    "Give each action an owner and a date",
+    "Answer the questions about names",
+  ]
+  lines = numbered_lines(tab, "Notice board")
+  expect lines[3].starts_with("4. Mark Lindqvist closed the aisle")
+  expect lines[4..] == [
+    "1. Inspect every upright in aisles 5 to 9 Done · due {ago(0s).first_bytes(10)}",
+    "2. Mark a turning zone on the floor, and fit guards To do · due {ago(-168h).first_bytes(10)}",
+  ]
 }
 
 test "removing someone who isn't mentioned doesn't warn about their name" {
