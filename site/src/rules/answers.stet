@@ -3,7 +3,8 @@ import ./joints { endings_of, is_joining_mark }
 import ./mentions { Doubt, Mention, could_be_name, segments_of }
 import ./report { PersonNumber, Report }
 import ./roster { Form, Roster }
-import ./withheld { is_initial, is_title }
+import ./titles { is_title_or_small_word }
+import ./withheld { is_initial }
 import ./words { tokens_of, words_of }
 
 // The free text that goes into a shared copy. A row is known by its id.
@@ -96,7 +97,7 @@ fn Answer.disputes(self, spot: Spot) -> Bool {
 
 fn share_a_word(one: Str, other: Str) -> Bool {
   words = words_of(other)
-  one == other or words_of(one).any(word => words.has(word) and not is_title(word))
+  one == other or words_of(one).any(word => words.has(word) and not is_title_or_small_word(word))
 }
 
 // `meaning` is none while the match is uncertain or disputed, and is unanswered.

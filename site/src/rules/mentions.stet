@@ -5,6 +5,7 @@ import ./joints { is_letter_of_word, joined_words, with_endings }
 import ./likeness { resembles }
 import ./report { PersonNumber }
 import ./roster { Form, Roster, spelling_as_name }
+import ./titles { Title, title_in }
 import ./withheld { is_initial }
 import ./words { Token, is_apostrophe, text_of, tokens_of }
 
@@ -153,7 +154,7 @@ fn is_abbreviation_dot(tokens: [Token], at: Int) -> Bool {
   word = tokens.get(at - 1) else return false
   unicode.trim(tokens[at].text) == "."
     and word.is_capitalized()
-    and (is_initial(word.key) or word.key is "mr" | "mrs" | "ms" | "dr")
+    and (is_initial(word.key) or Title.from_name(word.key)?.has_inner_dot == true)
 }
 
 fn ends_sentence(tokens: [Token], at: Int) -> Bool {
@@ -205,7 +206,8 @@ fn mention_of(tokens: [Token], start: Int, fits: [Fit], roster: Roster) -> Menti
 
 // A match that rests on one telling word is only certain if its sentence suggests nothing else.
 fn could_be_ordinary(before: [Token], words: [Token]) -> Bool {
-  last = words.last_where(word => word.is_word() and not is_suffix(word.key)) else words[0]
+  last = words.last_where(word => word.is_word() and title_in(:after_name, word.key) is none)
+    else words[0]
   if last.is_lower_case() { return true }
   [word] = words else return false
   if english.calendar_words.has(word.key) { return true }
@@ -214,20 +216,16 @@ fn could_be_ordinary(before: [Token], words: [Token]) -> Bool {
   is_everyday and (expects_capital(before) or word.text == unicode.upper(word.text))
 }
 
-fn is_courtesy_title(word: Str) -> Bool { word is "mr" | "mrs" | "ms" | "miss" | "dr" }
-
-fn is_suffix(word: Str) -> Bool { word is "jr" | "sr" }
-
-// Returns the Mr, Mrs, Ms, Miss or Dr that's just before this token.
-fn title_before(tokens: [Token], start: Int) -> Text? {
-  word = (try tokens.get(start - 2)).key
-  if is_courtesy_title(word) and is_space_or(".", tokens[start - 1]) { word } else { none }
+// Returns the title that's just before this token.
+fn title_before(tokens: [Token], start: Int) -> Title? {
+  title = try title_in(:before_name, (try tokens.get(start - 2)).key)
+  if is_space_or(".", tokens[start - 1]) { title } else { none }
 }
 
-// Returns the Jr or Sr that's just after the tokens up to `end`.
-fn title_after(tokens: [Token], end: Int) -> Text? {
-  word = (try tokens.get(end + 1)).key
-  if is_suffix(word) and is_space_or(".,", tokens[end]) { word } else { none }
+// Returns the title that's just after the tokens up to `end`.
+fn title_after(tokens: [Token], end: Int) -> Title? {
+  title = try title_in(:after_name, (try tokens.get(end + 1)).key)
+  if is_space_or(".,", tokens[end]) { title } else { none }
 }
 
 fn is_space_or(marks: Str, gap: Token) -> Bool {
@@ -236,7 +234,7 @@ fn is_space_or(marks: Str, gap: Token) -> Bool {
 }
 
 // Widens a match over the titles beside it that its person is listed with.
-fn with_own_titles(tokens: [Token], start: Int, end: Int, own: [Text]) -> (Int, Int) {
+fn with_own_titles(tokens: [Token], start: Int, end: Int, own: [Title]) -> (Int, Int) {
   has_before = title_before(tokens, start) is some(title) and own.has(title)
   has_after = title_after(tokens, end) is some(title) and own.has(title)
   (if has_before { start - 2 } else { start }, if has_after { end + 2 } else { end })
@@ -244,8 +242,8 @@ fn with_own_titles(tokens: [Token], start: Int, end: Int, own: [Text]) -> (Int, 
 
 // "Mrs. Garcia" needn't be Mr. Garcia, nor "John Smith Sr." John Smith. A match may have taken in
 // the title that it begins with.
-fn has_other_title(tokens: [Token], start: Int, end: Int, own: [Text]) -> Bool {
-  (is_courtesy_title(tokens[start].key) and not own.has(tokens[start].key))
+fn has_other_title(tokens: [Token], start: Int, end: Int, own: [Title]) -> Bool {
+  (title_in(:before_name, tokens[start].key) is some(title) and not own.has(title))
     or (title_before(tokens, start) is some(title) and not own.has(title))
     or (title_after(tokens, end) is some(title) and not own.has(title))
 }

@@ -4,7 +4,8 @@ import ./english
 import ./joints { Ending, endings_of }
 import ./mentions { Doubt }
 import ./report { Person, PersonNumber, Report }
-import ./withheld { is_initial, is_title, telling_words }
+import ./titles { Title, is_small_word, is_title, is_title_or_small_word }
+import ./withheld { is_initial, telling_words }
 import ./words { Phrase, Token, is_apostrophe, tokens_of, words_of }
 
 pub data Form {
@@ -23,17 +24,17 @@ pub data Form {
 }
 
 // `forms` is keyed by each form's first word, and `names` has everyone's telling words. `titles`
-// has those that are in each person's name or nicknames, such as "mrs" and "jr".
+// has those that are in each person's name or nicknames.
 pub type Roster {
   pub readonly forms: Map<Text, List<Form>> = Map(),
   pub readonly names: List<Text> = [],
-  pub readonly titles: Map<PersonNumber, List<Text>> = Map(),
+  pub readonly titles: Map<PersonNumber, List<Title>> = Map(),
   pub readonly endings: List<Ending> = [],
 }
 
 // This is enough for "van der Berg". A longer stretch of a name is found in several parts.
 const longest_part = 3
-const courtesy_titles: List<Phrase> = [["mr"], ["mrs"], ["ms"], ["dr"]]
+const joining_titles = Title.all.filter(title => title.joins_match)
 
 pub fn Roster.new(report: Report) -> Roster {
   var roster = Roster { endings: endings_of(report.listed_names()) }
@@ -41,7 +42,7 @@ pub fn Roster.new(report: Report) -> Roster {
     roster.names.extend(telling_words(person))
     name = words_of(person.name)
     listed = name + person.nicknames.flat_map(nickname => words_of(nickname))
-    roster.titles[number] = listed.filter(word => is_title(word))
+    roster.titles[number] = listed.filter_map(word => Title.from_name(word))
     for words in spellings(person) {
       is_lone_nickname = words is [word] and not name.has(word)
       roster.add(Form {
@@ -77,7 +78,7 @@ fn spoken_name(person: Person) -> Phrase {
 }
 
 fn is_whole_name(words: Phrase, person: Person) -> Bool {
-  spoken_name(person).filter(word => not is_title(word)) is [first, .., last]
+  spoken_name(person).filter(word => not is_title_or_small_word(word)) is [first, .., last]
     and words.size > 1
     and words.has(first)
     and words.has(last)
@@ -99,7 +100,7 @@ fn parts_of(name: [Text]) -> List<Phrase> {
   var parts = List<Phrase>()
   for start in 0..name.size {
     for end in start + 1..=min(start + longest_part, name.size) {
-      if name[end - 1] is not "the" | "of" | "and" { parts.push(name[start..end]) }
+      if not is_small_word(name[end - 1]) { parts.push(name[start..end]) }
     }
   }
 
@@ -113,7 +114,7 @@ fn pairings(spoken: Phrase, nicknames: List<Phrase>) -> List<Phrase> {
   name = without_leading_titles(spoken)
   var pairs = List<Phrase>()
   for part in parts_of(name) {
-    for title in courtesy_titles { pairs.push(title + part) }
+    for title in joining_titles { pairs.push([title.name] + part) }
   }
 
   first = name.first() else return []
@@ -132,7 +133,7 @@ fn pairings(spoken: Phrase, nicknames: List<Phrase>) -> List<Phrase> {
 
 // "Jr." leads too, once "Sam Okafor, Jr." has been turned round at its comma.
 fn without_leading_titles(name: Phrase) -> Phrase {
-  start = name.find_where(word => word is not "mr" | "mrs" | "ms" | "miss" | "dr" | "jr" | "sr")
+  start = name.find_where(word => not is_title(word))
   name[(start else name.size)..]
 }
 
@@ -174,7 +175,9 @@ fn lookalikes(name: Str) -> List<Token> {
     is_abbreviated = tokens.get(at + 1) is some(gap)
       and gap.text.chars.list() is [mark, ..]
       and (mark == '.' or is_apostrophe(mark))
-    if (is_initial(token.key) or is_title(token.key)) and not is_abbreviated { found.push(token) }
+    if (is_initial(token.key) or is_title_or_small_word(token.key)) and not is_abbreviated {
+      found.push(token)
+    }
   }
 
   found

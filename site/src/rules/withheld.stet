@@ -3,20 +3,18 @@
 import ./blanking { has_only_blanked, is_blanked_from, keeps_other_tokens, text_in }
 import ./lines { Line, Piece }
 import ./report { Person, Report }
+import ./titles { is_title_or_small_word }
 import ./words { Phrase, find_phrase, has_phrase, has_plain_word, tokens_of, words_of }
 
-// These don't point to anyone by themselves, as in "Dr. Patel" or "Big Mike".
-const titles: List<Text> = ["mr", "mrs", "ms", "miss", "dr", "jr", "sr", "the", "of", "and"]
+// In a nickname, these don't point to anyone by themselves, as in "Big Mike".
 const epithets: List<Text> = ["big", "little", "old", "young"]
 
 pub fn is_initial(word: Str) -> Bool { word.size == 1 }
 
-pub fn is_title(word: Str) -> Bool { titles.has(word) }
-
 fn is_telling(word: Str) -> Bool {
   claim result == not is_anonymous(word)
 
-  not is_initial(word) and not is_title(word) and word.parse_digits(10) is none
+  not is_initial(word) and not is_title_or_small_word(word) and word.parse_digits(10) is none
 }
 
 // The words that give a person away even alone, such as a first name or a surname.
@@ -41,7 +39,7 @@ fn nickname_words(person: Person) -> List<Text> {
 }
 
 // Any word of a name or a nickname gives its owner away, with these exceptions. They're written out
-// again here, so that adding to the lists above can't let a name out unnoticed.
+// again here, so that adding to titles.stet or `epithets` can't let a name out unnoticed.
 pub spec fn gives_away(word: Text, person: Person) -> Bool {
   not is_anonymous(word) and (words_of(person.name).has(word) or is_in_nickname(word, person))
 }
