@@ -5,6 +5,9 @@ import ./joints { is_letter_of_word, joined_words, with_endings }
 import ./likeness { resembles }
 import ./report { PersonNumber }
 import ./roster { Form, Roster, spelling_as_name }
+import ./sentences {
+  expects_capital, is_abbreviation_dot, opens_sentence, sentence_after, sentence_before,
+}
 import ./titles { Title, title_in }
 import ./withheld { is_initial }
 import ./words { Token, is_apostrophe, text_of, tokens_of }
@@ -150,32 +153,13 @@ fn is_gap_in_name(tokens: [Token], at: Int) -> Bool {
   }
 }
 
-fn is_abbreviation_dot(tokens: [Token], at: Int) -> Bool {
-  word = tokens.get(at - 1) else return false
-  unicode.trim(tokens[at].text) == "."
-    and word.is_capitalized()
-    and (is_initial(word.key) or Title.from_name(word.key)?.has_inner_dot == true)
-}
-
-fn ends_sentence(tokens: [Token], at: Int) -> Bool {
-  text = tokens[at].text
-  text.has('\n')
-    or (text.bytes.any(byte => byte is '.' | '!' | '?')
-      and text.has(' ')
-      and not is_abbreviation_dot(tokens, at))
-}
-
 fn mention_of(tokens: [Token], start: Int, fits: [Fit], roster: Roster) -> Mention {
   require not fits.is_empty(), 0 <= start <= fits[0].end <= tokens.size
   claim result.text == tokens[start..fits[0].end].flat_map(token => token.text.bytes)
   claim if result.doubt is none { result.candidates.size <= 1 }
 
   end = fits[0].end
-  var from = start, to = end
-  while from > 0 and not ends_sentence(tokens, from - 1) { from -= 1 }
-  while to < tokens.size and not ends_sentence(tokens, to - 1) { to += 1 }
-
-  (before, words, after) = (tokens[from..start], tokens[start..end], tokens[end..to])
+  (before, words) = (sentence_before(tokens, start), tokens[start..end])
   candidates = Map.of(fits.filter_map(fit => fit.person), person => (person, true)).keys().sorted()
   own_titles = candidates.flat_map(number => roster.titles[number])
   (first, last) = with_own_titles(tokens, start, end, own_titles)
@@ -198,7 +182,7 @@ fn mention_of(tokens: [Token], start: Int, fits: [Fit], roster: Roster) -> Menti
   Mention {
     before: text_of(before),
     text: text_of(words),
-    after: text_of(after).trim_end(),
+    after: text_of(sentence_after(tokens, end)).trim_end(),
     candidates,
     doubt,
   }
@@ -261,22 +245,6 @@ fn is_name_or_initial(tokens: [Token], at: Int) -> Bool {
   }
 
   could_be_name(token) or (token.is_capitalized() and is_initial(token.key))
-}
-
-// Any word has a capital at the start of a sentence, a quotation or an item in a list.
-fn expects_capital(before: [Token]) -> Bool {
-  not before.any(token => token.is_word()) or before[before.size - 1].text.trim() is not "" | ","
-}
-
-// A sentence may also begin after a list's number, a colon or an opening quotation mark.
-fn opens_sentence(before: [Token]) -> Bool {
-  if before.all(token => not token.is_word() or token.key.parse_digits(10) is not none) {
-    return true
-  }
-
-  gap = before[before.size - 1].text
-  gap.bytes.any(byte => byte is '.' | '!' | '?' | ':')
-    or gap.chars.list().last() is some('"' | '“' | '‘' | '\'')
 }
 
 pub fn could_be_name(token: Token) -> Bool {
