@@ -29,15 +29,23 @@ pub fn joined_words(tokens: [Token], start: Int) -> List<(Text, Int)> {
   words
 }
 
-// The token is a single letter that belongs with what's on one side of it, as in "V-belts", "A4" or
-// "A/C". `side` is 1 for what follows, and -1 for what comes before.
-pub fn is_letter_of_word(tokens: [Token], at: Int, side: Int) -> Bool {
-  if not is_initial(tokens[at].key) { return false }
-  beside = tokens.get(at + side) else return false
+// The token is a single letter that belongs with what follows it, as in "V-belts", "A4" or "A/C".
+pub fn is_joined_to_next(tokens: [Token], at: Int) -> Bool {
+  is_initial(tokens[at].key) and joins_a_letter(tokens, at + 1, beyond: at + 2)
+}
+
+// The token is a single letter that belongs with what comes before it, as in "size-T" or "4B".
+pub fn is_joined_to_previous(tokens: [Token], at: Int) -> Bool {
+  is_initial(tokens[at].key) and joins_a_letter(tokens, at - 1, beyond: at - 2)
+}
+
+// The token beside a letter is a number, a joint, or a mark that has another letter beyond it.
+fn joins_a_letter(tokens: [Token], at: Int, beyond: Int) -> Bool {
+  beside = tokens.get(at) else return false
   beside.key.parse_digits(10) is not none
-    or is_joint(tokens, at + side)
+    or is_joint(tokens, at)
     or (beside.text is "/" | "&" | "."
-      and tokens.get(at + 2 * side) is some(next)
+      and tokens.get(beyond) is some(next)
       and is_initial(next.key))
 }
 

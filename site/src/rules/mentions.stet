@@ -1,16 +1,16 @@
 // Finds the listed people in a text, and says which matches are uncertain.
 import unicode
 import ./english
-import ./joints { is_letter_of_word, joined_words, with_endings }
-import ./likeness { resembles }
+import ./fits { Fit, best_fits, is_gap_in_name }
+import ./joints { with_endings }
 import ./report { PersonNumber }
-import ./roster { Form, Roster, spelling_as_name }
+import ./roster { Form, Roster }
 import ./sentences {
   expects_capital, is_abbreviation_dot, opens_sentence, sentence_after, sentence_before,
 }
 import ./titles { Title, title_in }
 import ./withheld { is_initial }
-import ./words { Token, is_apostrophe, text_of, tokens_of }
+import ./words { Token, text_of, tokens_of }
 
 pub table Doubt | explanation: Str {
   shared        | "More than one listed person goes by this."
@@ -32,9 +32,6 @@ pub data Mention {
 }
 
 pub type Segment = prose(Text) | mention(Mention)
-
-// A form that fits the tokens up to `end`.
-data Fit { person: PersonNumber?, end: Int, doubt: Doubt?, is_whole: Bool, is_lone_nickname: Bool }
 
 pub spec fn Segment.written(self) -> [u8] {
   match self {
@@ -60,7 +57,7 @@ pub fn segments_of(text: Str, roster: Roster, extra_forms: [Form] = []) -> List<
     fits = best_fits(tokens, start, roster, extra_forms)
     if fits.is_empty() { continue }
     if done < start { segments.push(:prose(text_of(tokens[done..start]))) }
-    segments.push(:mention(mention_of(tokens, start, fits, roster)))
+    segments.push(:mention(mention_of(tokens, fits, roster)))
     done = fits[0].end
   }
 
@@ -68,97 +65,12 @@ pub fn segments_of(text: Str, roster: Roster, extra_forms: [Form] = []) -> List<
   segments
 }
 
-// The longest forms win, and among those, the ones that are spelled exactly. One that would take a
-// letter from the next word loses to any that wouldn't.
-fn best_fits(tokens: [Token], start: Int, roster: Roster, extra_forms: [Form]) -> List<Fit> {
-  claim every fit in result { start <= fit.end <= tokens.size }
-
-  token = tokens[start]
-  if not token.is_word() { return [] }
-
-  var fits = List<Fit>()
-  joined = joined_words(tokens, start).map(word => word.0)
-  for first in roster.names.filter(name => resembles(token, name)) + [token.key] + joined {
-    // "Does it lock?" isn't about Doe, though "it hit Does cart" is.
-    if token.key.strip_suffix("s") == first
-        and english.is_common_with_s(first)
-        and expects_capital(tokens[..start]) {
-      continue
-    }
-
-    forms = roster.forms.get(first) else continue
-    fits.append(forms.filter_map(form => fit_of(form, tokens, start)))
-  }
-
-  fits.append(extra_forms.filter_map(form => fit_of(form, tokens, start)))
-  if ends_word_before_name(tokens, start, roster) { fits.retain(fit => fit.end == start + 1) }
-  best = fits.map(fit => fit.rank(tokens)).max() else return []
-  fits.filter(fit => fit.rank(tokens) == best)
-}
-
-fn Fit.rank(self, tokens: [Token]) -> (Bool, Int, Bool) {
-  (not is_letter_of_word(tokens, @end - 1, 1), @end, @doubt is none)
-}
-
-// The B of "bay 4B Garcia" is no initial, and Garcia is found without it.
-fn ends_word_before_name(tokens: [Token], at: Int, roster: Roster) -> Bool {
-  is_letter_of_word(tokens, at, -1)
-    and tokens.get(at + 2) is some(next)
-    and roster.names.has(next.key)
-    and not is_letter_of_word(tokens, at, 1)
-}
-
-fn fit_of(form: Form, tokens: [Token], start: Int) -> Fit? {
-  claim if result is some(fit) and start <= tokens.size { start <= fit.end <= tokens.size }
-
-  var end = start
-  var doubt = form.doubt
-  for i, word in form.words {
-    if i > 0 and is_gap_in_name(tokens, end) { end += 1 }
-    token = try tokens.get(end)
-    if form.doubt == :initials and token.text != unicode.upper(token.text) { return none }
-    if form.spelling is not none and spelling_as_name(token) != form.spelling { return none }
-    if token.text == "a" and form.words.size > 1 { return none }
-    if token.key == word {
-      end += 1
-      continue
-    }
-
-    doubt = :similar
-    if joined_words(tokens, end).first_where(joined => joined.0 == word) is some((_, word_end)) {
-      end = word_end
-    } else if token.is_lower_case() == tokens[start].is_lower_case() and resembles(token, word) {
-      end += 1
-    } else {
-      return none  // "Sam turned" is Sam and a verb, even if he's Sam Turner.
-    }
-  }
-
-  Fit {
-    person: form.person,
-    end,
-    doubt,
-    is_whole: form.is_whole,
-    is_lone_nickname: form.is_lone_nickname,
-  }
-}
-
-fn is_gap_in_name(tokens: [Token], at: Int) -> Bool {
-  gap = tokens.get(at) else return false
-  if gap.is_word() or gap.text.has('\n') { return false }
-  match unicode.trim(gap.text).chars.list() {
-    [] => true
-    [mark] => mark == '-' or is_apostrophe(mark) or is_abbreviation_dot(tokens, at)
-    else => false
-  }
-}
-
-fn mention_of(tokens: [Token], start: Int, fits: [Fit], roster: Roster) -> Mention {
-  require not fits.is_empty(), 0 <= start <= fits[0].end <= tokens.size
-  claim result.text == tokens[start..fits[0].end].flat_map(token => token.text.bytes)
+fn mention_of(tokens: [Token], fits: [Fit], roster: Roster) -> Mention {
+  require not fits.is_empty(), 0 <= fits[0].start <= fits[0].end <= tokens.size
+  claim result.text == tokens[fits[0].start..fits[0].end].flat_map(token => token.text.bytes)
   claim if result.doubt is none { result.candidates.size <= 1 }
 
-  end = fits[0].end
+  (start, end) = (fits[0].start, fits[0].end)
   (before, words) = (sentence_before(tokens, start), tokens[start..end])
   candidates = Map.of(fits.filter_map(fit => fit.person), person => (person, true)).keys().sorted()
   own_titles = candidates.flat_map(number => roster.titles[number])
