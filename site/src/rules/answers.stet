@@ -1,6 +1,7 @@
 // Reads the report's free text, and joins each mention to what the supervisor has said about it.
+import ./doubts { Doubt, could_be_name }
 import ./joints { endings_of, is_joining_mark }
-import ./mentions { Doubt, Mention, could_be_name, segments_of }
+import ./mentions { Mention, segments_of }
 import ./report { PersonNumber, Report }
 import ./roster { Form, Roster }
 import ./titles { is_title_or_small_word }

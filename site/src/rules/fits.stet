@@ -1,9 +1,9 @@
 // Fits the ways in which people might be written about to the words at one place in a text.
 import unicode
+import ./doubts { Doubt }
 import ./english
 import ./joints { is_joined_to_next, is_joined_to_previous, joined_words }
 import ./likeness { resembles }
-import ./mentions { Doubt }
 import ./report { PersonNumber }
 import ./roster { Form, Roster, spelling_as_name }
 import ./sentences { expects_capital, is_abbreviation_dot }
@@ -41,7 +41,7 @@ pub fn best_fits(tokens: [Token], start: Int, roster: Roster, extra_forms: [Form
   if not tokens[start].is_word() { return [] }
 
   var fits = List<Fit>()
-  for first in readings_of(tokens, start, roster) {
+  for first in possible_words(tokens, start, roster) {
     forms = roster.forms.get(first) else continue
     fits.append(forms.filter_map(form => fit_of(form, tokens, start)))
   }
@@ -54,7 +54,7 @@ pub fn best_fits(tokens: [Token], start: Int, roster: Roster, extra_forms: [Form
 
 // The words that a token could stand for: a name that it's close to, itself, or a longer word that
 // it begins, such as "O'Brien".
-fn readings_of(tokens: [Token], at: Int, roster: Roster) -> List<Text> {
+fn possible_words(tokens: [Token], at: Int, roster: Roster) -> List<Text> {
   similar = roster.names.filter(
     name => resembles(tokens[at], name) and not is_common_word_by_chance(tokens, at, name)
   )

@@ -1,8 +1,8 @@
 // The ways in which the listed people might be written about.
 import unicode
+import ./doubts { Doubt }
 import ./english
 import ./joints { Ending, endings_of }
-import ./mentions { Doubt }
 import ./report { Person, PersonNumber, Report }
 import ./titles { Title, is_small_word, is_title, is_title_or_small_word }
 import ./withheld { is_initial, telling_words }

@@ -1,6 +1,6 @@
 // A question stays where it is once it's answered, so a double click can't answer the next one.
 import ../rules/answers { Match, Meaning }
-import ../rules/mentions { Doubt }
+import ../rules/doubts { Doubt }
 import ../rules/report { Report }
 import ../rules/withheld { Withheld }
 
