@@ -2,10 +2,10 @@
 // `copy_for`.
 import ./answers { Source, is_written }
 import ./blanking { has_only_blanked }
+import ./copy_claims { is_for, reproduces }
 import ./drafting { draft }
 import ./lines { Line, Row }
 import ./report { Person, Report }
-import ./retelling { is_for, retells }
 import ./withheld {
   Withheld, allowed_text_names_nobody, allowed_text_spells_no_name, names_nobody, spells_no_name,
   text_that_names_nobody_is_allowed,
@@ -45,7 +45,7 @@ spec fn keeps_all(rows: [Row], report: Report) -> Bool {
   every source: Source {
     every text: Text {
       if is_written(report, source, text) {
-        any row in rows { retells(row.line, source, text, :record, report) }
+        any row in rows { reproduces(row.line, source, text, :record, report) }
       }
     }
   }
@@ -57,7 +57,7 @@ spec fn keeps_all_but_names(rows: [Row], reader: Reader, report: Report) -> Bool
     every text: Text {
       if is_written(report, source, text) and is_for(source, reader) {
         any drafted: Line {
-          retells(drafted, source, text, reader, report)
+          reproduces(drafted, source, text, reader, report)
             and any row in rows { is_censored_from(row.line, drafted, report) }
         }
       }

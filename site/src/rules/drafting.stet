@@ -3,6 +3,7 @@
 // one.
 import ./answers { Match, Passage, Source, is_written, open_question_count, passages_of }
 import ./copies { Reader }
+import ./copy_claims { is_for, is_label, reproduces, reproduces_from, stands_for }
 import ./formats { dollars, timestamp }
 import ./labels { labels_of }
 import ./lines { Layout, Line, Piece, Row, Style }
@@ -11,7 +12,6 @@ import ./notices { former_recipients, history_of, lateness, notices_of }
 import ./policy { Edition }
 import ./reopening { reopening_of }
 import ./report { Person, PersonNumber, Report, untitled }
-import ./retelling { is_for, is_label, retells, retells_from, stands_for }
 import ./roster { Roster }
 import ./severity { deciding_grounds, severity_of }
 
@@ -34,7 +34,7 @@ pub fn draft(
   claim every source: Source {
     every text: Text {
       if is_written(report, source, text) and is_for(source, reader) {
-        any row in result { retells(row.line, source, text, reader, report) }
+        any row in result { reproduces(row.line, source, text, reader, report) }
       }
     }
   }
@@ -52,9 +52,9 @@ pub fn draft(
 }
 
 // If there's a passage for this text, one of the rows gives it.
-spec fn Draft.tells(self, rows: [Row], source: Source, text: Text) -> Bool {
+spec fn Draft.includes(self, rows: [Row], source: Source, text: Text) -> Bool {
   not @has_passage(source, text)
-    or any row in rows { retells(row.line, source, text, @reader, @report) }
+    or any row in rows { reproduces(row.line, source, text, @reader, @report) }
 }
 
 spec fn Draft.has_passage(self, source: Source, text: Text) -> Bool {
@@ -85,7 +85,7 @@ fn section(heading: Str, rows: List<Row>) -> List<Row> {
 }
 
 fn Draft.opening(self) -> List<Row> {
-  claim @tells(result, :title, @report.title)
+  claim @includes(result, :title, @report.title)
 
   title = @free_text(:title, @report.title) else Line.plain(untitled)
   var rows: List<Row> = [
@@ -101,7 +101,7 @@ fn Draft.opening(self) -> List<Row> {
 }
 
 fn Draft.facts(self, offset_at: fn(Moment) -> Duration) -> List<Row> {
-  claim @tells(result, :place, @report.place)
+  claim @includes(result, :place, @report.place)
 
   var rows: List<Row> = [fact("Severity", Line.plain(severity_of(@report).label))]
   grounds = deciding_grounds(@report).join("; ")
@@ -110,7 +110,7 @@ fn Draft.facts(self, offset_at: fn(Moment) -> Duration) -> List<Row> {
   }
 
   if @free_text(:place, @report.place) is some(place) { rows.push(fact("Where", place)) }
-  prove @tells(rows, :place, @report.place)
+  prove @includes(rows, :place, @report.place)
   if @report.happened_at is some(at) {
     rows.push(fact("Happened", Line.plain(timestamp(at, offset_at(at)))))
   }
@@ -175,7 +175,7 @@ fn with_names_marked(typed: Str, roster: Roster) -> List<Piece> {
 }
 
 fn Draft.events(self) -> List<Row> {
-  claim every event in @report.events { @tells(result, :event(event.id), event.text) }
+  claim every event in @report.events { @includes(result, :event(event.id), event.text) }
 
   var rows = List<Row>()
   for event in @report.events {
@@ -186,7 +186,7 @@ fn Draft.events(self) -> List<Row> {
 }
 
 fn Draft.damage(self) -> List<Row> {
-  claim every damage in @report.damage { @tells(result, :damage(damage.id), damage.item) }
+  claim every damage in @report.damage { @includes(result, :damage(damage.id), damage.item) }
 
   var rows = List<Row>()
   for i, damage in @report.damage {
@@ -204,14 +204,14 @@ fn Draft.damage(self) -> List<Row> {
 }
 
 fn Draft.cause(self) -> List<Row> {
-  claim @tells(result, :cause, @report.cause)
+  claim @includes(result, :cause, @report.cause)
 
   line = @free_text(:cause, @report.cause) else return []
   [Row { layout: :paragraph, line }]
 }
 
 fn Draft.follow_ups(self) -> List<Row> {
-  claim every row in @report.follow_ups { @tells(result, :follow_up(row.id), row.text) }
+  claim every row in @report.follow_ups { @includes(result, :follow_up(row.id), row.text) }
 
   var rows = List<Row>()
   for follow_up in @report.follow_ups {
@@ -296,7 +296,7 @@ fn Draft.footnote(self) -> Row {
 // This goes by the text too, since an Undo can bring back a row whose id another tab has reused.
 fn Draft.free_text(self, source: Source, written: Text) -> Line? {
   claim (result is not none) == @has_passage(source, written)
-  claim if result is some(line) { retells_from(0, line, source, written, @reader, @report) }
+  claim if result is some(line) { reproduces_from(0, line, source, written, @reader, @report) }
 
   passage = try @passages.first_where(found => found.source == source and found.text == written)
   pieces = passage.parts.map(part => match part {

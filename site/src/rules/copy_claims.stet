@@ -11,7 +11,7 @@ pub spec fn is_for(source: Source, reader: Reader) -> Bool {
 }
 
 // The line gives each part of this text in order, after at most one caption.
-pub spec fn retells(
+pub spec fn reproduces(
   line: Line,
   source: Source,
   text: Text,
@@ -19,11 +19,11 @@ pub spec fn retells(
   report: Report,
 ) -> Bool {
   opaque
-  retells_from(0, line, source, text, reader, report)
-    or retells_from(1, line, source, text, reader, report)
+  reproduces_from(0, line, source, text, reader, report)
+    or reproduces_from(1, line, source, text, reader, report)
 }
 
-pub spec fn retells_from(
+pub spec fn reproduces_from(
   start: Size,
   line: Line,
   source: Source,
