@@ -6,14 +6,16 @@ import ./copies { Reader }
 import ./copy_claims { is_for, is_label, reproduces, reproduces_from, stands_for }
 import ./formats { dollars, timestamp }
 import ./labels { labels_of }
+import ./lateness { lateness }
 import ./lines { Layout, Line, Piece, Row, Style }
 import ./mentions { segments_of }
-import ./notices { former_recipients, history_of, lateness, notices_of }
+import ./notices { notices_of }
 import ./policy { Edition }
 import ./reopening { reopening_of }
 import ./report { Person, PersonNumber, Report, untitled }
 import ./roster { Roster }
 import ./severity { deciding_grounds, severity_of }
+import ./telling { former_recipients, history_of }
 
 const another_person = Piece { text: "[another person]", style: :blank }
 

@@ -1,7 +1,7 @@
 // A made-up report to explore. It has questions to answer and deadlines that are still running.
 import time
-import ./notices { tell }
 import ./report { Damage, Event, FollowUp, Person, Report }
+import ./telling { tell }
 
 const people: List<Person> = [
   Person {

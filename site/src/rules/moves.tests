@@ -1,7 +1,8 @@
 import ./helpers { acme, at, listing, named, sample_but }
-import ./notices { Standing, amend_last_telling, former_recipients, tell }
+import ./notices { Standing }
 import ./report { Damage, Person }
 import ./sample { sample }
+import ./telling { amend_last_telling, former_recipients, tell }
 
 fn after(hour: Int) -> Moment { at("2027-01-04T08:00") + 1h * hour }
 

@@ -1,7 +1,10 @@
 // Who must be told and by when, by a report's policy.
-import ./policy { Condition, Duty, Recipient, distinct_names, is_same_name }
-import ./report { Harm, Person, PersonNumber, Relation, Report }
-import ./severity { Severity, severity_of }
+import ./lateness { lateness }
+import ./policy { Condition, Duty, Recipient, is_same_name }
+import ./report { Person, Report }
+import ./severity { severity_of }
+import ./telling { history_of }
+import ./telling_claims { has_been_told }
 
 // What happened to this person is enough to meet the condition.
 pub fn fits(person: Person, condition: Condition) -> Bool {
@@ -91,173 +94,6 @@ pub fn notices_of(report: Report) -> List<Notice> {
     .sorted_by(notice => notice.duty.hours)
 }
 
-// What had happened to one person when a notice was ticked.
-pub data Outcome { number: PersonNumber, relation: Relation, harm: Harm }
-
-// When someone was told, and how bad the incident was when that was recorded. The harm is kept too,
-// since a death is news even if the incident was already critical, and so is a second death.
-pub data Telling {
-  // This is the name that they had then, which the report's policy may no longer have.
-  recipient: Text,
-  at: Moment,
-  severity: Severity,
-  worst_harm: Harm,
-  // This is none in a tick that was saved before outcomes were kept.
-  outcomes: List<Outcome>? = none,
-  // The conditions of the recipient's duties that it covered.
-  conditions: List<Condition>,
-}
-
-pub fn Telling.new(report: Report, recipient: Recipient, at: Moment) -> Telling {
-  outcomes = report.people.map((number, person) => Outcome {
-    number,
-    relation: person.relation,
-    harm: person.harm,
-  })
-
-  duties = recipient.duties.filter(duty => meets(report, duty.condition))
-  Telling {
-    recipient: recipient.name,
-    at,
-    severity: severity_of(report),
-    worst_harm: report.worst_harm(),
-    outcomes,
-    conditions: duties.map(duty => duty.condition),
-  }
-}
-
-pub fn Telling.is_to(self, name: Str) -> Bool { is_same_name(@recipient, name) }
-
-pub fn tell(edit report: Report, recipient: Recipient, at: Moment) {
-  claim report.tellings == old report.tellings + [Telling(old report, recipient, at)]
-
-  report.tellings.push(Telling(report, recipient, at))
-}
-
-// The places in `report.tellings` of this recipient's tellings whose time has come, earliest first.
-pub fn history_of(report: Report, name: Str, now: Moment) -> List<Int> {
-  claim every place in result { 0 <= place < report.tellings.size }
-  claim every place, telling in report.tellings {
-    result.has(place) == (telling.is_to(name) and telling.at <= now)
-  }
-
-  claim every later in 0..result.size {
-    every earlier in 0..later {
-      report.tellings[result[earlier]].at <= report.tellings[result[later]].at
-    }
-  }
-
-  var places = List<Int>()
-  for place, telling in report.tellings {
-    if telling.is_to(name) and telling.at <= now { places.push(place) }
-  }
-
-  places.sorted_by(place => report.tellings[place].at)
-}
-
-// "They already knew", so the last telling that counts covers the present facts, at its old time.
-pub fn amend_last_telling(edit report: Report, recipient: Recipient, now: Moment) {
-  claim report.tellings.size == old report.tellings.size
-  claim every place, was in old report.tellings {
-    if history_of(old report, recipient.name, now).last() == place {
-      is_amended_from(
-        report.tellings[place],
-        was,
-        Telling(old report, recipient, was.at),
-        old report,
-      )
-    } else {
-      report.tellings[place] == was
-    }
-  }
-
-  last = history_of(report, recipient.name, now).last() else return
-  was = copy report.tellings[last]
-  fresh = Telling(report, recipient, was.at)
-
-  // What it covered under an earlier policy counts again if the report is moved back.
-  kept = was.conditions.filter(
-    condition => meets(report, condition) and not fresh.conditions.has(condition)
-  )
-  report.tellings[last] = Telling {
-    ..fresh,
-    recipient: was.recipient,
-    conditions: fresh.conditions + kept,
-  }
-}
-
-spec fn is_amended_from(telling: Telling, was: Telling, fresh: Telling, report: Report) -> Bool {
-  telling == Telling { ..fresh, recipient: was.recipient, conditions: telling.conditions }
-    and every condition: Condition {
-      telling.conditions.has(condition)
-        == (fresh.conditions.has(condition)
-          or (was.conditions.has(condition) and meets(report, condition)))
-    }
-}
-
-// The names of those who have a telling, though no notice to them applies any longer.
-pub fn former_recipients(report: Report) -> List<Text> {
-  claim every name in result { notice_to(report, name) is none }
-  claim every telling in report.tellings {
-    (any name in result { telling.is_to(name) }) or notice_to(report, telling.recipient) is not none
-  }
-
-  listed = report.policy.names().filter(name => report.tellings.any(telling => telling.is_to(name)))
-  names = listed + report.tellings.map(telling => telling.recipient)
-  distinct_names(names.filter(name => notice_to(report, name) is none))
-}
-
-// The telling at this place was the earliest to cover a duty that still applies, and came this long
-// after that duty's own deadline. Of two at one time, the earlier is the one that was entered
-// first.
-spec fn missed(report: Report, place: Int, duty: Duty, by: Duration, now: Moment) -> Bool {
-  report.tellings.get(place) is some(telling)
-    and report.known_at is some(known)
-    and report.policy.recipient_named(telling.recipient) is some(recipient)
-    and recipient.duties.has(duty)
-    and telling.knew_of(duty)
-    and meets(report, duty.condition)
-    and known + 1h * duty.hours < telling.at <= now
-    and by == telling.at - (known + 1h * duty.hours)
-    and every i, other in report.tellings {
-      if other.is_to(telling.recipient) and other.knew_of(duty) {
-        other.at > telling.at or (other.at == telling.at and i >= place)
-      }
-    }
-}
-
-// How late the telling at this place in `report.tellings` was, or none if it wasn't.
-pub fn lateness(report: Report, place: Int, now: Moment) -> Duration? {
-  require 0 <= place < report.tellings.size
-  claim if result is some(by) {
-    any duty: Duty { missed(report, place, duty, by, now) }
-  }
-
-  claim every duty: Duty {
-    every by: Duration {
-      if missed(report, place, duty, by, now) { result is some(longest) and by <= longest }
-    }
-  }
-
-  recipient = try report.policy.recipient_named(report.tellings[place].recipient)
-  duties = recipient.duties.filter(
-    duty => is_first_to_cover(report.tellings, place, duty) and meets(report, duty.condition)
-  )
-  urgent = try duties.min_by(duty => duty.hours)
-  due = (try report.known_at) + 1h * urgent.hours
-  at = report.tellings[place].at
-  if due < at <= now { at - due } else { none }
-}
-
-fn is_first_to_cover(tellings: [Telling], place: Int, duty: Duty) -> Bool {
-  (at, name) = (tellings[place].at, tellings[place].recipient[..])
-  tellings[place].knew_of(duty)
-    and not tellings.any(other => other.at < at and other.covers_duty(name, duty))
-    and not tellings[..place].any(other => other.at == at and other.covers_duty(name, duty))
-}
-
-fn Telling.covers_duty(self, name: Str, duty: Duty) -> Bool { @knew_of(duty) and @is_to(name) }
-
 pub type Standing =
   | undated
   | open(left: Duration)
@@ -265,25 +101,6 @@ pub type Standing =
   | told
   | told_late(by: Duration)
   | outdated  // They were told, but there's more for them to hear of now.
-
-// They have a telling whose time has come, and nothing is worse than that one said.
-pub spec fn has_been_told(report: Report, recipient: Recipient, now: Moment) -> Bool {
-  any told in report.tellings {
-    told.is_to(recipient.name) and told.at <= now and leaves_no_news(told, recipient, report)
-  }
-}
-
-pub spec fn leaves_no_news(told: Telling, recipient: Recipient, report: Report) -> Bool {
-  told.severity.is_at_least(severity_of(report))
-    and not told.may_lack_a_death(recipient, report)
-    and (every duty in recipient.duties {
-      if meets(report, duty.condition) { told.knew_of(duty) }
-    })
-    and every number, person in report.people {
-      told.worst_harm.is_at_least(person.harm)
-        and if must_hear_of(recipient, person) { told.covers(number, person, recipient) }
-    }
-}
 
 pub fn Notice.standing(self, report: Report, now: Moment) -> Standing {
   spec is_ticked = any tick in report.tellings { tick.is_to(@recipient.name) and tick.at <= now }
@@ -329,44 +146,6 @@ spec fn is_longest_delay(by: Duration, report: Report, name: Str, now: Moment) -
     and every place, telling in report.tellings {
       if telling.is_to(name) and lateness(report, place, now) is some(delay) { delay <= by }
     }
-}
-
-pub fn Telling.is_up_to_date(self, recipient: Recipient, report: Report) -> Bool {
-  claim result == leaves_no_news(self, recipient, report)
-
-  @severity.is_at_least(severity_of(report))
-    and @worst_harm.is_at_least(report.worst_harm())
-    and not @may_lack_a_death(recipient, report)
-    and recipient.duties.all(duty => @knew_of(duty) or not meets(report, duty.condition))
-    and report.people.all(
-      (number, person) => @covers(number, person, recipient) or not must_hear_of(recipient, person)
-    )
-}
-
-// An old tick that has only the worst outcome can't vouch for more than one death.
-fn Telling.may_lack_a_death(self, recipient: Recipient, report: Report) -> Bool {
-  @outcomes is none
-    and recipient.hears_of_each_death
-    and report.people.count((_, person) => person.harm == :died) > 1
-}
-
-// The hours play no part, so a telling still covers a duty that another policy gives other hours.
-fn Telling.knew_of(self, duty: Duty) -> Bool { @conditions.has(duty.condition) }
-
-// What the person was on site as only matters to a row that's just for some people.
-fn Telling.covers(self, number: PersonNumber, person: Person, recipient: Recipient) -> Bool {
-  outcomes = @outcomes else return true
-  outcomes.any(
-    known => known.number == number
-      and known.harm.is_at_least(person.harm)
-      and recipient.duties.all(
-        duty => not fits(person, duty.condition) or is_open_to(known.relation, duty.condition)
-      )
-  )
-}
-
-fn is_open_to(relation: Relation, condition: Condition) -> Bool {
-  if condition is :outcome(_, some(only)) { only == relation } else { true }
 }
 
 // The notices that are still to be given, or given again, with the most urgent first.

@@ -1,7 +1,8 @@
 import json
 import ./helpers { at, listing, named, sample_but }
 import ./old_reports { TellingV2 }
-import ./report { Damage, Person }
+import ./report { Damage, Harm, Person }
+import ./telling { Telling, tell }
 
 fn with_person(person: Person) -> Report { listing([person]) }
 

@@ -2,11 +2,11 @@
 // third, every report was under the sample policy.
 import json { Json }
 import ./answers { Answer }
-import ./notices { Outcome, Telling }
 import ./policy { Condition }
 import ./report { Damage, Event, FollowUp, Harm, Hazard, Person, PersonNumber, Report }
 import ./sample { sample }
 import ./severity { Severity }
+import ./telling { Outcome, Telling }
 
 // The sample's recipients and rows, by the names that they were saved under.
 pub table Recipient | label: Str {

@@ -1,7 +1,7 @@
 // Why someone who was told has to be told again.
-import ./notices { Telling, history_of }
 import ./policy { Recipient }
 import ./report { Report }
+import ./telling { Telling, history_of }
 
 pub type Reopening = worse | worse_or_moved | corrected | changed
 

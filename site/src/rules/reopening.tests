@@ -1,8 +1,9 @@
 import json
 import ./helpers { acme, at, listing, named }
 import ./moves { move_to }
-import ./notices { notice_to, tell }
+import ./notices { notice_to }
 import ./report { Person }
+import ./telling { tell }
 
 // Why the insurer has to be told again, or none if they don't.
 fn for_insurer(report: Report) -> Reopening? {

@@ -5,10 +5,10 @@ import time
 import unicode
 import ./answers { Answer }
 import ./moves { Move }
-import ./notices { Telling }
 import ./old_reports { ReportV2, upgraded }
 import ./policy { Policy }
 import ./sample { sample }
+import ./telling { Telling }
 
 // A person's number is theirs for good, and isn't given out again if they're removed.
 pub type PersonNumber = Int where it >= 1

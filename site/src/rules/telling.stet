@@ -1,114 +1,162 @@
-// What ticking a notice means, once the report has gone on changing.
-import ./notices { Outcome, Telling, fits, has_been_told, leaves_no_news, meets }
-import ./policy { Duty, Recipient, is_same_name }
-import ./report { Harm, Person, Report }
-import ./severity { Ground, anyone_suffered, severity_of }
+// A telling is the record that someone was told, when, and of what.
+import ./notices { fits, meets, must_hear_of, notice_to }
+import ./policy { Condition, Duty, Recipient, distinct_names, is_same_name }
+import ./report { Harm, Person, PersonNumber, Relation, Report }
+import ./severity { Severity, severity_of }
+import ./telling_claims { leaves_no_news }
 
-pub proof fn a_tick_settles_its_notice(
-  before: Report,
-  after: Report,
-  recipient: Recipient,
-  now: Moment,
-) {
-  require identical(after, Report { ..before, tellings: after.tellings })
-  require after.tellings.has(Telling(before, recipient, now))
-  claim if is_same_name(recipient.name, recipient.name) returns _ {
-    has_been_told(after, recipient, now)
+// What had happened to one person when a notice was ticked.
+pub data Outcome { number: PersonNumber, relation: Relation, harm: Harm }
+
+// When someone was told, and how bad the incident was when that was recorded. The harm is kept too,
+// since a death is news even if the incident was already critical, and so is a second death.
+pub data Telling {
+  // This is the name that they had then, which the report's policy may no longer have.
+  recipient: Text,
+  at: Moment,
+  severity: Severity,
+  worst_harm: Harm,
+  // This is none in a tick that was saved before outcomes were kept.
+  outcomes: List<Outcome>? = none,
+  // The conditions of the recipient's duties that it covered.
+  conditions: List<Condition>,
+}
+
+pub fn Telling.new(report: Report, recipient: Recipient, at: Moment) -> Telling {
+  outcomes = report.people.map((number, person) => Outcome {
+    number,
+    relation: person.relation,
+    harm: person.harm,
+  })
+
+  duties = recipient.duties.filter(duty => meets(report, duty.condition))
+  Telling {
+    recipient: recipient.name,
+    at,
+    severity: severity_of(report),
+    worst_harm: report.worst_harm(),
+    outcomes,
+    conditions: duties.map(duty => duty.condition),
   }
 }
 
-// A tick never stands for more than the report said when it was made. So calling one family doesn't
-// count as calling the family of someone who's admitted later. The report may since have been moved
-// to another policy, in which `told` has become `recipient`.
-pub proof fn a_tick_covers_only_what_was_known(
-  then: Report,
-  told: Recipient,
-  ticked_at: Moment,
-  report: Report,
-  recipient: Recipient,
-  duty: Duty,
-) {
-  require recipient.duties.has(duty)
-  require leaves_no_news(Telling(then, told, ticked_at), recipient, report)
-  claim severity_of(then).is_at_least(severity_of(report))
-  claim if meets(report, duty.condition) {
-    meets(then, duty.condition) and any was in told.duties { was.condition == duty.condition }
+pub fn Telling.is_to(self, name: Str) -> Bool { is_same_name(@recipient, name) }
+
+pub fn Telling.covers_duty(self, name: Str, duty: Duty) -> Bool { @knew_of(duty) and @is_to(name) }
+
+pub fn Telling.is_up_to_date(self, recipient: Recipient, report: Report) -> Bool {
+  claim result == leaves_no_news(self, recipient, report)
+
+  @severity.is_at_least(severity_of(report))
+    and @worst_harm.is_at_least(report.worst_harm())
+    and not @may_lack_a_death(recipient, report)
+    and recipient.duties.all(duty => @knew_of(duty) or not meets(report, duty.condition))
+    and report.people.all(
+      (number, person) => @covers(number, person, recipient) or not must_hear_of(recipient, person)
+    )
+}
+
+// An old tick that has only the worst outcome can't vouch for more than one death.
+pub fn Telling.may_lack_a_death(self, recipient: Recipient, report: Report) -> Bool {
+  @outcomes is none
+    and recipient.hears_of_each_death
+    and report.people.count((_, person) => person.harm == :died) > 1
+}
+
+// The hours play no part, so a telling still covers a duty that another policy gives other hours.
+pub fn Telling.knew_of(self, duty: Duty) -> Bool { @conditions.has(duty.condition) }
+
+// What the person was on site as only matters to a row that's just for some people.
+pub fn Telling.covers(self, number: PersonNumber, person: Person, recipient: Recipient) -> Bool {
+  outcomes = @outcomes else return true
+  outcomes.any(
+    known => known.number == number
+      and known.harm.is_at_least(person.harm)
+      and recipient.duties.all(
+        duty => not fits(person, duty.condition) or is_open_to(known.relation, duty.condition)
+      )
+  )
+}
+
+fn is_open_to(relation: Relation, condition: Condition) -> Bool {
+  if condition is :outcome(_, some(only)) { only == relation } else { true }
+}
+
+pub fn tell(edit report: Report, recipient: Recipient, at: Moment) {
+  claim report.tellings == old report.tellings + [Telling(old report, recipient, at)]
+
+  report.tellings.push(Telling(report, recipient, at))
+}
+
+// The places in `report.tellings` of this recipient's tellings whose time has come, earliest first.
+pub fn history_of(report: Report, name: Str, now: Moment) -> List<Int> {
+  claim every place in result { 0 <= place < report.tellings.size }
+  claim every place, telling in report.tellings {
+    result.has(place) == (telling.is_to(name) and telling.at <= now)
   }
 
-  claim every _, person in report.people { then.worst_harm().is_at_least(person.harm) }
-  claim every number, person in report.people {
-    if fits(person, duty.condition) {
-      then.people.get(number) is some(was)
-        and fits(was, duty.condition)
-        and was.harm.is_at_least(person.harm)
+  claim every later in 0..result.size {
+    every earlier in 0..later {
+      report.tellings[result[earlier]].at <= report.tellings[result[later]].at
     }
   }
+
+  var places = List<Int>()
+  for place, telling in report.tellings {
+    if telling.is_to(name) and telling.at <= now { places.push(place) }
+  }
+
+  places.sorted_by(place => report.tellings[place].at)
 }
 
-// Nobody who hears of each death counts as told while there's one that they haven't heard of.
-pub proof fn each_death_is_news(
-  then: Report,
-  told: Recipient,
-  ticked_at: Moment,
-  report: Report,
-  recipient: Recipient,
-) {
-  require recipient.hears_of_each_death
-  require leaves_no_news(Telling(then, told, ticked_at), recipient, report)
-  claim every number, person in report.people {
-    if person.harm == :died { then.people.get(number) is some(was) and was.harm == :died }
+// "They already knew", so the last telling that counts covers the present facts, at its old time.
+pub fn amend_last_telling(edit report: Report, recipient: Recipient, now: Moment) {
+  claim report.tellings.size == old report.tellings.size
+  claim every place, was in old report.tellings {
+    if history_of(old report, recipient.name, now).last() == place {
+      is_amended_from(
+        report.tellings[place],
+        was,
+        Telling(old report, recipient, was.at),
+        old report,
+      )
+    } else {
+      report.tellings[place] == was
+    }
+  }
+
+  last = history_of(report, recipient.name, now).last() else return
+  was = copy report.tellings[last]
+  fresh = Telling(report, recipient, was.at)
+
+  // What it covered under an earlier policy counts again if the report is moved back.
+  kept = was.conditions.filter(
+    condition => meets(report, condition) and not fresh.conditions.has(condition)
+  )
+  report.tellings[last] = Telling {
+    ..fresh,
+    recipient: was.recipient,
+    conditions: fresh.conditions + kept,
   }
 }
 
-// Nothing has changed but what people are on site as.
-spec fn is_only_corrected(report: Report, then: Report) -> Bool {
-  identical(report, Report { ..then, people: report.people, tellings: report.tellings })
-    and report.people.keys() == then.people.keys()
-    and every number, was in then.people {
-      report.people.get(number) is some(person)
-        and person == Person { ..was, relation: person.relation }
+spec fn is_amended_from(telling: Telling, was: Telling, fresh: Telling, report: Report) -> Bool {
+  telling == Telling { ..fresh, recipient: was.recipient, conditions: telling.conditions }
+    and every condition: Condition {
+      telling.conditions.has(condition)
+        == (fresh.conditions.has(condition)
+          or (was.conditions.has(condition) and meets(report, condition)))
     }
 }
 
-// Such a correction reopens a notice just if one of its rows now applies to someone, and didn't
-// when the recipient was told.
-pub proof fn a_correction_is_news_only_for_a_new_row(
-  then: Report,
-  report: Report,
-  recipient: Recipient,
-  ticked_at: Moment,
-) {
-  require is_only_corrected(report, then)
-  claim leaves_no_news(Telling(then, recipient, ticked_at), recipient, report)
-    == every number, person in report.people {
-      every duty in recipient.duties {
-        if fits(person, duty.condition) { fits(then.people[number], duty.condition) }
-      }
-    }
-
-  correcting_keeps_the_severity(then, report)
-  told = Telling(then, recipient, ticked_at)
-  prove every number, person in report.people {
-    told.outcomes is some(outcomes) and outcomes.has(Outcome {
-      number,
-      relation: then.people[number].relation,
-      harm: person.harm,
-    })
+// The names of those who have a telling, though no notice to them applies any longer.
+pub fn former_recipients(report: Report) -> List<Text> {
+  claim every name in result { notice_to(report, name) is none }
+  claim every telling in report.tellings {
+    (any name in result { telling.is_to(name) }) or notice_to(report, telling.recipient) is not none
   }
 
-  prove every duty in recipient.duties {
-    told.conditions.has(duty.condition) == meets(then, duty.condition)
-  }
-
-  prove every _, person in report.people { told.worst_harm.is_at_least(person.harm) }
-}
-
-proof fn correcting_keeps_the_severity(then: Report, report: Report) {
-  require is_only_corrected(report, then)
-  claim severity_of(report) == severity_of(then)
-
-  pigeonhole(then.hurt_people(), number => number, report.hurt_people())
-  pigeonhole(report.hurt_people(), number => number, then.hurt_people())
-  prove every harm: Harm { anyone_suffered(report, harm) == anyone_suffered(then, harm) }
-  prove every ground: Ground { ground.applies(report) == ground.applies(then) }
+  listed = report.policy.names().filter(name => report.tellings.any(telling => telling.is_to(name)))
+  names = listed + report.tellings.map(telling => telling.recipient)
+  distinct_names(names.filter(name => notice_to(report, name) is none))
 }

@@ -4,8 +4,8 @@ import ./copies { copy_for }
 import ./formats { timestamp }
 import ./helpers { acme, at, listing, sample_but }
 import ./moves { move_to }
+import ./notices { Standing, notice_for, outstanding_notices }
 import ./policy { Condition, Policy }
-import ./notices { Standing, amend_last_telling, notice_for, outstanding_notices, tell }
 import ./report { Damage, Harm, Person, Relation }
 import ./sample { sample }
 

@@ -1,12 +1,12 @@
 import locale
 import ../clock
 import ../rules/formats { allowance, span }
-import ../rules/notices {
-  Notice, Telling, amend_last_telling, former_recipients, lateness, notices_of, tell,
-}
+import ../rules/lateness { lateness }
+import ../rules/notices { Notice, notices_of }
 import ../rules/reasons { reason_for }
 import ../rules/reopening { reopening_of }
 import ../rules/report { Report }
+import ../rules/telling { Telling, amend_last_telling, former_recipients, tell }
 import ../rules/times { telling_problem, time_problem }
 import ../rules/trash { Trash }
 import ./controls { RemoveButton }
