@@ -17,8 +17,8 @@ pub table Reader | label: Str         | masthead: Str                           
   board          | "Notice board"     | "Safety notice"                            | "notice-board"
 }
 
-// `now` decides which ticks count yet, and `offset_at` says how far the reader's clocks are ahead
-// of UTC.
+// `now` decides which tellings count yet, and `offset_at` says how far the reader's clocks are
+// ahead of UTC.
 pub fn copy_for(
   reader: Reader,
   report: Report,

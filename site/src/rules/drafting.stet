@@ -11,11 +11,11 @@ import ./lines { Layout, Line, Piece, Row, Style }
 import ./mentions { segments_of }
 import ./notices { notices_of }
 import ./policy { Edition }
-import ./reopening { reopening_of }
 import ./report { Person, PersonNumber, Report, untitled }
 import ./roster { Roster }
 import ./severity { deciding_grounds, severity_of }
 import ./telling { former_recipients, history_of }
+import ./telling_again { news_for }
 
 const another_person = Piece { text: "[another person]", style: :blank }
 
@@ -238,7 +238,7 @@ fn Draft.notices(self, now: Moment, offset_at: fn(Moment) -> Duration) -> List<R
     tellings = @tellings(notice.recipient.name, now, offset_at)
     told = if tellings.is_empty() { " Not yet told" } else { "\n" + tellings.join(".\n") }
     remark = if notice.standing(@report, now) == :outdated {
-      ", {reopening_of(@report, notice.recipient, now).in_record()}"
+      ", {news_for(@report, notice.recipient, now).in_record()}"
     } else {
       ""
     }

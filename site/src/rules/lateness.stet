@@ -12,12 +12,12 @@ spec fn missed(report: Report, place: Int, duty: Duty, by: Duration, now: Moment
     and report.known_at is some(known)
     and report.policy.recipient_named(telling.recipient) is some(recipient)
     and recipient.duties.has(duty)
-    and telling.knew_of(duty)
+    and telling.covers_duty(duty)
     and meets(report, duty.condition)
     and known + 1h * duty.hours < telling.at <= now
     and by == telling.at - (known + 1h * duty.hours)
     and every i, other in report.tellings {
-      if other.is_to(telling.recipient) and other.knew_of(duty) {
+      if other.is_to(telling.recipient) and other.covers_duty(duty) {
         other.at > telling.at or (other.at == telling.at and i >= place)
       }
     }
@@ -48,7 +48,9 @@ pub fn lateness(report: Report, place: Int, now: Moment) -> Duration? {
 
 fn is_first_to_cover(tellings: [Telling], place: Int, duty: Duty) -> Bool {
   (at, name) = (tellings[place].at, tellings[place].recipient[..])
-  tellings[place].knew_of(duty)
-    and not tellings.any(other => other.at < at and other.covers_duty(name, duty))
-    and not tellings[..place].any(other => other.at == at and other.covers_duty(name, duty))
+  tellings[place].covers_duty(duty)
+    and not tellings.any(other => other.at < at and other.covers_duty(duty) and other.is_to(name))
+    and not tellings[..place].any(
+      other => other.at == at and other.covers_duty(duty) and other.is_to(name)
+    )
 }

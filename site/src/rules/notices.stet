@@ -4,6 +4,7 @@ import ./policy { Condition, Duty, Recipient, is_same_name }
 import ./report { Person, Report }
 import ./severity { severity_of }
 import ./telling { history_of }
+import ./telling_again { is_up_to_date }
 import ./telling_claims { has_been_told }
 
 // What happened to this person is enough to meet the condition.
@@ -103,31 +104,31 @@ pub type Standing =
   | outdated  // They were told, but there's more for them to hear of now.
 
 pub fn Notice.standing(self, report: Report, now: Moment) -> Standing {
-  spec is_ticked = any tick in report.tellings { tick.is_to(@recipient.name) and tick.at <= now }
+  spec has_telling = any told in report.tellings { told.is_to(@recipient.name) and told.at <= now }
   claim (result is :told | :told_late(_)) == has_been_told(report, @recipient, now)
   claim match result {
-    :undated => not is_ticked and @due is none
-    :open(left) => not is_ticked and @due is some(due) and now <= due and left == due - now
-    :overdue(by) => not is_ticked and @due is some(due) and now > due and by == now - due
+    :undated => not has_telling and @due is none
+    :open(left) => not has_telling and @due is some(due) and now <= due and left == due - now
+    :overdue(by) => not has_telling and @due is some(due) and now > due and by == now - due
     :told => every place, telling in report.tellings {
       if telling.is_to(@recipient.name) { lateness(report, place, now) is none }
     }
     :told_late(by) => is_longest_delay(by, report, @recipient.name, now)
-    :outdated => is_ticked
+    :outdated => has_telling
   }
 
   // Nobody is blamed for a deadline unless a telling covered its duty, and missed it.
   claim if result is :told_late(by) {
     report.known_at is some(known) and any telling in report.tellings {
       any duty: Duty {
-        telling.knew_of(duty) and by == telling.at - (known + 1h * duty.hours)
+        telling.covers_duty(duty) and by == telling.at - (known + 1h * duty.hours)
       }
     }
   }
 
   history = history_of(report, @recipient.name, now)
   if not history.is_empty() {
-    if not history.any(place => report.tellings[place].is_up_to_date(@recipient, report)) {
+    if not history.any(place => is_up_to_date(report.tellings[place], @recipient, report)) {
       return :outdated
     }
 

@@ -65,7 +65,7 @@ test "a death has to be passed on, even though the incident was already critical
   expect still_to_tell(report).has("Safety regulator")
 }
 
-test "a tick that's dated in the future doesn't hide an overdue notice" {
+test "a telling that's dated in the future doesn't hide an overdue notice" {
   var report = Report { known_at: at("2027-02-27T00:00") }
   tell(edit report, named("Site manager"), at(each("2027-03-01T00:01", "9999-01-01T00:00")))
   tell(edit report, named("Safety committee"), at("2027-03-01T00:00"))
@@ -97,7 +97,7 @@ test "another casualty reopens just the notices that are about them" {
   expect still_to_tell(all_told(report)).is_empty()
 }
 
-test "a tick that was saved without outcomes still counts" {
+test "a telling that was saved without outcomes still counts" {
   report = json.decode_saved<Report>(
     `{"people": [[1, {"harm": "admitted"}]], "told": [["family", `
       + `{"at": "2027-01-05T08:00:00.000Z", "severity": "serious", "worst_harm": "admitted"}]]}`
@@ -124,7 +124,7 @@ fn without_duties(telling: Telling) -> Telling {
   }.upgraded()
 }
 
-test "a tick that was saved without its duties isn't late for a later death" {
+test "a telling that was saved without its duties isn't late for a later death" {
   var report = Report {
     ..with_person(Person { harm: :admitted }),
     known_at: at("2027-01-04T08:00"),
@@ -137,17 +137,17 @@ test "a tick that was saved without its duties isn't late for a later death" {
   expect lateness(report, 0, at("2027-03-01T00:00")) is none
 }
 
-test "a tick that was saved without its duties is as late as one that has them" {
+test "a telling that was saved without its duties is as late as one that has them" {
   now = at("2027-03-01T00:00")
   (then, later) = (Person { harm: each(Harm.all), relation: :visitor }, each(Harm.all))
-  ticked = Report { ..with_person(then), known_at: at("2026-12-01T00:00") }
-  var report = all_told(ticked)
+  untold = Report { ..with_person(then), known_at: at("2026-12-01T00:00") }
+  var report = all_told(untold)
   report.people[1].harm = later
   var saved = copy report
   has_outcomes = each(true, false)
-  for edit tick in saved.tellings {
-    if not has_outcomes { tick.outcomes = none }
-    tick = without_duties(tick)
+  for edit told in saved.tellings {
+    if not has_outcomes { told.outcomes = none }
+    told = without_duties(told)
   }
 
   expect still_to_tell(saved) == still_to_tell(report)
@@ -156,9 +156,9 @@ test "a tick that was saved without its duties is as late as one that has them" 
   }
 }
 
-test "a second death is news even if the first was ticked without outcomes" {
+test "a second death is news even if the first was saved without outcomes" {
   var report = all_told(listing([Person { harm: :died }, Person {}]))
-  for edit tick in report.tellings { tick.outcomes = none }
+  for edit told in report.tellings { told.outcomes = none }
   expect still_to_tell(report).is_empty()
   report.people[2].harm = :died
   expect still_to_tell(report) == ["Site manager", "Managing director"]

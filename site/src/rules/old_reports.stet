@@ -1,5 +1,5 @@
-// Reports as earlier versions saved them. In the first, each recipient had one tick, and until the
-// third, every report was under the sample policy.
+// Reports as earlier versions saved them. In the first, each recipient had at most one telling, and
+// until the third, every report was under the sample policy.
 import json { Json }
 import ./answers { Answer }
 import ./policy { Condition }
@@ -73,7 +73,7 @@ pub data TellingV2 {
   at: Moment,
   severity: Severity,
   worst_harm: Harm,
-  // These are none in a tick that was saved before they were kept.
+  // These are none in a telling that was saved before they were kept.
   outcomes: List<Outcome>? = none,
   duties: List<Duty>? = none,
 }
@@ -117,13 +117,13 @@ fn with_tellings(saved: ReportV1) -> ReportV2 {
     follow_ups: saved.follow_ups,
     rows_added: saved.rows_added,
     answers: saved.answers,
-    tellings: saved.told.map((recipient, tick) => TellingV2 {
+    tellings: saved.told.map((recipient, told) => TellingV2 {
       recipient,
-      at: tick.at,
-      severity: tick.severity,
-      worst_harm: tick.worst_harm,
-      outcomes: tick.outcomes,
-      duties: tick.duties,
+      at: told.at,
+      severity: told.severity,
+      worst_harm: told.worst_harm,
+      outcomes: told.outcomes,
+      duties: told.duties,
     }),
   }
 }
@@ -151,7 +151,7 @@ pub fn upgraded(saved: ReportV2) -> Report {
 }
 
 pub fn TellingV2.upgraded(self) -> Telling {
-  duties = Duty.all.filter(duty => duty.recipient == @recipient and @knew_of(duty))
+  duties = Duty.all.filter(duty => duty.recipient == @recipient and @covers_duty(duty))
   Telling {
     recipient: @recipient.label,
     at: @at,
@@ -162,10 +162,10 @@ pub fn TellingV2.upgraded(self) -> Telling {
   }
 }
 
-fn TellingV2.knew_of(self, duty: Duty) -> Bool {
+fn TellingV2.covers_duty(self, duty: Duty) -> Bool {
   if @duties is some(duties) { return duties.has(duty) }
 
-  // An old tick covered its recipient's only duty, or those of several that its facts allow.
+  // An old telling covered its recipient's only duty, or those of several that its facts allow.
   match duty {
     :manager_at_once | :committee_early => @severity.is_at_least(:serious)
     :regulator_death => @worst_harm == :died

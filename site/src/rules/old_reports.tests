@@ -3,11 +3,11 @@ import ./example { example_report }
 import ./helpers { at }
 import ./reasons { reason_for }
 
-test "a report that was saved with ticks loses nothing, and each tick is one telling" {
+test "a report that was saved with one telling for each recipient loses nothing" {
   var report = example_report(at("2027-01-08T09:00"))
   spot = passages_of(report).flat_map(passage => passage.matches())[0].spot
   answer(edit report, spot, :unlisted)
-  tick = `{"at":"2027-01-07T17:30:00.000Z","severity":"moderate","worst_harm":"time_off",`
+  telling = `{"at":"2027-01-07T17:30:00.000Z","severity":"moderate","worst_harm":"time_off",`
     + `"outcomes":[{"number":1,"relation":"employee","harm":"time_off"},`
     + `{"number":2,"relation":"employee","harm":"first_aid"},`
     + `{"number":3,"relation":"contractor","harm":"unhurt"},`
@@ -15,7 +15,7 @@ test "a report that was saved with ticks loses nothing, and each tick is one tel
     + `"duties":["manager_routine","human_resources","insurer_injury","insurer_damage",`
     + `"committee_routine","staff"]}`
   facts = json.encode(report).replace(`"stet_version":3,`, "").cut_text(`"tellings"`).0
-  saved = facts + `"told":[["human_resources",` + tick + "]]}"
+  saved = facts + `"told":[["human_resources",` + telling + "]]}"
   expect not saved.contains("version") and not saved.contains("recipient")
   expect json.decode_saved<Report>(saved) == report
 }

@@ -1,11 +1,10 @@
 // A telling is the record that someone was told, when, and of what.
-import ./notices { fits, meets, must_hear_of, notice_to }
+import ./notices { fits, meets, notice_to }
 import ./policy { Condition, Duty, Recipient, distinct_names, is_same_name }
 import ./report { Harm, Person, PersonNumber, Relation, Report }
 import ./severity { Severity, severity_of }
-import ./telling_claims { leaves_no_news }
 
-// What had happened to one person when a notice was ticked.
+// What had happened to one person when a telling was recorded.
 pub data Outcome { number: PersonNumber, relation: Relation, harm: Harm }
 
 // When someone was told, and how bad the incident was when that was recorded. The harm is kept too,
@@ -16,7 +15,7 @@ pub data Telling {
   at: Moment,
   severity: Severity,
   worst_harm: Harm,
-  // This is none in a tick that was saved before outcomes were kept.
+  // This is none in a telling that was saved before outcomes were kept.
   outcomes: List<Outcome>? = none,
   // The conditions of the recipient's duties that it covered.
   conditions: List<Condition>,
@@ -42,21 +41,7 @@ pub fn Telling.new(report: Report, recipient: Recipient, at: Moment) -> Telling 
 
 pub fn Telling.is_to(self, name: Str) -> Bool { is_same_name(@recipient, name) }
 
-pub fn Telling.covers_duty(self, name: Str, duty: Duty) -> Bool { @knew_of(duty) and @is_to(name) }
-
-pub fn Telling.is_up_to_date(self, recipient: Recipient, report: Report) -> Bool {
-  claim result == leaves_no_news(self, recipient, report)
-
-  @severity.is_at_least(severity_of(report))
-    and @worst_harm.is_at_least(report.worst_harm())
-    and not @may_lack_a_death(recipient, report)
-    and recipient.duties.all(duty => @knew_of(duty) or not meets(report, duty.condition))
-    and report.people.all(
-      (number, person) => @covers(number, person, recipient) or not must_hear_of(recipient, person)
-    )
-}
-
-// An old tick that has only the worst outcome can't vouch for more than one death.
+// An old telling that has only the worst outcome can't vouch for more than one death.
 pub fn Telling.may_lack_a_death(self, recipient: Recipient, report: Report) -> Bool {
   @outcomes is none
     and recipient.hears_of_each_death
@@ -64,10 +49,16 @@ pub fn Telling.may_lack_a_death(self, recipient: Recipient, report: Report) -> B
 }
 
 // The hours play no part, so a telling still covers a duty that another policy gives other hours.
-pub fn Telling.knew_of(self, duty: Duty) -> Bool { @conditions.has(duty.condition) }
+pub fn Telling.covers_duty(self, duty: Duty) -> Bool { @conditions.has(duty.condition) }
 
-// What the person was on site as only matters to a row that's just for some people.
-pub fn Telling.covers(self, number: PersonNumber, person: Person, recipient: Recipient) -> Bool {
+// The telling had this person, at least as badly hurt. What they were on site as only matters to a
+// row that's just for some people.
+pub fn Telling.covers_person(
+  self,
+  number: PersonNumber,
+  person: Person,
+  recipient: Recipient,
+) -> Bool {
   outcomes = @outcomes else return true
   outcomes.any(
     known => known.number == number

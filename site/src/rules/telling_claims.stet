@@ -17,15 +17,15 @@ pub spec fn leaves_no_news(told: Telling, recipient: Recipient, report: Report) 
   told.severity.is_at_least(severity_of(report))
     and not told.may_lack_a_death(recipient, report)
     and (every duty in recipient.duties {
-      if meets(report, duty.condition) { told.knew_of(duty) }
+      if meets(report, duty.condition) { told.covers_duty(duty) }
     })
     and every number, person in report.people {
       told.worst_harm.is_at_least(person.harm)
-        and if must_hear_of(recipient, person) { told.covers(number, person, recipient) }
+        and if must_hear_of(recipient, person) { told.covers_person(number, person, recipient) }
     }
 }
 
-pub proof fn a_tick_settles_its_notice(
+pub proof fn a_telling_settles_its_notice(
   before: Report,
   after: Report,
   recipient: Recipient,
@@ -38,19 +38,19 @@ pub proof fn a_tick_settles_its_notice(
   }
 }
 
-// A tick never stands for more than the report said when it was made. So calling one family doesn't
-// count as calling the family of someone who's admitted later. The report may since have been moved
-// to another policy, in which `told` has become `recipient`.
-pub proof fn a_tick_covers_only_what_was_known(
+// A telling never stands for more than the report said when it was made. So calling one family
+// doesn't count as calling the family of someone who's admitted later. The report may since have
+// been moved to another policy, in which `told` has become `recipient`.
+pub proof fn a_telling_covers_only_what_was_known(
   then: Report,
   told: Recipient,
-  ticked_at: Moment,
+  told_at: Moment,
   report: Report,
   recipient: Recipient,
   duty: Duty,
 ) {
   require recipient.duties.has(duty)
-  require leaves_no_news(Telling(then, told, ticked_at), recipient, report)
+  require leaves_no_news(Telling(then, told, told_at), recipient, report)
   claim severity_of(then).is_at_least(severity_of(report))
   claim if meets(report, duty.condition) {
     meets(then, duty.condition) and any was in told.duties { was.condition == duty.condition }
@@ -70,12 +70,12 @@ pub proof fn a_tick_covers_only_what_was_known(
 pub proof fn each_death_is_news(
   then: Report,
   told: Recipient,
-  ticked_at: Moment,
+  told_at: Moment,
   report: Report,
   recipient: Recipient,
 ) {
   require recipient.hears_of_each_death
-  require leaves_no_news(Telling(then, told, ticked_at), recipient, report)
+  require leaves_no_news(Telling(then, told, told_at), recipient, report)
   claim every number, person in report.people {
     if person.harm == :died { then.people.get(number) is some(was) and was.harm == :died }
   }
@@ -97,10 +97,10 @@ pub proof fn a_correction_is_news_only_for_a_new_row(
   then: Report,
   report: Report,
   recipient: Recipient,
-  ticked_at: Moment,
+  told_at: Moment,
 ) {
   require is_only_corrected(report, then)
-  claim leaves_no_news(Telling(then, recipient, ticked_at), recipient, report)
+  claim leaves_no_news(Telling(then, recipient, told_at), recipient, report)
     == every number, person in report.people {
       every duty in recipient.duties {
         if fits(person, duty.condition) { fits(then.people[number], duty.condition) }
@@ -108,7 +108,7 @@ pub proof fn a_correction_is_news_only_for_a_new_row(
     }
 
   correcting_keeps_the_severity(then, report)
-  told = Telling(then, recipient, ticked_at)
+  told = Telling(then, recipient, told_at)
   prove every number, person in report.people {
     told.outcomes is some(outcomes) and outcomes.has(Outcome {
       number,

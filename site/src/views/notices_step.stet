@@ -4,9 +4,9 @@ import ../rules/formats { allowance, span }
 import ../rules/lateness { lateness }
 import ../rules/notices { Notice, notices_of }
 import ../rules/reasons { reason_for }
-import ../rules/reopening { reopening_of }
 import ../rules/report { Report }
 import ../rules/telling { Telling, amend_last_telling, former_recipients, tell }
+import ../rules/telling_again { news_for }
 import ../rules/times { telling_problem, time_problem }
 import ../rules/trash { Trash }
 import ./controls { RemoveButton }
@@ -111,7 +111,7 @@ view NoticeRow(notice: Notice, edit report: Report, on.remove: Int) {
       />
       if @standing == :outdated {
         <p class="alert warning">
-          {reopening_of(@report, notice.recipient, clock.now).on_page()}
+          {news_for(@report, notice.recipient, clock.now).on_page()}
           <span class="choices">
             <button class="small" on.click={tell_now()}>"Told again"</button>
             <button

@@ -116,7 +116,7 @@ test "the full record and the page agree on who has been told, as time passes" {
   }
 }
 
-test "a tick that an earlier release saved still opens, and can be saved again" {
+test "a telling that an earlier release saved still opens, and can be saved again" {
   tab = open_tab("/?report=old")
   saved = `{"known_at": "2027-01-04T08:00:00.000Z", "told": [["site_manager", `
     + `{"at": "2027-01-05T10:00:00.000Z", "severity": "near_miss", "worst_harm": "unhurt"}]]}`

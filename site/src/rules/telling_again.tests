@@ -6,11 +6,11 @@ import ./report { Person }
 import ./telling { tell }
 
 // Why the insurer has to be told again, or none if they don't.
-fn for_insurer(report: Report) -> Reopening? {
+fn for_insurer(report: Report) -> News? {
   now = at("2027-03-01T00:00")
   notice = notice_to(report, "Insurer") else panic("no notice")
   if notice.standing(report, now) != :outdated { return none }
-  reopening_of(report, notice.recipient, now)
+  news_for(report, notice.recipient, now)
 }
 
 test "a correction is only called worse if something else has made it so" {
@@ -28,11 +28,8 @@ test "a correction is only called worse if something else has made it so" {
 
 test "a correction isn't called worse after a telling that an earlier version saved" {
   (outcomes, wanted) = each(
-    (
-      `"outcomes": [{"number": 1, "relation": "employee", "harm": "admitted"}], `,
-      Reopening.corrected,
-    ),
-    ("", Reopening.changed),
+    (`"outcomes": [{"number": 1, "relation": "employee", "harm": "admitted"}], `, News.corrected),
+    ("", News.changed),
   )
   var report = json.decode_saved<Report>(
     `{"people": [[1, {"harm": "admitted"}]], "told": [["insurer", {`
