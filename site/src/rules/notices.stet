@@ -117,15 +117,6 @@ pub fn Notice.standing(self, report: Report, now: Moment) -> Standing {
     :outdated => has_telling
   }
 
-  // Nobody is blamed for a deadline unless a telling covered its duty, and missed it.
-  claim if result is :told_late(by) {
-    report.known_at is some(known) and any telling in report.tellings {
-      any duty: Duty {
-        telling.covers_duty(duty) and by == telling.at - (known + 1h * duty.hours)
-      }
-    }
-  }
-
   history = history_of(report, @recipient.name, now)
   if not history.is_empty() {
     if not history.any(place => is_up_to_date(report.tellings[place], @recipient, report)) {
