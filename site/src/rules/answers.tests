@@ -1,5 +1,8 @@
+import ./doubts { Doubt }
 import ./example { example_report }
 import ./helpers { at, listing }
+import ./passages { Match, open_question_count, passages_of }
+import ./questions { unmatched_capitals }
 import ./report { Event, Person }
 
 fn two_sams(text: Str) -> Report {

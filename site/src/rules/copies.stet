@@ -1,9 +1,9 @@
 // The three copies of a report. Everything that the page shows, prints or saves as one comes from
 // `copy_for`.
-import ./answers { Source, is_written }
 import ./blanking { has_only_blanked }
 import ./copy_claims { is_for, reproduces }
 import ./drafting { draft }
+import ./free_texts { Source, is_written }
 import ./lines { Line, Row }
 import ./report { Person, Report }
 import ./withheld {

@@ -1,9 +1,10 @@
 import unicode
-import ./answers { Meaning, answer, passages_of }
+import ./answers { Meaning, answer }
 import ./example { example_report }
 import ./helpers { at, listing, sample_but }
 import ./lines { plain_text }
 import ./moves { move_to }
+import ./passages { passages_of }
 import ./report { Damage, Event, FollowUp, Harm }
 
 fn text_for(reader: Reader, report: Report) -> Text {

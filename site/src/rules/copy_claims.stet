@@ -1,8 +1,9 @@
 // What a copy has to say of each text that the supervisor wrote. Only claims use this.
-import ./answers { Part, Source, passages_of }
 import ./copies { Reader }
+import ./free_texts { Source }
 import ./labels { labels_of }
 import ./lines { Line, Piece }
+import ./passages { Part, passages_of }
 import ./report { PersonNumber, Report }
 
 // The notice board isn't told what was damaged.

@@ -1,7 +1,8 @@
-import ./answers { Meaning, answer, passages_of }
+import ./answers { Meaning, answer }
 import ./copies { Reader, copy_for }
 import ./helpers { at, listing, sample_but }
 import ./moves { move_to }
+import ./passages { passages_of }
 import ./report { Damage, Person, Report }
 
 // Writes whatever runs from the right as «…», and each piece that's set apart as ‹…›.

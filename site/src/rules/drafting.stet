@@ -1,15 +1,16 @@
 // Chooses what each reader gets, and words it. A draft for a shared copy has labels in place of the
 // names that were found, but hasn't been censored, so package.stet lets only copies.stet ask for
 // one.
-import ./answers { Match, Passage, Source, is_written, open_question_count, passages_of }
 import ./copies { Reader }
 import ./copy_claims { is_for, is_label, reproduces, reproduces_from, stands_for }
 import ./formats { dollars, timestamp }
+import ./free_texts { Source, is_written }
 import ./labels { labels_of }
 import ./lateness { lateness }
 import ./lines { Layout, Line, Piece, Row, Style }
 import ./mentions { segments_of }
 import ./notices { notices_of }
+import ./passages { Match, Passage, open_question_count, passages_of }
 import ./policy { Edition }
 import ./report { Person, PersonNumber, Report, untitled }
 import ./roster { Roster }

@@ -1,8 +1,9 @@
 import unicode
-import ./answers { Meaning, answer, passages_of }
+import ./answers { Meaning, answer }
 import ./copies { copy_for }
 import ./helpers { at, listing }
 import ./lines { plain_text }
+import ./passages { passages_of }
 import ./report { Person }
 
 // The full record's name comes first, then the committee's and the notice board's.

@@ -17,6 +17,20 @@ pub data Mention {
   doubt: Doubt?,
 }
 
+// They're the same words in the same sentence. A doubt that only comes from how the sentence reads
+// plays no part, since releases have differed on when to raise one.
+pub fn are_twins(one: Mention, other: Mention) -> Bool {
+  one.text == other.text
+    and one.before == other.before
+    and one.after == other.after
+    and one.candidates == other.candidates
+    and own_doubt(one) == own_doubt(other)
+}
+
+fn own_doubt(mention: Mention) -> Doubt? {
+  if mention.doubt is some(:ordinary | :namesake | :nickname) { none } else { mention.doubt }
+}
+
 pub type Segment = prose(Text) | mention(Mention)
 
 pub spec fn Segment.written(self) -> [u8] {

@@ -1,6 +1,7 @@
-import ./answers { answer, passages_of }
+import ./answers { answer }
 import ./example { example_report }
 import ./helpers { at }
+import ./passages { passages_of }
 import ./reasons { reason_for }
 
 test "a report that was saved with one telling for each recipient loses nothing" {

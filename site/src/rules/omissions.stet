@@ -1,5 +1,5 @@
 // What a report still lacks. None of it stops a copy from being made, since a notice can't wait.
-import ./answers { Passage, open_question_count }
+import ./passages { Passage, open_question_count }
 import ./report { Report }
 import ./steps { Step }
 

@@ -1,5 +1,6 @@
 // A label that has been overruled never comes back unasked.
-import ./answers { Answer, Passage, is_stale, passages_of }
+import ./answers { Answer }
+import ./passages { Passage, is_stale, passages_of }
 import ./report { PersonNumber, Report }
 
 // The supervisor said that a match wasn't the one person found for it, and that match has changed

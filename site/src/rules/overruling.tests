@@ -1,6 +1,7 @@
 import json
-import ./answers { Match, Meaning, answer }
+import ./answers { Meaning, answer }
 import ./helpers { listing }
+import ./passages { Match }
 import ./report { Event, Person }
 
 fn matches_in(report: Report, id: Int) -> List<Match> {

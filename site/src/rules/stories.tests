@@ -1,9 +1,10 @@
 // These write a story about people whose names overlap, knowing who is meant each time, and compare
 // whole copies with what they should say. They share no code with the name finder.
-import ./answers { Answer, Meaning, passages_of }
+import ./answers { Answer, Meaning }
 import ./copies { Reader, copy_for }
 import ./helpers { listing }
 import ./lines { plain_text }
+import ./passages { passages_of }
 import ./report { Damage, Event, FollowUp, Person, Report }
 
 const first_names: List<Text> = ["Jose", "Julia", "Priya"]

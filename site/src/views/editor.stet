@@ -3,8 +3,8 @@ import icons { Icon }
 import widgets/tabs
 import ../cabinet
 import ../in_force
-import ../rules/answers { open_question_count, passages_of }
 import ../rules/omissions { omissions_of }
+import ../rules/passages { open_question_count, passages_of }
 import ../rules/report { Report }
 import ../rules/steps { Step }
 import ./copies_step { CopiesStep }

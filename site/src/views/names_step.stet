@@ -1,7 +1,9 @@
 import icons { Icon }
 import widgets/menus
-import ../rules/answers { Match, Meaning, Passage, answer, open_question_count, unmatched_capitals }
+import ../rules/answers { Meaning, answer }
 import ../rules/directions { direction_of }
+import ../rules/passages { Match, Passage, open_question_count }
+import ../rules/questions { choices_for, describe, unmatched_capitals }
 import ../rules/report { Report }
 import ./controls { hue_of }
 import ./question { Question }
@@ -62,9 +64,9 @@ view Highlight(found: Match, report: Report, on.answer: Meaning) {
     data-open={if found.meaning is none { "yes" }}
   >
     view label() { {found.spot.mention.text} }
-    for meaning in found.choices(report.people.keys()) key meaning {
+    for meaning in choices_for(found, report.people.keys()) key meaning {
       <menus.RadioItem checked={found.meaning == meaning} on.click={on.answer(meaning)}>
-        {meaning.describe(report)}
+        {describe(meaning, report)}
       </menus.RadioItem>
     }
   </menus.Menu>

@@ -1,8 +1,8 @@
 import icons { Icon }
 import widgets/combobox
 import widgets/dialog
-import ../rules/answers { is_mentioned }
 import ../rules/labels { labels_of }
+import ../rules/questions { is_mentioned }
 import ../rules/report { Harm, Involvement, Person, PersonNumber, Relation, Report }
 import ./controls { PersonSelect, RemoveButton, hue_of }
 

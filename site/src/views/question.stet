@@ -1,6 +1,8 @@
 // A question stays where it is once it's answered, so a double click can't answer the next one.
-import ../rules/answers { Match, Meaning }
+import ../rules/answers { Meaning }
 import ../rules/doubts { Doubt }
+import ../rules/passages { Match }
+import ../rules/questions { choices_for, describe }
 import ../rules/report { Report }
 import ../rules/withheld { Withheld }
 
@@ -19,9 +21,9 @@ pub view Question(found: Match, report: Report, on.answer: Meaning) {
     </header>
     <p class="sentence">{mention.before}<mark>{mention.text}</mark>{mention.after}</p>
     <div class="row" role="group" aria-label="Who “{mention.text}” is">
-      for i, meaning in found.choices(mention.candidates) key i {
+      for i, meaning in choices_for(found, mention.candidates) key i {
         <button aria-pressed={found.meaning == meaning} on.click={on.answer(meaning)}>
-          {meaning.describe(report)}
+          {describe(meaning, report)}
         </button>
       }
     </div>
