@@ -1,11 +1,10 @@
 // What the supervisor has said about a match, and for how long that holds.
 import ./free_texts { Source }
-import ./joints { is_joining_mark }
-import ./mentions { Mention, are_twins }
+import ./mentions { Mention }
+import ./old_answers { carries_over }
 import ./passages { spots_of }
 import ./report { PersonNumber, Report }
 import ./titles { is_title_or_small_word }
-import ./withheld { is_initial }
 import ./words { words_of }
 
 // An answer is tied to the exact sentence that it was given for, and to who could have been meant.
@@ -19,38 +18,12 @@ pub type Meaning = person(PersonNumber) | unlisted | wording(Text)
 // An answer that has lapsed settles nothing, but is kept for the matches that it disputes.
 pub data Answer { spot: Spot, meaning: Meaning, has_lapsed: Bool = false }
 
+// An answer holds for the spot that it was given for, until it lapses.
 pub fn Answer.is_for(self, spot: Spot) -> Bool {
-  not @has_lapsed
-    and @spot.source == spot.source
-    and @spot.repeat == spot.repeat
-    and (@spot.twins is none or @spot.twins == spot.twins)
-    and (are_twins(@spot.mention, spot.mention) or @is_for_recut(spot.mention))
-}
+  if @has_lapsed or @spot.source != spot.source or @spot.repeat != spot.repeat { return false }
 
-// Earlier releases took the V of "Tom V-belts" into a match, and only parts of "Sa'd Amin" or
-// "O'Brien". An answer about one of those is for the match that now stands in its place.
-fn Answer.is_for_recut(self, now: Mention) -> Bool {
-  was = @spot.mention
-  if is_part_of(now, was) {
-    return without_initials(was) == without_initials(now)
-      and was.candidates.all(number => now.candidates.has(number))
-  }
-
-  is_part_of(was, now)
-    and now.text.chars.list().any(char => is_joining_mark(char))
-    and (now.candidates == was.candidates
-      or (@meaning is :person(number) and now.candidates == [number]))
-}
-
-fn is_part_of(part: Mention, whole: Mention) -> Bool {
-  part.text.size < whole.text.size
-    and part.before.starts_with(whole.before)
-    and part.after.ends_with(whole.after)
-    and part.before + part.text + part.after == whole.before + whole.text + whole.after
-}
-
-fn without_initials(mention: Mention) -> List<Text> {
-  words_of(mention.text).filter(word => not is_initial(word))
+  is_unchanged = @spot.twins == spot.twins and @spot.mention == spot.mention
+  is_unchanged or carries_over(self, spot)
 }
 
 // The rest of the sentence is dropped, so that text which was deleted isn't saved for good.

@@ -18,16 +18,16 @@ pub data Mention {
 }
 
 // They're the same words in the same sentence. A doubt that only comes from how the sentence reads
-// plays no part, since releases have differed on when to raise one.
+// plays no part.
 pub fn are_twins(one: Mention, other: Mention) -> Bool {
   one.text == other.text
     and one.before == other.before
     and one.after == other.after
     and one.candidates == other.candidates
-    and own_doubt(one) == own_doubt(other)
+    and doubt_in_any_sentence(one) == doubt_in_any_sentence(other)
 }
 
-fn own_doubt(mention: Mention) -> Doubt? {
+fn doubt_in_any_sentence(mention: Mention) -> Doubt? {
   if mention.doubt is some(:ordinary | :namesake | :nickname) { none } else { mention.doubt }
 }
 
