@@ -7,7 +7,7 @@ import ./formats { dollars, timestamp }
 import ./free_texts { Source, is_written }
 import ./labels { labels_of }
 import ./lateness { lateness }
-import ./lines { Layout, Line, Piece, Row, Style }
+import ./lines { Layout, Line, Piece, Row, plain, separated, styled, typed }
 import ./mentions { segments_of }
 import ./notices { notices_of }
 import ./passages { Match, Passage, open_question_count, passages_of }
@@ -68,17 +68,9 @@ fn plain_row(layout: Layout, text: Str) -> Row { Row { layout, line: Line.plain(
 
 fn fact(caption: Str, value: Line) -> Row { Row { layout: :fact, line: value.after("{caption}:") } }
 
-fn recipient_row(name: Str, text: Text) -> Row {
-  Row {
-    layout: :fact,
-    line: Line {
-      pieces: [
-        Piece { text: name, style: :lead, is_typed: true },
-        Piece { text: ": ", style: :lead },
-        Piece { text },
-      ],
-    },
-  }
+fn recipient_row(name: Str, status: Str) -> Row {
+  pieces = typed(styled(:lead, name)) + styled(:lead, ": ") + plain(status)
+  Row { layout: :fact, line: Line { pieces } }
 }
 
 fn step(index: Int, line: Line) -> Row { Row { layout: :step, line: line.after("{index + 1}.") } }
@@ -136,45 +128,37 @@ fn Draft.people(self) -> List<Row> {
   record_roster = if @reader == :record { some(Roster(@report)) } else { none }
   @report.people.map((number, person) => {
     about = " · {person.relation.label}. {person.involvement.label}. {person.harm.label}."
-    var pieces: List<Piece> = [@person(number), Piece { text: about }]
+    var pieces: List<Piece> = [@person(number)] + plain(about)
     if record_roster is some(roster) { pieces += private_details(person, @labels[number], roster) }
     Row { layout: :paragraph, line: Line { pieces } }
   })
 }
 
 fn private_details(person: Person, label: Str, roster: Roster) -> List<Piece> {
-  var pieces = List<Piece>()
+  var details = List<Piece>()
   if person.harm != :unhurt and not person.injury.is_blank() {
-    pieces.push(Piece { text: "\nInjury: " })
-    pieces += with_names_marked(person.injury, roster)
+    details += plain("\nInjury: ") + with_names_marked(person.injury, roster)
   }
 
-  pieces.push(Piece { text: "\n" })
+  details += plain("\n")
   if not person.role.is_blank() {
-    pieces.push(Piece { text: "Role: " })
-    pieces += with_names_marked(person.role, roster)
-    pieces.push(Piece { text: ". " })
+    details += plain("Role: ") + with_names_marked(person.role, roster) + plain(". ")
   }
 
-  for i, nickname in person.nicknames {
-    pieces.push(Piece { text: if i == 0 { "Known as " } else { ", " } })
-    pieces.push(Piece { text: nickname, style: :name })
+  if not person.nicknames.is_empty() {
+    nicknames = person.nicknames.map(nickname => styled(:name, nickname))
+    details += plain("Known as ") + separated(nicknames, ", ") + plain(". ")
   }
 
-  if not person.nicknames.is_empty() { pieces.push(Piece { text: ". " }) }
-  pieces + [
-    Piece { text: "Shared copies say " },
-    Piece { text: "[{label}]", style: :name },
-    Piece { text: "." },
-  ]
+  details + plain("Shared copies say ") + styled(:name, "[{label}]") + plain(".")
 }
 
 // Nothing is asked about the names in this text. They're only found so as not to set its direction.
-fn with_names_marked(typed: Str, roster: Roster) -> List<Piece> {
-  segments_of(typed.trim(), roster).map(segment => match segment {
-    :prose(text) => Piece.typed(text)
-    :mention(mention) => Piece { text: mention.text, style: :name, is_typed: true }
-  })
+fn with_names_marked(written: Str, roster: Roster) -> List<Piece> {
+  typed(segments_of(written.trim(), roster).flat_map(segment => match segment {
+    :prose(text) => plain(text)
+    :mention(mention) => styled(:name, mention.text)
+  }))
 }
 
 fn Draft.events(self) -> List<Row> {
@@ -195,7 +179,7 @@ fn Draft.damage(self) -> List<Row> {
   for i, damage in @report.damage {
     var line = @free_text(:damage(damage.id), damage.item) else Line.plain("Unnamed item")
     cost = if damage.cost is none { "no estimate yet" } else { dollars(damage.cents()) }
-    line.pieces.push(Piece { text: " ({cost})" })
+    line.pieces += plain(" ({cost})")
     rows.push(step(i, line))
   }
 
@@ -219,9 +203,9 @@ fn Draft.follow_ups(self) -> List<Row> {
   var rows = List<Row>()
   for follow_up in @report.follow_ups {
     var line = @free_text(:follow_up(follow_up.id), follow_up.text) else continue
-    line.pieces.push(Piece { text: if follow_up.is_done { "\nDone" } else { "\nTo do" } })
-    if follow_up.due is some(due) { line.pieces.push(Piece { text: " · due {due}" }) }
-    if follow_up.owner is some(owner) { line.pieces += [Piece { text: " · " }, @person(owner)] }
+    line.pieces += plain(if follow_up.is_done { "\nDone" } else { "\nTo do" })
+    if follow_up.due is some(due) { line.pieces += plain(" · due {due}") }
+    if follow_up.owner is some(owner) { line.pieces += plain(" · ") + [@person(owner)] }
     rows.push(step(rows.size, line))
   }
 
@@ -272,10 +256,9 @@ fn Draft.tellings(
 
 fn Draft.policy(self, offset_at: fn(Moment) -> Duration) -> List<Row> {
   moves = @report.moves.map(move => {
-    var pieces: List<Piece> = [Piece { text: "From " }]
-    pieces += edition_pieces(move.from, offset_at) + [Piece { text: " to " }]
-    pieces += edition_pieces(move.to, offset_at) + [Piece { text: "." }]
-    for line in move.effect.wording() { pieces += [Piece { text: "\n" }] + line.pieces }
+    (from, to) = (edition_pieces(move.from, offset_at), edition_pieces(move.to, offset_at))
+    summary = plain("From ") + from + plain(" to ") + to + plain(".")
+    pieces = separated([summary] + move.effect.lines().map(line => line.pieces), "\n")
     fact("Moved {timestamp(move.at, offset_at(move.at))}", Line { pieces })
   })
 
@@ -284,8 +267,9 @@ fn Draft.policy(self, offset_at: fn(Moment) -> Duration) -> List<Row> {
 }
 
 fn edition_pieces(edition: Edition, offset_at: fn(Moment) -> Duration) -> List<Piece> {
-  at = edition.saved_at else return [Piece.typed(edition.name)]
-  [Piece.typed(edition.name), Piece { text: " (saved {timestamp(at, offset_at(at))})" }]
+  name = typed(plain(edition.name))
+  at = edition.saved_at else return name
+  name + plain(" (saved {timestamp(at, offset_at(at))})")
 }
 
 fn Draft.footnote(self) -> Row {
@@ -303,41 +287,37 @@ fn Draft.free_text(self, source: Source, written: Text) -> Line? {
 
   passage = try @passages.first_where(found => found.source == source and found.text == written)
   pieces = passage.parts.map(part => match part {
-    :prose(text) => Piece.typed(text)
+    :prose(text) => Piece { text }
     :name(found) => if @reader == :record { @as_written(found) } else { @as_shared(found) }
   })
 
-  Line { pieces }
+  Line { pieces: typed(pieces) }
 }
 
 // The record keeps the supervisor's words, and adds who was meant wherever that isn't plain.
 fn Draft.as_written(self, found: Match) -> Piece {
   claim stands_for(result, :name(found), :record, @report)
 
-  mention = found.spot.mention
-  if found.meaning is some(:person(number)) and not found.is_routine() {
-    return Piece {
-      text: "{mention.text} [{@report.name_of(number)}]",
+  written = found.spot.mention.text
+  match found.meaning {
+    some(:person(number)) if not found.is_routine() => Piece {
+      text: "{written} [{@report.name_of(number)}]",
       style: :name,
-      is_typed: true,
     }
+    some(:wording(_)) => Piece { text: written }
+    else => Piece { text: written, style: :name }
   }
-
-  style: Style = if found.meaning is some(:wording(_)) { :plain } else { :name }
-  Piece { text: mention.text, style, is_typed: true }
 }
 
 fn Draft.as_shared(self, found: Match) -> Piece {
   claim if @reader != :record { stands_for(result, :name(found), @reader, @report) }
 
-  piece = match found.meaning {
+  match found.meaning {
     some(:person(number)) => @person(number)
     some(:unlisted) => another_person
     some(:wording(text)) => Piece { text }
     none => Piece { text: "[name?]", style: :unsure }
   }
-
-  Piece { ..piece, is_typed: true }
 }
 
 fn Draft.person(self, number: PersonNumber) -> Piece {

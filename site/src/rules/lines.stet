@@ -9,19 +9,36 @@ pub type Style = plain | lead | name | person(PersonNumber) | unsure | blank
 pub data Piece { text: Text, style: Style = :plain, is_typed: Bool = false }
 pub data Line { pieces: List<Piece> }
 
-pub fn Piece.typed(text: Str) -> Piece { Piece { text, is_typed: true } }
+// Wording is built from these four functions, and joined with `+`.
+pub fn plain(text: Str) -> List<Piece> { [Piece { text }] }
+
+pub fn styled(style: Style, text: Str) -> List<Piece> { [Piece { text, style }] }
+
+// Marks the pieces as one thing that the supervisor wrote.
+pub fn typed(take pieces: List<Piece>) -> List<Piece> {
+  for edit piece in pieces { piece.is_typed = true }
+  pieces
+}
+
+pub fn separated(items: [List<Piece>], separator: Str) -> List<Piece> {
+  var pieces = List<Piece>()
+  for i, item in items {
+    if i > 0 { pieces += plain(separator) }
+    pieces += item
+  }
+
+  pieces
+}
 
 // It's neither a name nor a label.
 pub fn Piece.is_prose(self) -> Bool { @style is :plain | :lead }
 
-pub fn Line.plain(text: Str) -> Line { Line { pieces: [Piece { text }] } }
+pub fn Line.plain(text: Str) -> Line { Line { pieces: plain(text) } }
 
 pub fn Line.text(self) -> Text { @pieces.map(piece => piece.text).join("") }
 
 // A line that begins with a caption or a number, as in "Where: Aisle 7".
-pub fn Line.after(self, lead: Str) -> Line {
-  Line { pieces: [Piece { text: "{lead} ", style: :lead }] + @pieces }
-}
+pub fn Line.after(self, lead: Str) -> Line { Line { pieces: styled(:lead, "{lead} ") + @pieces } }
 
 pub type Layout = masthead | title | warning | heading | fact | step | paragraph | footnote
 

@@ -1,6 +1,6 @@
 // Moving a report to another policy.
 import ./formats { allowance }
-import ./lines { Line, Piece }
+import ./lines { Line, plain, typed }
 import ./notices { notice_to }
 import ./policy { Edition, Policy, distinct_names, is_same_name }
 import ./report { Report }
@@ -65,7 +65,7 @@ pub fn move_to(edit report: Report, policy: Policy, at: Moment) {
 }
 
 // The page shows these lines before a move, and the full record has them afterwards.
-pub fn Effect.wording(self) -> List<Line> {
+pub fn Effect.lines(self) -> List<Line> {
   var lines: List<Line> = [
     Line.plain("Severity: {@severity_before.label} before, {@severity_after.label} after."),
   ]
@@ -76,7 +76,7 @@ pub fn Effect.wording(self) -> List<Line> {
       (_, none) => ": dropped."
     }
 
-    lines.push(Line { pieces: [Piece.typed(change.recipient), Piece { text }] })
+    lines.push(Line { pieces: typed(plain(change.recipient)) + plain(text) })
   }
 
   if @changes.is_empty() {
@@ -86,4 +86,4 @@ pub fn Effect.wording(self) -> List<Line> {
   lines
 }
 
-pub fn Effect.lines(self) -> List<Text> { @wording().map(line => line.text()) }
+pub fn Effect.sentences(self) -> List<Text> { @lines().map(line => line.text()) }

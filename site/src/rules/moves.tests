@@ -21,14 +21,14 @@ fn with_regulator_named(name: Text) -> Policy {
 }
 
 test "a move lists the notices that it adds, drops or gives other hours, and no others" {
-  expect effect_of(admission(), acme()).lines() == [
+  expect effect_of(admission(), acme()).sentences() == [
     "Severity: Serious before, Serious after.",
     "Safety regulator: from 24 hours to 12 hours.",
     "Union rep: added, within 6 hours.",
   ]
-  expect effect_of(admission(), with_regulator_named("OSHA")).lines()[1..]
+  expect effect_of(admission(), with_regulator_named("OSHA")).sentences()[1..]
     == ["OSHA: added, within 24 hours.", "Safety regulator: dropped."]
-  expect effect_of(Report {}, acme()).lines() == [
+  expect effect_of(Report {}, acme()).sentences() == [
     "Severity: Near miss before, Near miss after.",
     "No notice is added, dropped or given other hours.",
   ]

@@ -27,7 +27,7 @@ pub view MoveOffer(edit report: Report, current: Policy) {
           "Move this report to “{current.terms.name}”?"
         </h2>
         <ul>
-          for i, line in effect_of(@report, current).lines() key i { <li>{line}</li> }
+          for i, sentence in effect_of(@report, current).sentences() key i { <li>{sentence}</li> }
         </ul>
         <p class="muted">
           "Every telling is kept, but someone who was told may have to be told again. The full record will list this move."
