@@ -43,15 +43,20 @@ pub fn draft(
   }
 
   sheet = Draft { reader, report, passages: passages_of(report), labels: labels_of(report) }
-  var rows = sheet.opening() + sheet.facts(offset_at)
-  if reader != :board { rows += section("People", sheet.people()) }
-  rows += section("What happened", sheet.events())
-  if reader != :board { rows += section("Damage", sheet.damage()) }
-  rows += section("Why it happened", sheet.cause())
-  rows += section("Follow-up", sheet.follow_ups())
-  if reader == :record { rows += section("Notices", sheet.notices(now, offset_at)) }
-  if reader == :record { rows += section("Policy", sheet.policy(offset_at)) }
-  rows + [sheet.footnote()]
+  sheet.rows(now, at => timestamp(at, offset_at(at)))
+}
+
+// `write_time` is a parameter, and no field of a Draft, because a closure can't be stored.
+fn Draft.rows(self, now: Moment, write_time: fn(Moment) -> Text) -> List<Row> {
+  var rows = @opening() + @facts(write_time)
+  if @reader != :board { rows += section("People", @people()) }
+  rows += section("What happened", @events())
+  if @reader != :board { rows += section("Damage", @damage()) }
+  rows += section("Why it happened", @cause())
+  rows += section("Follow-up", @follow_ups())
+  if @reader == :record { rows += section("Notices", @notices(now, write_time)) }
+  if @reader == :record { rows += section("Policy", @policy(write_time)) }
+  rows + [@footnote()]
 }
 
 // If there's a passage for this text, one of the rows gives it.
@@ -95,7 +100,7 @@ fn Draft.opening(self) -> List<Row> {
   rows
 }
 
-fn Draft.facts(self, offset_at: fn(Moment) -> Duration) -> List<Row> {
+fn Draft.facts(self, write_time: fn(Moment) -> Text) -> List<Row> {
   claim @includes(result, :place, @report.place)
 
   var rows: List<Row> = [fact("Severity", Line.plain(severity_of(@report).label))]
@@ -106,12 +111,10 @@ fn Draft.facts(self, offset_at: fn(Moment) -> Duration) -> List<Row> {
 
   if @free_text(:place, @report.place) is some(place) { rows.push(fact("Where", place)) }
   prove @includes(rows, :place, @report.place)
-  if @report.happened_at is some(at) {
-    rows.push(fact("Happened", Line.plain(timestamp(at, offset_at(at)))))
-  }
+  if @report.happened_at is some(at) { rows.push(fact("Happened", Line.plain(write_time(at)))) }
 
   if @reader != :board and @report.known_at is some(at) {
-    rows.push(fact("Became known", Line.plain(timestamp(at, offset_at(at)))))
+    rows.push(fact("Became known", Line.plain(write_time(at))))
   }
 
   hazards = @report.hazards.map(hazard => hazard.label).join("; ")
@@ -212,15 +215,10 @@ fn Draft.follow_ups(self) -> List<Row> {
   rows
 }
 
-fn Draft.notices(self, now: Moment, offset_at: fn(Moment) -> Duration) -> List<Row> {
+fn Draft.notices(self, now: Moment, write_time: fn(Moment) -> Text) -> List<Row> {
   var rows = notices_of(@report).map(notice => {
-    due = if notice.due is some(at) {
-      "Due {timestamp(at, offset_at(at))}"
-    } else {
-      "No deadline yet"
-    }
-
-    tellings = @tellings(notice.recipient.name, now, offset_at)
+    due = if notice.due is some(at) { "Due {write_time(at)}" } else { "No deadline yet" }
+    tellings = @tellings(notice.recipient.name, now, write_time)
     told = if tellings.is_empty() { " Not yet told" } else { "\n" + tellings.join(".\n") }
     remark = if notice.standing(@report, now) == :outdated {
       ", {news_for(@report, notice.recipient, now).in_record()}"
@@ -233,43 +231,38 @@ fn Draft.notices(self, now: Moment, offset_at: fn(Moment) -> Duration) -> List<R
 
   if rows.is_empty() { rows.push(plain_row(:paragraph, "Nobody has to be told.")) }
   for recipient in former_recipients(@report) {
-    tellings = @tellings(recipient, now, offset_at).map(told => "{told}, no longer required.")
+    tellings = @tellings(recipient, now, write_time).map(told => "{told}, no longer required.")
     if not tellings.is_empty() { rows.push(recipient_row(recipient, tellings.join("\n"))) }
   }
 
   rows
 }
 
-fn Draft.tellings(
-  self,
-  recipient: Str,
-  now: Moment,
-  offset_at: fn(Moment) -> Duration,
-) -> List<Text> {
+fn Draft.tellings(self, recipient: Str, now: Moment, write_time: fn(Moment) -> Text) -> List<Text> {
   history_of(@report, recipient, now).map(place => {
     telling = @report.tellings[place]
     covered = "{telling.severity.label}, {telling.worst_harm.label}"
     remark = if lateness(@report, place, now) is none { "" } else { ", late" }
-    "Told {timestamp(telling.at, offset_at(telling.at))} ({covered}){remark}"
+    "Told {write_time(telling.at)} ({covered}){remark}"
   })
 }
 
-fn Draft.policy(self, offset_at: fn(Moment) -> Duration) -> List<Row> {
+fn Draft.policy(self, write_time: fn(Moment) -> Text) -> List<Row> {
   moves = @report.moves.map(move => {
-    (from, to) = (edition_pieces(move.from, offset_at), edition_pieces(move.to, offset_at))
+    (from, to) = (edition_pieces(move.from, write_time), edition_pieces(move.to, write_time))
     summary = plain("From ") + from + plain(" to ") + to + plain(".")
     pieces = separated([summary] + move.effect.lines().map(line => line.pieces), "\n")
-    fact("Moved {timestamp(move.at, offset_at(move.at))}", Line { pieces })
+    fact("Moved {write_time(move.at)}", Line { pieces })
   })
 
-  current = edition_pieces(@report.policy.edition(), offset_at)
+  current = edition_pieces(@report.policy.edition(), write_time)
   [fact("This report is under", Line { pieces: current })] + moves
 }
 
-fn edition_pieces(edition: Edition, offset_at: fn(Moment) -> Duration) -> List<Piece> {
+fn edition_pieces(edition: Edition, write_time: fn(Moment) -> Text) -> List<Piece> {
   name = typed(plain(edition.name))
   at = edition.saved_at else return name
-  name + plain(" (saved {timestamp(at, offset_at(at))})")
+  name + plain(" (saved {write_time(at)})")
 }
 
 fn Draft.footnote(self) -> Row {
