@@ -1,29 +1,19 @@
 import ./doubts { Doubt }
 import ./example { example_report }
-import ./helpers { at, listing }
-import ./passages { Match, open_question_count, passages_of }
+import ./helpers { at, listing, matches_of, settle, with_event }
+import ./passages { open_question_count, passages_of }
 import ./questions { unmatched_capitals }
-import ./report { Event, Person }
+import ./report { Person }
 
 fn two_sams(text: Str) -> Report {
-  people = listing([Person { name: "Sam Okafor" }, Person { name: "Sam Reyes" }])
-  Report { ..people, events: [Event { id: 1, text }] }
+  with_event([Person { name: "Sam Okafor" }, Person { name: "Sam Reyes" }], text)
 }
 
-fn matches(report: Report) -> List<Match> {
-  passages_of(report).flat_map(passage => passage.matches())
-}
-
-fn meanings(report: Report) -> List<Meaning?> { matches(report).map(found => found.meaning) }
-
-fn settle(edit report: Report, position: Int, meaning: Meaning) {
-  spot = matches(report)[position].spot
-  answer(edit report, spot, meaning)
-}
+fn meanings(report: Report) -> List<Meaning?> { matches_of(report).map(found => found.meaning) }
 
 test "the example asks about two nicknames, a slip and an ordinary word" {
   report = example_report(at("2027-01-08T09:00"))
-  expect matches(report)
+  expect matches_of(report)
       .filter(found => found.meaning is none)
       .map(found => found.spot.mention.text)
     == ["Sammy", "Sam", "Martha", "Mark"]

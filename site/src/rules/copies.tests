@@ -1,25 +1,9 @@
 import unicode
-import ./answers { Meaning, answer }
+import ./answers { Meaning }
 import ./example { example_report }
-import ./helpers { at, listing, sample_but }
-import ./lines { plain_text }
+import ./helpers { answered, at, listing, on_the_board, sample_but, text_for }
 import ./moves { move_to }
-import ./passages { passages_of }
 import ./report { Damage, Event, FollowUp, Harm }
-
-fn text_for(reader: Reader, report: Report) -> Text {
-  plain_text(copy_for(reader, report, at("2027-03-01T00:00"), _ => 1h))
-}
-
-// Answers the open questions in order, for as long as there are meanings left.
-fn answered(take report: Report, meanings: [Meaning]) -> Report {
-  matches = passages_of(report).flat_map(passage => passage.matches())
-  for i, found in matches.filter(other => other.meaning is none) {
-    answer(edit report, found.spot, meanings.get(i) else break)
-  }
-
-  report
-}
 
 fn finished_example() -> Report {
   answered(example_report(at("2027-01-08T09:00")), [
@@ -197,18 +181,12 @@ test "a first name or a surname that looks like a title or initials isn't printe
     .contains("The crate that Ms. [name?] held fell on [name?], and [name?]. ran.")
 }
 
-// What the notice board says in place of `called`, when this name is listed.
-fn shared_as(name: Str, called: Str) -> Text {
-  report = Report { ..listing([Person { name }]), title: "<{called}>" }
-  text_for(:board, report).lines()[1]
-}
-
 test "no end of a name is printed, however short it is and wherever it's listed" {
   letters = "BCDEFGHJKLMNOPQRSTUVWXYZÁÍÔÝ".chars.list().map(char => "{char}")
   for part in letters + ["Thế", "Thể", "Ånd", "Míss", "JR", "MS"] {
     for name in ["{part} Quinn", "Quinn {part}", "{part}, Quinn", "Dr. Quinn Van {part}"] {
       for called in [part, unicode.upper(part), unicode.nfd(part)] {
-        expect shared_as(name, called) == "<[name?]>"
+        expect on_the_board([Person { name }], "<{called}>") == "<[name?]>"
       }
     }
   }
@@ -220,7 +198,8 @@ test "initials that serve as a first name aren't printed, with or without their 
   for listed in ways {
     for name in ["{listed} Quinn", "Quinn, {listed}", "Mr. {listed} Quinn"] {
       for called in ways {
-        expect shared_as(name, called).replace(".", "") is "<[name?]>" | "<[Person 1]>"
+        expect on_the_board([Person { name }], "<{called}>").replace(".", "") is "<[name?]>"
+          | "<[Person 1]>"
       }
     }
   }
@@ -228,30 +207,27 @@ test "initials that serve as a first name aren't printed, with or without their 
 
 test "a real title, a middle initial or a small word is still printed" {
   name = each("Dr Ann B. Quinn Jr", "Ann A Quinn", "Ann B’Quinn", "The Quinn of Ayr 2", "Thế Á O")
-  expect shared_as(name, "The Dr, A Jr, B 2 of o") == "<The Dr, A Jr, B 2 of o>"
+  expect on_the_board([Person { name }], "<The Dr, A Jr, B 2 of o>") == "<The Dr, A Jr, B 2 of o>"
 }
 
 test "a name isn't printed beside another script, or with another kind of apostrophe" {
-  expect shared_as("Sam Li", "マネージャーSamが倒れた") == "<マネージャー[Person 1]が倒れた>"
-  expect shared_as(each("Kaʻimi Akana", "Ka'imi Akana"), each("Kaʻimi", "Ka'imi", "Ka‘imi"))
-    == "<[Person 1]>"
+  expect on_the_board([Person { name: "Sam Li" }], "<マネージャーSamが倒れた>")
+    == "<マネージャー[Person 1]が倒れた>"
+  (name, called) = (each("Kaʻimi Akana", "Ka'imi Akana"), each("Kaʻimi", "Ka'imi", "Ka‘imi"))
+  expect on_the_board([Person { name }], "<{called}>") == "<[Person 1]>"
 }
 
-// What the notice board makes of an event, with three people listed.
-fn on_the_board(text: Str) -> Text {
-  crew = listing([
-    Person { name: "Marta Kowalski", role: "Picker" },
-    Person { name: "Jane Doe", role: "Driver" },
-    Person { name: "Joe Brandt", nicknames: ["Sparks"], role: "Electrician" },
-  ])
-  event_in(Report { ..crew, events: [Event { id: 1, text }] })
-}
+const three_people: List<Person> = [
+  Person { name: "Marta Kowalski", role: "Picker" },
+  Person { name: "Jane Doe", role: "Driver" },
+  Person { name: "Joe Brandt", nicknames: ["Sparks"], role: "Electrician" },
+]
 
 test "a name with an s added is hidden, unless that makes a common word" {
-  expect on_the_board("The rack hit martas cart.") == "The rack hit [name?] cart."
-  expect on_the_board("It does not lock.") == "It does not lock."
-  expect on_the_board("Does it lock?") == "Does it lock?"
-  expect on_the_board("It hit Does cart.") == "It hit [name?] cart."
+  expect on_the_board(three_people, "The rack hit martas cart.") == "The rack hit [name?] cart."
+  expect on_the_board(three_people, "It does not lock.") == "It does not lock."
+  expect on_the_board(three_people, "Does it lock?") == "Does it lock?"
+  expect on_the_board(three_people, "It hit Does cart.") == "It hit [name?] cart."
 }
 
 test "no withheld word is printed with an s added, whatever its length or its capitals" {
@@ -283,13 +259,13 @@ test "a common word isn't taken for a name with an s added" {
     ("Thu", "thus"),
     ("Les", "less"),
   )
-  expect shared_as("{name} Quinn", word) == "<{word}>"
+  expect on_the_board([Person { name: "{name} Quinn" }], "<{word}>") == "<{word}>"
 }
 
 test "a nickname that opens a sentence is asked about" {
-  expect on_the_board("Sparks flew from the panel.") == "[name?] flew from the panel."
-  expect on_the_board("Then Sparks ran.") == "Then [Electrician 3] ran."
-  expect on_the_board("Brandt ran.") == "[Electrician 3] ran."
+  expect on_the_board(three_people, "Sparks flew from the panel.") == "[name?] flew from the panel."
+  expect on_the_board(three_people, "Then Sparks ran.") == "Then [Electrician 3] ran."
+  expect on_the_board(three_people, "Brandt ran.") == "[Electrician 3] ran."
 }
 
 test "only the full record names the policy, or anyone in it" {
@@ -308,19 +284,8 @@ test "only the full record names the policy, or anyone in it" {
   expect text_for(reader, report) == text_for(reader, finished_example())
 }
 
-// What the notice board makes of an event, before and after each question is given this answer.
-fn before_and_after(listed: [Text], text: Str, meant: Int) -> (Text, Text) {
-  people: List<Person> = [
-    Person { name: listed[0], role: "Picker" },
-    Person { name: listed[1], role: "Driver" },
-  ]
-  report = Report { ..listing(people), events: [Event { id: 1, text }] }
-  (event_in(report), event_in(answered(report, List.filled(9, Meaning.person(meant)))))
-}
-
-fn event_in(report: Report) -> Text {
-  lines = text_for(:board, report).lines().filter(line => line.starts_with("1. "))
-  lines.map(line => "{line[3..]}").join("")
+fn picker_and_driver(picker: Str, driver: Str) -> List<Person> {
+  [Person { name: picker, role: "Picker" }, Person { name: driver, role: "Driver" }]
 }
 
 test "a label leaves the next word whole" {
@@ -330,12 +295,13 @@ test "a label leaves the next word whole" {
     ("Then Tom V. fell.", 2, "Then [Driver 2]. fell."),
     ("Tom'd left.", 2, "[Driver 2]'d left."),
   )
-  expect before_and_after(["Sam Adams", "Tom Vance"], text, meant).1 == shared
+  expect on_the_board(picker_and_driver("Sam Adams", "Tom Vance"), text, meant: meant) == shared
 }
 
 test "a name with an apostrophe has one label, and nothing of it is left" {
-  cast: List<Text> = ["Sa'd Amin", "Sean OBrien"]
-  expect before_and_after(cast, "Then Sa'd Amin ran.", 1).1 == "Then [Picker 1] ran."
-  expect before_and_after(cast, "Then O'Brien hit the rack.", 2)
-    == ("Then [name?] hit the rack.", "Then [Driver 2] hit the rack.")
+  cast = picker_and_driver("Sa'd Amin", "Sean OBrien")
+  expect on_the_board(cast, "Then Sa'd Amin ran.", meant: 1) == "Then [Picker 1] ran."
+  expect on_the_board(cast, "Then O'Brien hit the rack.") == "Then [name?] hit the rack."
+  expect on_the_board(cast, "Then O'Brien hit the rack.", meant: 2)
+    == "Then [Driver 2] hit the rack."
 }

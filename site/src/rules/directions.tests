@@ -1,13 +1,12 @@
-import ./answers { Meaning, answer }
-import ./copies { Reader, copy_for }
-import ./helpers { at, listing, sample_but }
+import ./answers { Meaning }
+import ./copies { Reader }
+import ./helpers { at, listing, rows_for, sample_but, settle }
 import ./moves { move_to }
-import ./passages { passages_of }
 import ./report { Damage, Person, Report }
 
 // Writes whatever runs from the right as «…», and each piece that's set apart as ‹…›.
 fn laid_out(reader: Reader, report: Report) -> Text {
-  copy_for(reader, report, at("2027-03-01T00:00"), _ => 0s)
+  rows_for(reader, report)
     .flat_map(row => runs_of(row.line.pieces))
     .map(run => {
       text = run.pieces.map(placed => written(placed)).join("")
@@ -41,13 +40,12 @@ test "the full record sets a name apart, unless it's in a phrase of its own dire
 
 test "a label or a blank never sets the direction, and a word that isn't a person does" {
   var report = about("Moshe נפל על דוד")
-  spot = passages_of(report)[0].matches()[0].spot
   for (meaning, wanted) in [
     (Meaning.unlisted, "«‹[another person]› נפל על ‹«[נהג 1]»›»"),
     (Meaning.wording("Moshe"), "«‹[…]› נפל על ‹«[נהג 1]»›»"),
     (Meaning.wording("It"), "It נפל על ‹«[נהג 1]»›"),
   ] {
-    answer(edit report, spot, meaning)
+    settle(edit report, 0, meaning, source: :cause)
     expect laid_out(:board, report).contains("happened{wanted}Names")
   }
 
@@ -56,9 +54,8 @@ test "a label or a blank never sets the direction, and a word that isn't a perso
 
 test "a label stays in one piece in a line that's censored" {
   var report = about("Moshe דחף את Levi")
-  matches = passages_of(report)[0].matches()
-  answer(edit report, matches[0].spot, :unlisted)
-  answer(edit report, matches[1].spot, :wording("Levi"))
+  settle(edit report, 0, :unlisted, source: :cause)
+  settle(edit report, 1, :wording("Levi"), source: :cause)
   expect laid_out(:board, report).contains("«‹[another person]› דחף את ‹[…]›»")
 }
 

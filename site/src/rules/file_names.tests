@@ -1,16 +1,13 @@
 import unicode
-import ./answers { Meaning, answer }
+import ./answers { Meaning }
 import ./copies { copy_for }
-import ./helpers { at, listing }
+import ./helpers { answered, at, listing, rows_for }
 import ./lines { plain_text }
-import ./passages { passages_of }
 import ./report { Person }
 
 // The full record's name comes first, then the committee's and the notice board's.
 fn names_of(report: Report) -> List<Text> {
-  Reader.all.map(reader => {
-    file_name(reader, report, copy_for(reader, report, at("2027-03-01T00:00"), _ => 1h), _ => 1h)
-  })
+  Reader.all.map(reader => file_name(reader, report, rows_for(reader, report), _ => 1h))
 }
 
 fn names_with(record: Str, shared: Str) -> List<Text> {
@@ -19,12 +16,6 @@ fn names_with(record: Str, shared: Str) -> List<Text> {
 
 fn about(person: Person, title: Str) -> Report {
   Report { ..listing([person]), title, happened_at: at("2026-11-03T13:20") }
-}
-
-fn answered(take report: Report, meaning: Meaning) -> Report {
-  found = passages_of(report)[0].matches()[0]
-  answer(edit report, found.spot, meaning)
-  report
 }
 
 const marta = Person { name: "Marta Kowalski", nicknames: ["Sparks"], role: "Order picker" }
@@ -49,7 +40,7 @@ test "a shared name follows the answer to an uncertain match, and the record's s
     (Meaning.wording("Crate"), "crate-fell"),
     (Meaning.wording("Sparks"), "fell"),
   )
-  expect names_of(answered(report, meaning)) == names_with(typed, "2026-11-03-{shared}")
+  expect names_of(answered(report, [meaning])) == names_with(typed, "2026-11-03-{shared}")
 }
 
 test "a name that only the tidying spells is withheld too" {
@@ -78,7 +69,7 @@ test "the fixed words stay, whoever is listed" {
 }
 
 test "a word that has been cleared stays, even if it's a name with an s added" {
-  report = answered(about(Person { name: "Mark Li" }, "Skid marks"), :wording("marks"))
+  report = answered(about(Person { name: "Mark Li" }, "Skid marks"), [:wording("marks")])
   expect names_of(report) == names_with("2026-11-03-skid-marks", "2026-11-03-skid-marks")
 }
 

@@ -1,19 +1,7 @@
 import json
-import ./answers { Meaning, answer }
-import ./helpers { listing }
-import ./passages { Match }
+import ./answers { Meaning }
+import ./helpers { listing, matches_in, settle }
 import ./report { Event, Person }
-
-fn matches_in(report: Report, id: Int) -> List<Match> {
-  passages_of(report)
-    .filter(passage => passage.source == :event(id))
-    .flat_map(passage => passage.matches())
-}
-
-fn settle(edit report: Report, id: Int, position: Int, meaning: Meaning) {
-  spot = (matches_in(report, id).get(position) else return).spot
-  answer(edit report, spot, meaning)
-}
 
 fn story(text: Str) -> Report {
   Report {
@@ -59,7 +47,7 @@ test "whatever changes, overruled words keep their answer or are asked about" (
     :not_a_person => :wording("it")
   }
 
-  settle(edit report, 1, 0, meant)
+  settle(edit report, 0, meant)
   for change in changes {
     match change {
       :reword(pick) => report.events[0].text = rewordings[pick]
@@ -70,27 +58,30 @@ test "whatever changes, overruled words keep their answer or are asked about" (
       :remove(number) => report.remove_person(number)
       :answer_again => if not report.events[0].text.is_empty() {
         meant = :unlisted
-        settle(edit report, 1, 0, meant)
+        settle(edit report, 0, meant)
       }
-      :answer_elsewhere => settle(edit report, 2, 1, :person(3))
+      :answer_elsewhere => if matches_in(report, :event(2)).size > 1 {
+        settle(edit report, 1, :person(3), source: :event(2))
+      }
       :reload => report = json.decode_saved<Report>(json.encode(report))
     }
 
     if not report.events[0].text.is_empty() {
-      meanings = matches_in(report, 1).map(found => found.meaning)
+      meanings = matches_in(report, :event(1)).map(found => found.meaning)
       expect meanings == [none] or meanings == [meant]
     }
 
     others = report.answers.filter(given => given.spot.source != :event(1))
-    expect matches_in(report, 2) == matches_in(Report { ..report, answers: others }, 2)
+    expect matches_in(report, :event(2))
+      == matches_in(Report { ..report, answers: others }, :event(2))
   }
 }
 
 test "an overruled match doesn't take the label of an identical sentence beside it" {
   var report = story("Garcia drove. Garcia drove.")
   overruled = each(0, 1)
-  if each(false, true) { settle(edit report, 1, 1 - overruled, :person(1)) }
-  settle(edit report, 1, overruled, :unlisted)
+  if each(false, true) { settle(edit report, 1 - overruled, :person(1)) }
+  settle(edit report, overruled, :unlisted)
   (text, position) = each(
     ("Garcia drove off. Garcia drove.", overruled),
     ("Garcia drove. Garcia drove off.", overruled),
@@ -99,14 +90,14 @@ test "an overruled match doesn't take the label of an identical sentence beside 
   )
 
   report.events[0].text = text
-  expect matches_in(report, 1)[position].meaning is none
+  expect matches_in(report, :event(1))[position].meaning is none
 }
 
 test "an overruled name with an apostrophe is still asked about once nobody goes by it" {
   var report = story("Then Sa'd Amin ran.")
   number = report.add_person(Person { name: "Sa'd Amin" })
-  settle(edit report, 1, 0, :unlisted)
+  settle(edit report, 0, :unlisted)
   report.remove_person(number)
-  expect matches_in(report, 1).map(found => (found.spot.mention.text, found.meaning))
+  expect matches_in(report, :event(1)).map(found => (found.spot.mention.text, found.meaning))
     == [("Sa'd Amin", none)]
 }
