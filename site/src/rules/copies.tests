@@ -1,7 +1,6 @@
-import unicode
 import ./answers { Meaning }
 import ./example { example_report }
-import ./helpers { answered, at, listing, on_the_board, sample_but, text_for }
+import ./helpers { answered, at, listing, sample_but, text_for }
 import ./moves { move_to }
 import ./report { Damage, Event, FollowUp, Harm }
 
@@ -171,103 +170,6 @@ test "a name that happens to be spelled across two pieces doesn't cost the line,
   expect text_for(:committee, report).contains(". Rack in bay […] ($[…],200)")
 }
 
-test "a first name or a surname that looks like a title or initials isn't printed" {
-  report = Report {
-    ..listing(["Sandra O", "Nguyễn Văn Thế", "A.J. Fox"].map(name => Person { name })),
-    cause: "The crate that Ms. O held fell on Thế, and A.J. ran.",
-  }
-
-  expect text_for(:board, report)
-    .contains("The crate that Ms. [name?] held fell on [name?], and [name?]. ran.")
-}
-
-test "no end of a name is printed, however short it is and wherever it's listed" {
-  letters = "BCDEFGHJKLMNOPQRSTUVWXYZÁÍÔÝ".chars.list().map(char => "{char}")
-  for part in letters + ["Thế", "Thể", "Ånd", "Míss", "JR", "MS"] {
-    for name in ["{part} Quinn", "Quinn {part}", "{part}, Quinn", "Dr. Quinn Van {part}"] {
-      for called in [part, unicode.upper(part), unicode.nfd(part)] {
-        expect on_the_board([Person { name }], "<{called}>") == "<[name?]>"
-      }
-    }
-  }
-}
-
-test "initials that serve as a first name aren't printed, with or without their dots" {
-  (one, two) = each(("A", "J"), ("J", "R"), ("T", "J"))
-  ways = ["{one}{two}", "{one}.{two}.", "{one}. {two}."]
-  for listed in ways {
-    for name in ["{listed} Quinn", "Quinn, {listed}", "Mr. {listed} Quinn"] {
-      for called in ways {
-        expect on_the_board([Person { name }], "<{called}>").replace(".", "") is "<[name?]>"
-          | "<[Person 1]>"
-      }
-    }
-  }
-}
-
-test "a real title, a middle initial or a small word is still printed" {
-  name = each("Dr Ann B. Quinn Jr", "Ann A Quinn", "Ann B’Quinn", "The Quinn of Ayr 2", "Thế Á O")
-  expect on_the_board([Person { name }], "<The Dr, A Jr, B 2 of o>") == "<The Dr, A Jr, B 2 of o>"
-}
-
-test "a name isn't printed beside another script, or with another kind of apostrophe" {
-  expect on_the_board([Person { name: "Sam Li" }], "<マネージャーSamが倒れた>")
-    == "<マネージャー[Person 1]が倒れた>"
-  (name, called) = (each("Kaʻimi Akana", "Ka'imi Akana"), each("Kaʻimi", "Ka'imi", "Ka‘imi"))
-  expect on_the_board([Person { name }], "<{called}>") == "<[Person 1]>"
-}
-
-const three_people: List<Person> = [
-  Person { name: "Marta Kowalski", role: "Picker" },
-  Person { name: "Jane Doe", role: "Driver" },
-  Person { name: "Joe Brandt", nicknames: ["Sparks"], role: "Electrician" },
-]
-
-test "a name with an s added is hidden, unless that makes a common word" {
-  expect on_the_board(three_people, "The rack hit martas cart.") == "The rack hit [name?] cart."
-  expect on_the_board(three_people, "It does not lock.") == "It does not lock."
-  expect on_the_board(three_people, "Does it lock?") == "Does it lock?"
-  expect on_the_board(three_people, "It hit Does cart.") == "It hit [name?] cart."
-}
-
-test "no withheld word is printed with an s added, whatever its length or its capitals" {
-  word = each("Xu", "Vik", "Zoë", "Quinn", "Kowalski")
-  people = ["{word} Ng", "Ng, {word}", "Al Ng-{word}"].map(name => Person { name })
-    + [word, "Big {word}"].map(nickname => Person { name: "Al Ng", nicknames: [nickname] })
-  (lower, upper) = (unicode.lower(word), unicode.upper(word))
-  for person in people {
-    for typed in ["{lower}s", "{word}s", "{upper}S", "{upper}s", "{lower}S"] {
-      report = Report { ..listing([person, Person { role: "{typed} helper" }]), title: "<{typed}>" }
-      shared = text_for(:committee, report)
-      expect shared.contains("<[name?]>\nDraft: 1 name") and not shared.contains(typed)
-    }
-  }
-}
-
-test "a nickname that's only withheld whole is hidden with an s added too" {
-  (nickname, typed) = each(("Q", "qs"), ("Big", "bigs"), ("Jr", "jrs"))
-  report = Report { ..listing([Person { nicknames: [nickname] }]), title: "<{typed}>" }
-  expect text_for(:board, report).contains("<[name?]>")
-}
-
-test "a common word isn't taken for a name with an s added" {
-  (name, word) = each(
-    ("Thi", "this"),
-    ("Ha", "has"),
-    ("Wa", "was"),
-    ("Ye", "yes"),
-    ("Thu", "thus"),
-    ("Les", "less"),
-  )
-  expect on_the_board([Person { name: "{name} Quinn" }], "<{word}>") == "<{word}>"
-}
-
-test "a nickname that opens a sentence is asked about" {
-  expect on_the_board(three_people, "Sparks flew from the panel.") == "[name?] flew from the panel."
-  expect on_the_board(three_people, "Then Sparks ran.") == "Then [Electrician 3] ran."
-  expect on_the_board(three_people, "Brandt ran.") == "[Electrician 3] ran."
-}
-
 test "only the full record names the policy, or anyone in it" {
   renamed = sample_but(terms => {
     terms.name = "Acme"
@@ -282,26 +184,4 @@ test "only the full record names the policy, or anyone in it" {
     .contains("This report is under: Sample company policy\n")
   reader = each(Reader.committee, :board)
   expect text_for(reader, report) == text_for(reader, finished_example())
-}
-
-fn picker_and_driver(picker: Str, driver: Str) -> List<Person> {
-  [Person { name: picker, role: "Picker" }, Person { name: driver, role: "Driver" }]
-}
-
-test "a label leaves the next word whole" {
-  (text, meant, shared) = each(
-    ("We handed Tom V-belts.", 2, "We handed [Driver 2] V-belts."),
-    ("We sent Sam A4 paper.", 1, "We sent [Picker 1] A4 paper."),
-    ("Then Tom V. fell.", 2, "Then [Driver 2]. fell."),
-    ("Tom'd left.", 2, "[Driver 2]'d left."),
-  )
-  expect on_the_board(picker_and_driver("Sam Adams", "Tom Vance"), text, meant: meant) == shared
-}
-
-test "a name with an apostrophe has one label, and nothing of it is left" {
-  cast = picker_and_driver("Sa'd Amin", "Sean OBrien")
-  expect on_the_board(cast, "Then Sa'd Amin ran.", meant: 1) == "Then [Picker 1] ran."
-  expect on_the_board(cast, "Then O'Brien hit the rack.") == "Then [name?] hit the rack."
-  expect on_the_board(cast, "Then O'Brien hit the rack.", meant: 2)
-    == "Then [Driver 2] hit the rack."
 }

@@ -1,5 +1,6 @@
-import ./helpers { listing }
-import ./report { Person }
+import unicode
+import ./helpers { listing, on_the_board, text_for }
+import ./report { Person, Report }
 
 fn crew() -> Roster {
   Roster(listing([
@@ -77,6 +78,57 @@ test "finding names loses none of the text, whoever is listed" (
   })
 
   expect found.join("") == text
+}
+
+const three_people: List<Person> = [
+  Person { name: "Marta Kowalski", role: "Picker" },
+  Person { name: "Jane Doe", role: "Driver" },
+  Person { name: "Joe Brandt", nicknames: ["Sparks"], role: "Electrician" },
+]
+
+test "a name with an s added is hidden, unless that makes a common word" {
+  expect on_the_board(three_people, "The rack hit martas cart.") == "The rack hit [name?] cart."
+  expect on_the_board(three_people, "It does not lock.") == "It does not lock."
+  expect on_the_board(three_people, "Does it lock?") == "Does it lock?"
+  expect on_the_board(three_people, "It hit Does cart.") == "It hit [name?] cart."
+}
+
+test "no withheld word is printed with an s added, whatever its length or its capitals" {
+  word = each("Xu", "Vik", "Zoë", "Quinn", "Kowalski")
+  people = ["{word} Ng", "Ng, {word}", "Al Ng-{word}"].map(name => Person { name })
+    + [word, "Big {word}"].map(nickname => Person { name: "Al Ng", nicknames: [nickname] })
+  (lower, upper) = (unicode.lower(word), unicode.upper(word))
+  for person in people {
+    for typed in ["{lower}s", "{word}s", "{upper}S", "{upper}s", "{lower}S"] {
+      report = Report { ..listing([person, Person { role: "{typed} helper" }]), title: "<{typed}>" }
+      shared = text_for(:committee, report)
+      expect shared.contains("<[name?]>\nDraft: 1 name") and not shared.contains(typed)
+    }
+  }
+}
+
+test "a nickname that's only withheld whole is hidden with an s added too" {
+  (nickname, typed) = each(("Q", "qs"), ("Big", "bigs"), ("Jr", "jrs"))
+  report = Report { ..listing([Person { nicknames: [nickname] }]), title: "<{typed}>" }
+  expect text_for(:board, report).contains("<[name?]>")
+}
+
+test "a common word isn't taken for a name with an s added" {
+  (name, word) = each(
+    ("Thi", "this"),
+    ("Ha", "has"),
+    ("Wa", "was"),
+    ("Ye", "yes"),
+    ("Thu", "thus"),
+    ("Les", "less"),
+  )
+  expect on_the_board([Person { name: "{name} Quinn" }], "<{word}>") == "<{word}>"
+}
+
+test "a nickname that opens a sentence is asked about" {
+  expect on_the_board(three_people, "Sparks flew from the panel.") == "[name?] flew from the panel."
+  expect on_the_board(three_people, "Then Sparks ran.") == "Then [Electrician 3] ran."
+  expect on_the_board(three_people, "Brandt ran.") == "[Electrician 3] ran."
 }
 
 test "just a one-word match that opens a sentence, and is only a nickname, is doubted for it" {

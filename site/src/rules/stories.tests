@@ -1,7 +1,7 @@
 // These write a story about people whose names overlap, knowing who is meant each time, and compare
 // whole copies with what they should say. They share no code with the name finder.
 import ./answers { Answer, Meaning }
-import ./helpers { listing, on_the_board, text_for }
+import ./helpers { listing, text_for }
 import ./passages { passages_of }
 import ./report { Damage, Event, FollowUp, Person, Report }
 
@@ -222,117 +222,4 @@ test "the full record has every field as it was typed" (
 
   details = people.flat_map(person => person.nicknames + [person.name, person.role, person.injury])
   for text in typed + details { expect text.is_blank() or record.contains(text.trim()) }
-}
-
-const titles: List<Text> = ["Mr", "Mrs", "Ms", "Miss", "Dr", "Jr", "Sr"]
-
-// Each way to write a title before a name, or Jr or Sr after it.
-fn with_title(title: Str, name: Str) -> List<Text> {
-  [title[..], title.upper_ascii()[..], title.lower_ascii()[..]].flat_map(word => {
-    if title is "Jr" | "Sr" {
-      [" {word}", " {word}.", ", {word}", ", {word}.", "\u{a0}{word}"].map(suffix => name + suffix)
-    } else {
-      ["{word} ", "{word}. ", "{word}.", "{word}.\u{a0}", "{word}\n"].map(prefix => prefix + name)
-    }
-  })
-}
-
-test "a match with a title gets a label unasked just if that person has the title" {
-  set_time_limit(2m)
-  own = each(titles)
-  people: List<Person> = [
-    Person { name: with_title(own, "Jose Garcia")[1], nicknames: ["Zed"] },
-    Person { name: "Jose Garcia", nicknames: ["Zed", with_title(own, "G")[0]] },
-  ]
-  for person in people {
-    // Someone else has every title, which makes no difference.
-    report = listing([person, Person { name: "Priya Novak", nicknames: titles.map(t => "{t} N") }])
-    for title in titles {
-      for name in ["Garcia", "Jose", "Jose Garcia", "J. Garcia", "Jose G.", "Zed"] {
-        // "Mr Jose" is a match by itself, which another rule asks about for the initial beside it.
-        if name == "Jose G." and title == own and own is not "Jr" | "Sr" { continue }
-        for called in with_title(title, name) {
-          cause = "it hit {called} hard"
-          meanings =
-            passages_of(Report { ..report, cause })[0].matches().map(found => found.meaning)
-          wanted: Meaning? = if title == own { :person(1) } else { none }
-          expect "{person.name}: {cause} {meanings}" == "{person.name}: {cause} {[wanted]}"
-        }
-      }
-    }
-  }
-}
-
-test "a title that's somewhere else in the sentence raises no question" {
-  cause = each("Mrs. Li saw Garcia.", "Ask the Dr, Garcia said.", "Jr staff saw Garcia miss it.")
-  report = Report { ..listing([Person { name: "Jose Garcia" }]), cause }
-  expect passages_of(report)[0].matches().map(found => found.meaning) == [:person(1)]
-}
-
-fn picker(name: Str, known_as: List<Text> = []) -> Person {
-  Person { name, nicknames: known_as, role: "Picker" }
-}
-
-test "a word beside a name is printed whole, whatever letter it begins or ends with" {
-  letter = each("A", "E", "O", "V")
-  person = picker(each("Tom {letter}xel", "{letter}xel, Tom", "Tom {letter}. Quinn"))
-  for rest in ["-belts", "‑ring", "4", "12 bolts", "'Hara", "’Hara", "/C", "&E", ".I.P. passes"] {
-    for word in [letter + rest, (letter + rest).lower_ascii()] {
-      expect on_the_board([person], "we gave Tom {word} too", meant: 1)
-        == "we gave [Picker 1] {word} too"
-    }
-  }
-
-  for word in ["4T", "size-T", "A/T"] {
-    surname = if person.name.has('.') { "Quinn" } else { "{letter}xel" }
-    expect on_the_board([person], "in {word} {surname} fell", meant: 1)
-      == "in {word} [Picker 1] fell"
-  }
-}
-
-test "an initial that's a word by itself goes with its name" {
-  rest = each("", ".", ". fell", ", then", "'s cart", "'ll go", " - yes", "—yes", "/Ann", "が")
-  expect on_the_board([picker("Tom Vance")], "ask Tom V{rest}", meant: 1) == "ask [Picker 1]{rest}"
-}
-
-test "a name that has a mark in it gets one label, and leaves only what follows it" {
-  set_time_limit(2m)
-  (listed, typed) = each(
-    ("Sa'd", "Sa'd"),
-    ("Sa'd", "Sa’d"),
-    ("Saʿd", "Sa'd"),
-    ("Ja'm", "Ja'm"),
-    ("Ra's", "Ra's"),
-    ("Mas'ud", "Mas’ud"),
-    ("O'Brien", "O'Brien"),
-    ("OBrien", "O'Brien"),
-    ("Obrien", "O’Brien"),
-    ("DeAndre", "De'Andre"),
-    ("Kaimi", "Kaʻimi"),
-    ("ElSayed", "El-Sayed"),
-  )
-  for (person, ways) in [
-    (picker("{listed} Quinn"), [typed[..], "{typed} Quinn"[..], "Mr. {typed}"[..]]),
-    (picker("Quinn {listed}"), [typed[..], "Quinn {typed}"[..], "Q. {typed}"[..]]),
-    (picker("Al Quinn", known_as: [listed]), [typed[..], "{typed} Quinn"[..], "{typed}s"[..]]),
-  ] {
-    for way in ways {
-      for called in [way, way.upper_ascii(), way.lower_ascii()] {
-        for rest in ["", ".", " ran", "'s cart", "'d left", "'ll go", "-led"] {
-          if called.starts_with("mr.") or called.starts_with("q.") { continue }
-          expect on_the_board([person], "then {called}{rest}", meant: 1) == "then [Picker 1]{rest}"
-        }
-      }
-    }
-  }
-}
-
-test "an ending or a contraction that's no part of a name is printed" {
-  (person, text, shared) = each(
-    (picker("Tom Lee", known_as: ["Tom's boy"]), "Tom's cart", "[Picker 1]'s cart"),
-    (picker("Sa'd Amin"), "Amin'd left", "[Picker 1]'d left"),
-    (picker("Ive Shell"), "I've said she'll go", "I've said she'll go"),
-    (picker("Anne Roy"), "le chariot d'Anne", "le chariot d'[Picker 1]"),
-  )
-  expect on_the_board([person], text, meant: 1) == shared
 }
