@@ -80,7 +80,8 @@ pub fn numbered_lines(tab: BrowserTab, reader: Str) -> List<Text> {
   lines_of(tab, reader).filter(line => line.cut('.').0.to_int() is not none)
 }
 
-// The ticket's first case, from the list of reports, in a browser where Acme is in force.
+// Expects a new report to follow Acme, and the example to keep the sample. It begins at the list of
+// reports, in a browser where Acme is in force.
 pub fn expect_acme_answers(tab: BrowserTab) {
   tab.click("Start a report")
   add_damage(tab, "$10,000")

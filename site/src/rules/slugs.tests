@@ -33,7 +33,7 @@ test "a cut never parts a letter from its vowel sign" {
   expect slug_of("क" + "कि".repeat(20)) == "क" + "कि".repeat(19)
 }
 
-// Each is something that could be typed, and what the ticket makes of it.
+// Each is something that could be typed, and what's left of it in a slug. A space parts words.
 const keys: List<(Text, Text)> = [
   ("a", "a"),
   ("Shelf", "shelf"),

@@ -1,6 +1,6 @@
 import test_tabs { BrowserTab, css }
 import ../browsing {
-  add_event, add_person, choose, go_to, numbered_lines, open_example, open_new_report,
+  add_event, add_person, choose, go_to, lines_of, numbered_lines, open_example, open_new_report,
 }
 
 with test_tabs
@@ -63,11 +63,7 @@ test "someone who was left off the list is pointed out, until they're added" {
   expect tab.texts(css(".highlight")) == ["Priya"] and not tab.is_visible(css(".capitals"))
 }
 
-fn board(tab: BrowserTab) -> Text {
-  go_to(tab, "Copies")
-  go_to(tab, "Notice board")
-  tab.texts(css(".paper > *")).join("\n")
-}
+fn board(tab: BrowserTab) -> Text { lines_of(tab, "Notice board").join("\n") }
 
 test "mending a typo brings a question about a match that was overruled, and not its label" {
   tab = open_new_report()

@@ -85,9 +85,7 @@ test "a second admission means another family to call" {
 }
 
 fn recorded(tab: BrowserTab, recipient: Str) -> Text {
-  go_to(tab, "Copies")
-  go_to(tab, "Full record")
-  tab.texts(css(".paper p")).filter(line => line.starts_with("{recipient}:")).join("")
+  lines_of(tab, "Full record").filter(line => line.starts_with("{recipient}:")).join("")
 }
 
 test "the full record doesn't say that someone was told at a time that's still to come" {
