@@ -1,7 +1,26 @@
 import test_tabs { css, open_tab, role, wait }
-import ./browsing { ago, go_to, open_example, open_new_report, rating, recipients }
+import ./browsing {
+  add_event, add_person, ago, go_to, lines_of, open_example, open_new_report, rating, recipients,
+}
 
 with test_tabs
+
+test "the incident in README.md comes out as it's shown there" {
+  tab = open_new_report()
+  tab.type("Short title", "Ladder slipped")
+  tab.type("When it happened", "2026-11-03T14:20")
+  tab.type("When it became known", "2026-11-03T14:30")
+  add_person(tab, 1, "Marta Kowalski", "Order picker")
+  tab.type("Outcome", "Medical treatment")
+  expect rating(tab) == "Moderate"
+  add_event(tab, "The ladder slipped, and Marta fell.")
+  go_to(tab, "Names")
+  expect tab.is_visible("Every match is settled.")
+  go_to(tab, "Notices")
+  expect tab.texts(css("li:has([aria-label='Site manager told']) .when"))
+    == ["2:30 PM Wed, Nov 4, 2026"]
+  expect lines_of(tab, "Notice board").has("1. The ladder slipped, and [Order picker 1] fell.")
+}
 
 test "a new report is a near miss, whose deadlines haven't started" {
   tab = open_new_report()

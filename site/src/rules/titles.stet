@@ -3,7 +3,7 @@
 
 pub type Place = before_name | after_name
 
-// A title that `joins_match` is taken into the match after it, whether or not that person is listed
+// A title that `joins_match` is matched together with anyone's name, even if they aren't listed
 // with it. So a label replaces all of "Mrs. Garcia", but leaves the Miss of "Miss Garcia".
 //
 // The full stop after one that `has_inner_dot` doesn't end a sentence, as in "We told Dr. Garcia".
