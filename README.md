@@ -318,9 +318,9 @@ saved.
   system still counts it as part of the double click. Each press of a key counts. For events, damage,
   actions and nicknames, a double click is only what the browser counts as one, so two quick clicks
   that it counts as separate take two.
-- **Long lists slow typing down.** On **People**, a key takes about 0.1 seconds with 50 people listed,
-  and 0.5 seconds with 150. A policy has no limit on its size, but typing slows in a report with 50 or
-  more notices that have all been given.
+- **Long lists slow typing down.** Typing under **People** gets slower the more people are listed. A
+  policy has no limit on its size, but typing slows in a report with 50 or more notices that have all
+  been given.
 - **If two tabs save one report at the same moment, the later wins.** Otherwise they follow each
   other's changes. If both are editing the policy, the later save replaces the earlier.
 - **A saved report that can't be read stays in storage,** and the first screen counts it. Once this
